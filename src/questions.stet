@@ -1,0 +1,117 @@
+// The client's nested questions, which are written one to a line:
+//
+//     2. Describe your approach. {{limit 500}}
+//       2.1 What is your method?
+//       2.2 Which tools do you use? {{optional}}
+import unicode
+import ./mistake { Mistake }
+import ./numbering { Levels, levels_of }
+
+pub data Question {
+  number: Text,  // as the client spells it
+  wording: Text,
+  limit: Size? = none,
+  is_optional: Bool = false,
+  parent: Size? = none,  // always an earlier question
+  parts: List<Size> = [],
+}
+
+// Other modules refer to a question by its position in `all`, which is in the client's order.
+pub type Questions { pub readonly all: List<Question>, positions: Map<Levels, Size> }
+
+pub fn Questions.find(self, number: Str) -> Size? { @positions.get(try levels_of(number)) }
+
+pub fn parse_limit(text: Str, line: Int) -> Size {
+  digits = text.trim().trim_suffix("words").trim()
+  limit = digits.parse_digits(10)
+    else fail Mistake { line, message: "a limit has to be a number of words, such as 1500" }
+  Size.of(limit) else fail Mistake { line, message: "this limit is too large" }
+}
+
+// Reads the wording, and takes out the {{limit N}} and {{optional}} that may be anywhere in it.
+fn Question.read_wording(edit self, text: Str, line: Int) {
+  var rest = text, wording = ""
+  while rest.cut_text("\{\{") is (before, some(opened)) {
+    (tag, some(after)) = opened.cut_text("}}")
+      else fail Mistake { line, message: `this {{ has no }}` }
+    name = tag.trim().lower_ascii()
+    if name == "optional" {
+      @is_optional = true
+    } else if name.strip_prefix("limit") is some(amount) and @limit is none {
+      @limit = parse_limit(amount, line)
+    } else {
+      fail Mistake { line, message: `a question may have one {{limit N}}, and {{optional}}` }
+    }
+
+    wording.add("{before} ")
+    rest = after
+  }
+
+  wording.add(rest)
+
+  // A mistyped limit must not pass for wording.
+  if wording.has('{') or wording.has('}') {
+    fail Mistake { line, message: `write {{limit N}} or {{optional}} with two braces on each side` }
+  }
+
+  @wording = unicode.words(wording).join(" ")
+}
+
+// A line such as "(a) Who?" or "Please explain." would otherwise become a question by itself.
+fn levels_if_whole(number: Str) -> Levels? {
+  has_digit = number.bytes.any(b => b.is_digit())
+  is_lettered = number.has('.') and number[0] is 'A'..='Z'
+  if (has_digit or is_lettered) and not number.starts_with("(") { levels_of(number) } else { none }
+}
+
+// Collects the questions a line at a time.
+pub type Outline {
+  all: List<Question> = [],
+  positions: Map<Levels, Size> = Map(),
+  // The numbers that some question could have been a part of, had they been listed before it.
+  passed_over: Set<Levels> = Set(),
+  last_indent: Size = 0,
+}
+
+pub fn Outline.new() -> Outline { Outline {} }
+
+// The parent is the nearest listed number that this one extends. It may have none, since clients
+// often list 1.1 and 1.2 under a heading that isn't a question.
+fn Outline.find_parent(edit self, levels: Levels) -> Size? {
+  for depth in reverse 1..levels.size {
+    outer = copy levels[..depth]
+    if @positions.get(outer) is some(parent) { return parent }
+    @passed_over.add(outer)
+  }
+
+  none
+}
+
+pub fn Outline.add(edit self, text: Str, line: Int) {
+  (number, wording) = unicode.split_prefix_where(unicode.trim(text), c => not c.is_space())
+  levels = levels_if_whole(number) else fail Mistake {
+    line,
+    message: "a question goes on one line, which begins with its whole number, such as 2.1 or 2(a)",
+  }
+
+  if @positions.has(levels) { fail Mistake { line, message: "{number} is listed twice" } }
+  if @passed_over.has(levels) {
+    fail Mistake { line, message: "{number} has to be listed before its parts" }
+  }
+
+  position = @all.size
+  parent = @find_parent(levels)
+  indent = text.size - text.trim_start().size
+  if position > 0 and indent > @last_indent and parent != position - 1 {
+    fail Mistake { line, message: "{number} is indented, but isn't a part of the question above" }
+  }
+
+  var question = Question { number: number.trim_suffix("."), wording: "", parent }
+  question.read_wording(wording, line)
+  if parent is some(outer) { @all[outer].parts.push(position) }
+  @all.push(question)
+  @positions[levels] = position
+  @last_indent = indent
+}
+
+pub fn Outline.finish(take self) -> Questions { Questions { all: @all, positions: @positions } }

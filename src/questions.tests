@@ -1,0 +1,47 @@
+fn outline(text: Str) -> Questions {
+  var listed = Outline.new()
+  for index, line in text.lines() { listed.add(line, index + 1) }
+  listed.finish()
+}
+
+test "questions nest by their numbers" {
+  questions = outline("1. Who?\n2. How?\n  2.1 Plan\n    2.1(a) Dates\n  2.10 Cost\n20 Why?")
+  expect questions.all.map(q => q.number) == ["1", "2", "2.1", "2.1(a)", "2.10", "20"]
+  expect questions.all.map(q => q.parent) == [none, none, 1, 2, 1, none]
+  expect questions.all[1].parts == [2, 4]
+  expect questions.find("2.1A") == 3
+  expect questions.find("3") is none
+}
+
+test "a level that isn't listed is passed over" {
+  expect outline("1.1 Who?\nA. How?\nA.1.1 When?").all.map(q => q.parent) == [none, none, 1]
+}
+
+test "limits and optional questions" {
+  expect outline(`1. Who {{Optional}} are you? {{limit 50 words}}`).all
+    == [Question { number: "1", wording: "Who are you?", limit: 50, is_optional: true }]
+}
+
+test "a limit that can't be read is refused, and never dropped" {
+  tag = each(
+    `{limit 5}`,
+    `{{limit 5}`,
+    `{limit 5}}`,
+    `{{limt 5}}`,
+    `{{limit}}`,
+    `{{limit -5}}`,
+    `{{limit 5 pages}}`,
+    `{{limit 99999999999999999999}}`,
+    `{{limit 5}} {{limit 6}}`,
+  )
+  expect outline("1. Who?\n2. How? {tag}") fails Mistake { line: 2, .. }
+}
+
+test "a line that would nest wrongly is refused" {
+  line = each("2 Again", "(a) Who?", "(1) Who?", "a. Who?", "Please explain", "  3. Why?")
+  expect outline("2. How?\n{line}") fails Mistake { line: 2, .. }
+  expect outline("2.1 Plan\n2 How?") fails Mistake {
+    line: 2,
+    message: "2 has to be listed before its parts",
+  }
+}

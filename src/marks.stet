@@ -1,0 +1,147 @@
+// Splits a draft into the text for the client, the partners' marks and their internal notes.
+// Whatever looks like a mistyped note is refused, so that it can't pass for text.
+import scan
+import ./mistake { Mistake }
+import ./numbering { levels_of }
+
+// A note holds nothing, so no later step can count it or print it.
+pub type Piece = text(Str) | note | mark(Mark, line: Int)
+
+pub type Mark =
+  | open(Opening)
+  | end(numbers: List<Str>)  // With no numbers, it ends the mark that was opened last.
+
+// {{answer 2.1, 3}}, {{partial 2.1}} or {{answer 4 see 2.1}}
+pub data Opening { is_full: Bool, numbers: List<Str>, target: Str? = none }
+
+type Keyword = answer | partial | end | note
+
+const letters = ascii_set_where(c => c.is_letter())
+const blanks = ascii_set(" \t\r\n")
+const between_numbers = ascii_set(", \t\r\n")
+const may_begin_mark = ascii_set("\{}<")
+
+fn read_keyword(edit scanner: scan.Scanner) -> Keyword? {
+  scanner.skip_while(blanks)
+  Keyword.from_name(scanner.eat_while(letters).lower_ascii())
+}
+
+// Skips from just after "{{note". Braces nest, so a note can hold a passage with its marks.
+fn skip_note(edit scanner: scan.Scanner, line: Int) {
+  start = scanner.offset()
+  var depth = 0
+  loop {
+    _ = scanner.eat_until_one_of(ascii_set("\{}"))
+    if scanner.eat("\{") {
+      depth += 1
+    } else if depth > 0 and scanner.eat("}") {
+      depth -= 1
+    } else {
+      break
+    }
+  }
+
+  // Someone who writes {{note}} takes the text that follows to be inside it.
+  is_empty = scanner.text_since(start).trim_chars(ascii_set(": \t\r\n")).is_empty()
+  if not scanner.eat("}}") {
+    fail Mistake { line, message: `this note has no }}, or the braces in it aren't in pairs` }
+  }
+
+  if is_empty {
+    fail Mistake { line, message: `a note goes inside its braces: {{note like this}}` }
+  }
+}
+
+// Skips from just after "<!--". A comment is hidden in a preview, but the client could read it.
+fn skip_comment(edit scanner: scan.Scanner, line: Int) {
+  inside = scanner.eat_until_text("-->")
+  if inside.contains("<!--") or not scanner.eat("-->") {
+    fail Mistake { line, message: "this <!-- has no --> of its own" }
+  }
+}
+
+// Reads up to the end of a mark, and returns the words after its keyword.
+fn read_words(edit scanner: scan.Scanner, line: Int) -> List<Str> {
+  inside = scanner.eat_until_one_of(ascii_set("\{}"))
+  if not scanner.eat("}}") { fail Mistake { line, message: `this {{ has no }}` } }
+  words = inside.split_in(between_numbers).filter(word => not word.is_empty())
+  if words.any(word => levels_of(word) is none) {
+    fail Mistake { line, message: "this mark holds something that isn't a question's number" }
+  }
+
+  words
+}
+
+fn parse_opening(words: [Str], is_full: Bool, line: Int) -> Opening {
+  see = words.find_where(word => word.equals_no_case_ascii("see")) else words.size
+  if see == 0 {
+    fail Mistake { line, message: "this mark doesn't say which question it answers" }
+  }
+
+  if see < words.size and words.size != see + 2 {
+    fail Mistake { line, message: `a pointer leads to one question, as in {{answer 4 see 2.1}}` }
+  }
+
+  Opening { is_full, numbers: copy words[..see], target: words.get(see + 1) }
+}
+
+// Reads from just after "{{".
+fn read_mark(edit scanner: scan.Scanner, line: Int) -> Piece {
+  keyword = read_keyword(edit scanner)
+    else fail Mistake { line, message: "a mark has to begin with answer, partial, end or note" }
+  match keyword {
+    :note => {
+      skip_note(edit scanner, line)
+      :note
+    }
+    :end => :mark(:end(read_words(edit scanner, line)), line)
+    :answer | :partial => {
+      words = read_words(edit scanner, line)
+      :mark(:open(parse_opening(words, keyword == :answer, line)), line)
+    }
+  }
+}
+
+// Whether this text, which follows a single brace, reads like the inside of a mark.
+fn begins_with_keyword(text: Str) -> Bool {
+  var scanner = scan.new(text)
+  read_keyword(edit scanner) is not none
+}
+
+// Reads text as far as the next note or mark.
+fn read_text(edit scanner: scan.Scanner, lines: scan.LineIndex) -> Str {
+  start = scanner.offset()
+  loop {
+    before = scanner.eat_until_one_of(may_begin_mark)
+    rest = scanner.rest
+    if rest.is_empty() or rest.starts_with("\{\{") or rest.starts_with("<!--") { break }
+
+    line = lines.line_at(scanner.offset())
+    if rest.starts_with("}}") { fail Mistake { line, message: `this }} has no {{` } }
+    if rest[0] == '{' and not before.ends_with("\\") and begins_with_keyword(rest[1..]) {
+      fail Mistake { line, message: "a mark or a note needs two braces on each side" }
+    }
+
+    _ = scanner.next()
+  }
+
+  scanner.text_since(start)
+}
+
+pub fn split(draft: Str) -> List<Piece> {
+  lines = scan.LineIndex.new(draft)
+  var scanner = scan.new(draft), pieces = List<Piece>()
+  while not scanner.is_at_end() {
+    line = lines.line_at(scanner.offset())
+    if scanner.eat("\{\{") {
+      pieces.push(read_mark(edit scanner, line))
+    } else if scanner.eat("<!--") {
+      skip_comment(edit scanner, line)
+      pieces.push(:note)
+    } else {
+      pieces.push(:text(read_text(edit scanner, lines)))
+    }
+  }
+
+  pieces
+}

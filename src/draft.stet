@@ -1,0 +1,77 @@
+// Reads a draft into its clean copy and the passages that are marked in it.
+import ./clean_copy { CleanCopy }
+import ./marks { Opening }
+import ./mistake { Mistake }
+import ./numbering { levels_of }
+
+// A mark that names several questions makes a passage for each.
+pub data Passage {
+  number: Text,
+  is_full: Bool,
+  target: Text?,  // the question that it points to
+  line: Int,      // in the draft
+  start: Size,    // in bytes of the clean copy
+  end: Size,
+}
+
+pub data Draft { clean: Text, passages: List<Passage> }
+
+// Both fields are positions in the list of passages.
+type Unended { passage: Size, first_of_mark: Size }
+
+// Passages may overlap in any way, so this is not a strict stack.
+type Marking { passages: List<Passage> = [], unended: List<Unended> = [] }
+
+fn Marking.open(edit self, opening: Opening, line: Int, offset: Size) {
+  first_of_mark = @passages.size
+  for number in opening.numbers {
+    @unended.push(Unended { passage: @passages.size, first_of_mark })
+    @passages.push(Passage {
+      number,
+      is_full: opening.is_full,
+      target: opening.target,
+      line,
+      start: offset,
+      end: offset,
+    })
+  }
+}
+
+fn Marking.end_last_mark(edit self, line: Int, offset: Size) {
+  last = @unended.last() else fail Mistake { line, message: "there's no passage to end here" }
+  mark = last.first_of_mark
+  while @unended.last() is some(latest) and latest.first_of_mark == mark {
+    @passages[latest.passage].end = offset
+    _ = @unended.pop()
+  }
+}
+
+fn Marking.end(edit self, number: Str, line: Int, offset: Size) {
+  levels = levels_of(number)
+  latest = @unended.find_last_where(open => levels_of(@passages[open.passage].number) == levels)
+    else fail Mistake { line, message: "there's no passage for {number} to end here" }
+  @passages[@unended.remove(latest).passage].end = offset
+}
+
+pub fn parse(source: Str) -> Draft {
+  var clean = CleanCopy.new(), marking = Marking {}
+  for piece in marks.split(source) {
+    offset = clean.text.size
+    if piece is :text(text) { clean.add(text) } else { clean.leave_out() }
+    match piece {
+      :text(_) | :note => {}
+      :mark(:open(opening), line) => marking.open(opening, line, offset)
+      :mark(:end(numbers), line) => {
+        if numbers.is_empty() { marking.end_last_mark(line, offset) }
+        for number in numbers { marking.end(number, line, offset) }
+      }
+    }
+  }
+
+  if marking.unended.first() is some(open) {
+    passage = marking.passages[open.passage]
+    fail Mistake { line: passage.line, message: "this passage for {passage.number} is never ended" }
+  }
+
+  Draft { clean: clean.text, passages: marking.passages }
+}

@@ -1,0 +1,93 @@
+// Finds the words of the clean copy, by the client's rules.
+import unicode
+import ./counting { Rules }
+import ./layout { Line, Place }
+
+// A number has a digit and no letter, and a symbol has neither.
+pub type Kind = lettered | number | symbol
+
+// `start` and `end` are in bytes, and leave out any punctuation around the word.
+pub data Word { start: Size, end: Size, kind: Kind, place: Place }
+
+pub fn Word.counts(self, rules: Rules) -> Bool {
+  is_skipped = (@kind == :number and rules.numbers == :skip)
+    or (@kind == :symbol and rules.symbols == :skip)
+    or (@place == :heading and rules.headings == :skip)
+    or (@place == :table_row and rules.tables == :skip)
+  not is_skipped
+}
+
+// Whether it can make a passage a real answer, as the heading and bullets of an outline can't. A
+// table or a figure can, even where the client doesn't count its words.
+pub fn Word.has_substance(self) -> Bool { @kind != :symbol and @place != :heading }
+
+fn is_letter_or_digit(c: Char) -> Bool { unicode.is_letter(c) or unicode.is_digit(c) }
+
+fn splits_words(c: Char, rules: Rules) -> Bool {
+  match c {
+    '—' => true
+    '-' | '‐' | '‑' | '–' => rules.hyphens == :split
+    '/' => rules.slashes == :split
+    else => false
+  }
+}
+
+// Overwrites what the reader doesn't see, and keeps every byte in its position. A link's address
+// becomes punctuation, since it doesn't part the link's text from what follows.
+fn without_markup(text: Str) -> Text {
+  var shown = "", rest = text
+  while rest.cut_text("](") is (before, some(link)) and link.cut(')') is (address, some(after)) {
+    shown.add("{before}]({")".repeat(address.size)})")
+    rest = after
+  }
+
+  shown.add(rest)
+  for gap in ["|", "&nbsp;", "<br>", "<br/>", "<br />"] {
+    if shown.contains(gap) { shown = shown.replace(gap, " ".repeat(gap.size)) }
+  }
+
+  shown
+}
+
+// Adds the words in a run of text that has no spaces, and begins at byte `start`.
+fn add_run(edit words: List<Word>, run: Str, start: Size, place: Place, rules: Rules) {
+  size_before = words.size
+  var is_in_word = false
+  for (at, c) in unicode.char_indices(run) {
+    if is_letter_or_digit(c) {
+      if not is_in_word {
+        words.push(Word { start: start + at, end: 0, kind: :number, place })
+      }
+
+      is_in_word = true
+      edit word = words[words.size - 1]
+      word.end = start + at + c.utf8_size()
+      if unicode.is_letter(c) { word.kind = :lettered }
+    } else if splits_words(c, rules) or run[at..].starts_with("--") {
+      is_in_word = false
+    }
+  }
+
+  is_visible = run.chars.any(c => not unicode.is_default_ignorable(c))
+  if words.size == size_before and is_visible {
+    words.push(Word { start, end: start + run.size, kind: :symbol, place })
+  }
+}
+
+// Returns them in order, including those that the client doesn't count.
+pub fn words_of(lines: [Line], rules: Rules) -> List<Word> {
+  var words = List<Word>()
+  for line in lines {
+    if line.place == :divider { continue }
+    shown = without_markup(line.text)
+    var rest = shown[..]
+    while not rest.is_empty() {
+      (_, from_run) = unicode.split_prefix_where(rest, c => c.is_space())
+      (run, after) = unicode.split_prefix_where(from_run, c => not c.is_space())
+      add_run(edit words, run, line.start + shown.size - from_run.size, line.place, rules)
+      rest = after
+    }
+  }
+
+  words
+}

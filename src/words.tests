@@ -1,0 +1,46 @@
+// The words that count, with a space between each two.
+fn counted(clean: Str, rules: Rules = Rules {}) -> Text {
+  words = words_of(layout.lines_of(clean), rules).filter(word => word.counts(rules))
+  words.map(word => clean[word.start..word.end]).join(" ")
+}
+
+test "words are parted by any space, and by dashes" {
+  expect counted("We're **très**\u{a0}good,\r\n\t(really).") == "We're très good really"
+  expect counted("one—two--three \u{200b}") == "one two three"
+  expect counted("") == ""
+}
+
+test "hyphens and slashes" {
+  text = "long-term and/or 2026–27 - x"
+  expect counted(text) == text
+  expect counted(text, Rules { hyphens: :split }) == "long term and/or 2026 27 - x"
+  expect counted(text, Rules { slashes: :split }) == "long-term and or 2026–27 - x"
+}
+
+test "numbers and symbols" {
+  text = "- £1,200.50 & 15% Q3"
+  expect counted(text) == "- 1,200.50 & 15 Q3"
+  expect counted(text, Rules { numbers: :skip }) == "- & Q3"
+  expect counted(text, Rules { symbols: :skip }) == "1,200.50 15 Q3"
+}
+
+test "headings and tables" {
+  text = "## Our team\n> We\n\n|Name|Role|\n|---|:-:|\n| Ann<br>Bo | lead |\n"
+  expect counted(text) == "Our team We Name Role Ann Bo lead"
+  expect counted(text, Rules { headings: :skip }) == "We Name Role Ann Bo lead"
+  expect counted(text, Rules { tables: :skip }) == "Our team We"
+}
+
+test "a link counts by its text" {
+  rules = Rules { hyphens: :split, slashes: :split }
+  expect counted("See [our site](https://a.example/é-c \"A title\"), now", rules)
+    == "See our site now"
+}
+
+test "words are in order and never overlap" (clean: Text, rules: Rules) {
+  var last_end = 0
+  for word in words_of(layout.lines_of(clean), rules) {
+    expect last_end <= word.start < word.end <= clean.size
+    last_end = word.end
+  }
+}

@@ -1,0 +1,73 @@
+// Runs of consecutive words, by their positions in the proposal.
+
+pub data Span { start: Size, end: Size } where start <= end
+
+spec fn is_held(spans: [Span], word: Int) -> Bool {
+  any span in spans { span.start <= word < span.end }
+}
+
+// Goes through the first `size` words, and counts each that's in some span.
+spec fn held_among_first(spans: [Span], size: Int) -> Int {
+  if size <= 0 {
+    0
+  } else {
+    held_among_first(spans, size - 1) + Int(is_held(spans, size - 1))
+  }
+}
+
+proof fn none_held(spans: [Span], from: Int, to: Int) {
+  require 0 <= from <= to, every span in spans { span.end <= from or to <= span.start }
+  claim held_among_first(spans, to) == held_among_first(spans, from)
+
+  if from < to { none_held(spans, from, to - 1) }
+}
+
+proof fn all_held(spans: [Span], holder: Span, from: Int, to: Int) {
+  require spans.has(holder), holder.start <= from <= to <= holder.end
+  claim held_among_first(spans, to) == held_among_first(spans, from) + to - from
+
+  if from < to { all_held(spans, holder, from, to - 1) }
+}
+
+// Counts the words that the spans hold, in a proposal of `size` words.
+pub fn count_once(spans: [Span], size: Size) -> Size {
+  require every span in spans { span.end <= size }
+  claim result == held_among_first(spans, size)
+
+  // No overlap makes an answer longer than the proposal, and none hides a long passage.
+  claim result <= size
+  claim every span in spans { span.end - span.start <= result }
+
+  var in_order = copy spans, total = 0, reached = 0
+  in_order.sort_by_int(span => span.start)
+  for at, span in in_order {
+    invariant 0 <= total <= reached <= size and total == held_among_first(spans, reached)
+    invariant every done in in_order[..at] {
+      done.end <= reached and done.end - done.start <= total
+    }
+
+    invariant every later in in_order[at..] { reached - later.start <= total }
+
+    if span.end <= reached { continue }
+    from = max(span.start, reached)
+    if reached < from {
+      proof none_held(spans, reached, from)
+    }
+
+    proof all_held(spans, span, from, span.end)
+    total += span.end - from
+    reached = span.end
+  }
+
+  proof none_held(spans, reached, size)
+  total
+}
+
+fn count_pairs(pairs: [(Size, Size)]) -> Size {
+  count_once(pairs.map(((start, end)) => Span { start, end }), 20)
+}
+
+expect count_pairs([]) == 0
+expect count_pairs([(3, 3)]) == 0
+expect count_pairs([(5, 9), (0, 2), (5, 9)]) == 6
+expect count_pairs([(0, 10), (2, 3), (8, 12), (12, 20)]) == 20

@@ -1,0 +1,42 @@
+// The first passage's count and location.
+fn measure(source: Str, rules: Rules = Rules {}) -> (Int, Location?) {
+  marked = draft.parse(source)
+  proposal = Proposal(marked, rules)
+  span = proposal.span_of(marked.passages[0])
+  (span.end - span.start, proposal.locate(marked.passages[0]))
+}
+
+const first_line = Location { section: none, first_line: 1, last_line: 1 }
+
+test "a passage is found by its section and its lines in the clean copy" {
+  source = """
+    # Bid
+    <!-- two
+    lines -->
+    \{\{answer 1}}
+    ## Team
+    Ann leads.
+
+    Bo helps.
+    ## Next
+    \{\{end}}
+    """
+  expect measure(source) == (6, Location { section: "Team", first_line: 3, last_line: 5 })
+}
+
+test "marks and notes neither split words nor join them" {
+  expect measure(`a b{{answer 1}}c d{{note x y}}e {{note z}} f{{end}}g h`) == (3, first_line)
+  expect measure(`a {{answer 1}}b{{end}} c`) == (1, first_line)
+}
+
+test "some passages hold no real answer" {
+  expect measure(`a{{answer 1}}{{end}}b`) == (0, none)
+  expect measure(`a{{answer 1}}. {{note write this}}{{end}}`) == (0, none)
+  expect measure("\{\{answer 1}}\n# Team\n- ...\n\{\{end}}") == (3, none)
+  expect measure(`{{answer 1}}{{answer 2 see 3}}See 3.{{end}}{{end}}`) == (2, none)
+}
+
+test "an answer is real even if its words don't count" {
+  expect measure(`{{answer 1}}250{{end}}`, Rules { numbers: :skip }) == (0, first_line)
+  expect measure(`{{answer 1}}| Ann |{{end}}`, Rules { tables: :skip }) == (0, first_line)
+}

@@ -1,0 +1,152 @@
+// Matches the draft's passages to the client's questions, and works out where each one stands.
+import graph
+import ./coverage { Answer, Content, Entry }
+import ./draft { Draft, Passage }
+import ./proposal { Location, Proposal }
+import ./questions { Question, Questions }
+import ./request { Request }
+import ./spans { Span }
+
+pub table Status | label: Str {
+  covered        | "covered"
+  partial        | "partly answered"  // It leads to some real answer, but isn't covered.
+  missing        | "not answered"
+}
+
+pub data Standing {
+  status: Status,
+  words: Size,
+  locations: List<Location>,  // of its own answers, and those that its pointers lead to
+  targets: List<Size>,        // the questions that it points to
+}
+
+// What is wrong with a mark. Its target is the question that it points to.
+pub type Fault =
+  | unknown_question
+  | no_answer
+  | unknown_target
+  | target_in_circle
+  | target_missing
+  | target_partial
+
+pub data FaultyMark { passage: Passage, fault: Fault }
+
+// `standings` has one for each question, in the same order.
+pub data Review { standings: List<Standing>, faulty_marks: List<FaultyMark>, total_words: Size }
+
+// All that has been marked for one question.
+type Marked {
+  answers: List<Answer> = [],
+  spans: List<Span> = [],
+  locations: List<Location> = [],
+  targets: List<Size> = [],
+}
+
+fn content_of(passage: Passage, asked: Questions, text: Proposal) -> Content {
+  if passage.target is some(number) {
+    if asked.find(number) is some(target) { :pointer(target) } else { :no_answer }
+  } else {
+    if text.locate(passage) is none { :no_answer } else { :real_answer }
+  }
+}
+
+fn group_by_question(passages: [Passage], asked: Questions, text: Proposal) -> List<Marked> {
+  var marked = List.filled(asked.all.size, Marked {})
+  for passage in passages {
+    at = asked.find(passage.number) else continue  // `find_fault` reports it.
+    content = content_of(passage, asked, text)
+    edit own = marked[at]
+    own.answers.push(Answer { is_full: passage.is_full, content })
+    own.spans.push(text.span_of(passage))
+    if text.locate(passage) is some(location) { own.locations.push(location) }
+    if content is :pointer(target) { own.targets.push_unique(target) }
+  }
+
+  marked
+}
+
+// Where a reader goes from each question: to its parts, and perhaps along its pointers.
+fn links_between(asked: [Question], marked: [Marked], follows_pointers: Bool) -> graph.Graph {
+  graph.Graph.filled_by(asked.size, (edges, at) => {
+    edges.add_all(asked[at].parts)
+    if follows_pointers { edges.add_all(marked[at].targets) }
+  })
+}
+
+fn reached_from(starts: [Size], links: graph.Graph) -> List<Size> {
+  graph.reachable(starts, at => links.successors(at).map(next => Size(next))).keys()
+}
+
+fn find_statuses(asked: [Question], marked: [Marked], links: graph.Graph) -> List<Status> {
+  covered = coverage.find_covered(List.filled_by(asked.size, at => Entry {
+    required_parts: asked[at].parts.filter(part => not asked[part].is_optional),
+    answers: marked[at].answers,
+  }))
+
+  leads_to_answer = links.ancestors(marked.map(own => not own.locations.is_empty()))
+  List.filled_by(asked.size, at => {
+    if covered.has(at) { Status.covered } else if leads_to_answer[at] { :partial } else { :missing }
+  })
+}
+
+// Two questions have the same label in `circles` if each leads to the other.
+fn find_fault(
+  passage: Passage,
+  asked: Questions,
+  text: Proposal,
+  statuses: [Status],
+  circles: [u32],
+) -> Fault? {
+  at = asked.find(passage.number) else return :unknown_question
+  match content_of(passage, asked, text) {
+    :real_answer => none
+    :no_answer => if passage.target is none { :no_answer } else { :unknown_target }
+    :pointer(target) =>
+      pointer_fault(statuses[target], passage.is_full, circles[at] == circles[target])
+  }
+}
+
+table pointer_fault(target: Status, is_full: Bool, is_in_circle: Bool) -> Fault? {
+  :covered | _     | _    => none
+  :partial | false | _    => none
+  _        | _     | true => :target_in_circle
+  :partial | _     | _    => :target_partial
+  :missing | _     | _    => :target_missing
+}
+
+pub fn assess(client: Request, marked_draft: Draft) -> Review {
+  claim result.standings.size == client.questions.all.size
+  claim every at, question in client.questions.all {
+    if result.standings[at].status == :covered {
+      every part in question.parts {
+        client.questions.all[part].is_optional or result.standings[part].status == :covered
+      }
+    }
+  }
+
+  asked = client.questions
+  text = Proposal(marked_draft, client.rules)
+  marked = group_by_question(marked_draft.passages, asked, text)
+  links = links_between(asked.all, marked, true)
+  counted_links = links_between(asked.all, marked, client.rules.pointers == :count)
+  statuses = find_statuses(asked.all, marked, links)
+
+  standings = List.filled_by(asked.all.size, at => {
+    own = marked[at]
+    counted = reached_from([at], counted_links).flat_map(other => marked[other].spans)
+    pointed_to = reached_from(own.targets, links).flat_map(other => marked[other].locations)
+    Standing {
+      status: statuses[at],
+      words: spans.count_once(counted, text.word_count()),
+      locations: own.locations + pointed_to,
+      targets: own.targets,
+    }
+  })
+
+  circles = links.strongly_connected_components().labels
+  faulty_marks = marked_draft.passages.filter_map(passage => {
+    FaultyMark { passage, fault: try find_fault(passage, asked, text, statuses, circles) }
+  })
+
+  Review { standings, faulty_marks, total_words: text.word_count() }
+}

@@ -1,0 +1,105 @@
+// Lists what has to be mended before the proposal goes out.
+import ./questions { Question }
+import ./request { Request }
+import ./review { FaultyMark, Review, Standing }
+
+pub type Gap =
+  | uncovered(question: Size)
+  | too_long(question: Size, limit: Size)
+  | proposal_too_long(limit: Size)
+  | faulty(FaultyMark)
+
+// An optional question may be left out with all its parts, but not left half done.
+fn needs_answer(question: Question, standing: Standing, unfinished: [Bool]) -> Bool {
+  match standing.status {
+    :covered => false
+    :partial => true
+    :missing => not question.is_optional and (question.parent is not some(at) or unfinished[at])
+  }
+}
+
+pub fn find_gaps(client: Request, found: Review) -> List<Gap> {
+  require found.standings.size == client.questions.all.size
+
+  // If there are no gaps, nothing that the client requires is skipped, and nothing is too long.
+  claim if result.is_empty() {
+    every at, question in client.questions.all {
+      (question.is_optional
+          or question.parent is not none
+          or found.standings[at].status == :covered)
+        and (question.limit is not some(limit) or found.standings[at].words <= limit)
+    }
+  }
+
+  claim if result.is_empty() and client.rules.total_limit is some(limit) {
+    found.total_words <= limit
+  }
+
+  var gaps = List<Gap>(), unfinished = List<Bool>()
+  for at, question in client.questions.all {
+    standing = found.standings[at]
+    is_unfinished = needs_answer(question, standing, unfinished)
+    unfinished.push(is_unfinished)
+    if is_unfinished { gaps.push(:uncovered(at)) }
+    if question.limit is some(limit) and standing.words > limit { gaps.push(:too_long(at, limit)) }
+  }
+
+  if client.rules.total_limit is some(limit) and found.total_words > limit {
+    gaps.push(:proposal_too_long(limit))
+  }
+
+  for mark in found.faulty_marks { gaps.push(:faulty(mark)) }
+  gaps
+}
+
+fn describe_uncovered(at: Size, asked: [Question], standings: [Standing]) -> Text {
+  question = asked[at]
+  lacking = question.parts
+    .filter(part => not asked[part].is_optional and standings[part].status != :covered)
+    .map(part => asked[part].number)
+  reason = if lacking.is_empty() { "" } else { " (it needs {lacking.join(", ")})" }
+  wording = if question.wording.is_empty() { "." } else { ": {question.wording}" }
+  "Question {question.number} is {standings[at].status.label}{reason}{wording}"
+}
+
+fn describe_excess(words: Size, limit: Size) -> Text {
+  "has {words.with_noun("word", "words")}, which is {words - limit} over its limit of {limit}."
+}
+
+fn describe_fault(mark: FaultyMark) -> Text {
+  number = mark.passage.number
+  subject = if mark.passage.target is some(target) {
+    "the pointer from {number} to {target}"
+  } else {
+    "the passage for {number}"
+  }
+
+  problem = match mark.fault {
+    :unknown_question => "covers nothing, since the client has no question {number}"
+    :no_answer => "covers nothing, since it holds no answer"
+    :unknown_target => "leads to a question that the client didn't ask"
+    :target_in_circle => "leads to a question that isn't covered, and back to {number}"
+    :target_missing => "leads to no answer"
+    :target_partial => "leads to only part of an answer"
+  }
+
+  "Draft line {mark.passage.line}: {subject} {problem}."
+}
+
+fn describe(gap: Gap, asked: [Question], found: Review) -> Text {
+  match gap {
+    :uncovered(at) => describe_uncovered(at, asked, found.standings)
+    :too_long(at, limit) =>
+      "Question {asked[at].number} {describe_excess(found.standings[at].words, limit)}"
+    :proposal_too_long(limit) => "The proposal {describe_excess(found.total_words, limit)}"
+    :faulty(mark) => describe_fault(mark)
+  }
+}
+
+pub fn report(gaps: [Gap], asked: [Question], found: Review) -> Text {
+  covered = found.standings.count(standing => standing.status == :covered)
+  var text = if gaps.is_empty() { "No gaps" } else { gaps.size.with_noun("gap", "gaps") }
+  text.add(". Questions covered: {covered} of {asked.size}. Words: {found.total_words}.\n")
+  for gap in gaps { text.add("- {describe(gap, asked, found)}\n") }
+  text
+}

@@ -1,0 +1,61 @@
+import ./draft
+
+fn reported(asked: Str, source: Str) -> Text {
+  client = request.parse(asked)
+  found = review.assess(client, draft.parse(source))
+  report(find_gaps(client, found), client.questions.all, found)
+}
+
+test "an answer may reach its limit, but not pass it" {
+  asked = "total limit: 3\n" + `1 Who? {{limit 2}}`
+  expect reported(asked, `a {{answer 1}}b c{{end}}`)
+    == "No gaps. Questions covered: 1 of 1. Words: 3.\n"
+  expect reported(asked, `a {{answer 1}}b c d{{end}}`) == """
+    2 gaps. Questions covered: 1 of 1. Words: 4.
+    - Question 1 has 3 words, which is 1 over its limit of 2.
+    - The proposal has 4 words, which is 1 over its limit of 3.
+
+    """
+}
+
+test "a question names the parts that it lacks" {
+  expect reported("1 How?\n1.1 Plan\n1.2 Cost\n1.3 Risk\n2", `{{answer 1, 1.1}}a{{end}}`) == """
+    4 gaps. Questions covered: 1 of 5. Words: 1.
+    - Question 1 is partly answered (it needs 1.2, 1.3): How?
+    - Question 1.2 is not answered: Cost
+    - Question 1.3 is not answered: Risk
+    - Question 2 is not answered.
+
+    """
+}
+
+test "an optional question may be left out, but not left half done" {
+  asked = `1 {{optional}}` + "\n1.1\n1.2"
+  expect reported(asked, "") == "No gaps. Questions covered: 0 of 3. Words: 0.\n"
+  expect reported(asked, `{{answer 1.1}}a{{end}}`) == """
+    2 gaps. Questions covered: 1 of 3. Words: 1.
+    - Question 1 is partly answered (it needs 1.2).
+    - Question 1.2 is not answered.
+
+    """
+}
+
+test "a faulty mark is a gap even if its question is covered" {
+  source = [
+    `{{answer 1}}a{{end}} {{partial 2}}b{{end}} {{answer 9}}c{{end}}`,
+    `{{answer 1}}{{end}} {{answer 1 see 9}}{{end}}`,
+    `{{answer 1 see 2}}{{end}} {{answer 1 see 3}}{{end}} {{answer 3 see 3}}{{end}}`,
+  ]
+  expect reported("1\n2\n3", source.join("\n")) == """
+    8 gaps. Questions covered: 1 of 3. Words: 3.
+    - Question 2 is partly answered.
+    - Question 3 is not answered.
+    - Draft line 1: the passage for 9 covers nothing, since the client has no question 9.
+    - Draft line 2: the passage for 1 covers nothing, since it holds no answer.
+    - Draft line 2: the pointer from 1 to 9 leads to a question that the client didn't ask.
+    - Draft line 3: the pointer from 1 to 2 leads to only part of an answer.
+    - Draft line 3: the pointer from 1 to 3 leads to no answer.
+    - Draft line 3: the pointer from 3 to 3 leads to a question that isn't covered, and back to 3.
+
+    """
+}

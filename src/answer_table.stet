@@ -1,0 +1,62 @@
+// The cross-reference table, in Markdown, which tells the client where each answer is.
+import ./proposal { Location }
+import ./questions { Question }
+import ./review { Standing }
+
+// Joins the locations in a section that overlap or follow on, and puts them in reading order.
+fn merged(locations: [Location]) -> List<Location> {
+  var joined = List<Location>()
+  for next in locations.sorted_by(location => location.first_line) {
+    if edit joined.last() is some(last)
+        and last.section == next.section
+        and next.first_line <= last.last_line + 1 {
+      last.last_line = max(last.last_line, next.last_line)
+    } else {
+      joined.push(next)
+    }
+  }
+
+  joined
+}
+
+fn describe(location: Location) -> Text {
+  lines = if location.first_line == location.last_line {
+    "line {location.first_line}"
+  } else {
+    "lines {location.first_line}–{location.last_line}"
+  }
+
+  if location.section is some(title) and not title.is_empty() { "{title}, {lines}" } else { lines }
+}
+
+// A heading is Markdown, so its bars may have been escaped already.
+fn row(cells: [Text]) -> Text {
+  escaped = cells.map(cell => cell.replace(`\|`, "|").replace("|", `\|`))
+  "| {escaped.join(" | ")} |\n"
+}
+
+fn cells_for(at: Size, asked: [Question], standings: [Standing]) -> List<Text> {
+  question = asked[at]
+  standing = standings[at]
+
+  // The client is never sent to a question that has no answer.
+  related = Set.of(question.parts + standing.targets)
+    .keys()
+    .filter(other => other != at and standings[other].status != :missing)
+  [
+    question.number,
+    if question.is_optional { "{question.wording} (optional)" } else { question.wording },
+    standing.status.label,
+    merged(standing.locations).map(location => describe(location)).join("; "),
+    related.map(other => asked[other].number).join(", "),
+    "{standing.words}",
+    if question.limit is some(limit) { "{limit}" } else { "" },
+  ]
+}
+
+pub fn render(asked: [Question], standings: [Standing]) -> Text {
+  var text = row(["No.", "Question", "Status", "Where", "See", "Words", "Limit"])
+  text.add("|---|---|---|---|---|--:|--:|\n")
+  for at in 0..asked.size { text.add(row(cells_for(at, asked, standings))) }
+  text
+}

@@ -1,0 +1,36 @@
+import ./draft
+import ./request
+
+// Leaves out the table's head.
+fn rows(asked: Str, source: [Str]) -> List<Text> {
+  client = request.parse(asked)
+  found = review.assess(client, draft.parse(source.join("\n")))
+  render(client.questions.all, found.standings).lines()[2..].map(line => "{line}")
+}
+
+test "each question has a row, and a pointer's row says where it ends up" {
+  asked = `1 How? {{limit 9}}` + "\n1.1 Plan\n" + `1.2 Tools {{optional}}` + "\n2 Why?\n3 When?"
+  source = [
+    "# Plan",
+    `{{answer 1.1}}a{{end}}`,
+    `{{answer 2 see 1}}b{{end}} {{answer 3 see 1.2}}{{end}}`,
+  ]
+  expect rows(asked, source) == [
+    "| 1 | How? | covered |  | 1.1 | 1 | 9 |",
+    "| 1.1 | Plan | covered | Plan, line 2 |  | 1 |  |",
+    "| 1.2 | Tools (optional) | not answered |  |  | 0 |  |",
+    "| 2 | Why? | covered | Plan, line 2 | 1 | 2 |  |",
+    "| 3 | When? | not answered |  |  | 0 |  |",
+  ]
+}
+
+test "passages that touch are listed as one" {
+  part = `{{partial 1}}a{{end}}`
+  expect rows("1 Who?", [part, part + " " + part, "b", part, "# Team", part])
+    == ["| 1 | Who? | partly answered | lines 1–2; line 4; Team, line 6 |  | 5 |  |"]
+}
+
+test "a bar doesn't break the table" {
+  expect rows("1 A|B", [`# C\|D`, `{{answer 1}}a{{end}}`])
+    == [`| 1 | A\|B | covered | C\|D, line 2 |  | 1 |  |`]
+}

@@ -1,9 +1,10 @@
-// coverage QUESTIONS DRAFT
+// coverage QUESTIONS DRAFT [--out FOLDER]
 //
 // Only this module reads or writes files.
 import cli
 import io
 import system
+import ./answer_table
 import ./draft
 import ./gaps
 import ./mistake { Mistake }
@@ -15,9 +16,12 @@ import ./review
 data Options {
   questions: cli.File,  // the client's questions, and their rules for counting words
   draft: cli.File,      // the proposal, with its marks and notes
+  out: cli.File?,       // write proposal.md, answers.md and gaps.txt in this folder
 }
 
-Options is cli.Cli { questions as "QUESTIONS", draft as "DRAFT" }
+Options is cli.Cli {
+  questions as "QUESTIONS", draft as "DRAFT", out as "-o --out FOLDER"
+}
 
 // Each holds the message for the user.
 type Failure = bad_input(Text) | write_failed(Text)
@@ -35,6 +39,36 @@ fn mistake_in(file: cli.File, found: Mistake) -> Failure {
   :bad_input("{file.text()}:{found.line}: {found.message}")
 }
 
+fn refuse_if_input(output: Path, options: Options) {
+  for input in [options.questions, options.draft] {
+    if io.is_same_file(output, input.path()) {
+      fail Failure.bad_input("{input.text()} would be overwritten, so choose another --out")
+    }
+  }
+}
+
+data Outputs { proposal: Str, answers: Str, gaps: Str }
+
+fn save_outputs(folder: Path, outputs: Outputs, options: Options) {
+  claim before io.save(saved, _) { refuse_if_input(output: saved) returned _ }
+  claim before io.remove(removed, _) { refuse_if_input(output: removed) returned _ }
+
+  proposal_file: Path = "{folder}/proposal.md"
+  answers_file: Path = "{folder}/answers.md"
+  gaps_file: Path = "{folder}/gaps.txt"
+  io.make_folders(folder)
+  _lock = io.lock("{folder}/")
+  refuse_if_input(proposal_file, options)
+  refuse_if_input(answers_file, options)
+  refuse_if_input(gaps_file, options)
+
+  // If this is cut short, an old "No gaps" must not be left beside a new proposal.
+  io.remove(gaps_file)
+  io.save(proposal_file, outputs.proposal)
+  io.save(answers_file, outputs.answers)
+  io.save(gaps_file, outputs.gaps)
+}
+
 // Returns whether the proposal is free of gaps.
 fn run(options: Options) -> Bool {
   questions_source = read_source(options.questions)
@@ -45,6 +79,14 @@ fn run(options: Options) -> Bool {
   found = review.assess(client, marked)
   all_gaps = gaps.find_gaps(client, found)
   report = gaps.report(all_gaps, client.questions.all, found)
+  if options.out is some(folder) {
+    answers = answer_table.render(client.questions.all, found.standings)
+    outputs = Outputs { proposal: marked.clean, answers, gaps: report }
+    save_outputs(folder.path(), outputs, options) catch io.Error(e) {
+      fail Failure.write_failed(e.unquoted())
+    }
+  }
+
   io.with_stdout(add => add(report)) catch e { fail Failure.write_failed(e.unquoted()) }
   all_gaps.is_empty()
 }

@@ -1,9 +1,12 @@
 // These tests run the real main on a simulated machine.
 import tasks
-import server/scenarios { CommandResult, run_command, write_file }
+import server/scenarios { CommandResult, check_concurrent, read_file, run_command, write_file }
 
 const example_questions: [u8] = embed "../example/questions.txt"
 const example_draft: [u8] = embed "../example/draft.md"
+const example_proposal: [u8] = embed "../example/expected/proposal.md"
+const example_answers: [u8] = embed "../example/expected/answers.md"
+const example_gaps: [u8] = embed "../example/expected/gaps.txt"
 const no_gaps = "No gaps. Questions covered: 1 of 1. Words: 2.\n"
 
 fn with_tool(scene: fn()) {
@@ -49,6 +52,66 @@ test "input that can't be read is refused with its file and line" with scenarios
     }
 
     expect run_command("asked").exit_code == 2
+  })
+}
+
+test "the example gives a clean proposal, an answer table and a list of gaps" with scenarios {
+  with_tool(() => {
+    write_file("asked", example_questions)
+    write_file("draft", example_draft)
+    result = run_command("asked draft --out bid/final")
+    expect result.exit_code == 1 and result.stdout.bytes == example_gaps
+    expect read_file("bid/final/proposal.md")?.bytes == example_proposal
+    expect read_file("bid/final/answers.md")?.bytes == example_answers
+    expect read_file("bid/final/gaps.txt")?.bytes == example_gaps
+  })
+}
+
+test "nothing is written while a note is mistyped" with scenarios {
+  with_tool(() => {
+    write_file("draft", `{note secret}`)
+    expect run_command("asked draft --out bid")
+      == refusal("draft:1: a mark or a note needs two braces on each side")
+    expect read_file("bid/proposal.md") is none
+  })
+}
+
+test "an input is never overwritten" with scenarios {
+  name = each("proposal.md", "answers.md", "gaps.txt")
+  arguments = each("{name} draft", "asked {name}")
+  with_tool(() => {
+    write_file(name, "1. Who?\n")
+    expect run_command("{arguments} --out .")
+      == refusal("{name} would be overwritten, so choose another --out")
+    expect read_file(name) == "1. Who?\n"
+  })
+}
+
+test "it exits with 3 if it can't write" with scenarios {
+  with_tool(() => {
+    result = run_command("asked draft --out draft")
+    expect result.exit_code == 3 and result.stdout == ""
+  })
+}
+
+test "two runs on one folder act as if one ran after the other" with scenarios {
+  with_tool(() => {
+    write_file("other", `{{answer 1}}Another longer draft.{{end}}`)
+    check_concurrent("asked draft --out bid", "asked other --out bid")
+  })
+}
+
+test "whatever fails, gaps.txt is only ever beside the files that it describes" with scenarios {
+  with_tool(() => {
+    expect run_command("asked draft --out bid").exit_code == 0
+    write_file("draft", "Unmarked.")
+    simulate(() => { _ = run_command("asked draft --out bid") })
+
+    if read_file("bid/gaps.txt") is some(report) {
+      is_old = report == no_gaps
+      expect read_file("bid/proposal.md") == if is_old { "We are." } else { "Unmarked." }
+      expect read_file("bid/answers.md")?.contains("| covered |") == is_old
+    }
   })
 }
 

@@ -27,6 +27,17 @@ printf '{{answer 2 see 1}}As above.{{end}}\n' >> draft
 expect_exit 0 "$PROGRAM" asked draft
 expect_text out 'No gaps'
 
+expect_exit 0 "$PROGRAM" asked draft --out bid/final
+printf 'We are.\nAs above.\n' | diff - bid/final/proposal.md
+expect_text bid/final/answers.md '| 2 | How? | covered | line 1 | 1 | 4 |  |'
+diff out bid/final/gaps.txt
+
+# The draft is safe even if an output's name is a link to it.
+cp draft original
+ln -s draft proposal.md
+expect_exit 2 "$PROGRAM" asked draft --out .
+diff original draft
+
 expect_exit 2 "$PROGRAM" asked missing
 expect_text err 'no such file or folder'
 

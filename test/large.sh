@@ -1,0 +1,38 @@
+#!/bin/sh
+# Runs $PROGRAM on inputs far larger than any real proposal, and checks its exact totals.
+set -eu
+
+expect_line() {
+  grep -qxF -- "$2" "$1" || { echo "expected '$2' in $1, but got: $(head -n 5 "$1")"; exit 1; }
+}
+
+# A million words, under 100 questions of 100 parts. Each part overlaps its question's own passage.
+awk 'BEGIN {
+  for (q = 1; q <= 100; q++) {
+    print q " Why? {{limit 10000}}" > "asked"
+    print "{{answer " q "}}" > "draft"
+    for (p = 1; p <= 100; p++) {
+      print q "." p " How? {{limit 100}}" > "asked"
+      print "{{answer " q "." p "}}" > "draft"
+      for (l = 0; l < 10; l++) print "a b c d e {{note secret}} f g h i j" > "draft"
+      print "{{end}}" > "draft"
+    }
+    print "{{end}}" > "draft"
+  }
+}'
+"$PROGRAM" asked draft --out wide > /dev/null
+expect_line wide/gaps.txt 'No gaps. Questions covered: 10100 of 10100. Words: 1000000.'
+expect_line wide/answers.md '| 100.100 | How? | covered | lines 99991–100000 |  | 100 | 100 |'
+[ "$(wc -w < wide/proposal.md)" -eq 1000000 ]
+
+# A chain of 2,000 pointers, in the order that takes the most passes to follow.
+awk 'BEGIN {
+  print "1 Why?" > "asked"
+  print "{{answer 1}}Because.{{end}}" > "draft"
+  for (q = 2; q <= 2000; q++) {
+    print q " Why?" > "asked"
+    print "{{answer " q " see " q - 1 "}}Ditto.{{end}}" > "draft"
+  }
+}'
+"$PROGRAM" asked draft --out chain > /dev/null
+expect_line chain/answers.md '| 2000 | Why? | covered | line 1 | 1999 | 2000 |  |'

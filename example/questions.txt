@@ -1,4 +1,4 @@
-# Harbour Authority: ferry timetable review
+// Harbour Authority: ferry timetable review
 hyphens: split
 headings: skip
 total limit: 200

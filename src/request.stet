@@ -19,12 +19,25 @@ fn find_rule(label: Str, line: Int) -> RuleName {
   fail Mistake { line, message: "there's no such rule. The rules are: {known}" }
 }
 
+// Text that's pasted from a word processor or a PDF has other line breaks than LF. If one were
+// missed, the question after it would pass for the wording of the one before.
+fn is_line_break(c: Char) -> Bool { c is '\u{a}'..='\u{d}' | '\u{85}' | '\u{2028}' | '\u{2029}' }
+
+// The numbers are those that an editor shows, which go by LF.
+fn numbered_lines(source: Str) -> List<(Int, Str)> {
+  var numbered = List<(Int, Str)>()
+  for index, line in source.lines() {
+    for text in unicode.split_where(line, is_line_break) { numbered.push((index + 1, text)) }
+  }
+
+  numbered
+}
+
 pub fn parse(source: Str) -> Request {
   var rules = Rules {}, stated = List<RuleName>(), outline = Outline.new()
-  for index, text in source.lines() {
-    line = index + 1
+  for (line, text) in numbered_lines(source) {
     trimmed = unicode.trim(text)
-    if trimmed.is_empty() or trimmed.starts_with("#") { continue }
+    if trimmed.is_empty() or trimmed.starts_with("//") { continue }
 
     if split_rule(trimmed) is some((label, value)) {
       name = find_rule(label, line)

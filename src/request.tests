@@ -1,6 +1,6 @@
 test "rules, comments and questions" {
   request = parse("""
-    # Harbour Authority, section 4
+    // Harbour Authority, section 4
     Hyphens: Split
     tables: skip
     total limit: 900 words
@@ -27,5 +27,11 @@ test "a rule that can't be read is refused" {
 }
 
 test "a request needs a question" {
-  expect parse("# nothing\n") fails Mistake { line: 1, message: "there are no questions" }
+  expect parse("// nothing\n") fails Mistake { line: 1, message: "there are no questions" }
+}
+
+test "no question is lost to an odd line break, or taken for a comment" {
+  line_break = each("\r", "\u{b}", "\n\u{c}", "\u{2028}")
+  expect parse("1 Who?{line_break}2 How?").questions.all.map(q => q.number) == ["1", "2"]
+  expect parse("1 Who?\n{each("#2", "## 2.")} How?") fails Mistake { line: 2, .. }
 }

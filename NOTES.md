@@ -20,3 +20,25 @@
 5. I'm never told there are no gaps while a required question is skipped or an answer is too long.
 6. The clean copy has every word that I wrote for the client, in order.
 7. My draft and the client's questions are never overwritten.
+
+## Other rules that a user would notice
+- Numbers match whatever their case and punctuation: 2(B), 2.b and 2b are one question, as are 3.0
+  and 3. Q1 and 1 are different.
+- A part belongs to the nearest listed number that it extends, which has to come before it. With
+  none, as for 1.1 without 1, it's a top-level question.
+- A question that's indented below another has to be a part of it.
+- An optional part doesn't cover its question, even if the question has no other parts.
+- A part can't be covered by pointing to its own question, which needs that part. Mark the passage
+  for both, as in `{{answer 2, 2a}}`.
+- A mark for an unknown question, a passage with no answer, and a pointer to less than it promises
+  are gaps, even if the question is covered some other way.
+- An unknown or unclosed mark, a stray `}}`, an empty note and a mark in single braces stop the run.
+- Words are counted in the clean copy. A passage holds a word if it has any part of it.
+- Spaces, `|`, `<br>`, `&nbsp;`, an em dash and `--` part words, and an en dash is like a hyphen. A
+  link's address, Markdown's `#` and `>` and its ruled lines never count. A list's "1." is a number.
+- A pointer's own text counts toward its question, whatever the `pointers` rule says.
+- A table or a number is a real answer even where the client doesn't count its words.
+- A line that holds only marks and notes is left out of the clean copy, and spare spaces around a
+  mark are closed up.
+- The outputs are written even if there are gaps, and replace those of an earlier run. If a run is
+  cut short while it writes, gaps.txt is missing.

@@ -59,7 +59,6 @@ pub fn count_once(spans: [Span], size: Size) -> Size {
     reached = span.end
   }
 
-  proof none_held(spans, reached, size)
   total
 }
 

@@ -62,9 +62,9 @@ to judge. To print two braces, write `\{\{` or `\}\}`.
 
 ## How sure it is
 Proved, for every input:
-- A question is never shown as covered unless each of its required parts is.
+- Given how the questions nest, none is judged covered unless each of its required parts is.
 - Given what each passage holds, a question is covered exactly when the rule above says so, and
-  pointers that go in a circle or lead to no real answer cover nothing.
+  a chain or circle of pointers that reaches no real answer covers nothing.
 - Given the passages that count for a question, its total has each of their words exactly once.
 - If no gaps are listed, every required top-level question is covered, and no count is over its
   limit.

@@ -33,6 +33,8 @@
 - A mark for an unknown question, a passage with no answer, and a pointer to less than it promises
   are gaps, even if the question is covered some other way.
 - An unknown or unclosed mark, a stray `}}`, an empty note and a mark in single braces stop the run.
+- So does `<!` with one hyphen or a dash, and a stray `-->` anywhere after a comment or something
+  like one (`<!`, `!-`, `<--`, `<1--`), since it may be where a note was meant to end.
 - Words are counted in the clean copy. A passage holds a word if it has any part of it.
 - Spaces, `|`, `<br>`, `&nbsp;`, an em dash and `--` part words, and an en dash is like a hyphen. A
   link's address, Markdown's `#` and `>` and its ruled lines never count. A list's "1." is a number.

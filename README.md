@@ -58,7 +58,7 @@ It's Markdown or plain text, in UTF-8, with these marks anywhere in it:
 A question that has required parts is covered when they all are. Any other is covered by a full
 answer, or by a full pointer to a covered question. A passage that holds only headings, symbols or
 notes is no answer, and nor is a pointer's own text. Whether the words are a good answer is for you
-to judge. To print two braces, write `\{\{` or `\}\}`.
+to judge. To print two braces, write `\{\{` or `\}\}`, and for an arrow after a comment, `--\>`.
 
 ## How sure it is
 Proved, for every input:

@@ -1,6 +1,7 @@
 // Splits a draft into the text for the client, the partners' marks and their internal notes.
 // Whatever looks like a mistyped note is refused, so that it can't pass for text.
 import scan
+import unicode
 import ./mistake { Mistake }
 import ./numbering { levels_of }
 
@@ -19,7 +20,7 @@ type Keyword = answer | partial | end | note
 const letters = ascii_set_where(c => c.is_letter())
 const blanks = ascii_set(" \t\r\n")
 const between_numbers = ascii_set(", \t\r\n")
-const may_begin_mark = ascii_set("\{}<")
+const brackets = ascii_set("\{}<>")
 
 fn read_keyword(edit scanner: scan.Scanner) -> Keyword? {
   scanner.skip_while(blanks)
@@ -104,22 +105,60 @@ fn read_mark(edit scanner: scan.Scanner, line: Int) -> Piece {
 
 // Whether this text, which follows a single brace, reads like the inside of a mark.
 fn begins_with_keyword(text: Str) -> Bool {
-  var scanner = scan.new(text)
+  (_, from_word) = unicode.split_prefix_where(text, c => c.is_space() or c == '[')
+  var scanner = scan.new(from_word)
   read_keyword(edit scanner) is not none
 }
 
+// A word processor turns the hyphens of "<!--" into a dash, and "-->" into an arrow.
+fn is_comment_with_one_dash(text: Str) -> Bool {
+  ["<!-", "<!–", "<!—"].any(opening => text.starts_with(opening))
+}
+
+// Whether these bytes begin with "<!--", or with what one wrong key leaves of it.
+fn may_open_comment(bytes: [u8]) -> Bool {
+  match bytes {
+    ['<', '-', '-', '>', ..] => false
+    ['<', '!', ..] | ['!', '-', ..] | ['<', '-', '-', ..] => true
+    ['<', ..] => bytes.decode_char(1) is some((_, size)) and bytes[1 + size..].starts_with("--")
+    else => false
+  }
+}
+
+// Up to here a "-->" is only an arrow. Beyond it, one may be where a comment was meant to end.
+fn find_first_comment(draft: [u8]) -> Size {
+  for at in 0..draft.size {
+    if may_open_comment(draft[at..]) { return at }
+  }
+
+  draft.size
+}
+
+// Says what's wrong if the bracket that `rest` begins with seems to be part of a mistyped note.
+fn find_typo(before: Str, rest: Str, is_after_comment: Bool) -> Text? {
+  if rest.starts_with("}}") {
+    `this }} has no {{`
+  } else if rest[0] == '{' and not before.ends_with("\\") and begins_with_keyword(rest[1..]) {
+    "a mark or a note needs two braces on each side"
+  } else if is_comment_with_one_dash(rest) {
+    "a comment begins with <!-- and its two hyphens"
+  } else if rest[0] == '>' and before.ends_with("--") and is_after_comment {
+    `this --> has no <!-- of its own. For an arrow, write --\> or →`
+  } else {
+    none
+  }
+}
+
 // Reads text as far as the next note or mark.
-fn read_text(edit scanner: scan.Scanner, lines: scan.LineIndex) -> Str {
+fn read_text(edit scanner: scan.Scanner, lines: scan.LineIndex, first_comment: Size) -> Str {
   start = scanner.offset()
   loop {
-    before = scanner.eat_until_one_of(may_begin_mark)
+    before = scanner.eat_until_one_of(brackets)
     rest = scanner.rest
     if rest.is_empty() or rest.starts_with("\{\{") or rest.starts_with("<!--") { break }
 
-    line = lines.line_at(scanner.offset())
-    if rest.starts_with("}}") { fail Mistake { line, message: `this }} has no {{` } }
-    if rest[0] == '{' and not before.ends_with("\\") and begins_with_keyword(rest[1..]) {
-      fail Mistake { line, message: "a mark or a note needs two braces on each side" }
+    if find_typo(before, rest, scanner.offset() > first_comment) is some(message) {
+      fail Mistake { line: lines.line_at(scanner.offset()), message }
     }
 
     _ = scanner.next()
@@ -130,6 +169,7 @@ fn read_text(edit scanner: scan.Scanner, lines: scan.LineIndex) -> Str {
 
 pub fn split(draft: Str) -> List<Piece> {
   lines = scan.LineIndex.new(draft)
+  first_comment = find_first_comment(draft)
   var scanner = scan.new(draft), pieces = List<Piece>()
   while not scanner.is_at_end() {
     line = lines.line_at(scanner.offset())
@@ -139,7 +179,7 @@ pub fn split(draft: Str) -> List<Piece> {
       skip_comment(edit scanner, line)
       pieces.push(:note)
     } else {
-      pieces.push(:text(read_text(edit scanner, lines)))
+      pieces.push(:text(read_text(edit scanner, lines, first_comment)))
     }
   }
 

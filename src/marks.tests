@@ -26,8 +26,12 @@ test "whatever is inside a note goes with it" {
 }
 
 test "ordinary braces and arrows are text" {
-  text = each(`{a} < b --> c`, `\{\{note\}\}`, `{notebook}`, "é\{é")
+  text = each(`{a} < b --> c`, `\{\{note\}\}`, `{notebook}`, "é\{é", "a <--> b <-- c")
   expect split(text) == [:text(text)]
+}
+
+test "an arrow is text before a comment, or if it's escaped" {
+  expect split(`a --> b<!-- c -->d --\> e`) == [:text("a --> b"), :note, :text(`d --\> e`)]
 }
 
 test "a mistyped note is refused" {
@@ -44,6 +48,15 @@ test "a mistyped note is refused" {
     `{{note :-{ secret}}`,
     `<!-- secret`,
     `<!-- a <!-- b --> secret -->`,
+    `<!-- 48 --> 41 is secret -->`,
+    `!-- secret -->`,
+    `<-- secret -->`,
+    `<1-- secret -->`,
+    `<¡-- secret -->`,
+    `<!- secret ->`,
+    `<!— secret →`,
+    `{[note secret]}`,
+    "\{\u{a0}note secret}",
   )
   expect split("first\n{note}\nlast") fails Mistake { line: 2, .. }
 }
@@ -59,4 +72,55 @@ test "a mistyped mark is refused" {
     `{{answer 1 see 2, 3}}`,
   )
   expect split("first\n{mark}\nlast") fails Mistake { line: 2, .. }
+}
+
+// Each note says "secret" twice, so that one typo can't hide the word from the test.
+table Note | source: Str {
+  plain    | `{{note secret secret}}`
+  nested   | `{{Note: secret {{answer 1}}secret{{end}} secret}}`
+  long     | "\{\{note\nsecret\n\nsecret\n}}"
+  comment  | "<!-- secret secret -->"
+  tight    | "<!--secret\n\nsecret-->"
+}
+
+type Typo = drop | swap | insert(Char) | overtype(Char)
+
+fn mistyped(text: Str, position: Size, typo: Typo) -> Text {
+  at = position % text.size
+  (before, after) = (text[..at], text[at + 1..])
+  match typo {
+    :drop => before + after
+    :swap => "{before}{after.first_bytes(1)}{text[at..at + 1]}{after[min(1, after.size)..]}"
+    :insert(key) => "{before}{key}{text[at..]}"
+    :overtype(key) => "{before}{key}{after}"
+  }
+}
+
+// Returns none if the draft is refused.
+fn text_in(draft: Str) -> Text? {
+  pieces = split(draft) catch _ { return none }
+  pieces.map(piece => if piece is :text(text) { text } else { "" }).join("")
+}
+
+test "no slip of one key shows a note, or hides the text around it" {
+  note = each(Note.all)
+  neighbor = each("", Note.plain.source, Note.comment.source)
+  var typos: List<Typo> = [:drop, :swap]
+  for key in u8(9)..127 { typos.extend([:insert(Char(key)), :overtype(Char(key))]) }
+  for at in 0..note.source.size {
+    for typo in typos {
+      draft = "{neighbor} first {mistyped(note.source, at, typo)} last {neighbor}"
+      text = text_in(draft) else continue
+      expect not text.contains("secret")
+      expect text.starts_with(" first ") and text.ends_with(" last ")
+    }
+  }
+}
+
+test "typos in several notes don't make up for each other" (notes: [(Note, u8, Typo?); 3]) {
+  draft = notes.map(((note, at, slip)) => {
+    if slip is some(typo) { mistyped(note.source, at, typo) } else { "{note.source}" }
+  })
+
+  expect text_in(draft.join(" word ")) is not some(text) or not text.contains("secret")
 }

@@ -19,19 +19,19 @@ pub fn CleanCopy.new() -> CleanCopy { CleanCopy {} }
 pub fn CleanCopy.leave_out(edit self) { @is_after_hole = true }
 
 // Whether `part` begins with punctuation that belongs to the word before it, unlike ".5".
-fn begins_with_stop(part: Str) -> Bool {
-  (first, _) = part.cut_in(spaces)
-  first.size == 1 and ".,;".has(first[0])
+fn begins_with_stop(part: Str, runs_on: Bool) -> Bool {
+  part.get(0) is some('.' | ',' | ';')
+    and if part.size == 1 { not runs_on } else { spaces.has(part[1]) }
 }
 
-fn CleanCopy.add_to_line(edit self, part: Str) {
+fn CleanCopy.add_to_line(edit self, part: Str, runs_on: Bool) {
   from_visible = part.trim_start_chars(spaces)
   visible = from_visible.trim_end_chars(spaces)
   is_spare = @is_after_hole and (not @held.is_empty() or not @line_has_text)
   if not is_spare { @held.add(part[..part.size - from_visible.size]) }
   if visible.is_empty() { return }
 
-  closes_up = @is_after_hole and @line_has_text and begins_with_stop(part)
+  closes_up = @is_after_hole and @line_has_text and begins_with_stop(part, runs_on)
   if not closes_up { @text.add(@held) }
   @text.add(visible)
   @held = from_visible[visible.size..]
@@ -55,10 +55,11 @@ fn CleanCopy.end_line(edit self, ending: Str) {
   @is_after_hole = false
 }
 
-pub fn CleanCopy.add(edit self, text: Str) {
+// `runs_on` says that the next text begins with no space, and so continues the last word of this.
+pub fn CleanCopy.add(edit self, text: Str, runs_on: Bool) {
   for line in text.split_inclusive('\n') {
     part = line.strip_suffix("\r\n") else line.trim_suffix("\n")
-    @add_to_line(part)
+    @add_to_line(part, runs_on and part.size == line.size)
     if part.size < line.size { @end_line(line[part.size..]) }
   }
 }

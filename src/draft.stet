@@ -1,6 +1,6 @@
 // Reads a draft into its clean copy and the passages that are marked in it.
 import ./clean_copy { CleanCopy }
-import ./marks { Opening }
+import ./marks { Opening, Piece }
 import ./mistake { Mistake }
 import ./numbering { levels_of }
 
@@ -53,11 +53,25 @@ fn Marking.end(edit self, number: Str, line: Int, offset: Size) {
   @passages[@unended.remove(latest).passage].end = offset
 }
 
+fn begins_without_space(pieces: [Piece]) -> Bool {
+  for piece in pieces {
+    if piece is :text(text) and text.get(0) is some(first) { return not first.is_space() }
+  }
+
+  false
+}
+
 pub fn parse(source: Str) -> Draft {
   var clean = CleanCopy.new(), marking = Marking {}
-  for piece in marks.split(source) {
+  pieces = marks.split(source)
+  for at, piece in pieces {
     offset = clean.text.size
-    if piece is :text(text) { clean.add(text) } else { clean.leave_out() }
+    if piece is :text(text) {
+      clean.add(text, begins_without_space(pieces[at + 1..]))
+    } else {
+      clean.leave_out()
+    }
+
     match piece {
       :text(_) | :note => {}
       :mark(:open(opening), line) => marking.open(opening, line, offset)

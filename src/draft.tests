@@ -26,6 +26,7 @@ test "a note leaves no hole in its line" {
   expect parse("a{note} b {note}c d{note}e").clean == "a b c de"
   expect parse("{note} a {note} {note}\nb").clean == "a\nb"
   expect parse("10% {note}. Then {note}.5%").clean == "10%. Then .5%"
+  expect parse("Then {note}.{note}5% {note}.{note} So").clean == "Then .5%. So"
   expect parse("  - {note} item").clean == "  - item"
 }
 
@@ -55,4 +56,65 @@ table Fragment | source: Str            | visible: Str {
 test "the clean copy has all the client's text and nothing else" (fragments: List<Fragment>) {
   clean = parse(fragments.map(fragment => fragment.source).join("")).clean
   expect clean.words().list().join("") == fragments.map(fragment => fragment.visible).join("")
+}
+
+// Whatever is drawn for a note is made to fit inside it.
+type Chunk = fragment(Fragment) | text(Text) | note(Text, nested: Fragment) | comment(Text)
+
+fn Chunk.source(self) -> Text {
+  match self {
+    :fragment(fragment) => fragment.source
+    :text(text) => text.split_in(ascii_set("\{}<>")).list().join("")
+    :note(text, nested) => "\{\{note: x{Chunk.text(text).source()}{nested.source}}}"
+    :comment(text) => "<!--{text.replace("--", "- ")} -->"
+  }
+}
+
+fn Chunk.for_client(self) -> Text {
+  match self {
+    :fragment(:note | :long_note | :comment) | :note(_, _) | :comment(_) => ""
+    :fragment(:passage) => "a"
+    else => @source()
+  }
+}
+
+// The words of each line that has some.
+fn words_by_line(text: Str) -> List<List<Str>> {
+  text.split('\n').map(line => line.words().list()).filter(words => not words.is_empty())
+}
+
+// All that may change is that a stop which stood alone is closed up to the word before it.
+fn are_same_words(copied: [Str], written: [Str]) -> Bool {
+  line = " {copied.join(" ")}"
+  var rest = line[..]
+  for word in written {
+    is_closed_up = word is "." | "," | ";" and not rest.starts_with(" ")
+    rest = rest.strip_prefix(if is_closed_up { "{word}" } else { " {word}" }) else return false
+  }
+
+  rest.is_empty()
+}
+
+fn expect_same_words(chunks: [Chunk]) {
+  clean = parse(chunks.map(chunk => chunk.source()).join("")).clean
+  for_client = chunks.map(chunk => chunk.for_client()).join("")
+  (copied, written) = (words_by_line(clean), words_by_line(for_client))
+  expect copied.size == written.size
+  for at, line in copied { expect are_same_words(line, written[at]) }
+}
+
+test "no words or lines are joined or split, whatever the notes hold" (chunks: List<Chunk>) {
+  expect_same_words(chunks)
+}
+
+test "no words or lines are joined or split in any short draft" {
+  kinds: [Fragment; 6] = [:word, :stop, :space, :newline, :note, :passage]
+  for digits in 0..6.pow(6) {
+    expect_same_words(List.filled_by(6, at => Chunk.fragment(kinds[digits / 6.pow(at) % 6])))
+  }
+}
+
+test "paragraphs are parted just where the draft has a blank line" (is_blank: List<Bool>) {
+  between = is_blank.map(blank => if blank { "\n" } else { " {note}\n" }).join("")
+  expect parse("a\n{between}b").clean.contains("\n\n") == is_blank.has(true)
 }

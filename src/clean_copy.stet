@@ -3,6 +3,33 @@
 
 const spaces = ascii_set(" \t")
 
+spec fn is_stop(byte: u8) -> Bool { byte is '.' | ',' | ';' }
+spec fn ends_between_words(text: [u8]) -> Bool { text.size == 0 or text[text.size - 1].is_space() }
+
+// The words of a text, with one space before each, unless it begins with a stop.
+pub spec fn wording(text: [u8]) -> [u8] {
+  last = text.last() else return []
+  before = text[..text.size - 1]
+  if last.is_space() { return wording(before) }
+  wording(before)
+    + if ends_between_words(before) and not is_stop(last) { [' ', last] } else { [last] }
+}
+
+proof fn spaces_add_nothing(text: [u8], more: [u8]) {
+  require every byte in more { byte.is_space() }
+  claim wording(text + more) == wording(text)
+
+  if more.size > 0 { spaces_add_nothing(text, more[..more.size - 1]) }
+}
+
+proof fn adding_to_both(a: [u8], b: [u8], more: [u8]) {
+  require wording(a) == wording(b)
+  require more.size == 0 or is_stop(more[0]) or ends_between_words(a) == ends_between_words(b)
+  claim wording(a + more) == wording(b + more)
+
+  if more.size > 0 { adding_to_both(a, b, more[..more.size - 1]) }
+}
+
 pub type CleanCopy {
   pub readonly text: Text = "",
   // Spaces wait here until it's known what follows them.
@@ -12,7 +39,12 @@ pub type CleanCopy {
   is_after_hole: Bool = false,
   is_after_blank_line: Bool = true,
   is_after_dropped_line: Bool = false,
+  pub readonly given: ProofOnly<List<u8>> = proof_only([]),
 }
+  claim wording(@text) == wording(@given)
+  claim every byte in @held.bytes { byte.is_space() }
+  claim ends_between_words(@given) == (@held.size > 0 or ends_between_words(@text))
+  claim @line_has_text or ends_between_words(@text)
 
 pub fn CleanCopy.new() -> CleanCopy { CleanCopy {} }
 
@@ -25,14 +57,25 @@ fn begins_with_stop(part: Str, runs_on: Bool) -> Bool {
 }
 
 fn CleanCopy.add_to_line(edit self, part: Str, runs_on: Bool) {
+  claim @given == old @given + part
+
+  spec given = @given
+  @given = proof_only(given + part)
   from_visible = part.trim_start_chars(spaces)
   visible = from_visible.trim_end_chars(spaces)
   is_spare = @is_after_hole and (not @held.is_empty() or not @line_has_text)
   if not is_spare { @held.add(part[..part.size - from_visible.size]) }
+  spec leading = part.bytes[..part.size - from_visible.size]
+  spec trailing = from_visible.bytes[visible.size..]
+  prove given + part == given + leading + visible + trailing
+  proof spaces_add_nothing(given, leading)
   if visible.is_empty() { return }
 
   closes_up = @is_after_hole and @line_has_text and begins_with_stop(part, runs_on)
+  proof spaces_add_nothing(@text, @held)
   if not closes_up { @text.add(@held) }
+  proof adding_to_both(@text, given + leading, visible)
+  proof spaces_add_nothing(given + leading + visible, trailing)
   @text.add(visible)
   @held = from_visible[visible.size..]
   @line_has_text = true
@@ -40,11 +83,18 @@ fn CleanCopy.add_to_line(edit self, part: Str, runs_on: Bool) {
 }
 
 fn CleanCopy.end_line(edit self, ending: Str) {
+  proved require ending.size > 0, every byte in ending.bytes { byte.is_space() }
+  claim @given == old @given + ending
+
+  proof spaces_add_nothing(@given, ending)
+  @given = proof_only(@given + ending)
   is_spare_blank = @is_after_dropped_line and @is_after_blank_line
   if not @line_has_text and (@is_after_hole or is_spare_blank) {
     @is_after_dropped_line = true
   } else {
+    proof spaces_add_nothing(@text, @held)
     if not @is_after_hole { @text.add(@held) }
+    proof spaces_add_nothing(@text, ending)
     @text.add(ending)
     @is_after_blank_line = not @line_has_text
     @is_after_dropped_line = false
@@ -57,7 +107,13 @@ fn CleanCopy.end_line(edit self, ending: Str) {
 
 // `runs_on` says that the next text begins with no space, and so continues the last word of this.
 pub fn CleanCopy.add(edit self, text: Str, runs_on: Bool) {
-  for line in text.split_inclusive('\n') {
+  claim @given == old @given + text
+
+  lines = text.split_inclusive('\n')
+  prove lines.flat_map(line => line.bytes) == text
+  for at, line in lines {
+    invariant @given == old @given + lines[..at].flat_map(done => done.bytes)
+
     part = line.strip_suffix("\r\n") else line.trim_suffix("\n")
     @add_to_line(part, runs_on and part.size == line.size)
     if part.size < line.size { @end_line(line[part.size..]) }

@@ -1,5 +1,5 @@
 // Reads a draft into its clean copy and the passages that are marked in it.
-import ./clean_copy { CleanCopy }
+import ./clean_copy { CleanCopy, wording }
 import ./marks { Opening, Piece }
 import ./mistake { Mistake }
 import ./numbering { levels_of }
@@ -62,9 +62,15 @@ fn begins_without_space(pieces: [Piece]) -> Bool {
 }
 
 pub fn parse(source: Str) -> Draft {
+  claim if succeeds {
+    wording(result.clean) == wording(marks.text_of(marks.split(source)))
+  }
+
   var clean = CleanCopy.new(), marking = Marking {}
   pieces = marks.split(source)
   for at, piece in pieces {
+    invariant clean.given == marks.text_of(pieces[..at])
+
     offset = clean.text.size
     if piece is :text(text) {
       clean.add(text, begins_without_space(pieces[at + 1..]))

@@ -15,6 +15,11 @@ pub type Mark =
 // {{answer 2.1, 3}}, {{partial 2.1}} or {{answer 4 see 2.1}}
 pub data Opening { is_full: Bool, numbers: List<Str>, target: Str? = none }
 
+pub spec fn text_of(pieces: [Piece]) -> [u8] {
+  last = pieces.last() else return []
+  text_of(pieces[..pieces.size - 1]) + if last is :text(text) { text.bytes } else { [] }
+}
+
 type Keyword = answer | partial | end | note
 
 const letters = ascii_set_where(c => c.is_letter())

@@ -62,9 +62,8 @@ fn begins_without_space(pieces: [Piece]) -> Bool {
 }
 
 pub fn parse(source: Str) -> Draft {
-  claim if succeeds {
-    wording(result.clean) == wording(marks.text_of(marks.split(source)))
-  }
+  // The clean copy has the words that are outside the marks and notes, in order, and no others.
+  claim if succeeds { wording(result.clean) == wording(marks.for_client(source)) }
 
   var clean = CleanCopy.new(), marking = Marking {}
   pieces = marks.split(source)

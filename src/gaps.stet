@@ -1,5 +1,5 @@
 // Lists what has to be mended before the proposal goes out.
-import ./questions { Question }
+import ./questions { Question, Questions }
 import ./request { Request }
 import ./review { FaultyMark, Review, Standing }
 
@@ -18,6 +18,28 @@ fn needs_answer(question: Question, standing: Standing, unfinished: [Bool]) -> B
   }
 }
 
+spec fn is_true(gap: Gap, client: Request, found: Review) -> Bool {
+  match gap {
+    :uncovered(at) => found.standings.get(at) is some(standing) and standing.status != :covered
+    :too_long(at, limit) => client.questions.all.get(at)?.limit == limit
+      and found.standings.get(at) is some(standing)
+      and standing.words > limit
+    :proposal_too_long(limit) => client.rules.total_limit == limit and found.total_words > limit
+    :faulty(mark) => found.faulty_marks.has(mark)
+  }
+}
+
+proof fn parts_are_covered(asked: Questions, found: Review) {
+  require found.needs_all_parts(asked.all)
+  require every at, question in asked.all {
+    question.is_optional or question.parent is not none or found.standings[at].status == :covered
+  }
+
+  claim every at, standing in found.standings {
+    if asked.requires(at) { standing.status == :covered }
+  }
+}
+
 pub fn find_gaps(client: Request, found: Review) -> List<Gap> {
   require found.standings.size == client.questions.all.size
 
@@ -31,9 +53,22 @@ pub fn find_gaps(client: Request, found: Review) -> List<Gap> {
     }
   }
 
+  // That goes for parts at any depth, and an optional question isn't left half done.
+  claim if result.is_empty() and found.needs_all_parts(client.questions.all) {
+    every at, standing in found.standings {
+      standing.status == :covered
+        or (standing.status == :missing and not client.questions.requires(at))
+    }
+  } by {
+    parts_are_covered(client.questions, found)
+  }
+
   claim if result.is_empty() and client.rules.total_limit is some(limit) {
     found.total_words <= limit
   }
+
+  // No gap is made up.
+  claim every gap in result { is_true(gap, client, found) }
 
   var gaps = List<Gap>(), unfinished = List<Bool>()
   for at, question in client.questions.all {

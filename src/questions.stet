@@ -16,10 +16,32 @@ pub data Question {
   parts: List<Size> = [],
 }
 
+// Each question is among its parent's parts, and no other's, and comes after that parent.
+spec fn is_nested(all: [Question]) -> Bool {
+  every at, question in all {
+    (question.parent is not some(parent) or (parent < at and all[parent].parts.has(at)))
+      and every part in question.parts { at < part < all.size and all[part].parent == at }
+  }
+}
+
 // Other modules refer to a question by its position in `all`, which is in the client's order.
 pub type Questions { pub readonly all: List<Question>, positions: Map<Levels, Size> }
+  claim is_nested(@all)
+  claim every _, at in @positions { at < @all.size }
 
-pub fn Questions.find(self, number: Str) -> Size? { @positions.get(try levels_of(number)) }
+pub fn Questions.find(self, number: Str) -> Size? {
+  claim if result is some(at) { at < @all.size }
+
+  @positions.get(try levels_of(number))
+}
+
+// Neither this question nor any that it's a part of is optional.
+pub spec fn Questions.requires(self, at: Size) -> Bool {
+  decreases at
+
+  question = @all.get(at) else return false
+  not question.is_optional and (question.parent is not some(parent) or @requires(parent))
+}
 
 pub fn parse_limit(text: Str, line: Int) -> Size {
   digits = text.trim().trim_suffix("words").trim()
@@ -72,6 +94,8 @@ pub type Outline {
   passed_over: Set<Levels> = Set(),
   last_indent: Size = 0,
 }
+  claim is_nested(@all)
+  claim every _, at in @positions { at < @all.size }
 
 pub fn Outline.new() -> Outline { Outline {} }
 

@@ -34,6 +34,17 @@ pub data FaultyMark { passage: Passage, fault: Fault }
 // `standings` has one for each question, in the same order.
 pub data Review { standings: List<Standing>, faulty_marks: List<FaultyMark>, total_words: Size }
 
+// No question is covered without each of its required parts.
+pub spec fn Review.needs_all_parts(self, asked: [Question]) -> Bool {
+  @standings.size == asked.size and every at, question in asked {
+    if @standings[at].status == :covered {
+      every part in question.parts {
+        part < asked.size and (asked[part].is_optional or @standings[part].status == :covered)
+      }
+    }
+  }
+}
+
 // All that has been marked for one question.
 type Marked {
   answers: List<Answer> = [],
@@ -115,14 +126,7 @@ table pointer_fault(target: Status, is_full: Bool, is_in_circle: Bool) -> Fault?
 }
 
 pub fn assess(client: Request, marked_draft: Draft) -> Review {
-  claim result.standings.size == client.questions.all.size
-  claim every at, question in client.questions.all {
-    if result.standings[at].status == :covered {
-      every part in question.parts {
-        client.questions.all[part].is_optional or result.standings[part].status == :covered
-      }
-    }
-  }
+  claim result.needs_all_parts(client.questions.all)
 
   asked = client.questions
   text = Proposal(marked_draft, client.rules)

@@ -1,7 +1,7 @@
 // The client's rules for counting words. Unless they say otherwise, all that a word processor would
 // count is counted.
 import ./mistake { Mistake }
-import ./questions { parse_limit }
+import ./questions { amount_in, parse_limit }
 
 pub type Joining = join | split
 pub type Counting = count | skip
@@ -36,7 +36,21 @@ fn counting(value: Str, line: Int) -> Counting {
   Counting.from_name(value) else fail Mistake { line, message: "this rule is either count or skip" }
 }
 
+// Whether these rules agree with the line "label: value".
+pub spec fn Rules.follow(self, label: [u8], value: [u8]) -> Bool {
+  (label == "hyphens" and value == @hyphens.name)
+    or (label == "slashes" and value == @slashes.name)
+    or (label == "numbers" and value == @numbers.name)
+    or (label == "symbols" and value == @symbols.name)
+    or (label == "headings" and value == @headings.name)
+    or (label == "tables" and value == @tables.name)
+    or (label == "pointers" and value == @pointers.name)
+    or (label == "total limit" and @total_limit is some(limit) and amount_in(value) == limit)
+}
+
 pub fn Rules.set(edit self, name: RuleName, value: Str, line: Int) {
+  claim if succeeds { @follow(name.label, value) }
+
   match name {
     :hyphens => @hyphens = joining(value, line)
     :slashes => @slashes = joining(value, line)

@@ -43,17 +43,54 @@ pub spec fn Questions.requires(self, at: Size) -> Bool {
   not question.is_optional and (question.parent is not some(parent) or @requires(parent))
 }
 
+// The 50 of "50" or "50 words".
+pub spec fn amount_in(text: [u8]) -> Int? {
+  (text.trim().strip_suffix("words") else text.trim()).trim().parse_digits(10)
+}
+
+// What's between each {{ and its }}, in lower case.
+spec fn tags_in(text: Str) -> List<Text> {
+  decreases text.size
+
+  (_, some(opened)) = text.cut_text("\{\{") else return []
+  (tag, some(after)) = opened.cut_text("}}") else return []
+  [tag.trim().lower_ascii()] + tags_in(after)
+}
+
+// It has all that these tags say, and no limit or exemption that they don't.
+spec fn Question.follows(self, tags: [Text]) -> Bool {
+  @is_optional == tags.has("optional")
+    and (@limit is none) == (every tag in tags { tag == "optional" })
+    and every tag in tags {
+      tag == "optional"
+        or (tag.starts_with("limit")
+          and @limit is some(limit)
+          and amount_in(tag.bytes[5..]) == limit)
+    }
+}
+
+pub spec fn Question.is_read_from(self, line: Str) -> Bool { @follows(tags_in(line)) }
+
 pub fn parse_limit(text: Str, line: Int) -> Size {
+  claim if succeeds { amount_in(text) == result }
+
   digits = text.trim().trim_suffix("words").trim()
   limit = digits.parse_digits(10)
     else fail Mistake { line, message: "a limit has to be a number of words, such as 1500" }
   Size.of(limit) else fail Mistake { line, message: "this limit is too large" }
 }
 
-// Reads the wording, and takes out the {{limit N}} and {{optional}} that may be anywhere in it.
+// Reads the wording from the question's whole line, and takes out the {{limit N}} and {{optional}}
+// that may be anywhere in it.
 fn Question.read_wording(edit self, text: Str, line: Int) {
+  require @limit is none and not @is_optional
+  claim if succeeds { @is_read_from(text) }
+
   var rest = text, wording = ""
+  spec var tags = List<Text>()
   while rest.cut_text("\{\{") is (before, some(opened)) {
+    invariant tags + tags_in(rest) == tags_in(text) and @follows(tags)
+
     (tag, some(after)) = opened.cut_text("}}")
       else fail Mistake { line, message: `this {{ has no }}` }
     name = tag.trim().lower_ascii()
@@ -67,6 +104,7 @@ fn Question.read_wording(edit self, text: Str, line: Int) {
 
     wording.add("{before} ")
     rest = after
+    spec tags += [name]
   }
 
   wording.add(rest)
@@ -76,7 +114,7 @@ fn Question.read_wording(edit self, text: Str, line: Int) {
     fail Mistake { line, message: `write {{limit N}} or {{optional}} with two braces on each side` }
   }
 
-  @wording = unicode.words(wording).join(" ")
+  @wording = unicode.words(wording)[1..].join(" ")
 }
 
 // A line such as "(a) Who?" or "Please explain." would otherwise become a question by itself.
@@ -88,7 +126,7 @@ fn levels_if_whole(number: Str) -> Levels? {
 
 // Collects the questions a line at a time.
 pub type Outline {
-  all: List<Question> = [],
+  pub readonly all: List<Question> = [],
   positions: Map<Levels, Size> = Map(),
   // The numbers that some question could have been a part of, had they been listed before it.
   passed_over: Set<Levels> = Set(),
@@ -112,7 +150,17 @@ fn Outline.find_parent(edit self, levels: Levels) -> Size? {
 }
 
 pub fn Outline.add(edit self, text: Str, line: Int) {
-  (number, wording) = unicode.split_prefix_where(unicode.trim(text), c => not c.is_space())
+  claim if succeeds {
+    @all.size == old @all.size + 1 and @all[@all.size - 1].is_read_from(text)
+  }
+
+  claim every at, earlier in old @all {
+    at < @all.size
+      and @all[at].limit == earlier.limit
+      and @all[at].is_optional == earlier.is_optional
+  }
+
+  (number, _) = unicode.split_prefix_where(unicode.trim(text), c => not c.is_space())
   levels = levels_if_whole(number) else fail Mistake {
     line,
     message: "a question goes on one line, which begins with its whole number, such as 2.1 or 2(a)",
@@ -131,7 +179,7 @@ pub fn Outline.add(edit self, text: Str, line: Int) {
   }
 
   var question = Question { number: number.trim_suffix("."), wording: "", parent }
-  question.read_wording(wording, line)
+  question.read_wording(text, line)
   if parent is some(outer) { @all[outer].parts.push(position) }
   @all.push(question)
   @positions[levels] = position

@@ -2,12 +2,14 @@
 import unicode
 import ./counting { RuleName, Rules }
 import ./mistake { Mistake }
-import ./questions { Outline, Questions }
+import ./questions { Outline, Question, Questions }
 
 pub data Request { rules: Rules, questions: Questions }
 
 // A rule looks like "total limit: 500". No question does, since its number has a digit or a stop.
 fn split_rule(text: Str) -> (Text, Text)? {
+  claim never panics
+
   (label, value) = text.cut(':')
   if not label.bytes.all(b => b.is_letter() or b.is_space()) { return none }
   (label.trim().lower_ascii(), (try value).trim().lower_ascii())
@@ -33,9 +35,48 @@ fn numbered_lines(source: Str) -> List<(Int, Str)> {
   numbered
 }
 
+spec fn is_comment(text: Str) -> Bool {
+  unicode.trim(text).is_empty() or unicode.trim(text).starts_with("//")
+}
+
+spec fn rule_on(text: Str) -> (Text, Text)? {
+  if is_comment(text) { none } else { split_rule(unicode.trim(text)) }
+}
+
+spec fn question_lines(lines: [(Int, Str)]) -> List<Str> {
+  (_, text) = lines.last() else return []
+  question_lines(lines[..lines.size - 1])
+    + if is_comment(text) or rule_on(text) is not none { [] } else { [text] }
+}
+
+// Every line that isn't blank, a comment or a rule is a question, in the same order.
+spec fn has_every_question(all: [Question], lines: [(Int, Str)]) -> Bool {
+  all.size == question_lines(lines).size
+    and every at, text in question_lines(lines) { all[at].is_read_from(text) }
+}
+
+spec fn has_every_rule(rules: Rules, lines: [(Int, Str)]) -> Bool {
+  every line in lines {
+    rule_on(line.1) is not some((label, value)) or rules.follow(label, value)
+  }
+}
+
 pub fn parse(source: Str) -> Request {
+  claim if succeeds {
+    has_every_question(result.questions.all, numbered_lines(source))
+  }
+
+  claim if succeeds { has_every_rule(result.rules, numbered_lines(source)) }
+
   var rules = Rules {}, stated = List<RuleName>(), outline = Outline.new()
-  for (line, text) in numbered_lines(source) {
+  lines = numbered_lines(source)
+  for at, (line, text) in lines {
+    invariant has_every_question(outline.all, lines[..at])
+    invariant has_every_rule(rules, lines[..at])
+    invariant every done in lines[..at] {
+      rule_on(done.1) is not some((label, _)) or any name in stated { name.label == label }
+    }
+
     trimmed = unicode.trim(text)
     if trimmed.is_empty() or trimmed.starts_with("//") { continue }
 

@@ -35,3 +35,82 @@ test "no question is lost to an odd line break, or taken for a comment" {
   expect parse("1 Who?{line_break}2 How?").questions.all.map(q => q.number) == ["1", "2"]
   expect parse("1 Who?\n{each("#2", "## 2.")} How?") fails Mistake { line: 2, .. }
 }
+
+table LineBreak | text: Str {
+  lf            | "\n"
+  crlf          | "\r\n"
+  cr            | "\r"
+  vertical_tab  | "\u{b}"
+  form_feed     | "\u{c}"
+  next_line     | "\u{85}"
+  line          | "\u{2028}"
+  paragraph     | "\u{2029}"
+  blank_line    | "\n\u{a0}\n"
+  comment       | "\n// 7 Old \{\{limit 1}}\n"
+}
+
+// 1 and 10 begin alike, but neither is a part of the other.
+table Level | digits: Str | letters: Str {
+  first     | "1"         | "a"
+  second    | "2"         | "b"
+  tenth     | "10"        | "aa"
+}
+
+type Spelling = dotted | bracketed | tight
+type Numbered = List<Level> where 1 <= it.size <= 3
+
+data Listed {
+  path: Numbered,
+  spelling: Spelling,
+  limit: u16?,
+  is_optional: Bool,
+  ending: LineBreak,
+}
+
+fn spelled(path: [Level], spelling: Spelling) -> Text {
+  var number = "{path[0].digits}"
+  if path.get(1) is some(level) {
+    number.add(match spelling {
+      :dotted => ".{level.letters}"
+      :bracketed => "({level.letters.upper_ascii()})"
+      :tight => "{level.letters}"
+    })
+  }
+
+  if path.get(2) is some(level) { number.add("-{level.digits}") }
+  number
+}
+
+fn Listed.line(self) -> Text {
+  limit = if @limit is some(words) { "\{\{ Limit {words} words }}" } else { "" }
+  optional = if @is_optional { `{{optional}}` } else { "" }
+  "{spelled(@path, @spelling)}.\tFees: {optional} how much?{limit}{@ending.text}"
+}
+
+fn extends(path: [Level], outer: [Level]) -> Bool { path.first_items(outer.size) == outer }
+
+test "every question is read with its limit, under the nearest number that it extends" (
+  drawn: List<Listed>,
+) {
+  var source = "", kept = List<Listed>()
+  for listed in drawn {
+    if kept.any(earlier => extends(earlier.path, listed.path)) {
+      expect parse(source + listed.line()) fails Mistake { .. }
+    } else {
+      source.add(listed.line())
+      kept.push(listed)
+    }
+  }
+
+  asked = parse(source + "9 Anything else?").questions
+  expect asked.all.size == kept.size + 1
+  for at, listed in kept {
+    question = asked.all[at]
+    expect question.number == spelled(listed.path, listed.spelling)
+    expect question.wording == "Fees: how much?"
+    expect question.limit == listed.limit.map(words => Size(words))
+    expect question.is_optional == listed.is_optional
+    expect question.parent == kept[..at].find_last_where(outer => extends(listed.path, outer.path))
+    for spelling in Spelling.all { expect asked.find(spelled(listed.path, spelling)) == at }
+  }
+}

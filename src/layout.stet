@@ -26,10 +26,15 @@ fn heading_title(text: Str) -> Str? {
   if is_heading { title.trim_start() } else { none }
 }
 
+fn ends_with_heading(lines: [Line]) -> Bool {
+  lines.last_items(2).last_where(line => line.place != :divider)?.place == :heading
+}
+
 // Whether the last line is a paragraph by itself, which an underline would make a heading.
 fn ends_with_lone_line(lines: [Line]) -> Bool {
   last = lines.last() else return false
-  is_alone = lines.size == 1 or lines[lines.size - 2].text.is_empty()
+  above = lines[..lines.size - 1]
+  is_alone = above.last() is not some(line) or line.text.is_empty() or ends_with_heading(above)
   is_alone and last.place == :body and not last.text.is_empty()
 }
 
@@ -71,3 +76,4 @@ expect lines_of("a\r\n> ## b \n")
 expect places("#1 firm\n| a |\n|---|") == [:body, :table_row, :divider]
 expect places("Title\n===\n\na\nb\n---") == [:heading, :divider, :body, :body, :body, :divider]
 expect places("```sh\n# a\n```\n# b") == [:divider, :body, :divider, :heading]
+expect places("# a\nb\n===\nc\n---") == [:heading, :heading, :divider, :heading, :divider]

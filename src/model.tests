@@ -1,199 +1,369 @@
 // Compares the program, from the text of its inputs onward, with a slow and plain model.
+import random
+import ./counting { Counting, Joining, Rules }
 import ./draft
-import ./gaps
+import ./gaps { Gap }
 import ./request
-import ./review { Status }
+import ./review { Fault, FaultyMark, Status }
 
-// The client asks all of these but the last.
-table Number | text: Str {
-  one        | "1"
-  one_a      | "1.1"
-  one_a_i    | "1.1.1"
-  one_b      | "1.2"
-  two        | "2"
-  three      | "3"
-  not_asked  | "9"
+table Token | pieces: List<Text> {
+  word      | ["wo", "rd"]
+  noted     | ["ca", `{{note {{end}} 7 secret}}`, "fé"]
+  pair      | ["long", "-", "term"]
+  choice    | ["and", "/", "or"]
+  dashed    | ["so", "—", "on"]
+  years     | ["2026", "–", "27"]
+  price     | ["(£", "4", "2", ")"]
+  link      | ["[", "site", "](http://a.example/b-c)"]
+  symbol    | ["&"]
 }
 
-table Token | source: Str                 | clean: Str {
-  word      | "word"                      | "word"
-  pair      | "long-term"                 | "long-term"
-  number    | "42"                        | "42"
-  note      | `{{note {{end}} 7 secret}}` | ""
-  gap       | "\n\n"                      | ""
+table Form   | prefix: Str              | between: Str        | suffix: Str {
+  body       | ""                       | " "                 | ""
+  heading    | "## "                    | " "                 | ""
+  table_row  | "| "                     | "|"                 | " |"
+  underlined | ""                       | " "                 | "\n==="
+  table_head | "|"                      | "<br>"              | "|\n|---|"
+  quotation  | "> "                     | "\u{a0}"            | ""
+  commented  | "<!-- a\n# secret -->\n" | ` {{note secret}} ` | ""
 }
 
-type Position = Int where 0 <= it <= 6
+fn Form.is_heading(self) -> Bool { self is :heading | :underlined }
 
-// It holds the tokens from one position up to the other.
-data Mark { number: Number, is_full: Bool, target: Number?, ends: (Position, Position) }
+// A Pick chooses among however many things there turn out to be.
+type Pick = u8
+type Limit = Int where 0 <= it <= 20
+type Tokens = List<Token> where 1 <= it.size <= 4
+data DrawnLine { form: Form, tokens: Tokens, is_spaced: Bool }
+data DrawnQuestion { parent: Pick?, is_optional: Bool, limit: Limit? }
+data DrawnMark { question: Pick, is_partial: Bool, target: Pick?, start: Pick, size: Pick }
+
+type DrawnQuestions = List<DrawnQuestion> where 1 <= it.size <= 7
+type DrawnLines = List<DrawnLine> where it.size <= 10
+
+data Drawn {
+  questions: DrawnQuestions,
+  lines: DrawnLines,
+  marks: List<DrawnMark>,
+  rules: Rules,
+  total_limit: Limit?,
+  uses_crlf: Bool,
+}
+
+data Question { number: Text, parent: Int?, is_optional: Bool, limit: Limit? }
+data Word { counts: Bool, can_answer: Bool }
+
+// The draft is a row of pieces, and a mark can go between any two. Several may make one word.
+data Piece { source: Text, word: Int? = none }
+
+// A question's position may be one past the last, for a question that the client didn't ask.
+data Mark { question: Int, is_full: Bool, target: Int?, start: Int, end: Int }
 
 data Case {
-  tokens: [Token; 6],
-  marks: List<Mark>,
-  optional: List<Number>,
-  limited: Number,
-  limit: Position,
-  splits_hyphens: Bool,
-  skips_numbers: Bool,
-  skips_pointers: Bool,
+  rules: Rules,
+  questions: List<Question> = [],
+  words: List<Word> = [],
+  pieces: List<Piece> = [],
+  marks: List<Mark> = [],
 }
 
-fn asked() -> List<Number> { Number.all.filter(number => number != :not_asked) }
-
-table parent_of(number: Number) -> Number? {
-  :one_a or :one_b => :one
-  :one_a_i         => :one_a
-  else             => none
+fn Case.add_question(edit self, drawn: DrawnQuestion) {
+  at = @questions.size
+  parent = if at == 0 { none } else { drawn.parent.map(pick => Int(pick) % at) }
+  number = if parent is some(outer) { "{@questions[outer].number}.{at}" } else { "{at + 1}" }
+  @questions.push(Question { number, parent, is_optional: drawn.is_optional, limit: drawn.limit })
 }
 
-fn Mark.start(self) -> Int { min(@ends.0, @ends.1) }
-fn Mark.end(self) -> Int { max(@ends.0, @ends.1) }
-fn Mark.holds(self, at: Int) -> Bool { @start() <= at < @end() }
+fn Case.new_word(self, first_piece: Str, form: Form) -> Word {
+  counts = (first_piece != "&" or @rules.symbols == :count)
+    and (not first_piece[0].is_digit() or @rules.numbers == :count)
+    and (not form.is_heading() or @rules.headings == :count)
+    and (form is not :table_row | :table_head or @rules.tables == :count)
+  Word { counts, can_answer: first_piece != "&" and not form.is_heading() }
+}
 
-fn Case.request_text(self) -> Text {
-  var text = ""
-  if @splits_hyphens { text.add("hyphens: split\n") }
-  if @skips_numbers { text.add("numbers: skip\n") }
-  if @skips_pointers { text.add("pointers: skip\n") }
-  for number in asked() {
-    text.add("{number.text} Why?")
-    if @optional.has(number) { text.add(`{{optional}}`) }
-    if number == @limited { text.add("\{\{limit {@limit}}}") }
-    text.add("\n")
+fn Case.add_token(edit self, token: Token, form: Form) {
+  var is_in_word = false
+  for source in token.pieces {
+    is_outside_word = match source {
+      "-" | "–" => @rules.hyphens == :split
+      "/" => @rules.slashes == :split
+      else => source == "—" or "()[]".has(source[0])
+    }
+
+    if is_outside_word or source.contains("secret") {
+      is_in_word = is_in_word and not is_outside_word
+      @pieces.push(Piece { source })
+    } else {
+      if not is_in_word { @words.push(@new_word(source, form)) }
+      is_in_word = true
+      @pieces.push(Piece { source, word: @words.size - 1 })
+    }
+  }
+}
+
+fn Case.add_line(edit self, line: DrawnLine, next: Form?) {
+  for at, token in line.tokens {
+    @pieces.push(Piece { source: if at == 0 { line.form.prefix } else { line.form.between } })
+    @add_token(token, line.form)
   }
 
-  text
+  // An underlined heading has to be a paragraph by itself.
+  is_spaced = line.is_spaced or (next == :underlined and not line.form.is_heading())
+  @pieces.push(Piece { source: line.form.suffix + if is_spaced { "\n\n" } else { "\n" } })
 }
 
-fn Mark.opening(self) -> Text {
-  see = if @target is some(target) { " see {target.text}" } else { "" }
-  "\{\{{if @is_full { "answer" } else { "partial" }} {@number.text}{see}}}"
+fn Case.add_mark(edit self, drawn: DrawnMark) {
+  choices = @questions.size + 1
+  start = Int(drawn.start) % (@pieces.size + 1)
+  @marks.push(Mark {
+    question: Int(drawn.question) % choices,
+    is_full: not drawn.is_partial,
+    target: drawn.target.map(pick => Int(pick) % choices),
+    start,
+    end: start + Int(drawn.size) % (@pieces.size + 1 - start),
+  })
 }
 
 // An end closes the latest passage for its number, so two passages for one question can nest but
 // can't cross. Where they would, the inner one is cut short.
 fn Case.uncross(edit self) {
-  @marks.sort_by(mark => (mark.start(), -mark.end()))
+  @marks.sort_by(mark => (mark.start, -mark.end))
   for inner in 0..@marks.size {
-    for outer in 0..inner {
-      if @marks[outer].number == @marks[inner].number
-          and @marks[outer].holds(@marks[inner].start()) {
-        @marks[inner].ends =
-          (Position(@marks[inner].start()), Position(min(@marks[inner].end(), @marks[outer].end())))
+    for outer in copy @marks[..inner] {
+      edit mark = @marks[inner]
+      if outer.question == mark.question and mark.start < outer.end {
+        mark.end = min(mark.end, outer.end)
       }
     }
   }
 }
 
-fn Case.draft_text(self) -> Text {
-  var text = ""
-  for at in 0..=6 {
-    for mark in @marks {
-      if mark.start() < at and mark.end() == at { text.add("\{\{end {mark.number.text}}}") }
-    }
+fn Case.new(drawn: Drawn) -> Case {
+  var case = Case { rules: Rules { ..drawn.rules, total_limit: drawn.total_limit } }
+  for question in drawn.questions { case.add_question(question) }
+  for at, line in drawn.lines { case.add_line(line, drawn.lines.get(at + 1)?.form) }
+  for mark in drawn.marks { case.add_mark(mark) }
+  case.uncross()
+  case
+}
 
-    for mark in @marks.filter(mark => mark.start() == at) {
-      text.add(mark.opening())
-      if mark.end() == at { text.add(`{{end}}`) }
-    }
-
-    if @tokens.get(at) is some(token) { text.add("{token.source} ") }
+fn Case.request_text(self) -> Text {
+  var text = """
+    hyphens: {@rules.hyphens.name}
+    slashes: {@rules.slashes.name}
+    numbers: {@rules.numbers.name}
+    symbols: {@rules.symbols.name}
+    headings: {@rules.headings.name}
+    tables: {@rules.tables.name}
+    pointers: {@rules.pointers.name}
+    """
+  if @rules.total_limit is some(limit) { text.add("\ntotal limit: {limit}") }
+  for question in @questions {
+    text.add("\n{question.number} Why?")
+    if question.is_optional { text.add(`{{optional}}`) }
+    if question.limit is some(limit) { text.add("\{\{limit {limit}}}") }
   }
 
   text
 }
 
-fn Case.marks_for(self, number: Number) -> List<Mark> {
-  @marks.filter(mark => mark.number == number and number != :not_asked)
+fn Case.number(self, question: Int) -> Text { @questions.get(question)?.number else "9" }
+
+fn Case.opening(self, mark: Mark) -> Text {
+  see = if mark.target is some(target) { " see {@number(target)}" } else { "" }
+  "\{\{{if mark.is_full { "answer" } else { "partial" }} {@number(mark.question)}{see}}}"
 }
 
-fn Case.is_real(self, mark: Mark) -> Bool {
-  for at, token in @tokens {
-    is_signpost = @marks.any(other => other.target is not none and other.holds(at))
-    if mark.holds(at) and token.clean != "" and not is_signpost { return true }
+fn Case.draft_text(self) -> Text {
+  var text = ""
+  for at in 0..=@pieces.size {
+    for mark in @marks {
+      if mark.start < at and mark.end == at { text.add("\{\{end {@number(mark.question)}}}") }
+    }
+
+    for mark in @marks.filter(mark => mark.start == at) {
+      text.add(@opening(mark))
+      if mark.end == at { text.add(`{{end}}`) }
+    }
+
+    if @pieces.get(at) is some(piece) { text.add(piece.source) }
   }
 
-  false
+  text
 }
 
+fn shown(source: Str) -> Str {
+  if source == Form.commented.between {
+    " "
+  } else if source.contains("secret") {
+    ""
+  } else {
+    source
+  }
+}
+
+fn Case.clean_text(self) -> Text { @pieces.map(piece => shown(piece.source)).join("") }
+
+fn Case.parts(self, question: Int) -> List<Int> {
+  List.filled_by(@questions.size, at => Int(at)).filter(at => @questions[at].parent == question)
+}
+
+fn Case.marks_for(self, questions: [Int]) -> List<Mark> {
+  @marks.filter(mark => questions.has(mark.question) and mark.question < @questions.size)
+}
+
+// The positions of the words that these marks hold any piece of, in order.
+fn Case.words_in(self, marks: [Mark]) -> List<Int> {
+  Set.of(marks.flat_map(mark => @pieces[mark.start..mark.end].filter_map(piece => piece.word)))
+    .keys()
+    .sorted()
+}
+
+fn Case.answer_in(self, mark: Mark) -> List<Int> {
+  signposts = @words_in(@marks.filter(other => other.target is not none))
+  @words_in([mark]).filter(word => @words[word].can_answer and not signposts.has(word))
+}
+
+fn Case.is_real(self, mark: Mark) -> Bool { not @answer_in(mark).is_empty() }
+
 // `trail` has the questions that are waiting on this one, which can't be used to cover it.
-fn Case.is_covered(self, number: Number, trail: [Number] = []) -> Bool {
-  if trail.has(number) { return false }
-  longer = trail + [number]
-  required = asked().filter(part => parent_of(part) == number and not @optional.has(part))
+fn Case.is_covered(self, question: Int, trail: [Int] = []) -> Bool {
+  if trail.has(question) { return false }
+  longer = trail + [question]
+  required = @parts(question).filter(part => not @questions[part].is_optional)
   if not required.is_empty() { return required.all(part => @is_covered(part, longer)) }
-  @marks_for(number).any(mark => {
+  @marks_for([question]).any(mark => {
     mark.is_full
       and if mark.target is some(target) { @is_covered(target, longer) } else { @is_real(mark) }
   })
 }
 
-// The marks for a question, for its parts, and perhaps for all that they point to.
-fn Case.marks_under(self, number: Number, follows_pointers: Bool) -> List<Mark> {
-  var seen = Set.of([number])
-  for _ in Number.all {
-    for other in seen.keys() {
-      seen.extend(asked().filter(part => parent_of(part) == other))
-      if follows_pointers {
-        seen.extend(@marks_for(other).filter_map(mark => mark.target))
-      }
+fn Case.targets(self, questions: [Int]) -> List<Int> {
+  @marks_for(questions).filter_map(mark => mark.target)
+}
+
+// These questions, their parts, and perhaps all that they point to.
+fn Case.under(self, questions: [Int], follows_pointers: Bool = true) -> List<Int> {
+  var seen = Set.of(questions)
+  for _ in @questions {
+    seen.extend(seen.keys().flat_map(other => @parts(other)))
+    if follows_pointers { seen.extend(@targets(seen.keys())) }
+  }
+
+  seen.keys()
+}
+
+fn Case.status(self, question: Int) -> Status {
+  if @is_covered(question) { return :covered }
+  if @marks_for(@under([question])).any(mark => @is_real(mark)) { :partial } else { :missing }
+}
+
+fn Case.word_count(self, question: Int) -> Int {
+  marks = @marks_for(@under([question], @rules.pointers == :count))
+  @words_in(marks).count(word => @words[word].counts)
+}
+
+fn Case.total_words(self) -> Int { @words.count(word => word.counts) }
+
+fn Case.is_expected(self, question: Int) -> Bool {
+  if @questions[question].is_optional { return @status(question) != :missing }
+  @questions[question].parent is not some(parent) or @is_expected(parent)
+}
+
+fn Case.fault(self, mark: Mark) -> Fault? {
+  if mark.question == @questions.size { return :unknown_question }
+  target = mark.target else return if @is_real(mark) { none } else { :no_answer }
+  if target == @questions.size { return :unknown_target }
+  status = @status(target)
+  if status == :covered or (status == :partial and not mark.is_full) { return none }
+  if @under([target]).has(mark.question) { return :target_in_circle }
+  if status == :partial { :target_partial } else { :target_missing }
+}
+
+// There's a passage for each mark, in the same order.
+fn Case.gaps(self, passages: [draft.Passage]) -> List<Gap> {
+  var all = List<Gap>()
+  for at, question in @questions {
+    if @is_expected(at) and not @is_covered(at) { all.push(:uncovered(at)) }
+    if question.limit is some(limit) and @word_count(at) > limit { all.push(:too_long(at, limit)) }
+  }
+
+  if @rules.total_limit is some(limit) and @total_words() > limit {
+    all.push(:proposal_too_long(limit))
+  }
+
+  for at, mark in @marks {
+    if @fault(mark) is some(fault) {
+      all.push(:faulty(FaultyMark { passage: passages[at], fault }))
     }
   }
 
-  seen.keys().flat_map(other => @marks_for(other))
+  all
 }
 
-fn Case.status(self, number: Number) -> Status {
-  if @is_covered(number) { return :covered }
-  if @marks_under(number, true).any(mark => @is_real(mark)) { :partial } else { :missing }
-}
-
-fn Case.words(self, number: Number) -> Int {
-  marks = @marks_under(number, not @skips_pointers)
-  var total = 0
-  for at, token in @tokens {
-    if not marks.any(mark => mark.holds(at)) { continue }
-    total += match token {
-      :word => 1
-      :pair => if @splits_hyphens { 2 } else { 1 }
-      :number => if @skips_numbers { 0 } else { 1 }
-      :note | :gap => 0
-    }
-  }
-
-  total
-}
-
-fn Case.is_expected(self, number: Number) -> Bool {
-  if @optional.has(number) { return @status(number) != :missing }
-  parent_of(number) is not some(parent) or @is_expected(parent)
-}
-
-fn Case.is_faulty(self, mark: Mark) -> Bool {
-  if mark.number == :not_asked { return true }
-  target = mark.target else return not @is_real(mark)
-  if mark.is_full { @status(target) != :covered } else { @status(target) == :missing }
-}
-
-test "the review agrees with the model" (generated: Case) {
-  var case = copy generated
-  case.uncross()
-  client = request.parse(case.request_text())
-  marked = draft.parse(case.draft_text())
+fn expect_agreement(drawn: Drawn) {
+  case = Case(drawn)
+  ending = if drawn.uses_crlf { "\r\n" } else { "\n" }
+  client = request.parse(case.request_text().replace("\n", ending))
+  marked = draft.parse(case.draft_text().replace("\n", ending))
   found = review.assess(client, marked)
-  all_gaps = gaps.find_gaps(client, found)
 
-  expect marked.clean.words().list()
-    == case.tokens.map(token => token.clean).filter(clean => clean != "")
-  for at, number in asked() {
-    expect found.standings[at].status == case.status(number)
-    expect found.standings[at].words == case.words(number)
-    expect all_gaps.has(:uncovered(at))
-      == (case.is_expected(number) and not case.is_covered(number))
-    expect all_gaps.has(:too_long(at, case.limit))
-      == (number == case.limited and case.words(number) > case.limit)
+  expect marked.clean == case.clean_text().replace("\n", ending)
+  expect found.total_words == case.total_words()
+  for at in 0..case.questions.size {
+    expect found.standings[at].status == case.status(at)
+    expect found.standings[at].words == case.word_count(at)
   }
 
-  expect all_gaps.count(gap => gap is :faulty(_)) == case.marks.count(mark => case.is_faulty(mark))
+  expect gaps.find_gaps(client, found) == case.gaps(marked.passages)
+}
+
+test "the review agrees with the model" (drawn: Drawn) { expect_agreement(drawn) }
+
+fn one_in(edit rng: random.Rng, odds: Size) -> Bool { rng.below(odds) == 0 }
+fn any_pick(edit rng: random.Rng) -> Pick { u8(rng.below(256)) }
+fn any_of<T: Copy>(edit rng: random.Rng, choices: [T]) -> T { choices[rng.below(choices.size)] }
+fn any_limit(edit rng: random.Rng) -> Limit? { Limit.of(rng.below(30)) }
+
+// Generated values lean to small numbers and short lists, so their marks seldom meet. These do.
+fn busy_draft(edit rng: random.Rng) -> Drawn {
+  Drawn {
+    questions: List.filled_by(1 + rng.below(7), _ => DrawnQuestion {
+      parent: if one_in(edit rng, 3) { none } else { any_pick(edit rng) },
+      is_optional: one_in(edit rng, 4),
+      limit: any_limit(edit rng),
+    }),
+    lines: List.filled_by(rng.below(11), _ => DrawnLine {
+      form: any_of(edit rng, Form.all),
+      tokens: List.filled_by(1 + rng.below(4), _ => any_of(edit rng, Token.all)),
+      is_spaced: one_in(edit rng, 3),
+    }),
+    marks: List.filled_by(rng.below(14), _ => {
+      is_pointer = one_in(edit rng, 3)
+      DrawnMark {
+        question: any_pick(edit rng),
+        is_partial: one_in(edit rng, 4),
+        target: if is_pointer { any_pick(edit rng) } else { none },
+        start: any_pick(edit rng),
+        size: u8(rng.below(if is_pointer { 6 } else { 30 })),
+      }
+    }),
+    rules: Rules {
+      hyphens: any_of(edit rng, Joining.all),
+      slashes: any_of(edit rng, Joining.all),
+      numbers: any_of(edit rng, Counting.all),
+      symbols: any_of(edit rng, Counting.all),
+      headings: any_of(edit rng, Counting.all),
+      tables: any_of(edit rng, Counting.all),
+      pointers: any_of(edit rng, Counting.all),
+    },
+    total_limit: any_limit(edit rng),
+    uses_crlf: one_in(edit rng, 4),
+  }
+}
+
+test "the review agrees with the model on busy drafts" {
+  var rng = random.new(each(0..10))
+  for _ in 0..200 { expect_agreement(busy_draft(edit rng)) }
 }

@@ -3,10 +3,34 @@ import ./proposal { Location }
 import ./questions { Question }
 import ./review { Standing }
 
+spec fn has_line(locations: [Location], section: Text?, line: Int) -> Bool {
+  any place in locations {
+    place.section == section and place.first_line <= line <= place.last_line
+  }
+}
+
 // Joins the locations in a section that overlap or follow on, and puts them in reading order.
 fn merged(locations: [Location]) -> List<Location> {
+  // The client is sent to the same lines, under the same headings.
+  claim every section: Text? {
+    every line: Int {
+      has_line(result, section, line) == has_line(locations, section, line)
+    }
+  }
+
   var joined = List<Location>()
-  for next in locations.sorted_by(location => location.first_line) {
+  in_order = locations.sorted_by(location => location.first_line)
+  for at, next in in_order {
+    invariant every section: Text? {
+      every line: Int {
+        has_line(joined, section, line) == has_line(in_order[..at], section, line)
+      }
+    }
+
+    invariant if joined.last() is some(last) {
+      every later in in_order[at..] { last.first_line <= later.first_line }
+    }
+
     if edit joined.last() is some(last)
         and last.section == next.section
         and next.first_line <= last.last_line + 1 {
@@ -35,14 +59,25 @@ fn row(cells: [Text]) -> Text {
   "| {escaped.join(" | ")} |\n"
 }
 
+// The question's parts, and the questions that it points to. The client is never sent to one that
+// has no answer.
+fn see_also(at: Size, parts: [Size], standings: [Standing]) -> List<Size> {
+  claim every other, standing in standings {
+    result.has(other)
+      == (other != at
+        and standing.status != :missing
+        and (parts.has(other) or standings[at].targets.has(other)))
+  }
+
+  Set.of(parts + standings[at].targets)
+    .keys()
+    .filter(other => other != at and standings[other].status != :missing)
+}
+
 fn cells_for(at: Size, asked: [Question], standings: [Standing]) -> List<Text> {
   question = asked[at]
   standing = standings[at]
-
-  // The client is never sent to a question that has no answer.
-  related = Set.of(question.parts + standing.targets)
-    .keys()
-    .filter(other => other != at and standings[other].status != :missing)
+  related = see_also(at, question.parts, standings)
   [
     question.number,
     if question.is_optional { "{question.wording} (optional)" } else { question.wording },

@@ -1,5 +1,6 @@
 // Compares the program, from the text of its inputs onward, with a slow and plain model.
 import random
+import ./answer_table
 import ./counting { Counting, Joining, Rules }
 import ./draft
 import ./gaps { Gap }
@@ -51,7 +52,7 @@ data Drawn {
 }
 
 data Question { number: Text, parent: Int?, is_optional: Bool, limit: Limit? }
-data Word { counts: Bool, can_answer: Bool }
+data Word { counts: Bool, can_answer: Bool, line: Int, section: Text? }
 
 // The draft is a row of pieces, and a mark can go between any two. Several may make one word.
 data Piece { source: Text, word: Int? = none }
@@ -65,6 +66,7 @@ data Case {
   words: List<Word> = [],
   pieces: List<Piece> = [],
   marks: List<Mark> = [],
+  last_heading: Text? = none,
 }
 
 fn Case.add_question(edit self, drawn: DrawnQuestion) {
@@ -79,7 +81,8 @@ fn Case.new_word(self, first_piece: Str, form: Form) -> Word {
     and (not first_piece[0].is_digit() or @rules.numbers == :count)
     and (not form.is_heading() or @rules.headings == :count)
     and (form is not :table_row | :table_head or @rules.tables == :count)
-  Word { counts, can_answer: first_piece != "&" and not form.is_heading() }
+  can_answer = first_piece != "&" and not form.is_heading()
+  Word { counts, can_answer, line: clean_text(@pieces).count("\n") + 1, section: @last_heading }
 }
 
 fn Case.add_token(edit self, token: Token, form: Form) {
@@ -103,10 +106,13 @@ fn Case.add_token(edit self, token: Token, form: Form) {
 }
 
 fn Case.add_line(edit self, line: DrawnLine, next: Form?) {
+  after_prefix = @pieces.size + 1
   for at, token in line.tokens {
     @pieces.push(Piece { source: if at == 0 { line.form.prefix } else { line.form.between } })
     @add_token(token, line.form)
   }
+
+  if line.form.is_heading() { @last_heading = clean_text(@pieces[after_prefix..]) }
 
   // An underlined heading has to be a paragraph by itself.
   is_spaced = line.is_spaced or (next == :underlined and not line.form.is_heading())
@@ -203,7 +209,7 @@ fn shown(source: Str) -> Str {
   }
 }
 
-fn Case.clean_text(self) -> Text { @pieces.map(piece => shown(piece.source)).join("") }
+fn clean_text(pieces: [Piece]) -> Text { pieces.map(piece => shown(piece.source)).join("") }
 
 fn Case.parts(self, question: Int) -> List<Int> {
   List.filled_by(@questions.size, at => Int(at)).filter(at => @questions[at].parent == question)
@@ -302,6 +308,56 @@ fn Case.gaps(self, passages: [draft.Passage]) -> List<Gap> {
   all
 }
 
+// Each line from the first word of an answer to its last, under the heading of the first.
+fn Case.answer_lines(self, question: Int) -> List<(Text?, Int)> {
+  marks = @marks_for([question] + @under(@targets([question]))).filter(mark => @is_real(mark))
+  var lines = List<(Text?, Int)>()
+  for answer in marks.map(mark => @answer_in(mark)).sorted() {
+    (first, last) = (@words[answer[0]], @words[answer[answer.size - 1]])
+    for line in first.line..=last.line { lines.push((first.section, line)) }
+  }
+
+  lines
+}
+
+fn Case.where_cell(self, question: Int) -> Text {
+  var places = List<Text>()
+  for section in @answer_lines(question).chunks_by(((title, _)) => title) {
+    heading = if section[0].0 is some(title) { "{title}, " } else { "" }
+    lines = Set.of(section.map(((_, line)) => line))
+    for first in lines.keys().sorted().filter(line => not lines.has(line - 1)) {
+      var last = first
+      while lines.has(last + 1) { last += 1 }
+      places.push(heading + if first == last { "line {first}" } else { "lines {first}–{last}" })
+    }
+  }
+
+  places.join("; ")
+}
+
+fn Case.see_cell(self, question: Int) -> Text {
+  var numbers = List<Text>()
+  for other in @parts(question) + @targets([question]) {
+    if other != question and @status(other) != :missing { numbers.push_unique(@number(other)) }
+  }
+
+  numbers.join(", ")
+}
+
+fn Case.row(self, at: Int) -> Text {
+  question = @questions[at]
+  cells: List<Text> = [
+    question.number,
+    if question.is_optional { "Why? (optional)" } else { "Why?" },
+    @status(at).label,
+    @where_cell(at),
+    @see_cell(at),
+    "{@word_count(at)}",
+    question.limit.map(limit => "{limit}") else "",
+  ]
+  "| {cells.join(" | ")} |"
+}
+
 fn expect_agreement(drawn: Drawn) {
   case = Case(drawn)
   ending = if drawn.uses_crlf { "\r\n" } else { "\n" }
@@ -309,11 +365,14 @@ fn expect_agreement(drawn: Drawn) {
   marked = draft.parse(case.draft_text().replace("\n", ending))
   found = review.assess(client, marked)
 
-  expect marked.clean == case.clean_text().replace("\n", ending)
+  expect marked.clean == clean_text(case.pieces).replace("\n", ending)
   expect found.total_words == case.total_words()
-  for at in 0..case.questions.size {
+  rows = answer_table.render(client.questions.all, found.standings).lines()[2..]
+  expect rows.size == case.questions.size
+  for at, row in rows {
     expect found.standings[at].status == case.status(at)
     expect found.standings[at].words == case.word_count(at)
+    expect row == case.row(at)
   }
 
   expect gaps.find_gaps(client, found) == case.gaps(marked.passages)

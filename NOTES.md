@@ -38,6 +38,8 @@
 - Words are counted in the clean copy. A passage holds a word if it has any part of it.
 - Spaces, `|`, `<br>`, `&nbsp;`, an em dash and `--` part words, and an en dash is like a hyphen. A
   link's address, Markdown's `#` and `>` and its ruled lines never count. A list's "1." is a number.
+- Several words in parentheses after a `]` aren't an address, and `~~~ a ~~~` isn't a code fence.
+- A CR alone ends a heading or a table's row, but lines are numbered by LF.
 - A pointer's own text counts toward its question, whatever the `pointers` rule says.
 - A table or a number is a real answer even where the client doesn't count its words.
 - A line that holds only marks and notes is left out of the clean copy, and spare spaces around a

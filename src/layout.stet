@@ -6,11 +6,13 @@ pub type Place = body | heading | table_row | divider
 // `text` leaves out the # of a heading and the > of a quotation, and begins at byte `start`.
 pub data Line { place: Place, start: Size, text: Str }
 
+const line_ends = ascii_set("\r\n")
 const margin = ascii_set("> \t")
 const drawing = ascii_set("-=*_|:+ \t")
 
 fn is_fence(text: Str) -> Bool {
-  text.starts_with("~~~") or (text.starts_with("```") and not text.trim_start_chars("`").has('`'))
+  (text.starts_with("~~~") and not text.trim_start_chars("~").has('~'))
+    or (text.starts_with("```") and not text.trim_start_chars("`").has('`'))
 }
 
 fn is_drawn(text: Str) -> Bool { text.size >= 3 and text.bytes.all(b => drawing.has(b)) }
@@ -38,9 +40,16 @@ fn ends_with_lone_line(lines: [Line]) -> Bool {
   is_alone and last.place == :body and not last.text.is_empty()
 }
 
+// Includes its ending, which may be a CR alone.
+fn first_line(text: Str) -> Str {
+  end = text.find_in(line_ends) else return text
+  text[..end + if text[end..].starts_with("\r\n") { 2 } else { 1 }]
+}
+
 pub fn lines_of(clean: Str) -> List<Line> {
   var lines = List<Line>(), line_start = 0, is_in_code = false
-  for whole in clean.split_inclusive('\n') {
+  while line_start < clean.size {
+    whole = first_line(clean[line_start..])
     trimmed = whole.trim_end()
     var text = trimmed.trim_start_chars(margin), place = Place.body
     if is_fence(text) {

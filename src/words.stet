@@ -32,12 +32,20 @@ fn splits_words(c: Char, rules: Rules) -> Bool {
   }
 }
 
+// An address has no spaces, unless it's in angle brackets or has a title in quotes after it.
+fn is_address(text: Str) -> Bool {
+  (first, rest) = text.trim().cut(' ')
+  title = rest else return true
+  first.starts_with("<") or title.trim_start().get(0) is some('"' | '\'')
+}
+
 // Overwrites what the reader doesn't see, and keeps every byte in its position. A link's address
 // becomes punctuation, since it doesn't part the link's text from what follows.
 fn without_markup(text: Str) -> Text {
   var shown = "", rest = text
   while rest.cut_text("](") is (before, some(link)) and link.cut(')') is (address, some(after)) {
-    shown.add("{before}]({")".repeat(address.size)})")
+    inside = if is_address(address) { ")".repeat(address.size) } else { address }
+    shown.add("{before}]({inside})")
     rest = after
   }
 

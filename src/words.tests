@@ -37,6 +37,14 @@ test "a link counts by its text" {
     == "See our site now"
 }
 
+test "words don't go uncounted for looking like markup" {
+  expect counted("a [1](see page two) b [c](d)") == "a 1](see page two b c"
+  expect counted("[a](<my file>) [b](c 'A title')") == "a b"
+  expect counted("~~~ Our promise ~~~", Rules { symbols: :skip }) == "Our promise"
+  expect counted("# Team\rAnn leads\r| x |\rBo", Rules { headings: :skip, tables: :skip })
+    == "Ann leads Bo"
+}
+
 test "words are in order and never overlap" (clean: Text, rules: Rules) {
   var last_end = 0
   for word in words_of(layout.lines_of(clean), rules) {

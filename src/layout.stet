@@ -6,6 +6,14 @@ pub type Place = body | heading | table_row | divider
 // `text` leaves out the # of a heading and the > of a quotation, and begins at byte `start`.
 pub data Line { place: Place, start: Size, text: Str }
 
+pub spec fn are_in_order(lines: [Line]) -> Bool {
+  every at, line in lines {
+    every earlier in 0..at {
+      lines[earlier].start + lines[earlier].text.size <= line.start
+    }
+  }
+}
+
 const line_ends = ascii_set("\r\n")
 const margin = ascii_set("> \t")
 const drawing = ascii_set("-=*_|:+ \t")
@@ -47,8 +55,13 @@ fn first_line(text: Str) -> Str {
 }
 
 pub fn lines_of(clean: Str) -> List<Line> {
+  claim are_in_order(result)
+
   var lines = List<Line>(), line_start = 0, is_in_code = false
   while line_start < clean.size {
+    invariant are_in_order(lines)
+    invariant every line in lines { line.start + line.text.size <= line_start }
+
     whole = first_line(clean[line_start..])
     trimmed = whole.trim_end()
     var text = trimmed.trim_start_chars(margin), place = Place.body

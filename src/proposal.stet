@@ -1,10 +1,10 @@
 // Measures passages against the clean copy: which words they hold, and where a reader finds them.
 import scan
-import ./counting { Rules }
+import ./counting { Counting, Rules }
 import ./draft { Draft, Passage }
 import ./layout
 import ./spans { Span }
-import ./words { Word, words_of }
+import ./words { Word, are_in_order, words_of }
 
 // The lines are the clean copy's, and the section is the heading above the first of them.
 pub data Location { section: Text?, first_line: Int, last_line: Int }
@@ -12,14 +12,56 @@ pub data Location { section: Text?, first_line: Int, last_line: Int }
 type Heading { start: Size, title: Text }
 
 pub type Proposal {
-  counted: List<Word>,
+  pub readonly counted: List<Word>,
   substance: List<Word>,  // the words that can make a real answer
   headings: List<Heading>,
   lines: scan.LineIndex,
 }
+  claim are_in_order(@counted), are_in_order(@substance)
 
 // A passage holds a word if it has any of it, so a mark in the middle of a word doesn't split it.
+pub spec fn holds(passage: Passage, word: Word) -> Bool {
+  passage.start != passage.end and passage.start < word.end and word.start < passage.end
+}
+
+spec fn is_counted(word: Word, rules: Rules) -> Bool {
+  by_kind = match word.kind {
+    :lettered => Counting.count
+    :number => rules.numbers
+    :symbol => rules.symbols
+  }
+
+  by_place = match word.place {
+    :heading => rules.headings
+    :table_row => rules.tables
+    else => Counting.count
+  }
+
+  by_kind == :count and by_place == :count
+}
+
+// The word is no heading or symbol, and isn't in any pointer's own text.
+spec fn can_answer(word: Word, passages: [Passage]) -> Bool {
+  word.kind != :symbol and word.place != :heading and not is_in_pointer(word, passages)
+}
+
+spec fn is_in_pointer(word: Word, passages: [Passage]) -> Bool {
+  any passage in passages { passage.target is not none and holds(passage, word) }
+}
+
+pub spec fn Proposal.has_answer_in(self, passage: Passage) -> Bool {
+  any word in @substance { holds(passage, word) }
+}
+
+pub spec fn is_span_of(span: Span, passage: Passage, words: [Word]) -> Bool {
+  span.end <= words.size
+    and every at, word in words { (span.start <= at < span.end) == holds(passage, word) }
+}
+
 fn held_by(passage: Passage, words: [Word]) -> Span {
+  proved require are_in_order(words)
+  claim is_span_of(result, passage, words)
+
   start = words.partition_point(word => word.end <= passage.start)
   if passage.start == passage.end { return Span { start, end: start } }
   Span { start, end: start + words[start..].partition_point(word => word.start < passage.end) }
@@ -27,8 +69,13 @@ fn held_by(passage: Passage, words: [Word]) -> Span {
 
 // "See section 2" answers nothing, even if some wider passage happens to hold it.
 fn without_signposts(words: [Word], passages: [Passage]) -> List<Word> {
+  proved require are_in_order(words)
+  claim result == words.filter(word => not is_in_pointer(word, passages))
+
   var is_signpost = List.filled(words.size, false)
-  for passage in passages {
+  for done, passage in passages {
+    invariant every at, word in words { is_signpost[at] == is_in_pointer(word, passages[..done]) }
+
     if passage.target is none { continue }
     span = held_by(passage, words)
     for at in span.start..span.end { is_signpost[at] = true }
@@ -43,6 +90,13 @@ fn without_signposts(words: [Word], passages: [Passage]) -> List<Word> {
 }
 
 pub fn Proposal.new(marked: Draft, rules: Rules) -> Proposal {
+  spec found = words_of(layout.lines_of(marked.clean), rules)
+  claim result.counted == found.filter(word => is_counted(word, rules))
+  claim every passage: Passage {
+    result.has_answer_in(passage)
+      == any word in found { holds(passage, word) and can_answer(word, marked.passages) }
+  }
+
   lines = layout.lines_of(marked.clean)
   all = words_of(lines, rules)
   Proposal {
@@ -58,10 +112,16 @@ pub fn Proposal.new(marked: Draft, rules: Rules) -> Proposal {
 pub fn Proposal.word_count(self) -> Size { @counted.size }
 
 // The passage's place among the words that count.
-pub fn Proposal.span_of(self, passage: Passage) -> Span { held_by(passage, @counted) }
+pub fn Proposal.span_of(self, passage: Passage) -> Span {
+  claim is_span_of(result, passage, @counted)
+
+  held_by(passage, @counted)
+}
 
 // Returns none if the passage holds no real answer.
 pub fn Proposal.locate(self, passage: Passage) -> Location? {
+  claim (result is not none) == @has_answer_in(passage)
+
   span = held_by(passage, @substance)
   held = @substance[span.start..span.end]
   first = try held.first()

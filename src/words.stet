@@ -9,6 +9,16 @@ pub type Kind = lettered | number | symbol
 // `start` and `end` are in bytes, and leave out any punctuation around the word.
 pub data Word { start: Size, end: Size, kind: Kind, place: Place }
 
+pub spec fn are_in_order(words: [Word]) -> Bool {
+  every at, word in words {
+    word.start < word.end and every earlier in 0..at { words[earlier].end <= word.start }
+  }
+}
+
+spec fn end_by(words: [Word], offset: Int) -> Bool {
+  are_in_order(words) and every word in words { word.end <= offset }
+}
+
 pub fn Word.counts(self, rules: Rules) -> Bool {
   is_skipped = (@kind == :number and rules.numbers == :skip)
     or (@kind == :symbol and rules.symbols == :skip)
@@ -42,6 +52,8 @@ fn is_address(text: Str) -> Bool {
 // Overwrites what the reader doesn't see, and keeps every byte in its position. A link's address
 // becomes punctuation, since it doesn't part the link's text from what follows.
 fn without_markup(text: Str) -> Text {
+  claim result.size == text.size
+
   var shown = "", rest = text
   while rest.cut_text("](") is (before, some(link)) and link.cut(')') is (address, some(after)) {
     inside = if is_address(address) { ")".repeat(address.size) } else { address }
@@ -59,9 +71,19 @@ fn without_markup(text: Str) -> Text {
 
 // Adds the words in a run of text that has no spaces, and begins at byte `start`.
 fn add_run(edit words: List<Word>, run: Str, start: Size, place: Place, rules: Rules) {
+  proved require end_by(words, start)
+  claim end_by(words, start + run.size)
+
   size_before = words.size
-  var is_in_word = false
-  for (at, c) in unicode.char_indices(run) {
+  var is_in_word = false, at = 0
+  for c in run.chars {
+    invariant at == run.size - _rest.size and end_by(words, start + at)
+    invariant if words.size == size_before {
+      words == old words and not is_in_word
+    } else {
+      words.size > size_before
+    }
+
     if is_letter_or_digit(c) {
       if not is_in_word {
         words.push(Word { start: start + at, end: 0, kind: :number, place })
@@ -74,6 +96,8 @@ fn add_run(edit words: List<Word>, run: Str, start: Size, place: Place, rules: R
     } else if splits_words(c, rules) or run[at..].starts_with("--") {
       is_in_word = false
     }
+
+    at += c.utf8_size()
   }
 
   is_visible = run.chars.any(c => not unicode.is_default_ignorable(c))
@@ -84,12 +108,20 @@ fn add_run(edit words: List<Word>, run: Str, start: Size, place: Place, rules: R
 
 // Returns them in order, including those that the client doesn't count.
 pub fn words_of(lines: [Line], rules: Rules) -> List<Word> {
+  proved require layout.are_in_order(lines)
+  claim are_in_order(result)
+
   var words = List<Word>()
-  for line in lines {
+  for at, line in lines {
+    invariant are_in_order(words)
+      and every later in at..lines.size { end_by(words, lines[later].start) }
+
     if line.place == :divider { continue }
     shown = without_markup(line.text)
     var rest = shown[..]
     while not rest.is_empty() {
+      invariant rest.size <= shown.size and end_by(words, line.start + shown.size - rest.size)
+
       (_, from_run) = unicode.split_prefix_where(rest, c => c.is_space())
       (run, after) = unicode.split_prefix_where(from_run, c => not c.is_space())
       add_run(edit words, run, line.start + shown.size - from_run.size, line.place, rules)

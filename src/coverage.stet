@@ -57,11 +57,26 @@ pub spec fn is_dead_end(questions: [Entry], group: Set<Size>) -> Bool {
   }
 }
 
+// Whether each question in `group` could only be covered by way of another in it. Unlike a dead
+// end, it may have real answers, as when two half-answered questions each point to the other.
+pub spec fn is_unfounded(questions: [Entry], group: Set<Size>) -> Bool {
+  every at, question in questions {
+    if group.has(at) {
+      (any part in question.required_parts { group.has(part) })
+        or (question.required_parts.size == 0 and every answer in question.answers {
+          not answer.is_full
+            or answer.content is :no_answer
+            or (answer.content is :pointer(target) and group.has(target))
+        })
+    }
+  }
+}
+
 // It starts from nothing and adds what has been earned, so pointers can't vouch for each other.
 pub fn find_covered(questions: [Entry]) -> Set<Size> {
   claim every at, question in questions { result.has(at) == deserves_cover(question, result) }
   claim every group: Set<Size> {
-    if is_dead_end(questions, group) {
+    if is_dead_end(questions, group) or is_unfounded(questions, group) {
       every at in group { not result.has(at) }
     }
   }

@@ -31,5 +31,6 @@ test "a pointer is no better than its mark, or than what it leads to" {
 test "a circle covers nothing, unless it has a way out" {
   expect covered_among([leaf([see(0)]), leaf([see(2)]), leaf([see(1)])]) == []
   expect covered_among([Entry { required_parts: [1], answers: [full] }, leaf([see(0)])]) == []
+  expect covered_among([leaf([partial, see(1)]), leaf([partial, see(0)])]) == []
   expect covered_among([leaf([see(1)]), leaf([see(0), see(2)]), leaf([full])]) == [0, 1, 2]
 }

@@ -1,5 +1,8 @@
 // Matches the draft's passages to the client's questions, and works out where each one stands.
+part proofs/review
+
 import graph
+import ./bid { Bid }
 import ./coverage { Answer, Content, Entry }
 import ./draft { Draft, Passage }
 import ./proposal { Location, Proposal }
@@ -62,8 +65,13 @@ fn content_of(passage: Passage, asked: Questions, text: Proposal) -> Content {
 }
 
 fn group_by_question(passages: [Passage], asked: Questions, text: Proposal) -> List<Marked> {
+  spec bid = Bid { asked, passages, text }
+  claim has_answers(result, bid, passages)
+
   var marked = List.filled(asked.all.size, Marked {})
-  for passage in passages {
+  for done, passage in passages {
+    invariant has_answers(marked, bid, passages[..done])
+
     at = asked.find(passage.number) else continue  // `find_fault` reports it.
     content = content_of(passage, asked, text)
     edit own = marked[at]
@@ -88,16 +96,37 @@ fn reached_from(starts: [Size], links: graph.Graph) -> List<Size> {
   graph.reachable(starts, at => links.successors(at).map(next => Size(next))).keys()
 }
 
-fn find_statuses(asked: [Question], marked: [Marked], links: graph.Graph) -> List<Status> {
-  covered = coverage.find_covered(List.filled_by(asked.size, at => Entry {
+fn find_statuses(
+  asked: [Question],
+  marked: [Marked],
+  links: graph.Graph,
+  bid: ProofOnly<Bid>,
+) -> List<Status> {
+  proved require asked == bid.asked.all and has_answers(marked, bid, bid.passages)
+  claim bid.covers_just(result.map(status => status == :covered))
+
+  entries = List.filled_by(asked.size, at => Entry {
     required_parts: asked[at].parts.filter(part => not asked[part].is_optional),
     answers: marked[at].answers,
-  }))
+  })
+
+  prove are_entries_for(entries, marked, bid)
+  covered = coverage.find_covered(entries)
+  prove every group: Set<Size> {
+    if bid.is_unfounded(group) { coverage.is_unfounded(entries, group) }
+  }
 
   leads_to_answer = links.ancestors(marked.map(own => not own.locations.is_empty()))
-  List.filled_by(asked.size, at => {
+  statuses = List.filled_by(asked.size, at => {
     if covered.has(at) { Status.covered } else if leads_to_answer[at] { :partial } else { :missing }
   })
+
+  spec is_covered = statuses.map(status => status == :covered)
+  prove every at, flag in is_covered { flag == bid.deserves_cover(at, is_covered) } by {
+    rules_agree(bid, marked, entries, covered, is_covered, at)
+  }
+
+  statuses
 }
 
 // Two questions have the same label in `circles` if each leads to the other.
@@ -126,14 +155,21 @@ table pointer_fault(target: Status, is_full: Bool, is_in_circle: Bool) -> Fault?
 }
 
 pub fn assess(client: Request, marked_draft: Draft) -> Review {
+  spec bid = Bid {
+    asked: client.questions,
+    passages: marked_draft.passages,
+    text: Proposal(marked_draft, client.rules),
+  }
+
   claim result.needs_all_parts(client.questions.all)
+  claim bid.covers_just(result.standings.map(standing => standing.status == :covered))
 
   asked = client.questions
   text = Proposal(marked_draft, client.rules)
   marked = group_by_question(marked_draft.passages, asked, text)
   links = links_between(asked.all, marked, true)
   counted_links = links_between(asked.all, marked, client.rules.pointers == :count)
-  statuses = find_statuses(asked.all, marked, links)
+  statuses = find_statuses(asked.all, marked, links, proof_only(bid))
 
   standings = List.filled_by(asked.all.size, at => {
     own = marked[at]

@@ -1,10 +1,22 @@
-// The terms in which the review's claims are written. They speak only of the client's questions
-// and the draft's passages, and none of them runs.
-import ./draft { Passage }
-import ./proposal { Proposal }
+// A draft beside the request that it answers. The spec functions are the terms of the review's
+// claims. They say what the rules mean, and share none of the review's code.
+import ./counting { Rules }
+import ./draft { Draft, Passage }
+import ./proposal { Proposal, holds }
 import ./questions { Questions }
+import ./request { Request }
+import ./words { Word }
 
-pub spec data Bid { asked: Questions, passages: List<Passage>, text: Proposal }
+pub data Bid { asked: read Questions, rules: Rules, passages: [Passage], text: Proposal }
+
+pub fn Bid.new(client: Request, marked: Draft) -> Bid {
+  Bid {
+    asked: client.questions,
+    rules: client.rules,
+    passages: marked.passages,
+    text: Proposal(marked, client.rules),
+  }
+}
 
 pub spec fn Bid.is_for(self, passage: Passage, at: Int) -> Bool {
   @asked.find(passage.number) is some(found) and found == at
@@ -63,4 +75,49 @@ pub spec fn Bid.covers_just(self, is_covered: [Bool]) -> Bool {
         every at, covered in is_covered { not (covered and group.has(at)) }
       }
     }
+}
+
+pub spec fn Bid.points(self, from: Size, to: Size) -> Bool {
+  any passage in @passages { @is_for(passage, from) and @target_of(passage) == to }
+}
+
+pub spec fn Bid.is_next(self, from: Size, to: Size, follows_pointers: Bool) -> Bool {
+  (@asked.all.get(from) is some(question) and question.parts.has(to))
+    or (follows_pointers and @points(from, to))
+}
+
+pub spec fn Bid.has_no_way_out(self, group: Set<Size>, follows_pointers: Bool) -> Bool {
+  every from in group {
+    every to: Size {
+      if @is_next(from, to, follows_pointers) { group.has(to) }
+    }
+  }
+}
+
+// Whether `to` is one of `starts`, or is reached from one through parts, and perhaps pointers.
+pub spec fn Bid.leads(self, starts: [Size], to: Size, follows_pointers: Bool) -> Bool {
+  opaque
+  every group: Set<Size> {
+    if @has_no_way_out(group, follows_pointers) and every start in starts { group.has(start) } {
+      group.has(to)
+    }
+  }
+}
+
+// Whether the words of `other` count toward the limit of `at`.
+pub spec fn Bid.takes_in(self, at: Size, other: Size) -> Bool {
+  opaque
+  @leads([at], other, @rules.pointers == :count)
+}
+
+pub spec fn Bid.counts_for(self, word: Word, at: Size) -> Bool {
+  opaque
+  any passage in @passages {
+    holds(passage, word) and @asked.find(passage.number) is some(owner) and @takes_in(at, owner)
+  }
+}
+
+// It goes through the proposal's words, so none can be counted twice.
+pub spec fn Bid.word_count(self, at: Size) -> Int {
+  @text.counted.count(word => @counts_for(word, at))
 }

@@ -5,7 +5,7 @@ import graph
 import ./bid { Bid }
 import ./coverage { Answer, Content, Entry }
 import ./draft { Draft, Passage }
-import ./proposal { Location, Proposal }
+import ./proposal { Location, Proposal, is_span_of }
 import ./questions { Question, Questions }
 import ./request { Request }
 import ./spans { Span }
@@ -64,13 +64,17 @@ fn content_of(passage: Passage, asked: Questions, text: Proposal) -> Content {
   }
 }
 
-fn group_by_question(passages: [Passage], asked: Questions, text: Proposal) -> List<Marked> {
-  spec bid = Bid { asked, passages, text }
-  claim has_answers(result, bid, passages)
+fn group_by_question(bid: Bid) -> List<Marked> {
+  claim has_answers(result, bid, bid.passages)
+  claim has_spans(result, bid, bid.passages)
+  claim has_targets(result, bid, bid.passages)
 
+  Bid { asked, passages, text, .. } = bid
   var marked = List.filled(asked.all.size, Marked {})
   for done, passage in passages {
     invariant has_answers(marked, bid, passages[..done])
+    invariant has_spans(marked, bid, passages[..done])
+    invariant has_targets(marked, bid, passages[..done])
 
     at = asked.find(passage.number) else continue  // `find_fault` reports it.
     content = content_of(passage, asked, text)
@@ -85,26 +89,60 @@ fn group_by_question(passages: [Passage], asked: Questions, text: Proposal) -> L
 }
 
 // Where a reader goes from each question: to its parts, and perhaps along its pointers.
-fn links_between(asked: [Question], marked: [Marked], follows_pointers: Bool) -> graph.Graph {
-  graph.Graph.filled_by(asked.size, (edges, at) => {
-    edges.add_all(asked[at].parts)
-    if follows_pointers { edges.add_all(marked[at].targets) }
+type Links = List<List<Size>>
+
+fn links_between(asked: [Question], marked: [Marked], follows_pointers: Bool) -> Links {
+  List.filled_by(asked.size, at => {
+    if follows_pointers { asked[at].parts + marked[at].targets } else { asked[at].parts }
   })
 }
 
-fn reached_from(starts: [Size], links: graph.Graph) -> List<Size> {
-  graph.reachable(starts, at => links.successors(at).map(next => Size(next))).keys()
+fn reached_from(starts: [Size], links: Links) -> Set<Size> {
+  claim is_closed(result, links), every start in starts { result.has(start) }
+  claim is_reached_from(result, starts, links)
+
+  var reached = Set.of(starts), waiting = copy starts
+  while waiting.pop() is some(from) {
+    invariant is_reached_from(reached, starts, links)
+    invariant every other in waiting { reached.has(other) }
+    invariant every other, next in links {
+      if reached.has(other) and not waiting.has(other) {
+        every to in next { reached.has(to) }
+      }
+    }
+
+    unseen = links[from].filter(to => not reached.has(to))
+    reached.extend(unseen)
+    waiting.extend(unseen)
+  }
+
+  reached
 }
 
-fn find_statuses(
-  asked: [Question],
-  marked: [Marked],
-  links: graph.Graph,
-  bid: ProofOnly<Bid>,
-) -> List<Status> {
-  proved require asked == bid.asked.all and has_answers(marked, bid, bid.passages)
+fn count_words(at: Size, bid: Bid, marked: [Marked], links: Links) -> Size {
+  spec follows_pointers = bid.rules.pointers == :count
+  proved require has_spans(marked, bid, bid.passages)
+  proved require are_links_for(links, bid, follows_pointers)
+  claim result == bid.word_count(at)
+
+  reached = reached_from([at], links)
+  counted = reached.keys().flat_map(other => marked[other].spans)
+  proof reach_is_where_it_leads(bid, links, follows_pointers, [at], reached)
+  prove every position, word in bid.text.counted {
+    spans.is_held(counted, position) == bid.counts_for(word, at)
+  } by {
+    held_if_it_counts(bid, marked, at, reached, counted, position)
+  }
+
+  proof counts_agree(bid, at, counted, bid.text.counted.size)
+  spans.count_once(counted, bid.text.word_count())
+}
+
+fn find_statuses(bid: Bid, marked: [Marked], links: graph.Graph) -> List<Status> {
+  proved require has_answers(marked, bid, bid.passages)
   claim bid.covers_just(result.map(status => status == :covered))
 
+  asked = bid.asked.all
   entries = List.filled_by(asked.size, at => Entry {
     required_parts: asked[at].parts.filter(part => not asked[part].is_optional),
     answers: marked[at].answers,
@@ -155,35 +193,33 @@ table pointer_fault(target: Status, is_full: Bool, is_in_circle: Bool) -> Fault?
 }
 
 pub fn assess(client: Request, marked_draft: Draft) -> Review {
-  spec bid = Bid {
-    asked: client.questions,
-    passages: marked_draft.passages,
-    text: Proposal(marked_draft, client.rules),
-  }
-
+  spec given = Bid(client, marked_draft)
   claim result.needs_all_parts(client.questions.all)
-  claim bid.covers_just(result.standings.map(standing => standing.status == :covered))
+  claim given.covers_just(result.standings.map(standing => standing.status == :covered))
+  claim every at, standing in result.standings { standing.words == given.word_count(at) }
+  claim result.total_words == given.text.counted.size
 
-  asked = client.questions
-  text = Proposal(marked_draft, client.rules)
-  marked = group_by_question(marked_draft.passages, asked, text)
+  bid = Bid(client, marked_draft)
+  Bid { asked, text, .. } = bid
+  marked = group_by_question(bid)
   links = links_between(asked.all, marked, true)
   counted_links = links_between(asked.all, marked, client.rules.pointers == :count)
-  statuses = find_statuses(asked.all, marked, links, proof_only(bid))
+  prove are_links_for(counted_links, bid, bid.rules.pointers == :count)
+  linked = graph.Graph.of(links, (edges, next) => edges.add_all(next))
+  statuses = find_statuses(bid, marked, linked)
 
   standings = List.filled_by(asked.all.size, at => {
     own = marked[at]
-    counted = reached_from([at], counted_links).flat_map(other => marked[other].spans)
-    pointed_to = reached_from(own.targets, links).flat_map(other => marked[other].locations)
+    pointed_to = reached_from(own.targets, links).keys().flat_map(other => marked[other].locations)
     Standing {
       status: statuses[at],
-      words: spans.count_once(counted, text.word_count()),
+      words: count_words(at, bid, marked, counted_links),
       locations: own.locations + pointed_to,
       targets: own.targets,
     }
   })
 
-  circles = links.strongly_connected_components().labels
+  circles = linked.strongly_connected_components().labels
   faulty_marks = marked_draft.passages.filter_map(passage => {
     FaultyMark { passage, fault: try find_fault(passage, asked, text, statuses, circles) }
   })

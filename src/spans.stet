@@ -2,12 +2,12 @@
 
 pub data Span { start: Size, end: Size } where start <= end
 
-spec fn is_held(spans: [Span], word: Int) -> Bool {
+pub spec fn is_held(spans: [Span], word: Int) -> Bool {
   any span in spans { span.start <= word < span.end }
 }
 
 // Goes through the first `size` words, and counts each that's in some span.
-spec fn held_among_first(spans: [Span], size: Int) -> Int {
+pub spec fn held_among_first(spans: [Span], size: Int) -> Int {
   if size <= 0 {
     0
   } else {

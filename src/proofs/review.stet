@@ -53,3 +53,132 @@ proof fn rules_agree(
     bid.target_of(passage) is not some(target) or target < is_covered.size
   }
 }
+
+spec fn has_spans(marked: [Marked], bid: Bid, passages: [Passage]) -> Bool {
+  marked.size == bid.asked.all.size and every at, own in marked {
+    (every passage in passages {
+      if bid.is_for(passage, at) {
+        any span in own.spans { is_span_of(span, passage, bid.text.counted) }
+      }
+    })
+      and every span in own.spans {
+        any passage in passages {
+          bid.is_for(passage, at) and is_span_of(span, passage, bid.text.counted)
+        }
+      }
+  }
+}
+
+spec fn has_targets(marked: [Marked], bid: Bid, passages: [Passage]) -> Bool {
+  marked.size == bid.asked.all.size and every at, own in marked {
+    every to: Size {
+      own.targets.has(to)
+        == any passage in passages { bid.is_for(passage, at) and bid.target_of(passage) == to }
+    }
+  }
+}
+
+spec fn are_links_for(links: Links, bid: Bid, follows_pointers: Bool) -> Bool {
+  links.size == bid.asked.all.size and every from, next in links {
+    every to: Size { next.has(to) == bid.is_next(from, to, follows_pointers) }
+  }
+}
+
+spec fn is_closed(group: Set<Size>, links: Links) -> Bool {
+  every from, next in links {
+    if group.has(from) {
+      every to in next { group.has(to) }
+    }
+  }
+}
+
+// Nothing in `reached` can be kept apart from the starts.
+spec fn is_reached_from(reached: Set<Size>, starts: [Size], links: Links) -> Bool {
+  every group: Set<Size> {
+    if is_closed(group, links) and every start in starts { group.has(start) } {
+      every other in reached { group.has(other) }
+    }
+  }
+}
+
+proof fn reach_is_where_it_leads(
+  bid: Bid,
+  links: Links,
+  follows_pointers: Bool,
+  starts: [Size],
+  reached: Set<Size>,
+) {
+  require are_links_for(links, bid, follows_pointers), is_reached_from(reached, starts, links)
+  require is_closed(reached, links), every start in starts { reached.has(start) }
+  claim every other: Size {
+    reached.has(other) == bid.leads(starts, other, follows_pointers)
+  }
+
+  prove every group: Set<Size> {
+    is_closed(group, links) == bid.has_no_way_out(group, follows_pointers)
+  }
+
+  prove bid.has_no_way_out(reached, follows_pointers)
+  prove every other: Size {
+    reached.has(other) == bid.leads(starts, other, follows_pointers)
+  } by {
+    unfold bid.leads(starts, other, follows_pointers)
+  }
+}
+
+proof fn held_if_it_counts(
+  bid: Bid,
+  marked: [Marked],
+  at: Size,
+  reached: Set<Size>,
+  counted: [Span],
+  position: Size,
+) {
+  require has_spans(marked, bid, bid.passages), position < bid.text.counted.size
+  require every other: Size { reached.has(other) == bid.takes_in(at, other) }
+
+  require every other, own in marked {
+    if reached.has(other) {
+      every span in own.spans { counted.has(span) }
+    }
+  }
+
+  require every span in counted {
+    any other, own in marked { reached.has(other) and own.spans.has(span) }
+  }
+
+  claim spans.is_held(counted, position) == bid.counts_for(bid.text.counted[position], at)
+
+  word = bid.text.counted[position]
+  prove every passage in bid.passages {
+    if proposal.holds(passage, word)
+        and bid.asked.find(passage.number) is some(owner)
+        and bid.takes_in(at, owner) {
+      spans.is_held(counted, position)
+    }
+  } by {
+    if bid.asked.find(passage.number) is some(found) {
+      prove found < marked.size and reached.has(found) and bid.is_for(passage, found)
+      prove spans.is_held(marked[found].spans, position)
+    }
+  }
+
+  prove every other, own in marked {
+    if reached.has(other) and spans.is_held(own.spans, position) { bid.counts_for(word, at) }
+  } by {
+    prove bid.takes_in(at, other)
+    unfold bid.counts_for(word, at)
+  }
+}
+
+proof fn counts_agree(bid: Bid, at: Size, counted: [Span], size: Int) {
+  require 0 <= size <= bid.text.counted.size
+  require every position, word in bid.text.counted {
+    spans.is_held(counted, position) == bid.counts_for(word, at)
+  }
+
+  claim spans.held_among_first(counted, size)
+    == bid.text.counted[..size].count(word => bid.counts_for(word, at))
+
+  if size > 0 { counts_agree(bid, at, counted, size - 1) }
+}

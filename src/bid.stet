@@ -2,7 +2,7 @@
 // claims. They say what the rules mean, and share none of the review's code.
 import ./counting { Rules }
 import ./draft { Draft, Passage }
-import ./proposal { Proposal, holds }
+import ./proposal { Location, Proposal, holds }
 import ./questions { Questions }
 import ./request { Request }
 import ./words { Word }
@@ -120,4 +120,20 @@ pub spec fn Bid.counts_for(self, word: Word, at: Size) -> Bool {
 // It goes through the proposal's words, so none can be counted twice.
 pub spec fn Bid.word_count(self, at: Size) -> Int {
   @text.counted.count(word => @counts_for(word, at))
+}
+
+pub spec fn Bid.is_answered_at(self, at: Size, place: Location) -> Bool {
+  opaque
+  any passage in @passages { @is_for(passage, at) and @text.locate(passage) == place }
+}
+
+// `places` has the answers to this question, and to all that `targets` lead to, and no others.
+pub spec fn Bid.are_places_for(self, places: [Location], at: Size, targets: [Size]) -> Bool {
+  opaque
+  every place: Location {
+    places.has(place)
+      == (@is_answered_at(at, place) or any other in 0..@asked.all.size {
+        @leads(targets, other, true) and @is_answered_at(other, place)
+      })
+  }
 }

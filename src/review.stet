@@ -68,6 +68,7 @@ fn group_by_question(bid: Bid) -> List<Marked> {
   claim has_answers(result, bid, bid.passages)
   claim has_spans(result, bid, bid.passages)
   claim has_targets(result, bid, bid.passages)
+  claim has_locations(result, bid, bid.passages)
 
   Bid { asked, passages, text, .. } = bid
   var marked = List.filled(asked.all.size, Marked {})
@@ -75,6 +76,7 @@ fn group_by_question(bid: Bid) -> List<Marked> {
     invariant has_answers(marked, bid, passages[..done])
     invariant has_spans(marked, bid, passages[..done])
     invariant has_targets(marked, bid, passages[..done])
+    invariant has_locations(marked, bid, passages[..done])
 
     at = asked.find(passage.number) else continue  // `find_fault` reports it.
     content = content_of(passage, asked, text)
@@ -138,6 +140,18 @@ fn count_words(at: Size, bid: Bid, marked: [Marked], links: Links) -> Size {
   spans.count_once(counted, bid.text.word_count())
 }
 
+fn find_locations(at: Size, bid: Bid, marked: [Marked], links: Links) -> List<Location> {
+  proved require has_locations(marked, bid, bid.passages), are_links_for(links, bid, true)
+  claim bid.are_places_for(result, at, marked[at].targets)
+
+  own = marked[at]
+  reached = reached_from(own.targets, links)
+  proof reach_is_where_it_leads(bid, links, true, own.targets, reached)
+  pointed_to = reached.keys().flat_map(other => marked[other].locations)
+  proof places_agree(bid, marked, at, reached, pointed_to)
+  own.locations + pointed_to
+}
+
 fn find_statuses(bid: Bid, marked: [Marked], links: graph.Graph) -> List<Status> {
   proved require has_answers(marked, bid, bid.passages)
   claim bid.covers_just(result.map(status => status == :covered))
@@ -198,25 +212,26 @@ pub fn assess(client: Request, marked_draft: Draft) -> Review {
   claim given.covers_just(result.standings.map(standing => standing.status == :covered))
   claim every at, standing in result.standings { standing.words == given.word_count(at) }
   claim result.total_words == given.text.counted.size
+  claim every at, standing in result.standings {
+    given.are_places_for(standing.locations, at, standing.targets)
+      and every to: Size { standing.targets.has(to) == given.points(at, to) }
+  }
 
   bid = Bid(client, marked_draft)
   Bid { asked, text, .. } = bid
   marked = group_by_question(bid)
   links = links_between(asked.all, marked, true)
   counted_links = links_between(asked.all, marked, client.rules.pointers == :count)
+  prove are_links_for(links, bid, true)
   prove are_links_for(counted_links, bid, bid.rules.pointers == :count)
   linked = graph.Graph.of(links, (edges, next) => edges.add_all(next))
   statuses = find_statuses(bid, marked, linked)
 
-  standings = List.filled_by(asked.all.size, at => {
-    own = marked[at]
-    pointed_to = reached_from(own.targets, links).keys().flat_map(other => marked[other].locations)
-    Standing {
-      status: statuses[at],
-      words: count_words(at, bid, marked, counted_links),
-      locations: own.locations + pointed_to,
-      targets: own.targets,
-    }
+  standings = List.filled_by(asked.all.size, at => Standing {
+    status: statuses[at],
+    words: count_words(at, bid, marked, counted_links),
+    locations: find_locations(at, bid, marked, links),
+    targets: marked[at].targets,
   })
 
   circles = linked.strongly_connected_components().labels

@@ -78,6 +78,16 @@ spec fn has_targets(marked: [Marked], bid: Bid, passages: [Passage]) -> Bool {
   }
 }
 
+spec fn has_locations(marked: [Marked], bid: Bid, passages: [Passage]) -> Bool {
+  marked.size == bid.asked.all.size and every at, own in marked {
+    every place: Location {
+      own.locations.has(place) == any passage in passages {
+        bid.is_for(passage, at) and bid.text.locate(passage) == place
+      }
+    }
+  }
+}
+
 spec fn are_links_for(links: Links, bid: Bid, follows_pointers: Bool) -> Bool {
   links.size == bid.asked.all.size and every from, next in links {
     every to: Size { next.has(to) == bid.is_next(from, to, follows_pointers) }
@@ -181,4 +191,53 @@ proof fn counts_agree(bid: Bid, at: Size, counted: [Span], size: Int) {
     == bid.text.counted[..size].count(word => bid.counts_for(word, at))
 
   if size > 0 { counts_agree(bid, at, counted, size - 1) }
+}
+
+proof fn places_agree(
+  bid: Bid,
+  marked: [Marked],
+  at: Size,
+  reached: Set<Size>,
+  pointed_to: [Location],
+) {
+  require has_locations(marked, bid, bid.passages), at < marked.size
+  require every other: Size {
+    reached.has(other) == bid.leads(marked[at].targets, other, true)
+  }
+
+  require every other, own in marked {
+    if reached.has(other) {
+      every place in own.locations { pointed_to.has(place) }
+    }
+  }
+
+  require every place in pointed_to {
+    any other, own in marked { reached.has(other) and own.locations.has(place) }
+  }
+
+  claim bid.are_places_for(marked[at].locations + pointed_to, at, marked[at].targets)
+
+  prove every other, own in marked {
+    every place: Location { own.locations.has(place) == bid.is_answered_at(other, place) }
+  }
+
+  prove every other in 0..marked.size {
+    reached.has(other) == bid.leads(marked[at].targets, other, true)
+  }
+
+  prove every other in 0..marked.size {
+    if bid.leads(marked[at].targets, other, true) {
+      every place: Location {
+        if bid.is_answered_at(other, place) { pointed_to.has(place) }
+      }
+    }
+  } by {
+    prove every place in marked[other].locations { pointed_to.has(place) }
+  }
+
+  prove every place: Location {
+    pointed_to.has(place) == any other in 0..bid.asked.all.size {
+      bid.leads(marked[at].targets, other, true) and bid.is_answered_at(other, place)
+    }
+  }
 }

@@ -18,6 +18,17 @@ fn needs_answer(question: Question, standing: Standing, unfinished: [Bool]) -> B
   }
 }
 
+// Nothing that's required is skipped, nothing is half done, and nothing is too long.
+pub spec fn is_ready(client: Request, found: Review) -> Bool {
+  found.standings.size == client.questions.all.size
+    and (client.rules.total_limit is not some(total) or found.total_words <= total)
+    and every at, standing in found.standings {
+      (standing.status == :covered
+          or (standing.status == :missing and not client.questions.requires(at)))
+        and (client.questions.all[at].limit is not some(limit) or standing.words <= limit)
+    }
+}
+
 spec fn is_true(gap: Gap, client: Request, found: Review) -> Bool {
   match gap {
     :uncovered(at) => found.standings.get(at) is some(standing) and standing.status != :covered
@@ -55,10 +66,7 @@ pub fn find_gaps(client: Request, found: Review) -> List<Gap> {
 
   // That goes for parts at any depth, and an optional question isn't left half done.
   claim if result.is_empty() and found.needs_all_parts(client.questions.all) {
-    every at, standing in found.standings {
-      standing.status == :covered
-        or (standing.status == :missing and not client.questions.requires(at))
-    }
+    is_ready(client, found)
   } by {
     parts_are_covered(client.questions, found)
   }

@@ -5,11 +5,19 @@ import cli
 import io
 import system
 import ./answer_table
+import ./clean_copy { wording }
 import ./draft
 import ./gaps
+import ./marks
 import ./mistake { Mistake }
 import ./request
 import ./review
+
+// Nothing is replaced or removed until it's known not to be an input.
+claim before io.save(saved, _) { refuse_if_input(output: saved) returned _ }
+claim before io.remove(removed, _) { refuse_if_input(output: removed) returned _ }
+claim never uses files except [files.read, io.make_folders, io.lock, io.save, io.remove]
+claim never uses io.save except [save_outputs]
 
 // Checks that a proposal answers each of the client's questions, within their word limits.
 // Exits with 0 if there are no gaps, and with 1 if there are.
@@ -40,6 +48,11 @@ fn mistake_in(file: cli.File, found: Mistake) -> Failure {
 }
 
 fn refuse_if_input(output: Path, options: Options) {
+  claim if succeeds {
+    io.is_same_file(output, options.questions.path()) returned false
+      and io.is_same_file(output, options.draft.path()) returned false
+  }
+
   for input in [options.questions, options.draft] {
     if io.is_same_file(output, input.path()) {
       fail Failure.bad_input("{input.text()} would be overwritten, so choose another --out")
@@ -49,11 +62,12 @@ fn refuse_if_input(output: Path, options: Options) {
 
 data Outputs { proposal: Str, answers: Str, gaps: Str }
 
-fn save_outputs(folder: Path, outputs: Outputs, options: Options) {
-  claim before io.save(saved, _) { refuse_if_input(output: saved) returned _ }
-  claim before io.remove(removed, _) { refuse_if_input(output: removed) returned _ }
+fn proposal_path(folder: Path) -> Path { "{folder}/proposal.md" }
 
-  proposal_file: Path = "{folder}/proposal.md"
+fn save_outputs(folder: Path, outputs: Outputs, options: Options) {
+  claim if succeeds { io.save(proposal_path(folder), outputs.proposal) returned _ }
+
+  proposal_file = proposal_path(folder)
   answers_file: Path = "{folder}/answers.md"
   gaps_file: Path = "{folder}/gaps.txt"
   io.make_folders(folder)
@@ -71,6 +85,18 @@ fn save_outputs(folder: Path, outputs: Outputs, options: Options) {
 
 // Returns whether the proposal is free of gaps.
 fn run(options: Options) -> Bool {
+  claim if succeeds and result {
+    any request.parse(_) returned client {
+      any draft.parse(_) returned marked { gaps.is_ready(client, review.assess(client, marked)) }
+    }
+  }
+
+  claim before save_outputs(_, outputs, _) {
+    any read_source(file) returned source {
+      file == options.draft and wording(outputs.proposal) == wording(marks.for_client(source))
+    }
+  }
+
   questions_source = read_source(options.questions)
   draft_source = read_source(options.draft)
   client = request.parse(questions_source) catch e { fail mistake_in(options.questions, e) }
@@ -96,6 +122,9 @@ fn report_error(exit_code: u8, message: Str) -> u8 {
 }
 
 fn main() -> u8 {
+  // It also exits with 0 for --help, which reviews nothing.
+  claim if result == 0 and run called { run returned true }
+
   options = cli.read<Options>("coverage") catch e { return cli.report(e) }
   is_ready = run(options) catch failure {
     return match failure {

@@ -107,15 +107,16 @@ fn reached_from(starts: [Size], links: Links) -> Set<Size> {
   while waiting.pop() is some(from) {
     invariant is_reached_from(reached, starts, links)
     invariant every other in waiting { reached.has(other) }
-    invariant every other, next in links {
-      if reached.has(other) and not waiting.has(other) {
-        every to in next { reached.has(to) }
-      }
-    }
+    invariant is_closed_but_for(waiting, reached, links)
 
-    unseen = links[from].filter(to => not reached.has(to))
-    reached.extend(unseen)
-    waiting.extend(unseen)
+    for done, to in links[from] {
+      invariant is_reached_from(reached, starts, links) and reached.has(from)
+      invariant every other in waiting { reached.has(other) }
+      invariant every other in links[from][..done] { reached.has(other) }
+      invariant is_closed_but_for(waiting + [from], reached, links)
+
+      if reached.add(to) { waiting.push(to) }
+    }
   }
 
   reached

@@ -102,6 +102,14 @@ spec fn is_closed(group: Set<Size>, links: Links) -> Bool {
   }
 }
 
+spec fn is_closed_but_for(waiting: [Size], group: Set<Size>, links: Links) -> Bool {
+  every from, next in links {
+    if group.has(from) and not waiting.has(from) {
+      every to in next { group.has(to) }
+    }
+  }
+}
+
 // Nothing in `reached` can be kept apart from the starts.
 spec fn is_reached_from(reached: Set<Size>, starts: [Size], links: Links) -> Bool {
   every group: Set<Size> {

@@ -16,6 +16,12 @@ test "a bare end closes all that the last mark opened" {
   expect marked(`{{answer 1}}a {{answer 2, 3}}b{{end}} c{{end}}`) == ["1:a b c", "2:b", "3:b"]
 }
 
+test "a mark says the same of each question that it names" {
+  first = Passage { number: "1", is_full: false, target: "3", line: 2, start: 2, end: 3 }
+  expect parse("a\n" + `{{partial 1, 2 see 3}}b{{end 2, 1}}c`).passages
+    == [first, Passage { ..first, number: "2" }]
+}
+
 test "every passage has to be opened and ended" {
   mark = each(`{{answer 1}}`, `{{end}}`, `{{answer 1}}{{end 2}}`, `{{answer 1, 2}}{{end 1}}`)
   expect parse("first\n{mark}\nlast") fails Mistake { line: 2, .. }

@@ -99,3 +99,7 @@ expect places("#1 firm\n| a |\n|---|") == [:body, :table_row, :divider]
 expect places("Title\n===\n\na\nb\n---") == [:heading, :divider, :body, :body, :body, :divider]
 expect places("```sh\n# a\n```\n# b") == [:divider, :body, :divider, :heading]
 expect places("# a\nb\n===\nc\n---") == [:heading, :heading, :divider, :heading, :divider]
+expect places("###### a\n####### b") == [:heading, :body]
+expect places("~~~\n# a\n~~~\n```b``` c") == [:divider, :body, :divider, :body]
+expect places("a\n***\n___\n+--+") == [:body, :divider, :divider, :divider]
+expect places("| a |\n---") == [:table_row, :divider]

@@ -31,6 +31,7 @@ test "a limit that can't be read is refused, and never dropped" {
     `{{limit}}`,
     `{{limit -5}}`,
     `{{limit 5 pages}}`,
+    `{{limit 999999999999999999}}`,
     `{{limit 99999999999999999999}}`,
     `{{limit 5}} {{limit 6}}`,
   )

@@ -17,6 +17,11 @@ test "hyphens and slashes" {
   expect counted(text, Rules { slashes: :split }) == "long-term and or 2026–27 - x"
 }
 
+test "every kind of gap and hyphen parts two words" {
+  gap = each("|", "&nbsp;", "<br>", "<br/>", "<br />", "‐", "‑")
+  expect counted("a{gap}b", Rules { hyphens: :split }) == "a b"
+}
+
 test "numbers and symbols" {
   text = "- £1,200.50 & 15% Q3"
   expect counted(text) == "- 1,200.50 & 15 Q3"

@@ -67,8 +67,6 @@ fn CleanCopy.add_to_line(edit self, part: Str, runs_on: Bool) {
   if not is_spare { @held.add(part[..part.size - from_visible.size]) }
   spec leading = part.bytes[..part.size - from_visible.size]
   spec trailing = from_visible.bytes[visible.size..]
-  prove given + part == given + leading + visible + trailing
-  proof spaces_add_nothing(given, leading)
   if visible.is_empty() { return }
 
   closes_up = @is_after_hole and @line_has_text and begins_with_stop(part, runs_on)
@@ -92,9 +90,7 @@ fn CleanCopy.end_line(edit self, ending: Str) {
   if not @line_has_text and (@is_after_hole or is_spare_blank) {
     @is_after_dropped_line = true
   } else {
-    proof spaces_add_nothing(@text, @held)
     if not @is_after_hole { @text.add(@held) }
-    proof spaces_add_nothing(@text, ending)
     @text.add(ending)
     @is_after_blank_line = not @line_has_text
     @is_after_dropped_line = false

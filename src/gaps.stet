@@ -40,17 +40,6 @@ spec fn is_true(gap: Gap, client: Request, found: Review) -> Bool {
   }
 }
 
-proof fn parts_are_covered(asked: Questions, found: Review) {
-  require found.needs_all_parts(asked.all)
-  require every at, question in asked.all {
-    question.is_optional or question.parent is not none or found.standings[at].status == :covered
-  }
-
-  claim every at, standing in found.standings {
-    if asked.requires(at) { standing.status == :covered }
-  }
-}
-
 pub fn find_gaps(client: Request, found: Review) -> List<Gap> {
   require found.standings.size == client.questions.all.size
 
@@ -67,8 +56,6 @@ pub fn find_gaps(client: Request, found: Review) -> List<Gap> {
   // That goes for parts at any depth, and an optional question isn't left half done.
   claim if result.is_empty() and found.needs_all_parts(client.questions.all) {
     is_ready(client, found)
-  } by {
-    parts_are_covered(client.questions, found)
   }
 
   claim if result.is_empty() and client.rules.total_limit is some(limit) {

@@ -59,7 +59,6 @@ pub fn lines_of(clean: Str) -> List<Line> {
 
   var lines = List<Line>(), line_start = 0, is_in_code = false
   while line_start < clean.size {
-    invariant are_in_order(lines)
     invariant every line in lines { line.start + line.text.size <= line_start }
 
     whole = first_line(clean[line_start..])

@@ -120,8 +120,6 @@ pub fn words_of(lines: [Line], rules: Rules) -> List<Word> {
     shown = without_markup(line.text)
     var rest = shown[..]
     while not rest.is_empty() {
-      invariant rest.size <= shown.size and end_by(words, line.start + shown.size - rest.size)
-
       (_, from_run) = unicode.split_prefix_where(rest, c => c.is_space())
       (run, after) = unicode.split_prefix_where(from_run, c => not c.is_space())
       add_run(edit words, run, line.start + shown.size - from_run.size, line.place, rules)

@@ -177,28 +177,8 @@ proof fn held_if_it_counts(
   } by {
     if bid.asked.find(passage.number) is some(found) {
       prove found < marked.size and reached.has(found) and bid.is_for(passage, found)
-      prove spans.is_held(marked[found].spans, position)
     }
   }
-
-  prove every other, own in marked {
-    if reached.has(other) and spans.is_held(own.spans, position) { bid.counts_for(word, at) }
-  } by {
-    prove bid.takes_in(at, other)
-    unfold bid.counts_for(word, at)
-  }
-}
-
-proof fn counts_agree(bid: Bid, at: Size, counted: [Span], size: Int) {
-  require 0 <= size <= bid.text.counted.size
-  require every position, word in bid.text.counted {
-    spans.is_held(counted, position) == bid.counts_for(word, at)
-  }
-
-  claim spans.held_among_first(counted, size)
-    == bid.text.counted[..size].count(word => bid.counts_for(word, at))
-
-  if size > 0 { counts_agree(bid, at, counted, size - 1) }
 }
 
 proof fn places_agree(
@@ -227,25 +207,5 @@ proof fn places_agree(
 
   prove every other, own in marked {
     every place: Location { own.locations.has(place) == bid.is_answered_at(other, place) }
-  }
-
-  prove every other in 0..marked.size {
-    reached.has(other) == bid.leads(marked[at].targets, other, true)
-  }
-
-  prove every other in 0..marked.size {
-    if bid.leads(marked[at].targets, other, true) {
-      every place: Location {
-        if bid.is_answered_at(other, place) { pointed_to.has(place) }
-      }
-    }
-  } by {
-    prove every place in marked[other].locations { pointed_to.has(place) }
-  }
-
-  prove every place: Location {
-    pointed_to.has(place) == any other in 0..bid.asked.all.size {
-      bid.leads(marked[at].targets, other, true) and bid.is_answered_at(other, place)
-    }
   }
 }

@@ -10,6 +10,11 @@ import ./words { Word }
 pub data Bid { asked: read Questions, rules: Rules, passages: [Passage], text: Proposal }
 
 pub fn Bid.new(client: Request, marked: Draft) -> Bid {
+  // The review's claims start from this too, so they wouldn't notice if it left something out.
+  claim identical(result.asked, client.questions) and result.rules == client.rules
+  claim result.passages == marked.passages
+    and identical(result.text, Proposal(marked, client.rules))
+
   Bid {
     asked: client.questions,
     rules: client.rules,

@@ -11,6 +11,8 @@
   unless the client's rules say otherwise, since counting too few is what gets a proposal rejected.
 - **May an optional question be answered in part?** Taken as no: it may be left out, but once it's
   begun, what's missing from it is a gap.
+- **Is an empty numbered list an answer?** Taken as yes for now: a bare "1." is a number, and a
+  number alone can answer a question such as "How many?".
 
 ## Rules that must always hold
 1. A question is covered only when all its required parts are.
@@ -39,6 +41,7 @@
 - Spaces, `|`, `<br>`, `&nbsp;`, an em dash and `--` part words, and an en dash is like a hyphen. A
   link's address, Markdown's `#` and `>` and its ruled lines never count. A list's "1." is a number.
 - Several words in parentheses after a `]` aren't an address, and `~~~ a ~~~` isn't a code fence.
+- An underlined heading is one line, at the start or after a blank line or another heading.
 - A CR alone ends a heading or a table's row, but lines are numbered by LF.
 - A pointer's own text counts toward its question, whatever the `pointers` rule says.
 - A table or a number is a real answer even where the client doesn't count its words.

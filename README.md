@@ -61,21 +61,58 @@ notes is no answer, and nor is a pointer's own text. Whether the words are a goo
 to judge. To print two braces, write `\{\{` or `\}\}`, and for an arrow after a comment, `--\>`.
 
 ## How sure it is
-Proved, for every input:
-- Given how the questions nest, none is judged covered unless each of its required parts is.
-- Given what each passage holds, a question is covered exactly when the rule above says so, and
-  a chain or circle of pointers that reaches no real answer covers nothing.
-- Given the passages that count for a question, its total has each of their words exactly once.
-- If no gaps are listed, every required top-level question is covered, and no count is over its
-  limit.
-- The step that saves the outputs only replaces or removes a file after it has asked whether that
-  file is an input.
+The proofs hold for all inputs that are accepted, and don't rule out a panic or a hang. That good
+input is accepted is only tested.
 
-Only tested:
-- Reading the two files, and so that notes never count or reach the clean copy, and that the clean
-  copy keeps all the other text.
-- Finding words, deciding which passages are real answers, and gathering those that count for a
-  question. These are also compared with a plain model on generated drafts.
-- Recognizing an input by another name, the wording of the table and the gaps, and the exit codes.
-- Two runs at once, a crash or a failing disk never leave gaps.txt beside files from another run.
-- A million words under 10,000 questions, which take under a second.
+**The clean copy**
+- Proved: it has exactly the words that are outside `{{ }}` and `<!-- -->`, in order. None are
+  joined or split, though the proof leaves out whether there's a space before `.`, `,` or `;`. That
+  text is what's saved as proposal.md, and words are only counted in it, so a note neither shows nor
+  counts. A draft with a stray `}}` or `<!-` is never accepted.
+- Only tested: the space before a stop, lines and paragraphs, and other mistyped notes. Every slip
+  of one key is tried in five kinds of note. One that looks nothing like a note, such as
+  `[check this]`, is text.
+
+**The client's questions**
+- Proved: each line that isn't blank, a comment or a rule becomes one question, in order, with the
+  limit that its tag gives, and is optional only if it says so. Each stated rule is kept. A question
+  is among its parent's parts, and no other's.
+- Only tested: splitting the file into lines and a rule into its name and choice, the default rules,
+  a question's number and wording, which question a number names, and which is its parent.
+
+**Coverage**
+- Proved: a question is covered exactly when the rule above says so of the draft's passages, and so
+  never without its required parts. Questions can't cover each other in a circle, and a pointer that
+  ends short of a full and real answer covers nothing. A real answer has a word that's no symbol,
+  and is outside headings and pointers.
+- Only tested: reading what a mark says and where its passage begins and ends, and whether a
+  question that isn't covered is "partly answered" or "not answered".
+
+**Word counts**
+- Proved: a question's count has each word that the client counts exactly once, if it's in a passage
+  for that question or for one that it leads to through parts or, unless they're skipped, pointers.
+  It has no others. The total has all the words that the client counts.
+- Only tested: finding the words, and which are numbers or symbols, or in headings or tables. The
+  proofs of coverage rely on this too.
+
+**Gaps**
+- Proved: if no gaps are listed, every required question is covered at any depth, none is partly
+  answered, and no count is over its limit. A review only exits with 0 then. A question that's
+  listed as not covered or too long really is.
+- Only tested: that the list is complete when there are gaps, faulty marks, the wording, and the
+  other exit codes.
+
+**The answer table**
+- Proved: the places that are gathered for Where are just those of the question's own answers and of
+  all that its pointers lead to, and joining them adds and loses no line. The questions that are
+  chosen for See are its parts and the others that it points to, less any that's "not answered".
+- Only tested: an answer's heading and line numbers, and writing all of that into the rows.
+
+**Your files**
+- Proved: no file is replaced or removed until the system has said that it's neither input.
+- Only tested: that the system knows an input through a link, and that two runs at once, a crash or
+  a failing disk never leave gaps.txt beside files from another run.
+
+The clean copy, the gaps and each row of the table are also compared with a plain model, on
+thousands of generated outlines and drafts. A script runs a million words under 10,000 questions,
+which take under a second.

@@ -114,3 +114,8 @@ test "every question is read with its limit, under the nearest number that it ex
     for spelling in Spelling.all { expect asked.find(spelled(listed.path, spelling)) == at }
   }
 }
+
+test "a comment doesn't pass for a question's wording" {
+  comment = each("<!-- ask Priya -->", "// ask Priya", `// was {{optional}}`)
+  expect parse("1 Who?\n2 How? {comment}") fails Mistake { line: 2, .. }
+}

@@ -34,3 +34,18 @@ test "a bar doesn't break the table" {
   expect rows("1 A|B", [`# C\|D`, `{{answer 1}}a{{end}}`])
     == [`| 1 | A\|B | covered | C\|D, line 2 |  | 1 |  |`]
 }
+
+test "wherever a note is put among the questions, it's refused or the table is unchanged" {
+  asked = "hyphens: split\n" + `1 Is https://a.example yours? {{limit 9}}` + "\n  1.1 Fees: why?\n"
+  source = [`{{answer 1.1}}a{{end}}`]
+  plain = rows(asked, source)
+  (opening, closing) = each(("//", "\n"), ("<!--", "-->"), ("!--", "-->"), (`{{note`, `}}`))
+  inside = each(" secret ", ` {{optional}} `)
+  for at in 0..=asked.size {
+    for space in ["", " "] {
+      noted = "{asked[..at]}{space}{opening}{inside}{closing}{asked[at..]}"
+      shown = rows(noted, source) catch _ { continue }
+      expect shown == plain
+    }
+  }
+}

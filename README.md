@@ -29,7 +29,8 @@ It exits with 2, and writes nothing, if an input can't be understood, and with 3
       2(b) Which software will you use? {{optional}}
 
 Each question goes on one line, after its whole number. Questions nest by their numbers, so 2.1 and
-2(a) are parts of 2. A question's limit takes in the words of its parts.
+2(a) are parts of 2. A question's limit takes in the words of its parts. A comment needs a line of
+its own, since the client reads each question's wording in answers.md.
 
 The client's counting rules go on lines of their own. The first choice is the default.
 

@@ -4,6 +4,7 @@
 //       2.1 What is your method?
 //       2.2 Which tools do you use? {{optional}}
 import unicode
+import ./marks
 import ./mistake { Mistake }
 import ./numbering { Levels, levels_of }
 
@@ -80,6 +81,18 @@ pub fn parse_limit(text: Str, line: Int) -> Size {
   Size.of(limit) else fail Mistake { line, message: "this limit is too large" }
 }
 
+// The slashes of a web address begin no comment.
+fn has_comment(wording: Str) -> Bool {
+  parts = wording.split_text("//")
+  for at in 1..parts.size {
+    has_host = parts[at].get(0) is some(first) and (first.is_letter() or first.is_digit())
+    if not (parts[at - 1].ends_with(":") and has_host) { return true }
+  }
+
+  pieces = marks.split(wording) catch _ { return true }  // It's a mistyped one.
+  pieces.has(:note)
+}
+
 // Reads the wording from the question's whole line, and takes out the {{limit N}} and {{optional}}
 // that may be anywhere in it.
 fn Question.read_wording(edit self, text: Str, line: Int) {
@@ -112,6 +125,11 @@ fn Question.read_wording(edit self, text: Str, line: Int) {
   // A mistyped limit must not pass for wording.
   if wording.has('{') or wording.has('}') {
     fail Mistake { line, message: `write {{limit N}} or {{optional}} with two braces on each side` }
+  }
+
+  // The client reads the wording in the answer table.
+  if has_comment(wording) {
+    fail Mistake { line, message: "a comment goes on a line of its own, which begins with //" }
   }
 
   @wording = unicode.words(wording)[1..].join(" ")

@@ -56,6 +56,8 @@ test "a mistyped note is refused" {
     `<!- secret ->`,
     `<!— secret →`,
     `{[note secret]}`,
+    `[[note secret]]`,
+    `[//]: # (secret)`,
     "\{\u{a0}note secret}",
   )
   expect split("first\n{note}\nlast") fails Mistake { line: 2, .. }

@@ -126,3 +126,19 @@ test "typos in several notes don't make up for each other" (notes: [(Note, u8, T
 
   expect text_in(draft.join(" word ")) is not some(text) or not text.contains("secret")
 }
+
+test "no note shows for want of the Shift key" {
+  (opening, closing) = (each(`{{`, `{[`, `[{`, `[[`), each(`}}`, `}]`, `]}`, `]]`))
+  note = each(Note.plain, Note.nested, Note.long).source
+  draft = "first {note.replace(`{{`, opening).replace(`}}`, closing)} last"
+  expect text_in(draft) is none | some("first  last")
+}
+
+// It's written as the definition of a link that leads nowhere.
+test "no comment in Markdown's own style shows" {
+  label = each("//", "comment", "", "a secret")
+  address = each("#", "<>", " #", "\t<>")
+  title = each("", " (secret)", ` "secret"`, "  'secret'")
+  ending = each("", "\nlast", " \r\nlast")
+  expect text_in("first\n\n[{label}]:{address}{title}{ending}") is none
+}

@@ -34,7 +34,8 @@
   for both, as in `{{answer 2, 2a}}`.
 - A mark for an unknown question, a passage with no answer, and a pointer to less than it promises
   are gaps, even if the question is covered some other way.
-- An unknown or unclosed mark, a stray `}}`, an empty note and a mark in single braces stop the run.
+- An unknown or unclosed mark, a stray `}}`, an empty note, a mark in single braces or in `[[ ]]`,
+  and a comment such as `[//]: # (text)` stop the run. To print `[[note`, write `\[[note`.
 - So does `<!` with one hyphen or a dash, and a stray `-->` anywhere after a comment or something
   like one (`<!`, `!-`, `<--`, `<1--`), since it may be where a note was meant to end.
 - Words are counted in the clean copy. A passage holds a word if it has any part of it.

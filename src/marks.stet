@@ -59,9 +59,10 @@ spec fn has_brackets(text: [u8]) -> Bool {
 type Keyword = answer | partial | end | note
 
 const letters = ascii_set_where(c => c.is_letter())
+const spaces = ascii_set(" \t")
 const blanks = ascii_set(" \t\r\n")
 const between_numbers = ascii_set(", \t\r\n")
-const brackets = ascii_set("\{}<>")
+const brackets = ascii_set("\{}<>[]")
 
 fn read_keyword(edit scanner: scan.Scanner) -> Keyword? {
   claim after_braces(scanner.rest, 2) == after_braces(old scanner.rest, 2)
@@ -166,9 +167,10 @@ fn read_mark(edit scanner: scan.Scanner, line: Int) -> Piece {
   }
 }
 
-// Whether this text, which follows a single brace, reads like the inside of a mark.
-fn begins_with_keyword(text: Str) -> Bool {
-  (_, from_word) = unicode.split_prefix_where(text, c => c.is_space() or c == '[')
+// Whether this text begins like a mark that lacks a brace, or was typed without the Shift key.
+fn is_mark_without_braces(text: Str) -> Bool {
+  inside = (text.strip_prefix("\{") else text.strip_prefix("[[")) else return false
+  (_, from_word) = unicode.split_prefix_where(inside, c => c.is_space() or c == '[')
   var scanner = scan.new(from_word)
   read_keyword(edit scanner) is not none
 }
@@ -176,6 +178,14 @@ fn begins_with_keyword(text: Str) -> Bool {
 // A word processor turns the hyphens of "<!--" into a dash, and "-->" into an arrow.
 fn is_comment_with_one_dash(text: Str) -> Bool {
   ["<!-", "<!–", "<!—"].any(opening => text.starts_with(opening))
+}
+
+// Whether this text begins at the ] of "[//]: # (a comment)". That defines a link to nowhere, which
+// a preview hides.
+fn is_link_to_nowhere(text: Str) -> Bool {
+  address = (text.strip_prefix("]:") else return false).trim_start_chars(spaces)
+  after = (address.strip_prefix("#") else address.strip_prefix("<>")) else return false
+  after.trim_start_chars(spaces).get(0) is none | some('(' | '"' | '\'' | '\r' | '\n')
 }
 
 // Whether these bytes begin with "<!--", or with what one wrong key leaves of it.
@@ -201,10 +211,12 @@ fn find_first_comment(draft: [u8]) -> Size {
 fn find_typo(before: Str, rest: Str, is_after_comment: Bool) -> Text? {
   if rest.starts_with("}}") {
     `this }} has no {{`
-  } else if rest[0] == '{' and not before.ends_with("\\") and begins_with_keyword(rest[1..]) {
+  } else if is_mark_without_braces(rest) and not before.ends_with("\\") {
     "a mark or a note needs two braces on each side"
   } else if is_comment_with_one_dash(rest) {
     "a comment begins with <!-- and its two hyphens"
+  } else if is_link_to_nowhere(rest) {
+    `the client could read this comment, so write it as {{note like this}}`
   } else if rest[0] == '>' and before.ends_with("--") and is_after_comment {
     `this --> has no <!-- of its own. For an arrow, write --\> or →`
   } else {

@@ -30,6 +30,11 @@ test "ordinary braces and arrows are text" {
   expect split(text) == [:text(text)]
 }
 
+test "ordinary square brackets are text" {
+  text = each(`[Note: net of VAT]`, `[[1]](a.md)`, `\[[note]]`, "[1]: #fees", "[2]: # of staff")
+  expect split(text) == [:text(text)]
+}
+
 test "an arrow is text before a comment, or if it's escaped" {
   expect split(`a --> b<!-- c -->d --\> e`) == [:text("a --> b"), :note, :text(`d --\> e`)]
 }

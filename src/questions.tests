@@ -46,3 +46,8 @@ test "a line that would nest wrongly is refused" {
     message: "2 has to be listed before its parts",
   }
 }
+
+test "a mistyped number among a question's parts is refused" {
+  expect outline("2 How?\n  2.1 Plan\n  3.2 Cost") fails Mistake { line: 3, .. }
+  expect outline("2 How?\n\u{a0}\u{a0}3.1 Plan") fails Mistake { line: 2, .. }
+}

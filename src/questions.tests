@@ -51,3 +51,30 @@ test "a mistyped number among a question's parts is refused" {
   expect outline("2 How?\n  2.1 Plan\n  3.2 Cost") fails Mistake { line: 3, .. }
   expect outline("2 How?\n\u{a0}\u{a0}3.1 Plan") fails Mistake { line: 2, .. }
 }
+
+const numbers: [Str; 6] = ["1", "1.1", "1.2", "1.1.1", "2", "2.1"]
+
+// Each line is a number and how far it's indented.
+fn is_indented_truly(lines: [(Str, Int)]) -> Bool {
+  for at, (number, indent) in lines {
+    above = lines[..at].last_where(((_, outer)) => outer < indent) else continue
+    if not number.starts_with("{above.0}.") { return false }
+  }
+
+  true
+}
+
+fn is_accepted(lines: [(Str, Int)], space: Str) -> Bool {
+  text = lines.map(((number, indent)) => space.repeat(indent) + number).join("\n")
+  _ = outline(text) catch _ { return false }
+  true
+}
+
+test "any short outline is accepted just if each question is a part of the one it's under" {
+  space = each("  ", "\t", "\u{a0}")
+  for digits in 0..18.pow(4) {
+    picks = List.filled_by(4, at => digits / 18.pow(at) % 18)
+    lines = picks.map(pick => (numbers[pick % 6], pick / 6))
+    if is_accepted(lines, "") { expect is_accepted(lines, space) == is_indented_truly(lines) }
+  }
+}

@@ -142,13 +142,16 @@ fn levels_if_whole(number: Str) -> Levels? {
   if (has_digit or is_lettered) and not number.starts_with("(") { levels_of(number) } else { none }
 }
 
+type Indented { indent: Size, levels: Levels }
+
 // Collects the questions a line at a time.
 pub type Outline {
   pub readonly all: List<Question> = [],
   positions: Map<Levels, Size> = Map(),
   // The numbers that some question could have been a part of, had they been listed before it.
   passed_over: Set<Levels> = Set(),
-  last_indent: Size = 0,
+  // The last question, after each one that it's indented below.
+  trail: List<Indented> = [],
 }
   claim is_nested(@all)
   claim every _, at in @positions { at < @all.size }
@@ -165,6 +168,18 @@ fn Outline.find_parent(edit self, levels: Levels) -> Size? {
   }
 
   none
+}
+
+// A part whose number is mistyped would escape its question, and that question's limit.
+fn follow_indent(edit trail: List<Indented>, text: Str, levels: Levels, line: Int) {
+  (margin, _) = unicode.split_prefix_where(text, c => c.is_space())
+  indent = margin.char_count()
+  trail.retain(outer => outer.indent < indent)
+  if trail.last() is some(outer) and levels.first_items(outer.levels.size) != outer.levels {
+    fail Mistake { line, message: "this question is indented below one that it isn't a part of" }
+  }
+
+  trail.push(Indented { indent, levels })
 }
 
 pub fn Outline.add(edit self, text: Str, line: Int) {
@@ -189,19 +204,14 @@ pub fn Outline.add(edit self, text: Str, line: Int) {
     fail Mistake { line, message: "{number} has to be listed before its parts" }
   }
 
+  follow_indent(edit @trail, text, levels, line)
   position = @all.size
   parent = @find_parent(levels)
-  indent = text.size - text.trim_start().size
-  if position > 0 and indent > @last_indent and parent != position - 1 {
-    fail Mistake { line, message: "{number} is indented, but isn't a part of the question above" }
-  }
-
   var question = Question { number: number.trim_suffix("."), wording: "", parent }
   question.read_wording(text, line)
   if parent is some(outer) { @all[outer].parts.push(position) }
   @all.push(question)
   @positions[levels] = position
-  @last_indent = indent
 }
 
 pub fn Outline.finish(take self) -> Questions { Questions { all: @all, positions: @positions } }

@@ -59,3 +59,10 @@ test "a faulty mark is a gap even if its question is covered" {
 
     """
 }
+
+test "a limit takes in parts such as A1 of A, and 1.01 of 1.00" {
+  (outer, part) = each(("A.", "A1"), ("1.00", "1.01"))
+  asked = "{outer} Who? \{\{limit 2}}\n{part} Where?"
+  source = "\{\{answer {outer}}}a\{\{end}} \{\{answer {part}}}b c\{\{end}}"
+  expect reported(asked, source).contains("has 3 words, which is 1 over its limit of 2.")
+}

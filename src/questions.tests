@@ -78,3 +78,27 @@ test "any short outline is accepted just if each question is a part of the one i
     if is_accepted(lines, "") { expect is_accepted(lines, space) == is_indented_truly(lines) }
   }
 }
+
+// Every way to write `level` after `outer`. It needs no punctuation where digits meet letters.
+fn spellings(outer: Str, level: Str) -> List<Text> {
+  apart: List<Text> = ["{outer}.{level}", "{outer}-{level}", "{outer}({level})"]
+  last = outer[outer.size - 1]
+  would_merge = if level[0].is_digit() { last.is_digit() } else { last.is_letter() }
+  if would_merge { apart } else { apart + ["{outer}{level}"] }
+}
+
+test "a part is found and nested however its number is punctuated" {
+  (top, middle, bottom) = (each("A", "3"), each("b", "10"), each("ii", "2"))
+  zeros = each("", ".0", ".00", ".0.0")
+  for part in spellings(top, middle) {
+    for inner in spellings(part, bottom) {
+      questions = outline("{top}{zeros}.\n{part}.\n{inner}.")
+      expect questions.all.map(q => q.parent) == [none, 0, 1]
+      expect questions.find("{top}.{middle}.{bottom}") == 2
+    }
+  }
+}
+
+test "Q0 is a question beside Q1, and not above it" {
+  expect outline("Q0 Who?\nQ1 How?\n1 Why?").all.map(q => q.parent) == [none, none, none]
+}

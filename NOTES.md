@@ -24,8 +24,8 @@
 7. My draft and the client's questions are never overwritten.
 
 ## Other rules that a user would notice
-- Numbers match whatever their case and punctuation: 2(B), 2.b and 2b are one question, as are 3.0
-  and 3. Q1 and 1 are different.
+- Numbers match whatever their case and punctuation: 2(B), 2.b and 2b are one question, as are A1
+  and A-1, or 3.00, 3.0 and 3. Q1 and 1 are different, and so are 2(a)(i) and 2ai.
 - A part belongs to the nearest listed number that it extends, which has to come before it. With
   none, as for 1.1 without 1, it's a top-level question.
 - A question that's indented below another has to be a part of it.

@@ -66,3 +66,9 @@ test "a limit takes in parts such as A1 of A, and 1.01 of 1.00" {
   source = "\{\{answer {outer}}}a\{\{end}} \{\{answer {part}}}b c\{\{end}}"
   expect reported(asked, source).contains("has 3 words, which is 1 over its limit of 2.")
 }
+
+test "a ruled line after a passage's end doesn't hide its last paragraph" {
+  asked = "headings: skip\n" + `1 Who? {{limit 3}}`
+  source = [`{{answer 1}}`, "We are.", "", "Ann leads us.", `{{end}}`, "---"]
+  expect reported(asked, source.join("\n")).contains("has 5 words")
+}

@@ -1,3 +1,5 @@
+import ./layout
+
 const note = `{{note secret}}`
 
 // Each passage as its number and its text.
@@ -123,4 +125,30 @@ test "no words or lines are joined or split in any short draft" {
 test "paragraphs are parted just where the draft has a blank line" (is_blank: List<Bool>) {
   between = is_blank.map(blank => if blank { "\n" } else { " {note}\n" }).join("")
   expect parse("a\n{between}b").clean.contains("\n\n") == is_blank.has(true)
+}
+
+table Row | source: Str {
+  text    | "a"
+  blank   | ""
+  rule    | "---"
+  long    | " ------ "
+  noted   | `{{note x}}---`
+  marks   | `{{answer 1}}{{end}}`
+  comment | "<!-- x -->"
+}
+
+test "text is a heading only if it's underlined on the draft's very next line" {
+  ending = each("\n", "\r\n")
+  for digits in 0..7.pow(5) {
+    rows = List.filled_by(5, at => Row.all[digits / 7.pow(at) % 7])
+    clean = parse(rows.map(row => row.source).join(ending)).clean
+    expect clean.count("\n") == clean.count(ending)
+
+    var copied = layout.lines_of(clean).filter(line => line.text == "a")
+    for at, row in rows {
+      if row == :text and copied.remove(0).place == :heading {
+        expect rows[at + 1] is :rule | :long | :noted
+      }
+    }
+  }
 }

@@ -47,6 +47,6 @@
 - A pointer's own text counts toward its question, whatever the `pointers` rule says.
 - A table or a number is a real answer even where the client doesn't count its words.
 - A line that holds only marks and notes is left out of the clean copy, and spare spaces around a
-  mark are closed up.
+  mark are closed up. Between text and a `---` it stays as a blank line, so as not to make a heading.
 - The outputs are written even if there are gaps, and replace those of an earlier run. If a run is
   cut short while it writes, gaps.txt is missing.

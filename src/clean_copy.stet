@@ -1,5 +1,5 @@
 // Builds the text for the client, and closes up the holes that marks and notes leave in it. It only
-// ever drops white space.
+// ever changes white space.
 
 const spaces = ascii_set(" \t")
 
@@ -54,6 +54,15 @@ pub fn CleanCopy.leave_out(edit self) { @is_after_hole = true }
 fn begins_with_stop(part: Str, runs_on: Bool) -> Bool {
   part.get(0) is some('.' | ',' | ';')
     and if part.size == 1 { not runs_on } else { spaces.has(part[1]) }
+}
+
+// Markdown takes hyphens just below some text for the underline of a heading.
+fn CleanCopy.keep_rule_apart(edit self, part: Str) {
+  visible = part.trim_chars(spaces)
+  is_moved_up = @is_after_dropped_line and not @is_after_blank_line and not @line_has_text
+  if is_moved_up and visible.starts_with("--") and visible.bytes.all(b => b == '-') {
+    @text.add(if @text.ends_with("\r\n") { "\r\n" } else { "\n" })
+  }
 }
 
 fn CleanCopy.add_to_line(edit self, part: Str, runs_on: Bool) {
@@ -111,6 +120,7 @@ pub fn CleanCopy.add(edit self, text: Str, runs_on: Bool) {
     invariant @given == old @given + lines[..at].flat_map(done => done.bytes)
 
     part = line.strip_suffix("\r\n") else line.trim_suffix("\n")
+    @keep_rule_apart(part)
     @add_to_line(part, runs_on and part.size == line.size)
     if part.size < line.size { @end_line(line[part.size..]) }
   }

@@ -57,3 +57,14 @@ test "words are in order and never overlap" (clean: Text, rules: Rules) {
     last_end = word.end
   }
 }
+
+test "only headings are skipped as headings, and all of them are" {
+  rules = Rules { headings: :skip, symbols: :skip }
+  expect counted("- Ann leads\n---", rules) == "Ann leads"
+  expect counted("> Ann leads\n---", rules) == "Ann leads"
+  expect counted("Ann\n\n***\nTeam\n====", rules) == "Ann"
+  expect counted("Q1\n--", rules) == ""
+  expect counted("1. ## Team", rules) == ""
+  expect counted("```\n~~~\n```\n# Team", rules) == ""
+  expect counted("## Team ##") == "Team"
+}

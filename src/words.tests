@@ -68,3 +68,37 @@ test "only headings are skipped as headings, and all of them are" {
   expect counted("```\n~~~\n```\n# Team", rules) == ""
   expect counted("## Team ##") == "Team"
 }
+
+// Every h is in a heading and every b isn't. Any block may follow straight after a closed one.
+table Block    | source: Str           | words: Str | unskipped: Str | is_closed: Bool {
+  paragraph    | "b"                   | "b"        | "b"            | false
+  hashed       | "## h"                | "h"        | ""             | true
+  hashes_round | "## h# ##"            | "h"        | ""             | true
+  in_list      | "1. ## h"             | "1 h"      | ""             | true
+  underlined   | "h\n==="              | "h"        | ""             | true
+  short        | "h\n--"               | "h"        | ""             | true
+  numbered     | "1. h\n---"           | "1 h"      | ""             | true
+  quoted       | "> h\n> ---"          | "h"        | ""             | true
+  rule         | "***"                 | ""         | ""             | true
+  ruled_bullet | "- b\n---"            | "- b"      | "- b"          | true
+  ruled_quote  | "> b\n---"            | "b"        | "b"            | true
+  ruled_table  | "b|b\n-|-\nb|b\n---"  | "b b b b"  | "b b b b"      | true
+  code         | "```x\n# b\n```"      | "# b"      | "# b"          | true
+  other_fence  | "```\n~~~\nb\n```"    | "~~~ b"    | "~~~ b"        | true
+  short_fence  | "~~~~\n~~~\nb\n~~~~~" | "~~~ b"    | "~~~ b"        | true
+  worded_fence | "```\n``` b\n```"     | "``` b"    | "``` b"        | true
+}
+
+test "each block is read the same, whichever blocks are around it" {
+  (first, gap) = (each(Block.all), each("\n", "\n\n", "\r\n"))
+  for second in Block.all {
+    for third in Block.all {
+      blocks = [first, second, third]
+      clean =
+        blocks.map(block => block.source + if block.is_closed { gap } else { "\n\n" }).join("")
+      expect counted(clean) == blocks.flat_map(block => block.words.words().list()).join(" ")
+      expect counted(clean, Rules { headings: :skip })
+        == blocks.flat_map(block => block.unskipped.words().list()).join(" ")
+    }
+  }
+}

@@ -42,7 +42,8 @@
 - Spaces, `|`, `<br>`, `&nbsp;`, an em dash and `--` part words, and an en dash is like a hyphen. A
   link's address, Markdown's `#` and `>` and its ruled lines never count. A list's "1." is a number.
 - Several words in parentheses after a `]` aren't an address, and `~~~ a ~~~` isn't a code fence.
-- An underlined heading is one line, at the start or after a blank line or another heading.
+- An underlined heading is one line that begins a paragraph, with two or more `=` or `-` below it. It
+  may have a number, but not a bullet. A `#` begins a heading at any indent, or after a "1.".
 - A CR alone ends a heading or a table's row, but lines are numbered by LF.
 - A pointer's own text counts toward its question, whatever the `pointers` rule says.
 - A table or a number is a real answer even where the client doesn't count its words.

@@ -3,7 +3,8 @@
 // A divider is a line that's drawn and not read, such as a table's |---|---| or a code fence.
 pub type Place = body | heading | table_row | divider
 
-// `text` leaves out the # of a heading and the > of a quotation, and begins at byte `start`.
+// `text` leaves out the # of a heading and the > of a quotation, and begins at byte `start`. A
+// heading in a list makes two lines, one for its number and one for its title.
 pub data Line { place: Place, start: Size, text: Str }
 
 pub spec fn are_in_order(lines: [Line]) -> Bool {
@@ -15,37 +16,67 @@ pub spec fn are_in_order(lines: [Line]) -> Bool {
 }
 
 const line_ends = ascii_set("\r\n")
+const spaces = ascii_set(" \t")
 const margin = ascii_set("> \t")
 const drawing = ascii_set("-=*_|:+ \t")
 
-fn is_fence(text: Str) -> Bool {
-  (text.starts_with("~~~") and not text.trim_start_chars("~").has('~'))
-    or (text.starts_with("```") and not text.trim_start_chars("`").has('`'))
+// Returns the backticks or tildes, if this line can open a block of code.
+fn opening_fence(text: Str) -> Str? {
+  if not (text.starts_with("```") or text.starts_with("~~~")) { return none }
+  after = text.trim_start_chars(if text[0] == '`' { ascii_set("`") } else { ascii_set("~") })
+  if after.has(text[0]) { none } else { text[..text.size - after.size] }
+}
+
+fn closes(text: Str, fence: Str) -> Bool {
+  text.starts_with(fence) and text.bytes.all(b => b == fence[0])
 }
 
 fn is_drawn(text: Str) -> Bool { text.size >= 3 and text.bytes.all(b => drawing.has(b)) }
 
 fn is_underline(text: Str) -> Bool {
-  text.size >= 3 and (text.bytes.all(b => b == '=') or text.bytes.all(b => b == '-'))
+  text.size >= 2 and (text.bytes.all(b => b == '=') or text.bytes.all(b => b == '-'))
+}
+
+fn is_bullet(run: Str) -> Bool { run is "-" | "*" | "+" | "•" }
+
+fn is_item_number(run: Str) -> Bool {
+  number = (run.strip_suffix(".") else run.strip_suffix(")")) else return false
+  1 <= number.size <= 2 and number.bytes.all(b => b.is_digit())
+}
+
+// The "1." that this line of a list begins with, or else nothing.
+fn item_number(text: Str) -> Str {
+  (first, _) = text.cut_in(spaces)
+  if is_item_number(first) { first } else { "" }
 }
 
 // Returns what follows the # signs.
-fn heading_title(text: Str) -> Str? {
+fn after_hashes(text: Str) -> Str? {
   title = text.trim_start_chars("#")
   is_heading = 1 <= text.size - title.size <= 6 and (title.is_empty() or title[0].is_space())
   if is_heading { title.trim_start() } else { none }
 }
 
-fn ends_with_heading(lines: [Line]) -> Bool {
-  lines.last_items(2).last_where(line => line.place != :divider)?.place == :heading
+// A heading may end with # signs too, but those of "C#" belong to its title.
+fn before_hashes(title: Str) -> Str {
+  before = title.trim_end_chars("#")
+  if before.bytes.last() is none | some(' ' | '\t') { before.trim_end() } else { title }
 }
 
-// Whether the last line is a paragraph by itself, which an underline would make a heading.
+// A table goes on after its |---|, but nothing goes on after any other divider.
+fn Line.ends_paragraph(self) -> Bool {
+  @text.is_empty() or @place == :heading or (@place == :divider and not @text.has('|'))
+}
+
+// Whether the last line is a paragraph by itself, which an underline would make a heading. It may
+// have a number, as headings in plain text often do.
 fn ends_with_lone_line(lines: [Line]) -> Bool {
   last = lines.last() else return false
-  above = lines[..lines.size - 1]
-  is_alone = above.last() is not some(line) or line.text.is_empty() or ends_with_heading(above)
-  is_alone and last.place == :body and not last.text.is_empty()
+  is_alone = lines.get(lines.size - 2) is not some(above) or above.ends_paragraph()
+  is_alone
+    and last.place == :body
+    and not last.text.is_empty()
+    and not is_bullet(last.text.cut_in(spaces).0)
 }
 
 // Includes its ending, which may be a CR alone.
@@ -57,33 +88,41 @@ fn first_line(text: Str) -> Str {
 pub fn lines_of(clean: Str) -> List<Line> {
   claim are_in_order(result)
 
-  var lines = List<Line>(), line_start = 0, is_in_code = false
+  var lines = List<Line>(), line_start = 0, last_quotes = 0
+  var open_fence: Str? = none
   while line_start < clean.size {
     invariant every line in lines { line.start + line.text.size <= line_start }
 
     whole = first_line(clean[line_start..])
     trimmed = whole.trim_end()
-    var text = trimmed.trim_start_chars(margin), place = Place.body
-    if is_fence(text) {
-      is_in_code = not is_in_code
-      place = :divider
-    } else if is_in_code {
-      place = :body
-    } else if is_drawn(text) {
-      if is_underline(text) and ends_with_lone_line(lines) {
-        lines[lines.size - 1].place = :heading
+    end = line_start + trimmed.size
+    text = trimmed.trim_start_chars(margin)
+    quotes = trimmed[..trimmed.size - text.size].count(">")
+    number = item_number(text)
+    var line = Line { place: :body, start: end - text.size, text }
+    if open_fence is some(fence) {
+      if closes(text, fence) {
+        open_fence = none
+        line.place = :divider
       }
-
-      place = :divider
-    } else if heading_title(text) is some(title) {
-      text = title
-      place = :heading
+    } else if opening_fence(text) is some(fence) {
+      open_fence = fence
+      line.place = :divider
+    } else if is_underline(text) and quotes == last_quotes and ends_with_lone_line(lines) {
+      lines[lines.size - 1].place = :heading
+      line.place = :divider
+    } else if is_drawn(text) {
+      line.place = :divider
+    } else if after_hashes(text[number.size..].trim_start()) is some(title) {
+      if not number.is_empty() { lines.push(Line { ..line, place: :heading, text: number }) }
+      line = Line { place: :heading, start: end - title.size, text: before_hashes(title) }
     } else if text.starts_with("|") {
-      place = :table_row
+      line.place = :table_row
     }
 
-    lines.push(Line { place, start: line_start + trimmed.size - text.size, text })
+    lines.push(line)
     line_start += whole.size
+    last_quotes = quotes
   }
 
   lines

@@ -102,3 +102,10 @@ test "each block is read the same, whichever blocks are around it" {
     }
   }
 }
+
+test "words in parentheses count, and addresses don't" {
+  expect counted(`[1](the "Smith" report says so)`) == "1](the Smith report says so"
+  expect counted("[2](<5 days at most)") == "2](<5 days at most"
+  expect counted("[a](b_(c)/d/e)", Rules { slashes: :split }) == "a"
+  expect counted("[site]: https://a.example") == ""
+}

@@ -109,3 +109,20 @@ test "words in parentheses count, and addresses don't" {
   expect counted("[a](b_(c)/d/e)", Rules { slashes: :split }) == "a"
   expect counted("[site]: https://a.example") == ""
 }
+
+test "no word of an aside goes uncounted, whatever punctuation is in it" {
+  words = ["w", `"w"`, "'w", "<w", "w>", "(w)"]
+  for digits in 0..6.pow(3) {
+    aside = List.filled_by(3, at => words[digits / 6.pow(at) % 6]).join(" ")
+    expect counted("[a]({aside} w)").count("w") == 4
+    expect counted("[a]: {aside} w").count("w") == 4
+  }
+}
+
+test "no part of a link's address or title counts" {
+  address = each("https://w/w-w", "https://w_(w)/w", "<https://w w>")
+  title = each("", ` "w w"`, " 'w (w)'")
+  rules = Rules { hyphens: :split, slashes: :split }
+  expect counted("[a]({address}{title}) b", rules) == "a b"
+  expect counted("a\n\n[w w]: {address}{title}\n\nb", rules) == "a b"
+}

@@ -41,7 +41,8 @@
 - Words are counted in the clean copy. A passage holds a word if it has any part of it.
 - Spaces, `|`, `<br>`, `&nbsp;`, an em dash and `--` part words, and an en dash is like a hyphen. A
   link's address, Markdown's `#` and `>` and its ruled lines never count. A list's "1." is a number.
-- Several words in parentheses after a `]` aren't an address, and `~~~ a ~~~` isn't a code fence.
+- Several words in parentheses after a `]` aren't an address, and `~~~ a ~~~` isn't a code fence. A
+  line such as `[site]: https://a.example` only gives an address, so it neither counts nor answers.
 - An underlined heading is one line that begins a paragraph, with two or more `=` or `-` below it. It
   may have a number, but not a bullet. A `#` begins a heading at any indent, or after a "1.".
 - A CR alone ends a heading or a table's row, but lines are numbered by LF.

@@ -42,11 +42,36 @@ fn splits_words(c: Char, rules: Rules) -> Bool {
   }
 }
 
-// An address has no spaces, unless it's in angle brackets or has a title in quotes after it.
+// An address has no spaces, unless it's in angle brackets. It may have a title in quotes after it.
 fn is_address(text: Str) -> Bool {
-  (first, rest) = text.trim().cut(' ')
-  title = rest else return true
-  first.starts_with("<") or title.trim_start().get(0) is some('"' | '\'')
+  (_, rest) =
+    text.trim().cut(if text.trim().starts_with("<") and text.has('>') { '>' } else { ' ' })
+  title = (rest else "").trim()
+  title.is_empty() or (title[0] is '"' | '\'' and title[1..].ends_with(title[..1]))
+}
+
+// How much of `text`, which follows "](", is a link's address. It's 0 for words in parentheses.
+fn address_size(text: Str) -> Size {
+  claim result <= text.size
+
+  var depth = 0
+  for at, byte in text.bytes {
+    if byte == ')' and depth == 0 {
+      return if is_address(text[..at]) { at } else { 0 }
+    }
+
+    if text.bytes[at..].starts_with("](") { break }
+    depth += Int(byte == '(') - Int(byte == ')')
+  }
+
+  0
+}
+
+// A line such as "[site]: https://a.example" isn't shown. One such as "[1]: Smith" is meant to be.
+fn defines_link(text: Str) -> Bool {
+  (label, some(address)) = text.cut_text("]:") else return false
+  is_label = label.starts_with("[") and not label.starts_with("[^") and not label.has(']')
+  is_label and address.contains("://") and is_address(address)
 }
 
 // Overwrites what the reader doesn't see, and keeps every byte in its position. A link's address
@@ -55,10 +80,10 @@ fn without_markup(text: Str) -> Text {
   claim result.size == text.size
 
   var shown = "", rest = text
-  while rest.cut_text("](") is (before, some(link)) and link.cut(')') is (address, some(after)) {
-    inside = if is_address(address) { ")".repeat(address.size) } else { address }
-    shown.add("{before}]({inside})")
-    rest = after
+  while rest.cut_text("](") is (before, some(link)) {
+    size = address_size(link)
+    shown.add("{before}]({")".repeat(size)}")
+    rest = link[size..]
   }
 
   shown.add(rest)
@@ -116,7 +141,7 @@ pub fn words_of(lines: [Line], rules: Rules) -> List<Word> {
     invariant are_in_order(words)
       and every later in at..lines.size { end_by(words, lines[later].start) }
 
-    if line.place == :divider { continue }
+    if line.place == :divider or defines_link(line.text) { continue }
     shown = without_markup(line.text)
     var rest = shown[..]
     while not rest.is_empty() {

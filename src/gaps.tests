@@ -72,3 +72,10 @@ test "a ruled line after a passage's end doesn't hide its last paragraph" {
   source = [`{{answer 1}}`, "We are.", "", "Ann leads us.", `{{end}}`, "---"]
   expect reported(asked, source.join("\n")).contains("has 5 words")
 }
+
+test "HTML neither answers a question nor hides an answer's length" {
+  page_break = `{{answer 1}}<div style="page-break-after: always"></div>{{end}}`
+  expect reported("1", page_break).contains("Question 1 is not answered")
+  list = `{{answer 1}}<ul><li>Ann</li><li>Bo</li><li>Cy</li></ul>{{end}}`
+  expect reported(`1 {{limit 2}}`, list).contains("has 3 words")
+}

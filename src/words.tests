@@ -79,6 +79,7 @@ table Block    | source: Str           | words: Str | unskipped: Str | is_closed
   short        | "h\n--"               | "h"        | ""             | true
   numbered     | "1. h\n---"           | "1 h"      | ""             | true
   quoted       | "> h\n> ---"          | "h"        | ""             | true
+  html         | "<H2 id='a'>h</H2>"   | "h"        | ""             | true
   rule         | "***"                 | ""         | ""             | true
   ruled_bullet | "- b\n---"            | "- b"      | "- b"          | true
   ruled_quote  | "> b\n---"            | "b"        | "b"            | true
@@ -125,4 +126,33 @@ test "no part of a link's address or title counts" {
   rules = Rules { hyphens: :split, slashes: :split }
   expect counted("[a]({address}{title}) b", rules) == "a b"
   expect counted("a\n\n[w w]: {address}{title}\n\nb", rules) == "a b"
+}
+
+test "a tag is no word, and parts words only if the reader sees them apart" {
+  (name, is_apart) = each(("br", true), ("BR", true), ("td", true), ("b", false), ("a", false))
+  tag = each("<{name}>", "</{name}>", "<{name}/>", "<{name}  />", `<` + name + ` id="w w-1">`)
+  expect counted("{tag} {tag}{tag}") == ""
+  expect counted("a{tag}b") == if is_apart { "a b" } else { "a{tag}b" }
+  expect counted("{tag}1{tag}", Rules { numbers: :skip }) == ""
+}
+
+test "a character counts the same whether it's typed or named" (rules: Rules) {
+  named = [
+    ("&", "&amp;"),
+    ("—", "&mdash;"),
+    ("é", "&eacute;"),
+    ("\u{a0}", "&#160;"),
+    ("-", "&#x2d;"),
+  ]
+  for (typed, name) in named {
+    for text in ["_", "a_b", "1_2", "a _ b"] {
+      (plain, spelled) = (text.replace("_", typed), text.replace("_", name))
+      expect counted(spelled, rules).words().count() == counted(plain, rules).words().count()
+    }
+  }
+}
+
+test "text that only looks like HTML is counted" {
+  expect counted("<5 days, <insert name> R&D; a <b and c") == "5 days insert name R&D a b and c"
+  expect counted("<a few more words> <https://a.example>") == "a few more words https://a.example"
 }

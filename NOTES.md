@@ -39,8 +39,11 @@
 - So does `<!` with one hyphen or a dash, and a stray `-->` anywhere after a comment or something
   like one (`<!`, `!-`, `<--`, `<1--`), since it may be where a note was meant to end.
 - Words are counted in the clean copy. A passage holds a word if it has any part of it.
-- Spaces, `|`, `<br>`, `&nbsp;`, an em dash and `--` part words, and an en dash is like a hyphen. A
-  link's address, Markdown's `#` and `>` and its ruled lines never count. A list's "1." is a number.
+- Spaces, `|`, an em dash and `--` part words, and an en dash is like a hyphen. A link's address,
+  Markdown's `#` and `>` and its ruled lines never count. A list's "1." is a number.
+- Common HTML tags that fit on a line aren't words, and those such as `<br>` and `<td>` part words.
+  `&amp;` is the character that it names, and a line such as `<h2>Team</h2>` is a heading. Anything
+  else in angle brackets is text, including `<img>`.
 - Several words in parentheses after a `]` aren't an address, and `~~~ a ~~~` isn't a code fence. A
   line such as `[site]: https://a.example` only gives an address, so it neither counts nor answers.
 - An underlined heading is one line that begins a paragraph, with two or more `=` or `-` below it. It

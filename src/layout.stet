@@ -1,4 +1,5 @@
 // Finds the headings and tables in the clean copy, which is Markdown or plain text.
+import ./tags
 
 // A divider is a line that's drawn and not read, such as a table's |---|---| or a code fence.
 pub type Place = body | heading | table_row | divider
@@ -116,6 +117,8 @@ pub fn lines_of(clean: Str) -> List<Line> {
     } else if after_hashes(text[number.size..].trim_start()) is some(title) {
       if not number.is_empty() { lines.push(Line { ..line, place: :heading, text: number }) }
       line = Line { place: :heading, start: end - title.size, text: before_hashes(title) }
+    } else if tags.find_title(text) is some((from, to)) {
+      line = Line { place: :heading, start: line.start + from, text: text[from..to] }
     } else if text.starts_with("|") {
       line.place = :table_row
     }

@@ -2,6 +2,7 @@
 import unicode
 import ./counting { Rules }
 import ./layout { Line, Place }
+import ./tags
 
 // A number has a digit and no letter, and a symbol has neither.
 pub type Kind = lettered | number | symbol
@@ -86,12 +87,7 @@ fn without_markup(text: Str) -> Text {
     rest = link[size..]
   }
 
-  shown.add(rest)
-  for gap in ["|", "&nbsp;", "<br>", "<br/>", "<br />"] {
-    if shown.contains(gap) { shown = shown.replace(gap, " ".repeat(gap.size)) }
-  }
-
-  shown
+  tags.as_shown(shown + rest).replace("|", " ")
 }
 
 // Adds the words in a run of text that has no spaces, and begins at byte `start`.
@@ -125,7 +121,7 @@ fn add_run(edit words: List<Word>, run: Str, start: Size, place: Place, rules: R
     at += c.utf8_size()
   }
 
-  is_visible = run.chars.any(c => not unicode.is_default_ignorable(c))
+  is_visible = run.chars.any(c => c != tags.unseen and not unicode.is_default_ignorable(c))
   if words.size == size_before and is_visible {
     words.push(Word { start, end: start + run.size, kind: :symbol, place })
   }

@@ -1,0 +1,76 @@
+// Reads the HTML that's common in Markdown. Anything else in angle brackets is text, since plain
+// text has such things as "<insert name>".
+import html
+
+// It stands in for each byte that the reader doesn't see. A draft that has one is refused.
+pub const unseen: Char = '\u{0}'
+
+const heading_names: [Str] = ["h1", "h2", "h3", "h4", "h5", "h6"]
+
+// These part the words on either side, as headings do.
+const block_names: [Str] = [
+  "blockquote", "br", "caption", "center", "dd", "div", "dl", "dt", "figcaption", "figure", "hr",
+  "li", "ol", "p", "pre", "section", "table", "tbody", "td", "tfoot", "th", "thead", "tr", "ul",
+]
+
+const inline_names: [Str] = [
+  "a", "b", "code", "em", "font", "i", "mark", "s", "small", "span", "strong", "sub", "sup", "u",
+]
+
+type Tag { name: Text, size: Size }
+
+// The tag that `text` begins with, whatever its name.
+fn first_tag(text: Str) -> Tag? {
+  claim if result is some(tag) { tag.size <= text.size }
+
+  opened = try text.strip_prefix("<")
+  end = try opened.find_in(ascii_set("<>"))
+  (name, attributes) = opened[..end].trim_chars("/").cut(' ')
+  has_words = attributes is some(rest) and not rest.is_blank() and not rest.has('=')
+  if opened[end] == '<' or has_words {
+    none
+  } else {
+    Tag { name: name.lower_ascii(), size: end + 2 }
+  }
+}
+
+// Where the title begins and ends, if this whole line is one heading such as <h2>Team</h2>.
+pub fn find_title(line: Str) -> (Size, Size)? {
+  claim if result is some((start, end)) { start <= end <= line.size }
+
+  tag = try first_tag(line)
+  if not heading_names.has(tag.name) { return none }
+  closing = "</{tag.name}>"
+  end = tag.size + try line[tag.size..].lower_ascii().find_bytes(closing)
+  if end + closing.size == line.size { (tag.size, end) } else { none }
+}
+
+// What the reader sees of the tag or the named character that `text` begins with, in as many bytes.
+fn first_shown(text: Str) -> Text? {
+  claim if result is some(shown) { 0 < shown.size <= text.size }
+
+  if first_tag(text) is some(tag) {
+    if inline_names.has(tag.name) { return "{unseen}".repeat(tag.size) }
+    is_block = block_names.has(tag.name) or heading_names.has(tag.name)
+    return if is_block { " ".repeat(tag.size) } else { none }
+  }
+
+  (character, size) = try html.parse_reference(try text.strip_prefix("&"), in_attribute: false)
+  name = try text.slice(0, size + 1)
+  if not name.ends_with(";") or character.size > name.size { return none }
+  character + "{unseen}".repeat(name.size - character.size)
+}
+
+// Overwrites the HTML with what the reader sees of it, and keeps every other byte in its position.
+pub fn as_shown(text: Str) -> Text {
+  claim result.size == text.size
+
+  var shown = "", rest = text
+  while rest.find_in(ascii_set("<&")) is some(at) {
+    seen = first_shown(rest[at..]) else "{rest[at..at + 1]}"
+    shown.add("{rest[..at]}{seen}")
+    rest = rest[at + seen.size..]
+  }
+
+  shown + rest
+}

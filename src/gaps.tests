@@ -79,3 +79,8 @@ test "HTML neither answers a question nor hides an answer's length" {
   list = `{{answer 1}}<ul><li>Ann</li><li>Bo</li><li>Cy</li></ul>{{end}}`
   expect reported(`1 {{limit 2}}`, list).contains("has 3 words")
 }
+
+test "an empty numbered list answers nothing, even by way of a pointer" {
+  source = [`{{answer 1}}`, `1. {{note Priya to write}}`, "2.", `{{end}}{{answer 2 see 1}}{{end}}`]
+  expect reported("1\n2", source.join("\n")).contains("Questions covered: 0 of 2.")
+}

@@ -40,3 +40,18 @@ test "an answer is real even if its words don't count" {
   expect measure(`{{answer 1}}250{{end}}`, Rules { numbers: :skip }) == (0, first_line)
   expect measure(`{{answer 1}}| Ann |{{end}}`, Rules { tables: :skip }) == (0, first_line)
 }
+
+fn is_answer(text: Str) -> Bool { measure(`{{answer 1}}` + text + `{{end}}`).1 is not none }
+
+test "a list is an answer only once something is written in it" {
+  margin = each("", "  ", "> ", "- ", "1. ")
+  label = each("-", "•", "1.", "12)", "(3)", "a.", "(b)", "iv.")
+  blank = each("", " ...", ` {{note later}}`, " [ ]")
+  outline = "# Plan\n{margin}{label}{blank}\n{margin}{label}{blank}"
+  expect not is_answer(outline)
+  for written in ["Ann", "7", "a"] { expect is_answer("{outline} {written}") }
+}
+
+test "a short answer isn't taken for a list's number" {
+  expect is_answer(each("12", "250.", "1998.", "2.5", "£12.", "No.", "B.", "| 1. |"))
+}

@@ -11,8 +11,8 @@
   unless the client's rules say otherwise, since counting too few is what gets a proposal rejected.
 - **May an optional question be answered in part?** Taken as no: it may be left out, but once it's
   begun, what's missing from it is a gap.
-- **Is an empty numbered list an answer?** Taken as yes for now: a bare "1." is a number, and a
-  number alone can answer a question such as "How many?".
+- **Is "12." on a line by itself an answer?** Taken as no, since it can't be told from an empty
+  numbered list, like "(a)" or "iv.". "12", "12 offices" and "250." are answers.
 
 ## Rules that must always hold
 1. A question is covered only when all its required parts are.

@@ -57,9 +57,10 @@ It's Markdown or plain text, in UTF-8, with these marks anywhere in it:
 | `{{note anything}}` or `<!-- anything -->` | An internal note. It can span lines, and hold other marks. |
 
 A question that has required parts is covered when they all are. Any other is covered by a full
-answer, or by a full pointer to a covered question. A passage that holds only headings, symbols or
-notes is no answer, and nor is a pointer's own text. Whether the words are a good answer is for you
-to judge. To print two braces, write `\{\{` or `\}\}`, and for an arrow after a comment, `--\>`.
+answer, or by a full pointer to a covered question. A passage that holds only headings, symbols,
+a list's numbers or notes is no answer, and nor is a pointer's own text. Whether the words are a
+good answer is for you to judge. To print two braces, write `\{\{` or `\}\}`, and for an arrow after
+a comment, `--\>`.
 
 ## How sure it is
 The proofs hold for all inputs that are accepted, and don't rule out a panic or a hang. That good
@@ -84,8 +85,8 @@ input is accepted is only tested.
 **Coverage**
 - Proved: a question is covered exactly when the rule above says so of the draft's passages, and so
   never without its required parts. Questions can't cover each other in a circle, and a pointer that
-  ends short of a full and real answer covers nothing. A real answer has a word that's no symbol,
-  and is outside headings and pointers.
+  ends short of a full and real answer covers nothing. A real answer has a word that's no symbol
+  or list's number, and is outside headings and pointers.
 - Only tested: reading what a mark says and where its passage begins and ends, and whether a
   question that isn't covered is "partly answered" or "not answered".
 
@@ -93,8 +94,8 @@ input is accepted is only tested.
 - Proved: a question's count has each word that the client counts exactly once, if it's in a passage
   for that question or for one that it leads to through parts or, unless they're skipped, pointers.
   It has no others. The total has all the words that the client counts.
-- Only tested: finding the words, and which are numbers or symbols, or in headings or tables. The
-  proofs of coverage rely on this too.
+- Only tested: finding the words, and which are numbers, symbols or a list's numbers, or in headings
+  or tables. The proofs of coverage rely on this too.
 
 **Gaps**
 - Proved: if no gaps are listed, every required question is covered at any depth, none is partly

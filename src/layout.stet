@@ -1,8 +1,9 @@
 // Finds the headings and tables in the clean copy, which is Markdown or plain text.
 import ./tags
 
-// A divider is a line that's drawn and not read, such as a table's |---|---| or a code fence.
-pub type Place = body | heading | table_row | divider
+// A divider is a line that's drawn and not read, such as a table's |---|---| or a code fence. A
+// label is never a whole line's place, but only that of the "1." or the bullet that begins it.
+pub type Place = body | heading | table_row | divider | list_label
 
 // `text` leaves out the # of a heading and the > of a quotation, and begins at byte `start`. A
 // heading in a list makes two lines, one for its number and one for its title.
@@ -40,10 +41,15 @@ fn is_underline(text: Str) -> Bool {
 
 fn is_bullet(run: Str) -> Bool { run is "-" | "*" | "+" | "•" }
 
+// Such as "1.", "(a)" or "iv)". But "250." and "B." are likelier to be answers.
 fn is_item_number(run: Str) -> Bool {
-  number = (run.strip_suffix(".") else run.strip_suffix(")")) else return false
-  1 <= number.size <= 2 and number.bytes.all(b => b.is_digit())
+  number = ((run.strip_suffix(".") else run.strip_suffix(")")) else return false).trim_prefix("(")
+  (1 <= number.size <= 2 and number.bytes.all(b => b.is_digit()))
+    or (number.size == 1 and number[0] is 'a'..='z')
+    or (2 <= number.size <= 4 and number.bytes.all(b => b is 'i' | 'v' | 'x'))
 }
+
+pub fn is_list_label(run: Str) -> Bool { is_bullet(run) or is_item_number(run) }
 
 // The "1." that this line of a list begins with, or else nothing.
 fn item_number(text: Str) -> Str {

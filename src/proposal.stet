@@ -40,9 +40,11 @@ spec fn is_counted(word: Word, rules: Rules) -> Bool {
   by_kind == :count and by_place == :count
 }
 
-// The word is no heading or symbol, and isn't in any pointer's own text.
+// The word is no symbol, heading or list's number, and isn't in any pointer's own text.
 spec fn can_answer(word: Word, passages: [Passage]) -> Bool {
-  word.kind != :symbol and word.place != :heading and not is_in_pointer(word, passages)
+  word.kind != :symbol
+    and word.place is not :heading | :list_label
+    and not is_in_pointer(word, passages)
 }
 
 spec fn is_in_pointer(word: Word, passages: [Passage]) -> Bool {

@@ -28,9 +28,11 @@ pub fn Word.counts(self, rules: Rules) -> Bool {
   not is_skipped
 }
 
-// Whether it can make a passage a real answer, as the heading and bullets of an outline can't. A
-// table or a figure can, even where the client doesn't count its words.
-pub fn Word.has_substance(self) -> Bool { @kind != :symbol and @place != :heading }
+// Whether it can make a passage a real answer, as the headings, bullets and numbers of an outline
+// can't. A table or a figure can, even where the client doesn't count its words.
+pub fn Word.has_substance(self) -> Bool {
+  @kind != :symbol and @place is not :heading | :list_label
+}
 
 fn is_letter_or_digit(c: Char) -> Bool { unicode.is_letter(c) or unicode.is_digit(c) }
 
@@ -139,11 +141,13 @@ pub fn words_of(lines: [Line], rules: Rules) -> List<Word> {
 
     if line.place == :divider or defines_link(line.text) { continue }
     shown = without_markup(line.text)
-    var rest = shown[..]
+    var rest = shown[..], is_in_margin = line.place == :body
     while not rest.is_empty() {
       (_, from_run) = unicode.split_prefix_where(rest, c => c.is_space())
       (run, after) = unicode.split_prefix_where(from_run, c => not c.is_space())
-      add_run(edit words, run, line.start + shown.size - from_run.size, line.place, rules)
+      is_in_margin = is_in_margin and layout.is_list_label(run)
+      place = if is_in_margin { Place.list_label } else { line.place }
+      add_run(edit words, run, line.start + shown.size - from_run.size, place, rules)
       rest = after
     }
   }

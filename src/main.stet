@@ -86,8 +86,12 @@ fn save_outputs(folder: Path, outputs: Outputs, options: Options) {
 // Returns whether the proposal is free of gaps.
 fn run(options: Options) -> Bool {
   claim if succeeds and result {
-    any request.parse(_) returned client {
-      any draft.parse(_) returned marked { gaps.is_ready(client, review.assess(client, marked)) }
+    any request.parse(asked) returned client {
+      any draft.parse(source) returned marked {
+        read_source(options.questions) returned asked
+          and read_source(options.draft) returned source
+          and gaps.is_ready(client, review.assess(client, marked))
+      }
     }
   }
 

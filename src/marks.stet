@@ -170,7 +170,8 @@ fn read_mark(edit scanner: scan.Scanner, line: Int) -> Piece {
 // Whether this text begins like a mark that lacks a brace, or was typed without the Shift key.
 fn is_mark_without_braces(text: Str) -> Bool {
   inside = (text.strip_prefix("\{") else text.strip_prefix("[[")) else return false
-  (_, from_word) = unicode.split_prefix_where(inside, c => c.is_space() or c == '[')
+  is_brace = text[0] == '{'
+  (_, from_word) = unicode.split_prefix_where(inside, c => c.is_space() or (is_brace and c == '['))
   var scanner = scan.new(from_word)
   read_keyword(edit scanner) is not none
 }

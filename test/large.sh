@@ -36,3 +36,14 @@ awk 'BEGIN {
 }'
 "$PROGRAM" asked draft --out chain > /dev/null
 expect_line chain/answers.md '| 2000 | Why? | covered | line 1 | 1999 | 2000 |  |'
+
+# A million brackets on one line. Each could begin a note or a tag, and none does.
+echo '1 Why?' > asked
+awk 'BEGIN {
+  printf "{{answer 1}}"
+  for (i = 0; i < 500000; i++) printf "["
+  for (i = 0; i < 250000; i++) printf " <a]("
+  print "{{end}}"
+}' > draft
+"$PROGRAM" asked draft > brackets
+expect_line brackets 'No gaps. Questions covered: 1 of 1. Words: 250001.'

@@ -13,6 +13,18 @@
   begun, what's missing from it is a gap.
 - **Is "12." on a line by itself an answer?** Taken as no, since it can't be told from an empty
   numbered list, like "(a)" or "iv.". "12", "12 offices" and "250." are answers.
+- **Is other scaffolding an answer?** Taken as yes, since it looks like a short answer. So a title
+  in bold or plain text, a table with only its head, "TBC" or `\newpage` covers a question.
+- **Is other text in brackets a note?** Taken as no, since it may be for the client. `[check this]`,
+  `[Note: …]` and `{>> … <<}` reach the clean copy with no warning.
+- **Is a limit in a question's wording a limit?** Taken as no. "(max 200 words)" isn't checked
+  unless the line also has `{{limit 200}}`, and nothing warns of that.
+- **Is `{{answer 1-3}}` a range?** Taken as no: it's question 1.3, and covers that if there is one.
+- **How is Chinese, Japanese or Thai counted?** Taken as by its spaces, so a whole sentence is one
+  word. Such a client would count characters.
+- **Which doubtful lines are headings?** Taken as: a one-line paragraph just above `---` is one, and
+  so is an indented `#` line, so `headings: skip` leaves out their words. An underlined title of two
+  lines isn't, so it can answer a question.
 
 ## Rules that must always hold
 1. A question is covered only when all its required parts are.
@@ -46,12 +58,13 @@
   else in angle brackets is text, including `<img>`.
 - Several words in parentheses after a `]` aren't an address, and `~~~ a ~~~` isn't a code fence. A
   line such as `[site]: https://a.example` only gives an address, so it neither counts nor answers.
-- An underlined heading is one line that begins a paragraph, with two or more `=` or `-` below it. It
-  may have a number, but not a bullet. A `#` begins a heading at any indent, or after a "1.".
+- An underlined heading is one line that begins a paragraph, with two or more `=` or `-` below it.
+  It may have a number, but not a bullet. A `#` begins a heading at any indent, or after a "1.".
 - A CR alone ends a heading or a table's row, but lines are numbered by LF.
 - A pointer's own text counts toward its question, whatever the `pointers` rule says.
 - A table or a number is a real answer even where the client doesn't count its words.
 - A line that holds only marks and notes is left out of the clean copy, and spare spaces around a
-  mark are closed up. Between text and a `---` it stays as a blank line, so as not to make a heading.
+  mark are closed up, so put a mark after a list's indent. Between text and a `---` such a line
+  stays as a blank one, so as not to make a heading.
 - The outputs are written even if there are gaps, and replace those of an earlier run. If a run is
   cut short while it writes, gaps.txt is missing.

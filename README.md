@@ -80,7 +80,8 @@ input is accepted is only tested.
   limit that its tag gives, and is optional only if it says so. Each stated rule is kept. A question
   is among its parent's parts, and no other's.
 - Only tested: splitting the file into lines and a rule into its name and choice, the default rules,
-  a question's number and wording, which question a number names, and which is its parent.
+  a question's number and wording, which question a number names, which is its parent, and that no
+  comment reaches answers.md.
 
 **Coverage**
 - Proved: a question is covered exactly when the rule above says so of the draft's passages, and so
@@ -99,8 +100,8 @@ input is accepted is only tested.
 
 **Gaps**
 - Proved: if no gaps are listed, every required question is covered at any depth, none is partly
-  answered, and no count is over its limit. A review only exits with 0 then. A question that's
-  listed as not covered or too long really is.
+  answered, and no count is over its limit. A review only exits with 0 if that's so of the two
+  files that it read. A question that's listed as not covered or too long really is.
 - Only tested: that the list is complete when there are gaps, faulty marks, the wording, and the
   other exit codes.
 

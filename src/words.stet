@@ -47,8 +47,8 @@ fn splits_words(c: Char, rules: Rules) -> Bool {
 
 // An address has no spaces, unless it's in angle brackets. It may have a title in quotes after it.
 fn is_address(text: Str) -> Bool {
-  (_, rest) =
-    text.trim().cut(if text.trim().starts_with("<") and text.has('>') { '>' } else { ' ' })
+  is_bracketed = text.trim().starts_with("<") and text.has('>')
+  (_, rest) = text.trim().cut(if is_bracketed { '>' } else { ' ' })
   title = (rest else "").trim()
   title.is_empty() or (title[0] is '"' | '\'' and title[1..].ends_with(title[..1]))
 }

@@ -66,13 +66,14 @@ test "the clean copy has all the client's text and nothing else" (fragments: Lis
   expect clean.words().list().join("") == fragments.map(fragment => fragment.visible).join("")
 }
 
-// Whatever is drawn for a note is made to fit inside it.
+// Whatever is drawn for a note is made to fit inside it, and text is kept from looking like a note.
 type Chunk = fragment(Fragment) | text(Text) | note(Text, nested: Fragment) | comment(Text)
 
 fn Chunk.source(self) -> Text {
   match self {
     :fragment(fragment) => fragment.source
-    :text(text) => text.split_in(ascii_set("\{}<>")).list().join("")
+    :text(text) =>
+      text.split_in(ascii_set("\{}<>")).list().join("").replace("[", `\[`).replace("#", `\#`)
     :note(text, nested) => "\{\{note: x{Chunk.text(text).source()}{nested.source}}}"
     :comment(text) => "<!--{text.replace("--", "- ")} -->"
   }

@@ -139,3 +139,18 @@ test "damaged input is refused or reviewed, with no panic or hang" (
     gaps.report(gaps.find_gaps(client, found), client.questions.all, found).size
   })
 }
+
+fn run_on(asked: Str, source: Str) -> CommandResult {
+  write_file("asked", asked)
+  write_file("draft", source)
+  run_command("asked draft --out bid")
+}
+
+test "a limit in the client's wording isn't ignored" with scenarios {
+  with_tool(() => {
+    source = `{{answer 1}}Ann leads a team of five.{{end}}` + "\n"
+    expect run_on("1. Name your team. (Maximum 3 words)\n", source)
+      == refusal(`asked:1: this question may state a limit, so add {{limit N}} or {{limit none}}`)
+    expect read_file("bid/gaps.txt") is none
+  })
+}

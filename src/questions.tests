@@ -102,3 +102,31 @@ test "a part is found and nested however its number is punctuated" {
 test "Q0 is a question beside Q1, and not above it" {
   expect outline("Q0 Who?\nQ1 How?\n1 Why?").all.map(q => q.parent) == [none, none, none]
 }
+
+table Phrase | text: Str      | has_digit: Bool | names_words: Bool {
+  plain      | "Who?"         | false           | false
+  spelt      | "fifty"        | false           | false
+  digits     | "(1,500"       | true            | false
+  wide       | "５"           | true            | false
+  singular   | "Word:"        | false           | true
+  plural     | "WORDS)"       | false           | true
+  emphasised | "_wOrds_"      | false           | true
+  hyphenated | "200-word"     | true            | true
+  tight      | "200words"     | true            | true
+  suffix     | "keywords"     | false           | false
+  prefix     | "wordsmith"    | false           | false
+  accented   | "éword"        | false           | false
+  tag        | `{{optional}}` | false           | false
+}
+
+test "a question needs a limit tag just if its wording has a digit and speaks of words" {
+  phrases = [each(Phrase.all), each(Phrase.all), each(Phrase.all)]
+  asked = `1. Who? {{limit 9}}` + "\n1.2 " + phrases.map(phrase => phrase.text).join(" ")
+  if phrases.any(phrase => phrase.has_digit) and phrases.any(phrase => phrase.names_words) {
+    expect outline(asked) fails Mistake { line: 2, .. }
+  } else {
+    expect outline(asked).all[1].limit is none
+  }
+
+  expect outline(asked + `{{limit 7}}`).all[1].limit == 7
+}

@@ -17,8 +17,6 @@
   in bold or plain text, a table with only its head, "TBC" or `\newpage` covers a question.
 - **Is other text in brackets a note?** Taken as no, since it may be for the client. `[check this]`,
   `[Note: …]` and `{>> … <<}` reach the clean copy with no warning.
-- **Is a limit in a question's wording a limit?** Taken as no. "(max 200 words)" isn't checked
-  unless the line also has `{{limit 200}}`, and nothing warns of that.
 - **Is `{{answer 1-3}}` a range?** Taken as no: it's question 1.3, and covers that if there is one.
 - **How is Chinese, Japanese or Thai counted?** Taken as by its spaces, so a whole sentence is one
   word. Such a client would count characters.

@@ -32,6 +32,11 @@ Each question goes on one line, after its whole number. Questions nest by their 
 2(a) are parts of 2. A question's limit takes in the words of its parts. A comment needs a line of
 its own, since the client reads each question's wording in answers.md.
 
+A limit is never guessed from the wording. If the wording, without the question's number, has both a
+digit and "word" or "words", in any case and with no letter on either side, the question is refused
+until you add `{{limit N}}` or `{{limit none}}`. With `none` it has no limit of its own, though its
+parents' limits and the total still apply.
+
 The client's counting rules go on lines of their own. The first choice is the default.
 
 | Rule | Choices | What it's about |
@@ -78,10 +83,11 @@ input is accepted is only tested.
 **The client's questions**
 - Proved: each line that isn't blank, a comment or a rule becomes one question, in order, with the
   limit that its tag gives, and is optional only if it says so. Each stated rule is kept. A question
-  is among its parent's parts, and no other's.
+  is among its parent's parts, and no other's. One whose wording seems to state a limit has a limit
+  tag.
 - Only tested: splitting the file into lines and a rule into its name and choice, the default rules,
-  a question's number and wording, which question a number names, which is its parent, and that no
-  comment reaches answers.md.
+  a question's number and wording, which wordings seem to state a limit, which question a number
+  names, which is its parent, and that no comment reaches answers.md.
 
 **Coverage**
 - Proved: a question is covered exactly when the rule above says so of the draft's passages, and so

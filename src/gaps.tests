@@ -84,3 +84,23 @@ test "an empty numbered list answers nothing, even by way of a pointer" {
   source = [`{{answer 1}}`, `1. {{note Priya to write}}`, "2.", `{{end}}{{answer 2 see 1}}{{end}}`]
   expect reported("1\n2", source.join("\n")).contains("Questions covered: 0 of 2.")
 }
+
+test "a question with no limit of its own is still under its parent's, and the total" {
+  asked = [
+    `1. Describe your team. Word limit: 3 {{limit 3}}`,
+    `  1(a) Do they use Word 365? {{limit none}}`,
+    "2. In your own words, why you?",
+    "3. Give 2 keywords.",
+  ].join("\n")
+  source = [
+    `{{answer 1a}}Yes, all five use it.{{end}}`,
+    `{{answer 2}}We know ports.{{end}}`,
+    `{{answer 3}}Ferries, tides.{{end}}`,
+  ].join("\n\n")
+  expect reported(asked, source) == """
+    1 gap. Questions covered: 4 of 4. Words: 10.
+    - Question 1 has 5 words, which is 2 over its limit of 3.
+
+    """
+  expect reported("total limit: 9\n{asked}", source).contains("The proposal has 10 words")
+}

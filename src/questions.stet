@@ -58,19 +58,35 @@ spec fn tags_in(text: Str) -> List<Text> {
   [tag.trim().lower_ascii()] + tags_in(after)
 }
 
+spec fn waives_limit(tag: Str) -> Bool {
+  tag.starts_with("limit") and tag.bytes[5..].trim() == "none"
+}
+
 // It has all that these tags say, and no limit or exemption that they don't.
 spec fn Question.follows(self, tags: [Text]) -> Bool {
   @is_optional == tags.has("optional")
-    and (@limit is none) == (every tag in tags { tag == "optional" })
+    and (@limit is none) == (every tag in tags { tag == "optional" or waives_limit(tag) })
     and every tag in tags {
       tag == "optional"
+        or (waives_limit(tag) and @limit is none)
         or (tag.starts_with("limit")
           and @limit is some(limit)
           and amount_in(tag.bytes[5..]) == limit)
     }
 }
 
-pub spec fn Question.is_read_from(self, line: Str) -> Bool { @follows(tags_in(line)) }
+pub spec fn Question.is_read_from(self, line: Str) -> Bool {
+  @follows(tags_in(line))
+    and (not may_state_limit(@wording) or any tag in tags_in(line) { tag.starts_with("limit") })
+}
+
+// Which number is the limit, if any is, is for the user to say.
+fn may_state_limit(wording: Str) -> Bool {
+  wording.chars.any(c => unicode.is_digit(c))
+    and unicode
+      .split_where(wording, c => not unicode.is_letter(c))
+      .any(run => run.equals_no_case_ascii("word") or run.equals_no_case_ascii("words"))
+}
 
 pub fn parse_limit(text: Str, line: Int) -> Size {
   claim if succeeds { amount_in(text) == result }
@@ -93,24 +109,26 @@ fn has_comment(wording: Str) -> Bool {
   pieces.has(:note)
 }
 
-// Reads the wording from the question's whole line, and takes out the {{limit N}} and {{optional}}
-// that may be anywhere in it.
+// Reads the wording from the question's whole line, and takes out the tags that may be anywhere in
+// it.
 fn Question.read_wording(edit self, text: Str, line: Int) {
   require @limit is none and not @is_optional
   claim if succeeds { @is_read_from(text) }
 
-  var rest = text, wording = ""
+  var rest = text, wording = "", has_limit_tag = false
   spec var tags = List<Text>()
   while rest.cut_text("\{\{") is (before, some(opened)) {
     invariant tags + tags_in(rest) == tags_in(text) and @follows(tags)
+    invariant has_limit_tag == any tag in tags { tag.starts_with("limit") }
 
     (tag, some(after)) = opened.cut_text("}}")
       else fail Mistake { line, message: `this {{ has no }}` }
     name = tag.trim().lower_ascii()
     if name == "optional" {
       @is_optional = true
-    } else if name.strip_prefix("limit") is some(amount) and @limit is none {
-      @limit = parse_limit(amount, line)
+    } else if name.strip_prefix("limit") is some(amount) and not has_limit_tag {
+      has_limit_tag = true
+      if amount.trim() != "none" { @limit = parse_limit(amount, line) }
     } else {
       fail Mistake { line, message: `a question may have one {{limit N}}, and {{optional}}` }
     }
@@ -133,6 +151,12 @@ fn Question.read_wording(edit self, text: Str, line: Int) {
   }
 
   @wording = unicode.words(wording)[1..].join(" ")
+  if not has_limit_tag and may_state_limit(@wording) {
+    fail Mistake {
+      line,
+      message: `this question may state a limit, so add {{limit N}} or {{limit none}}`,
+    }
+  }
 }
 
 // A line such as "(a) Who?" or "Please explain." would otherwise become a question by itself.
@@ -189,6 +213,7 @@ pub fn Outline.add(edit self, text: Str, line: Int) {
 
   claim every at, earlier in old @all {
     at < @all.size
+      and @all[at].wording == earlier.wording
       and @all[at].limit == earlier.limit
       and @all[at].is_optional == earlier.is_optional
   }

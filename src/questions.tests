@@ -34,6 +34,8 @@ test "a limit that can't be read is refused, and never dropped" {
     `{{limit 999999999999999999}}`,
     `{{limit 99999999999999999999}}`,
     `{{limit 5}} {{limit 6}}`,
+    `{{limit 5}} {{limit none}}`,
+    `{{limit none}} {{limit 5}}`,
   )
   expect outline("1. Who?\n2. How? {tag}") fails Mistake { line: 2, .. }
 }
@@ -129,4 +131,5 @@ test "a question needs a limit tag just if its wording has a digit and speaks of
   }
 
   expect outline(asked + `{{limit 7}}`).all[1].limit == 7
+  expect outline(asked + `{{ Limit  None }}`).all[1].limit is none
 }

@@ -154,3 +154,55 @@ test "a limit in the client's wording isn't ignored" with scenarios {
     expect read_file("bid/gaps.txt") is none
   })
 }
+
+test "a placeholder covers nothing, even by way of a pointer" with scenarios {
+  with_tool(() => {
+    source = ["## Team", `{{answer 1}}[Names TBC]{{end}}`, `{{answer 2 see 1}}See above.{{end}}`]
+    report = """
+      5 gaps. Questions covered: 0 of 2. Words: 5.
+      - Question 1 is not answered: Name your team.
+      - Question 2 is not answered: Who leads it?
+      - Draft line 3: the passage for 1 covers nothing, since it holds no answer.
+      - Draft line 5: the pointer from 2 to 1 leads to no answer.
+      - Draft line 3: "[Names TBC]" looks like a placeholder or a note.
+
+      """
+    expect run_on("1. Name your team.\n2. Who leads it?\n", source.join("\n\n") + "\n")
+      == CommandResult { exit_code: 1, stdout: report }
+    expect read_file("bid/proposal.md") == "## Team\n\n[Names TBC]\n\nSee above.\n"
+  })
+}
+
+test "a leftover is a gap, whether it's marked or not" with scenarios {
+  with_tool(() => {
+    source = """
+      \{\{note
+      TODO: agree the fee
+      }}
+      \{\{answer 1}}Our fee is £XX,XXX, with expenses TBD.\{\{end}}
+
+      Ann leads. [Note: she
+        may leave]
+
+      """
+    report = """
+      2 gaps. Questions covered: 1 of 1. Words: 13.
+      - Draft line 4: "XX" looks like a placeholder or a note.
+      - Draft line 6: "[Note: she may leave]" looks like a placeholder or a note.
+
+      """
+    expect run_on("1. State your fee.\n", source) == CommandResult { exit_code: 1, stdout: report }
+  })
+}
+
+test "links, escaped brackets and notes aren't leftovers" with scenarios {
+  with_tool(() => {
+    source = [
+      `{{answer 1}}Read [our report](https://a.example/TBC) [1] and [the survey][site].`,
+      `It covers XXL vessels \[sic]. {{note [check this] TBC}}{{end}}`,
+      "\n[site]: https://a.example\n",
+    ]
+    expect run_on("1. Give your evidence.\n", source.join("\n"))
+      == CommandResult { stdout: "No gaps. Questions covered: 1 of 1. Words: 12.\n" }
+  })
+}

@@ -3,6 +3,7 @@ import unicode
 import ./counting { Rules }
 import ./layout { Line, Place }
 import ./tags
+import ./links
 
 // A number has a digit and no letter, and a symbol has neither.
 pub type Kind = lettered | number | symbol
@@ -45,38 +46,6 @@ fn splits_words(c: Char, rules: Rules) -> Bool {
   }
 }
 
-// An address has no spaces, unless it's in angle brackets. It may have a title in quotes after it.
-fn is_address(text: Str) -> Bool {
-  is_bracketed = text.trim().starts_with("<") and text.has('>')
-  (_, rest) = text.trim().cut(if is_bracketed { '>' } else { ' ' })
-  title = (rest else "").trim()
-  title.is_empty() or (title[0] is '"' | '\'' and title[1..].ends_with(title[..1]))
-}
-
-// How much of `text`, which follows "](", is a link's address. It's 0 for words in parentheses.
-fn address_size(text: Str) -> Size {
-  claim result <= text.size
-
-  var depth = 0
-  for at, byte in text.bytes {
-    if byte == ')' and depth == 0 {
-      return if is_address(text[..at]) { at } else { 0 }
-    }
-
-    if text.bytes[at..].starts_with("](") { break }
-    depth += Int(byte == '(') - Int(byte == ')')
-  }
-
-  0
-}
-
-// A line such as "[site]: https://a.example" isn't shown. One such as "[1]: Smith" is meant to be.
-fn defines_link(text: Str) -> Bool {
-  (label, some(address)) = text.cut_text("]:") else return false
-  is_label = label.starts_with("[") and not label.starts_with("[^") and not label.has(']')
-  is_label and address.contains("://") and is_address(address)
-}
-
 // Overwrites what the reader doesn't see, and keeps every byte in its position. A link's address
 // becomes punctuation, since it doesn't part the link's text from what follows.
 fn without_markup(text: Str) -> Text {
@@ -84,7 +53,7 @@ fn without_markup(text: Str) -> Text {
 
   var shown = "", rest = text
   while rest.cut_text("](") is (before, some(link)) {
-    size = address_size(link)
+    size = links.address_size(link) else 0
     shown.add("{before}]({")".repeat(size)}")
     rest = link[size..]
   }
@@ -139,7 +108,7 @@ pub fn words_of(lines: [Line], rules: Rules) -> List<Word> {
     invariant are_in_order(words)
       and every later in at..lines.size { end_by(words, lines[later].start) }
 
-    if line.place == :divider or defines_link(line.text) { continue }
+    if line.place == :divider or links.label_defined_by(line.text) is not none { continue }
     shown = without_markup(line.text)
     var rest = shown[..], is_in_margin = line.place == :body
     while not rest.is_empty() {

@@ -30,8 +30,12 @@ proof fn adding_to_both(a: [u8], b: [u8], more: [u8]) {
   if more.size > 0 { adding_to_both(a, b, more[..more.size - 1]) }
 }
 
+// From byte `start` until the next origin, the clean copy's text is from this line of the draft.
+pub data Origin { start: Size, line: Int }
+
 pub type CleanCopy {
   pub readonly text: Text = "",
+  pub readonly origins: List<Origin> = [],  // one for each of the draft's lines that has text
   // Spaces wait here until it's known what follows them.
   held: Text = "",
   line_has_text: Bool = false,
@@ -110,8 +114,10 @@ fn CleanCopy.end_line(edit self, ending: Str) {
   @is_after_hole = false
 }
 
+fn CleanCopy.has_text_from(self, line: Int) -> Bool { @origins.last()?.line == line }
+
 // `runs_on` says that the next text begins with no space, and so continues the last word of this.
-pub fn CleanCopy.add(edit self, text: Str, runs_on: Bool) {
+pub fn CleanCopy.add(edit self, text: Str, first_line: Int, runs_on: Bool) {
   claim @given == old @given + text
 
   lines = text.split_inclusive('\n')
@@ -120,6 +126,11 @@ pub fn CleanCopy.add(edit self, text: Str, runs_on: Bool) {
     invariant @given == old @given + lines[..at].flat_map(done => done.bytes)
 
     part = line.strip_suffix("\r\n") else line.trim_suffix("\n")
+    number = first_line + at
+    if not part.is_blank() and not @has_text_from(number) {
+      @origins.push(Origin { start: @text.size, line: number })
+    }
+
     @keep_rule_apart(part)
     @add_to_line(part, runs_on and part.size == line.size)
     if part.size < line.size { @end_line(line[part.size..]) }

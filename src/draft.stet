@@ -1,5 +1,5 @@
 // Reads a draft into its clean copy and the passages that are marked in it.
-import ./clean_copy { CleanCopy, wording }
+import ./clean_copy { CleanCopy, Origin, wording }
 import ./marks { Opening, Piece }
 import ./mistake { Mistake }
 import ./numbering { levels_of }
@@ -14,7 +14,12 @@ pub data Passage {
   end: Size,
 }
 
-pub data Draft { clean: Text, passages: List<Passage> }
+pub data Draft { clean: Text, passages: List<Passage>, origins: List<Origin> }
+
+// The draft's line for the visible character at this byte of the clean copy.
+pub fn Draft.line_at(self, offset: Size) -> Int {
+  @origins[@origins.partition_point(origin => origin.start <= offset) - 1].line
+}
 
 // Both fields are positions in the list of passages.
 type Unended { passage: Size, first_of_mark: Size }
@@ -55,7 +60,7 @@ fn Marking.end(edit self, number: Str, line: Int, offset: Size) {
 
 fn begins_without_space(pieces: [Piece]) -> Bool {
   for piece in pieces {
-    if piece is :text(text) and text.get(0) is some(first) { return not first.is_space() }
+    if piece is :text(text, _) and text.get(0) is some(first) { return not first.is_space() }
   }
 
   false
@@ -71,14 +76,14 @@ pub fn parse(source: Str) -> Draft {
     invariant clean.given == marks.text_of(pieces[..at])
 
     offset = clean.text.size
-    if piece is :text(text) {
-      clean.add(text, begins_without_space(pieces[at + 1..]))
+    if piece is :text(text, line) {
+      clean.add(text, line, begins_without_space(pieces[at + 1..]))
     } else {
       clean.leave_out()
     }
 
     match piece {
-      :text(_) | :note => {}
+      :text(_, _) | :note => {}
       :mark(:open(opening), line) => marking.open(opening, line, offset)
       :mark(:end(numbers), line) => {
         if numbers.is_empty() { marking.end_last_mark(line, offset) }
@@ -92,5 +97,5 @@ pub fn parse(source: Str) -> Draft {
     fail Mistake { line: passage.line, message: "this passage for {passage.number} is never ended" }
   }
 
-  Draft { clean: clean.text, passages: marking.passages }
+  Draft { clean: clean.text, passages: marking.passages, origins: clean.origins }
 }

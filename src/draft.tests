@@ -153,3 +153,16 @@ test "text is a heading only if it's underlined on the draft's very next line" {
     }
   }
 }
+
+test "each character is traced to its line in the draft" (fragments: List<Fragment>) {
+  var source = "", lines = List<Int>()
+  for fragment in fragments {
+    source.add(fragment.source)
+    lines.grow_by(fragment.visible.size, source.count("\n") + 1)
+  }
+
+  draft = parse(source)
+  for at, byte in draft.clean.bytes {
+    if not byte.is_space() { expect draft.line_at(at) == lines.remove(0) }
+  }
+}

@@ -8,7 +8,7 @@ import ./mistake { Mistake }
 import ./numbering { levels_of }
 
 // A note holds nothing, so no later step can count it or print it.
-pub type Piece = text(Str) | note | mark(Mark, line: Int)
+pub type Piece = text(Str, line: Int) | note | mark(Mark, line: Int)
 
 pub type Mark =
   | open(Opening)
@@ -45,7 +45,7 @@ pub spec fn for_client(draft: [u8]) -> [u8] {
 
 pub spec fn text_of(pieces: [Piece]) -> [u8] {
   last = pieces.last() else return []
-  text_of(pieces[..pieces.size - 1]) + if last is :text(text) { text.bytes } else { [] }
+  text_of(pieces[..pieces.size - 1]) + if last is :text(text, _) { text.bytes } else { [] }
 }
 
 spec fn has_brackets_at(text: [u8], at: Int) -> Bool {
@@ -149,7 +149,7 @@ fn parse_opening(words: [Str], is_full: Bool, line: Int) -> Opening {
 // Reads from just after "{{".
 fn read_mark(edit scanner: scan.Scanner, line: Int) -> Piece {
   claim if succeeds {
-    result is not :text(_) and scanner.rest == after_braces(old scanner.rest, 2)
+    result is not :text(_, _) and scanner.rest == after_braces(old scanner.rest, 2)
   }
 
   keyword = read_keyword(edit scanner)
@@ -264,7 +264,7 @@ pub fn split(draft: Str) -> List<Piece> {
 
   // What's left of a damaged note doesn't pass for text, as long as it has any of these brackets.
   claim if succeeds {
-    every piece in result { piece is not :text(text) or not has_brackets(text) }
+    every piece in result { piece is not :text(text, _) or not has_brackets(text) }
   }
 
   lines = scan.LineIndex.new(draft)
@@ -280,7 +280,7 @@ pub fn split(draft: Str) -> List<Piece> {
       skip_comment(edit scanner, line)
       pieces.push(:note)
     } else {
-      pieces.push(:text(read_text(edit scanner, lines, first_comment)))
+      pieces.push(:text(read_text(edit scanner, lines, first_comment), line))
     }
   }
 

@@ -1,8 +1,8 @@
 test "text, marks and notes" {
   expect split(`a{{Answer 1, 2(b)}}b{{ note: x }}{{end 1}}<!-- y -->{{end}}`) == [
-    :text("a"),
+    :text("a", 1),
     :mark(:open(Opening { is_full: true, numbers: ["1", "2(b)"] }), 1),
-    :text("b"),
+    :text("b", 1),
     :note,
     :mark(:end(["1"]), 1),
     :note,
@@ -22,21 +22,21 @@ test "whatever is inside a note goes with it" {
     `{{note <!-- a}}`,
     `<!-- {{answer 1}} }} -->`,
   )
-  expect split("a{note}b") == [:text("a"), :note, :text("b")]
+  expect split("a{note}b") == [:text("a", 1), :note, :text("b", 1)]
 }
 
 test "ordinary braces and arrows are text" {
   text = each(`{a} < b --> c`, `\{\{note\}\}`, `{notebook}`, "é\{é", "a <--> b <-- c")
-  expect split(text) == [:text(text)]
+  expect split(text) == [:text(text, 1)]
 }
 
 test "ordinary square brackets are text" {
   text = each(`[Note: net of VAT]`, `[[1]](a.md)`, `\[[note]]`, "[1]: #fees", "[2]: # of staff")
-  expect split(text) == [:text(text)]
+  expect split(text) == [:text(text, 1)]
 }
 
 test "an arrow is text before a comment, or if it's escaped" {
-  expect split(`a --> b<!-- c -->d --\> e`) == [:text("a --> b"), :note, :text(`d --\> e`)]
+  expect split(`a --> b<!-- c -->d --\> e`) == [:text("a --> b", 1), :note, :text(`d --\> e`, 1)]
 }
 
 test "a mistyped note is refused" {
@@ -106,7 +106,7 @@ fn mistyped(text: Str, position: Size, typo: Typo) -> Text {
 // Returns none if the draft is refused.
 fn text_in(draft: Str) -> Text? {
   pieces = split(draft) catch _ { return none }
-  pieces.map(piece => if piece is :text(text) { text } else { "" }).join("")
+  pieces.map(piece => if piece is :text(text, _) { text } else { "" }).join("")
 }
 
 test "no slip of one key shows a note, or hides the text around it" {

@@ -1,4 +1,5 @@
 // Lists what has to be mended before the proposal goes out.
+import ./leftovers { Quote }
 import ./questions { Question, Questions }
 import ./request { Request }
 import ./review { FaultyMark, Review, Standing }
@@ -8,6 +9,7 @@ pub type Gap =
   | too_long(question: Size, limit: Size)
   | proposal_too_long(limit: Size)
   | faulty(FaultyMark)
+  | leftover(Quote)
 
 // An optional question may be left out with all its parts, but not left half done.
 fn needs_answer(question: Question, standing: Standing, unfinished: [Bool]) -> Bool {
@@ -18,9 +20,10 @@ fn needs_answer(question: Question, standing: Standing, unfinished: [Bool]) -> B
   }
 }
 
-// Nothing that's required is skipped, nothing is half done, and nothing is too long.
+// Nothing that's required is skipped, nothing is half done or left over, and nothing is too long.
 pub spec fn is_ready(client: Request, found: Review) -> Bool {
   found.standings.size == client.questions.all.size
+    and found.leftovers.is_empty()
     and (client.rules.total_limit is not some(total) or found.total_words <= total)
     and every at, standing in found.standings {
       (standing.status == :covered
@@ -37,6 +40,7 @@ spec fn is_true(gap: Gap, client: Request, found: Review) -> Bool {
       and standing.words > limit
     :proposal_too_long(limit) => client.rules.total_limit == limit and found.total_words > limit
     :faulty(mark) => found.faulty_marks.has(mark)
+    :leftover(quote) => found.leftovers.has(quote)
   }
 }
 
@@ -79,6 +83,7 @@ pub fn find_gaps(client: Request, found: Review) -> List<Gap> {
   }
 
   for mark in found.faulty_marks { gaps.push(:faulty(mark)) }
+  for quote in found.leftovers { gaps.push(:leftover(quote)) }
   gaps
 }
 
@@ -123,6 +128,8 @@ fn describe(gap: Gap, asked: [Question], found: Review) -> Text {
       "Question {asked[at].number} {describe_excess(found.standings[at].words, limit)}"
     :proposal_too_long(limit) => "The proposal {describe_excess(found.total_words, limit)}"
     :faulty(mark) => describe_fault(mark)
+    :leftover(quote) =>
+      "Draft line {quote.line}: \"{quote.text}\" looks like a placeholder or a note."
   }
 }
 

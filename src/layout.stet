@@ -9,6 +9,8 @@ pub type Place = body | heading | table_row | divider | list_label
 // heading in a list makes two lines, one for its number and one for its title.
 pub data Line { place: Place, start: Size, text: Str }
 
+pub fn Line.end(self) -> Size { @start + @text.size }
+
 pub spec fn are_in_order(lines: [Line]) -> Bool {
   every at, line in lines {
     every earlier in 0..at {
@@ -135,6 +137,20 @@ pub fn lines_of(clean: Str) -> List<Line> {
   }
 
   lines
+}
+
+// Each line is in just one of them. A heading is a paragraph by itself, as is a blank or ruled
+// line.
+pub fn paragraphs_of(lines: [Line]) -> List<[Line]> {
+  var paragraphs = List<[Line]>(), start = 0
+  for end in 1..=lines.size {
+    if end == lines.size or lines[end - 1].ends_paragraph() or lines[end].ends_paragraph() {
+      paragraphs.push(lines[start..end])
+      start = end
+    }
+  }
+
+  paragraphs
 }
 
 fn places(clean: Str) -> List<Place> { lines_of(clean).map(line => line.place) }

@@ -1,4 +1,3 @@
-import ./draft
 import ./gaps
 import ./request
 import ./review
@@ -86,5 +85,76 @@ test "each snippet is read the same, whatever is beside it" {
   joint = each(Joint.all)
   for first in Snippet.all {
     for second in Snippet.all { expect_reported([(joint, first), (joint, second)]) }
+  }
+}
+
+// Each quote as its line and its text.
+fn quoted(source: Str) -> List<Text> {
+  marked = draft.parse(source)
+  found = find(marked.clean, layout.lines_of(marked.clean))
+  quote(found, marked).map(first => "{first.line} {first.text}")
+}
+
+test "an aside may span lines, but not paragraphs" {
+  expect quoted("[ask\n<!-- x -->\nAnn TBD\nand Bo] [or Cy]")
+    == ["1 [ask Ann TBD and Bo]", "3 TBD", "4 [or Cy]"]
+  expect quoted("[ask:\n- Ann\n- Bo]") == ["1 [ask: - Ann - Bo]"]
+  expect quoted("[ask{each("\n\n", "\r\n \r\n", "\n>\n", "\n# ", "\n***\n")}Ann]") == []
+  expect quoted("# [ask\nAnn]") == []
+}
+
+test "a link may span lines, but not paragraphs" {
+  expect quoted("[our\nsite](TBC)") == []
+  expect quoted("[our\n\nsite](TBC)") == ["3 TBC"]
+}
+
+test "a leftover is found in any kind of line" {
+  form = each("# _", "_\n===", "| _ |", "**_**", "```\n_\n```", "~~~_", "<h2>_</h2>", "[^1]: _")
+  leftover = each("TBC", "[ask Ann]")
+  expect quoted(form.replace("_", leftover)).map(first => first.cut(' ').1) == [leftover]
+}
+
+test "only a link's address is exempt" {
+  source = each(
+    `[a](b "TBC")`,
+    `[a]: https://a.example 'TBC'`,
+    `<a href=b title="TBC">`,
+    `<img src='XX.png' alt='TBC'>`,
+    `<a href="b TBC>`,
+    `\[a](TBC)`,
+    "<TBC>",
+    "https://a.example/TBC",
+  )
+  expect quoted(source) == ["1 TBC"]
+}
+
+test "a label is a link only if a line of the clean copy gives its address" {
+  other = each("<!-- [site]: https://a.example -->", "[sites]: https://a.example")
+  expect quoted("[site]\n\n{other}") == ["1 [site]"]
+  expect quoted("[Note]: check") == ["1 [Note]"]
+}
+
+table Key   | text: Str {
+  open      | "["
+  close     | "]"
+  link      | "]("
+  paren     | ")"
+  defines   | "]: a://"
+  backslash | `\`
+  angle     | "<"
+  tag       | "<a href="
+  end_tag   | ">"
+  quotes    | `"`
+  letter    | "é"
+  space     | " "
+  newline   | "\n"
+  heading   | "# "
+}
+
+test "no broken link hides a leftover on the next line" (keys: List<Key>) {
+  source = keys.map(key => key.text).join("")
+  line = source.count("\n") + 2
+  for leftover in ["TBC", "[ask Ann]"] {
+    expect quoted("{source}\n{leftover}").last() == "{line} {leftover}"
   }
 }

@@ -8,6 +8,8 @@ import ./answer_table
 import ./clean_copy { wording }
 import ./draft
 import ./gaps
+import ./layout
+import ./leftovers
 import ./marks
 import ./mistake { Mistake }
 import ./request
@@ -91,6 +93,7 @@ fn run(options: Options) -> Bool {
         read_source(options.questions) returned asked
           and read_source(options.draft) returned source
           and gaps.is_ready(client, review.assess(client, marked))
+          and leftovers.find(marked.clean, layout.lines_of(marked.clean)).is_empty()
       }
     }
   }

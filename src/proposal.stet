@@ -3,6 +3,7 @@ import scan
 import ./counting { Counting, Rules }
 import ./draft { Draft, Passage }
 import ./layout
+import ./leftovers { Quote }
 import ./spans { Span }
 import ./words { Word, are_in_order, words_of }
 
@@ -13,6 +14,7 @@ type Heading { start: Size, title: Text }
 
 pub type Proposal {
   pub readonly counted: List<Word>,
+  pub readonly leftovers: List<Quote>,
   substance: List<Word>,  // the words that can make a real answer
   headings: List<Heading>,
   lines: scan.LineIndex,
@@ -93,6 +95,8 @@ fn without_signposts(words: [Word], passages: [Passage]) -> List<Word> {
 
 pub fn Proposal.new(marked: Draft, rules: Rules) -> Proposal {
   spec found = words_of(layout.lines_of(marked.clean), rules)
+  spec left = leftovers.find(marked.clean, layout.lines_of(marked.clean))
+  claim result.leftovers.is_empty() == left.is_empty()
   claim result.counted == found.filter(word => is_counted(word, rules))
   claim every passage: Passage {
     result.has_answer_in(passage)
@@ -101,8 +105,10 @@ pub fn Proposal.new(marked: Draft, rules: Rules) -> Proposal {
 
   lines = layout.lines_of(marked.clean)
   all = words_of(lines, rules)
+  unfinished = leftovers.find(marked.clean, lines)
   Proposal {
     counted: all.filter(word => word.counts(rules)),
+    leftovers: leftovers.quote(unfinished, marked),
     substance: without_signposts(all.filter(word => word.has_substance()), marked.passages),
     headings: lines
       .filter(line => line.place == :heading)

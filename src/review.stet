@@ -5,6 +5,7 @@ import graph
 import ./bid { Bid }
 import ./coverage { Answer, Content, Entry }
 import ./draft { Draft, Passage }
+import ./leftovers { Quote }
 import ./proposal { Location, Proposal, is_span_of }
 import ./questions { Question, Questions }
 import ./request { Request }
@@ -35,7 +36,12 @@ pub type Fault =
 pub data FaultyMark { passage: Passage, fault: Fault }
 
 // `standings` has one for each question, in the same order.
-pub data Review { standings: List<Standing>, faulty_marks: List<FaultyMark>, total_words: Size }
+pub data Review {
+  standings: List<Standing>,
+  faulty_marks: List<FaultyMark>,
+  leftovers: List<Quote>,
+  total_words: Size,
+}
 
 // No question is covered without each of its required parts.
 pub spec fn Review.needs_all_parts(self, asked: [Question]) -> Bool {
@@ -213,6 +219,7 @@ pub fn assess(client: Request, marked_draft: Draft) -> Review {
   claim given.covers_just(result.standings.map(standing => standing.status == :covered))
   claim every at, standing in result.standings { standing.words == given.word_count(at) }
   claim result.total_words == given.text.counted.size
+  claim result.leftovers == given.text.leftovers
   claim every at, standing in result.standings {
     given.are_places_for(standing.locations, at, standing.targets)
       and every to: Size { standing.targets.has(to) == given.points(at, to) }
@@ -239,5 +246,5 @@ pub fn assess(client: Request, marked_draft: Draft) -> Review {
     FaultyMark { passage, fault: try find_fault(passage, asked, text, statuses, circles) }
   })
 
-  Review { standings, faulty_marks, total_words: text.word_count() }
+  Review { standings, faulty_marks, leftovers: text.leftovers, total_words: text.word_count() }
 }

@@ -45,6 +45,24 @@ pub fn find_title(line: Str) -> (Size, Size)? {
   if end + closing.size == line.size { (tag.size, end) } else { none }
 }
 
+// Where the address begins and ends, if `text` begins with the tag of a link or an image.
+pub fn find_address(text: Str) -> (Size, Size)? {
+  tag = try first_tag(text)
+  attribute = match tag.name {
+    "a" => " href="
+    "img" => " src="
+    else => return none
+  }
+
+  start = attribute.size + try text[..tag.size].lower_ascii().find_bytes(attribute)
+  value = text[start..tag.size - 1]
+  if value.get(0) is some('"' | '\'') {
+    (start + 1, start + 1 + try value[1..].find(value[0]))
+  } else {
+    (start, start + value.find_or_end(' '))
+  }
+}
+
 // What the reader sees of the tag or the named character that `text` begins with, in as many bytes.
 fn first_shown(text: Str) -> Text? {
   claim if result is some(shown) { 0 < shown.size <= text.size }

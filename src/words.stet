@@ -35,7 +35,7 @@ pub fn Word.has_substance(self) -> Bool {
   @kind != :symbol and @place is not :heading | :list_label
 }
 
-fn is_letter_or_digit(c: Char) -> Bool { unicode.is_letter(c) or unicode.is_digit(c) }
+pub fn is_letter_or_digit(c: Char) -> Bool { unicode.is_letter(c) or unicode.is_digit(c) }
 
 fn splits_words(c: Char, rules: Rules) -> Bool {
   match c {

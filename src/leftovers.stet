@@ -1,0 +1,76 @@
+// Finds the placeholders and asides that were left in the clean copy, such as TBC and [ask Ann].
+import unicode
+import ./draft { Draft }
+import ./layout { Line }
+import ./links
+import ./words { is_letter_or_digit }
+
+// `start` and `end` are in bytes. Leftovers may overlap, as the two in "[Names TBC]" do.
+pub data Leftover { start: Size, end: Size }
+
+// The first leftover that begins on a line of the draft.
+pub data Quote { line: Int, text: Text }
+
+fn is_placeholder(run: Str) -> Bool {
+  run is "TBC" | "TBD" | "TODO" or (run.size >= 2 and run.bytes.all(b => b == 'X'))
+}
+
+fn placeholders_in(text: Str) -> List<Leftover> {
+  var found = List<Leftover>(), rest = text
+  while not rest.is_empty() {
+    (_, from_run) = unicode.split_prefix_where(rest, c => not is_letter_or_digit(c))
+    (run, after) = unicode.split_prefix_where(from_run, is_letter_or_digit)
+    if is_placeholder(run) {
+      found.push(Leftover { start: text.size - from_run.size, end: text.size - after.size })
+    }
+
+    rest = after
+  }
+
+  found
+}
+
+// It reads backward, so that each [ is met with its ] and its letters already known.
+fn asides_in(paragraph: Str, start: Size) -> List<Leftover> {
+  (before, some(_)) = paragraph.cut_last(']') else return []
+  var found = List<Leftover>(), rest = before, end = start + before.size + 1, letters = 0
+  while rest.next_back() is some(c) {
+    if c == ']' {
+      end = start + rest.size + 1
+      letters = 0
+    } else if c == '[' and letters >= 2 {
+      found.push(Leftover { start: start + rest.size, end })
+    } else if unicode.is_letter(c) {
+      letters += 1
+    }
+  }
+
+  found
+}
+
+// Returns them in the order that they begin.
+pub fn find(clean: Str, lines: [Line]) -> List<Leftover> {
+  text = links.blanked_out(clean, lines)
+  var found = placeholders_in(text)
+  for paragraph in layout.paragraphs_of(lines) {
+    (start, end) = (paragraph[0].start, paragraph[paragraph.size - 1].end())
+    found.append(asides_in(text[start..end], start))
+  }
+
+  found.sort_by_int(leftover => leftover.start)
+  found
+}
+
+pub fn quote(found: [Leftover], marked: Draft) -> List<Quote> {
+  claim result.is_empty() == found.is_empty()
+
+  var quotes = List<Quote>()
+  for leftover in found {
+    line = marked.line_at(leftover.start)
+    if quotes.last()?.line == line { continue }
+    text = unicode.words(marked.clean[leftover.start..leftover.end]).join(" ")
+    quotes.push(Quote { line, text })
+  }
+
+  quotes
+}

@@ -14,9 +14,7 @@
 - **Is "12." on a line by itself an answer?** Taken as no, since it can't be told from an empty
   numbered list, like "(a)" or "iv.". "12", "12 offices" and "250." are answers.
 - **Is other scaffolding an answer?** Taken as yes, since it looks like a short answer. So a title
-  in bold or plain text, a table with only its head, "TBC" or `\newpage` covers a question.
-- **Is other text in brackets a note?** Taken as no, since it may be for the client. `[check this]`,
-  `[Note: …]` and `{>> … <<}` reach the clean copy with no warning.
+  in bold or plain text, a table with only its head or `\newpage` covers a question.
 - **Is `{{answer 1-3}}` a range?** Taken as no: it's question 1.3, and covers that if there is one.
 - **How is Chinese, Japanese or Thai counted?** Taken as by its spaces, so a whole sentence is one
   word. Such a client would count characters.
@@ -32,6 +30,8 @@
 5. I'm never told there are no gaps while a required question is skipped or an answer is too long.
 6. The clean copy has every word that I wrote for the client, in order.
 7. My draft and the client's questions are never overwritten.
+8. I'm never told there are no gaps while the clean copy has a leftover.
+9. Leftovers never cover a question, directly or through a pointer.
 
 ## Other rules that a user would notice
 - Numbers match whatever their case and punctuation: 2(B), 2.b and 2b are one question, as are A1
@@ -56,6 +56,13 @@
   else in angle brackets is text, including `<img>`.
 - Several words in parentheses after a `]` aren't an address, and `~~~ a ~~~` isn't a code fence. A
   line such as `[site]: https://a.example` only gives an address, so it neither counts nor answers.
+- For leftovers, an address is also what's in `<https://…>`, or in the `href` or `src` of `<a>` or
+  `<img>`. A link's text and title aren't, and nor is a bare `https://…`, since the client sees them.
+- `[text][site]` needs a line that gives its address, as `[site]` does, in any case or spacing. That
+  address has to have `://`. A footnote is `[^name]`, with no spaces.
+- A `[` is closed only in its own paragraph, which ends at a blank line, a heading, a ruled line or a
+  code fence, but not between a list's items or a table's rows.
+- A leftover inside another is one too, so it's a gap of its own if it begins on a later line.
 - An underlined heading is one line that begins a paragraph, with two or more `=` or `-` below it.
   It may have a number, but not a bullet. A `#` begins a heading at any indent, or after a "1.".
 - A CR alone ends a heading or a table's row, but lines are numbered by LF.

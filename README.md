@@ -67,6 +67,20 @@ a list's numbers or notes is no answer, and nor is a pointer's own text. Whether
 good answer is for you to judge. To print two braces, write `\{\{` or `\}\}`, and for an arrow after
 a comment, `--\>`.
 
+### Leftovers
+These are leftovers, anywhere in the clean copy, marked or not:
+- TBC, TBD, TODO, or two or more Xs together, in capitals and with no letter or digit on either side.
+- A `[` and everything to the next `]` in the same paragraph, if that holds at least two letters.
+  Markdown's links, images and footnotes are exempt, as is `\[`, so write `\[sic]`. `[site]` is a
+  link only if a line gives its address.
+
+Nothing in a link's address is a leftover. Leftovers stay in proposal.md and count as words, but a
+word that holds any part of one is no answer. The passage's other words can still answer. Each draft
+line on which a leftover begins is one gap, which quotes the line's first. These follow all other
+gaps, in line order:
+
+    - Draft line 3: "[Names TBC]" looks like a placeholder or a note.
+
 ## How sure it is
 The proofs hold for all inputs that are accepted, and don't rule out a panic or a hang. That good
 input is accepted is only tested.
@@ -93,7 +107,7 @@ input is accepted is only tested.
 - Proved: a question is covered exactly when the rule above says so of the draft's passages, and so
   never without its required parts. Questions can't cover each other in a circle, and a pointer that
   ends short of a full and real answer covers nothing. A real answer has a word that's no symbol
-  or list's number, and is outside headings and pointers.
+  or list's number, is outside headings and pointers, and holds no part of a leftover that was found.
 - Only tested: reading what a mark says and where its passage begins and ends, and whether a
   question that isn't covered is "partly answered" or "not answered".
 
@@ -106,10 +120,11 @@ input is accepted is only tested.
 
 **Gaps**
 - Proved: if no gaps are listed, every required question is covered at any depth, none is partly
-  answered, and no count is over its limit. A review only exits with 0 if that's so of the two
-  files that it read. A question that's listed as not covered or too long really is.
-- Only tested: that the list is complete when there are gaps, faulty marks, the wording, and the
-  other exit codes.
+  answered, no count is over its limit, and no leftover was found in the clean copy. A review only
+  exits with 0 if that's so of the two files that it read. A question that's listed as not covered
+  or too long really is.
+- Only tested: finding the leftovers and their lines in the draft, that the list is complete when
+  there are gaps, faulty marks, the wording, and the other exit codes.
 
 **The answer table**
 - Proved: the places that are gathered for Where are just those of the question's own answers and of

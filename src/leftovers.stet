@@ -11,6 +11,12 @@ pub data Leftover { start: Size, end: Size }
 // The first leftover that begins on a line of the draft.
 pub data Quote { line: Int, text: Text }
 
+pub spec fn are_in_order(found: [Leftover]) -> Bool {
+  every at, leftover in found {
+    every earlier in 0..at { found[earlier].start <= leftover.start }
+  }
+}
+
 fn is_placeholder(run: Str) -> Bool {
   run is "TBC" | "TBD" | "TODO" or (run.size >= 2 and run.bytes.all(b => b == 'X'))
 }
@@ -48,8 +54,9 @@ fn asides_in(paragraph: Str, start: Size) -> List<Leftover> {
   found
 }
 
-// Returns them in the order that they begin.
 pub fn find(clean: Str, lines: [Line]) -> List<Leftover> {
+  claim are_in_order(result)
+
   text = links.blanked_out(clean, lines)
   var found = placeholders_in(text)
   for paragraph in layout.paragraphs_of(lines) {

@@ -4,19 +4,22 @@ import ./answer_table
 import ./counting { Counting, Joining, Rules }
 import ./draft
 import ./gaps { Gap }
+import ./leftovers { Quote }
 import ./request
 import ./review { Fault, FaultyMark, Status }
 
-table Token | pieces: List<Text> {
-  word      | ["wo", "rd"]
-  noted     | ["ca", `{{note {{end}} 7 secret}}`, "fé"]
-  pair      | ["long", "-", "term"]
-  choice    | ["and", "/", "or"]
-  dashed    | ["so", "—", "on"]
-  years     | ["2026", "–", "27"]
-  price     | ["(£", "4", "2", ")"]
-  link      | ["[", "site", "](http://a.example/b-c)"]
-  symbol    | ["&"]
+table Token | pieces: List<Text>                        | leftover: Str? {
+  word      | ["wo", "rd"]                              | none
+  noted     | ["ca", `{{note {{end}} 7 secret}}`, "fé"] | none
+  pair      | ["long", "-", "term"]                     | none
+  choice    | ["and", "/", "or"]                        | none
+  dashed    | ["so", "—", "on"]                         | none
+  years     | ["2026", "–", "27"]                       | none
+  price     | ["(£", "4", "2", ")"]                     | none
+  link      | ["[", "site", "](http://a.example/b-c)"]  | none
+  symbol    | ["&"]                                     | none
+  unknown   | ["TB", "C"]                               | "TBC"
+  aside     | ["[", "ask", " ", "Bo", "]"]              | "[ask Bo]"
 }
 
 table Form   | prefix: Str              | between: Str        | suffix: Str {
@@ -55,7 +58,7 @@ data Question { number: Text, parent: Int?, is_optional: Bool, limit: Limit? }
 data Word { counts: Bool, can_answer: Bool, line: Int, section: Text? }
 
 // The draft is a row of pieces, and a mark can go between any two. Several may make one word.
-data Piece { source: Text, word: Int? = none }
+data Piece { source: Text, word: Int? = none, begins_leftover: Text? = none }
 
 // A question's position may be one past the last, for a question that the client didn't ask.
 data Mark { question: Int, is_full: Bool, target: Int?, start: Int, end: Int }
@@ -76,33 +79,36 @@ fn Case.add_question(edit self, drawn: DrawnQuestion) {
   @questions.push(Question { number, parent, is_optional: drawn.is_optional, limit: drawn.limit })
 }
 
-fn Case.new_word(self, first_piece: Str, form: Form) -> Word {
+fn Case.new_word(self, first_piece: Str, token: Token, form: Form) -> Word {
   counts = (first_piece != "&" or @rules.symbols == :count)
     and (not first_piece[0].is_digit() or @rules.numbers == :count)
     and (not form.is_heading() or @rules.headings == :count)
     and (form is not :table_row | :table_head or @rules.tables == :count)
-  can_answer = first_piece != "&" and not form.is_heading()
+  can_answer = first_piece != "&" and token.leftover is none and not form.is_heading()
   Word { counts, can_answer, line: clean_text(@pieces).count("\n") + 1, section: @last_heading }
 }
 
 fn Case.add_token(edit self, token: Token, form: Form) {
   var is_in_word = false
+  first = @pieces.size
   for source in token.pieces {
     is_outside_word = match source {
       "-" | "–" => @rules.hyphens == :split
       "/" => @rules.slashes == :split
-      else => source == "—" or "()[]".has(source[0])
+      else => source == "—" or "()[] ".has(source[0])
     }
 
     if is_outside_word or source.contains("secret") {
       is_in_word = is_in_word and not is_outside_word
       @pieces.push(Piece { source })
     } else {
-      if not is_in_word { @words.push(@new_word(source, form)) }
+      if not is_in_word { @words.push(@new_word(source, token, form)) }
       is_in_word = true
       @pieces.push(Piece { source, word: @words.size - 1 })
     }
   }
+
+  @pieces[first].begins_leftover = token.leftover
 }
 
 fn Case.add_line(edit self, line: DrawnLine, next: Form?) {
@@ -287,6 +293,19 @@ fn Case.fault(self, mark: Mark) -> Fault? {
   if status == :partial { :target_partial } else { :target_missing }
 }
 
+fn Case.quotes(self) -> List<Quote> {
+  var quotes = List<Quote>(), line = 1
+  for piece in @pieces {
+    if piece.begins_leftover is some(text) and quotes.all(quote => quote.line != line) {
+      quotes.push(Quote { line, text })
+    }
+
+    line += piece.source.count("\n")
+  }
+
+  quotes
+}
+
 // There's a passage for each mark, in the same order.
 fn Case.gaps(self, passages: [draft.Passage]) -> List<Gap> {
   var all = List<Gap>()
@@ -305,7 +324,7 @@ fn Case.gaps(self, passages: [draft.Passage]) -> List<Gap> {
     }
   }
 
-  all
+  all + @quotes().map(quote => Gap.leftover(quote))
 }
 
 // Each line from the first word of an answer to its last, under the heading of the first.

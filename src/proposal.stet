@@ -3,7 +3,7 @@ import scan
 import ./counting { Counting, Rules }
 import ./draft { Draft, Passage }
 import ./layout
-import ./leftovers { Quote }
+import ./leftovers { Leftover, Quote }
 import ./spans { Span }
 import ./words { Word, are_in_order, words_of }
 
@@ -42,11 +42,17 @@ spec fn is_counted(word: Word, rules: Rules) -> Bool {
   by_kind == :count and by_place == :count
 }
 
-// The word is no symbol, heading or list's number, and isn't in any pointer's own text.
-spec fn can_answer(word: Word, passages: [Passage]) -> Bool {
+// The word is no symbol, heading or list's number, isn't in any pointer's own text, and holds no
+// part of a leftover.
+spec fn can_answer(word: Word, passages: [Passage], left: [Leftover]) -> Bool {
   word.kind != :symbol
     and word.place is not :heading | :list_label
     and not is_in_pointer(word, passages)
+    and not touches_leftover(word, left)
+}
+
+spec fn touches_leftover(word: Word, left: [Leftover]) -> Bool {
+  any leftover in left { leftover.start < word.end and word.start < leftover.end }
 }
 
 spec fn is_in_pointer(word: Word, passages: [Passage]) -> Bool {
@@ -93,23 +99,42 @@ fn without_signposts(words: [Word], passages: [Passage]) -> List<Word> {
   kept
 }
 
+fn without_leftovers(words: [Word], left: [Leftover]) -> List<Word> {
+  proved require are_in_order(words), leftovers.are_in_order(left)
+  claim result == words.filter(word => not touches_leftover(word, left))
+
+  var kept = List<Word>(), passed = 0
+  for at, word in words {
+    invariant 0 <= passed <= left.size and every later in words[at..] {
+      every done in 0..passed { left[done].end <= later.start }
+    }
+
+    while passed < left.size and left[passed].end <= word.start { passed += 1 }
+    if passed == left.size or word.end <= left[passed].start { kept.push(word) }
+  }
+
+  kept
+}
+
 pub fn Proposal.new(marked: Draft, rules: Rules) -> Proposal {
   spec found = words_of(layout.lines_of(marked.clean), rules)
   spec left = leftovers.find(marked.clean, layout.lines_of(marked.clean))
   claim result.leftovers.is_empty() == left.is_empty()
   claim result.counted == found.filter(word => is_counted(word, rules))
   claim every passage: Passage {
-    result.has_answer_in(passage)
-      == any word in found { holds(passage, word) and can_answer(word, marked.passages) }
+    result.has_answer_in(passage) == any word in found {
+      holds(passage, word) and can_answer(word, marked.passages, left)
+    }
   }
 
   lines = layout.lines_of(marked.clean)
   all = words_of(lines, rules)
   unfinished = leftovers.find(marked.clean, lines)
+  finished = without_leftovers(all.filter(word => word.has_substance()), unfinished)
   Proposal {
     counted: all.filter(word => word.counts(rules)),
     leftovers: leftovers.quote(unfinished, marked),
-    substance: without_signposts(all.filter(word => word.has_substance()), marked.passages),
+    substance: without_signposts(finished, marked.passages),
     headings: lines
       .filter(line => line.place == :heading)
       .map(line => Heading { start: line.start, title: line.text }),

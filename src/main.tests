@@ -206,3 +206,11 @@ test "links, escaped brackets and notes aren't leftovers" with scenarios {
       == CommandResult { stdout: "No gaps. Questions covered: 1 of 1. Words: 12.\n" }
   })
 }
+
+test "a reviewer's comment doesn't reach the client" with scenarios {
+  with_tool(() => {
+    expect run_on("1. Name your team.\n", `{{answer 1}}Ann leads. {>> weak <<}{{end}}` + "\n")
+      == refusal(`draft:1: the client could read this comment, so write it as {{note like this}}`)
+    expect read_file("bid/proposal.md") is none
+  })
+}

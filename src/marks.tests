@@ -147,3 +147,11 @@ test "no comment in Markdown's own style shows" {
   ending = each("", "\nlast", " \r\nlast")
   expect text_in("first\n\n[{label}]:{address}{title}{ending}") is none
 }
+
+test "a reviewer's comment is refused wherever it is, unless it's in a note" {
+  comment = `{>>` + each("", " secret ", "secret\n\nsecret") + each("<<}", "}", "")
+  before = each("", "word", `\`, "[a](", `{==word==}`, `{{answer 1}}`, "<!-- a -->")
+  expect split("first\n{before}{comment}\nlast") fails Mistake { line: 2, .. }
+  expect text_in("a<!-- {comment} -->b") == "ab"
+  if comment.ends_with("}") { expect text_in("a\{\{note {comment}}}b") == "ab" }
+}

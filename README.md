@@ -65,7 +65,7 @@ A question that has required parts is covered when they all are. Any other is co
 answer, or by a full pointer to a covered question. A passage that holds only headings, symbols,
 a list's numbers or notes is no answer, and nor is a pointer's own text. Whether the words are a
 good answer is for you to judge. To print two braces, write `\{\{` or `\}\}`, and for an arrow after
-a comment, `--\>`.
+a comment, `--\>`. A `{>>` outside a note stops the run as a mistyped note.
 
 ### Leftovers
 These are leftovers, anywhere in the clean copy, marked or not:
@@ -92,7 +92,7 @@ input is accepted is only tested.
   counts. A draft with a stray `}}` or `<!-` is never accepted.
 - Only tested: the space before a stop, lines and paragraphs, and other mistyped notes. Every slip
   of one key is tried in five kinds of note. One that looks nothing like a note, such as
-  `[check this]`, is text.
+  `(check this)`, is text.
 
 **The client's questions**
 - Proved: each line that isn't blank, a comment or a rule becomes one question, in order, with the

@@ -216,7 +216,7 @@ fn find_typo(before: Str, rest: Str, is_after_comment: Bool) -> Text? {
     "a mark or a note needs two braces on each side"
   } else if is_comment_with_one_dash(rest) {
     "a comment begins with <!-- and its two hyphens"
-  } else if is_link_to_nowhere(rest) {
+  } else if is_link_to_nowhere(rest) or rest.starts_with(`{>>`) {
     `the client could read this comment, so write it as {{note like this}}`
   } else if rest[0] == '>' and before.ends_with("--") and is_after_comment {
     `this --> has no <!-- of its own. For an arrow, write --\> or →`

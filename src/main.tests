@@ -214,3 +214,34 @@ test "a reviewer's comment doesn't reach the client" with scenarios {
     expect read_file("bid/proposal.md") is none
   })
 }
+
+test "an empty template is no answer" with scenarios {
+  with_tool(() => {
+    asked = "headings: skip\n1. Name your team.\n2. List your fees.\n3. Are you insured?\n"
+    source = """
+      \{\{answer 1}}
+      **Our team**
+
+      | Name | Role |
+      |---|---|
+      | \{\{note ask Ann}} | |
+      \{\{end}}
+
+      \{\{answer 2}}
+      | Item | Fee |
+      |---|---|
+      | Survey | £900 |
+      \{\{end}}
+
+      \{\{answer 3}}**Yes**, for **£5m**\{\{end}}
+
+      """
+    report = """
+      2 gaps. Questions covered: 2 of 3. Words: 11.
+      - Question 1 is not answered: Name your team.
+      - Draft line 1: the passage for 1 covers nothing, since it holds no answer.
+
+      """
+    expect run_on(asked, source) == CommandResult { exit_code: 1, stdout: report }
+  })
+}

@@ -28,11 +28,16 @@ table Form   | prefix: Str              | between: Str        | suffix: Str {
   table_row  | "| "                     | "|"                 | " |"
   underlined | ""                       | " "                 | "\n==="
   table_head | "|"                      | "<br>"              | "|\n|---|"
+  bare_head  | ""                       | " | "               | " |\n---|---"
+  bold       | "**"                     | " "                 | "**"
+  also_bold  | "__"                     | " "                 | "__"
   quotation  | "> "                     | "\u{a0}"            | ""
   commented  | "<!-- a\n# secret -->\n" | ` {{note secret}} ` | ""
 }
 
 fn Form.is_heading(self) -> Bool { self is :heading | :underlined }
+
+fn Form.is_row(self) -> Bool { self is :table_row | :table_head | :bare_head }
 
 // A Pick chooses among however many things there turn out to be.
 type Pick = u8
@@ -70,6 +75,7 @@ data Case {
   pieces: List<Piece> = [],
   marks: List<Mark> = [],
   last_heading: Text? = none,
+  is_below_row: Bool = false,
 }
 
 fn Case.add_question(edit self, drawn: DrawnQuestion) {
@@ -84,7 +90,9 @@ fn Case.new_word(self, first_piece: Str, token: Token, form: Form) -> Word {
     and (not first_piece[0].is_digit() or @rules.numbers == :count)
     and (not form.is_heading() or @rules.headings == :count)
     and (form is not :table_row | :table_head or @rules.tables == :count)
-  can_answer = first_piece != "&" and token.leftover is none and not form.is_heading()
+  is_title = form is :bold | :also_bold or (form is :table_head | :bare_head and not @is_below_row)
+  can_answer =
+    first_piece != "&" and token.leftover is none and not form.is_heading() and not is_title
   Word { counts, can_answer, line: clean_text(@pieces).count("\n") + 1, section: @last_heading }
 }
 
@@ -123,6 +131,7 @@ fn Case.add_line(edit self, line: DrawnLine, next: Form?) {
   // An underlined heading has to be a paragraph by itself.
   is_spaced = line.is_spaced or (next == :underlined and not line.form.is_heading())
   @pieces.push(Piece { source: line.form.suffix + if is_spaced { "\n\n" } else { "\n" } })
+  @is_below_row = line.form.is_row() and not is_spaced
 }
 
 fn Case.add_mark(edit self, drawn: DrawnMark) {

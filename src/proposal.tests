@@ -55,3 +55,32 @@ test "a list is an answer only once something is written in it" {
 test "a short answer isn't taken for a list's number" {
   expect is_answer(each("12", "250.", "1998.", "2.5", "£12.", "No.", "B.", "| 1. |"))
 }
+
+test "a bold line is an answer only if it has words outside one bold span" {
+  (margin, bold) = (each("", "  ", "> "), each("**", "__"))
+  for title in ["=Yes=", "=Our *best* team:=  ", "=*Our team*=\u{a0}", `=Our {{note x}} team=`] {
+    expect not is_answer(margin + title.replace("=", bold))
+  }
+
+  for text in [
+    "=Ann= leads", "Lead: =Ann=", "=Ann= and =Bo=", "- =Ann=", "= Ann =", "~~~\n=a=\n~~~",
+  ] {
+    expect is_answer(margin + text.replace("=", bold))
+  }
+}
+
+test "a table is an answer only once something is written below its head" {
+  above =
+    each("", "# A | B\n", "**A | B**\n", "|---|---|\n", "| A |\n|---|\n\n", "A|B\n-|-\n**C**\n")
+  head = each("| Name | Role |", "Name | Role", "| Name |", "| | |")
+  rule = each("|---|---|", "---|---", "| :-- | --: |")
+  template = "{above}{head}\n{rule}\n"
+  expect not is_answer(template) and not is_answer("{template}| | ... |")
+  for row in ["| Ann | |", "Ann | lead\n{rule}"] { expect is_answer(template + row) }
+}
+
+test "only a row with a table's rule just below it is a head" {
+  expect is_answer("| Ann | lead |\n" + each("", "| | |", "---", "\n|---|---|"))
+  expect is_answer("Ann leads.\n---|---")
+  expect is_answer("~~~\na | b\n---|---\n~~~")
+}

@@ -14,7 +14,7 @@
 - **Is "12." on a line by itself an answer?** Taken as no, since it can't be told from an empty
   numbered list, like "(a)" or "iv.". "12", "12 offices" and "250." are answers.
 - **Is other scaffolding an answer?** Taken as yes, since it looks like a short answer. So a title
-  in bold or plain text, a table with only its head or `\newpage` covers a question.
+  in plain text or `\newpage` covers a question.
 - **Is `{{answer 1-3}}` a range?** Taken as no: it's question 1.3, and covers that if there is one.
 - **How is Chinese, Japanese or Thai counted?** Taken as by its spaces, so a whole sentence is one
   word. Such a client would count characters.
@@ -31,7 +31,7 @@
 6. The clean copy has every word that I wrote for the client, in order.
 7. My draft and the client's questions are never overwritten.
 8. I'm never told there are no gaps while the clean copy has a leftover.
-9. Leftovers never cover a question, directly or through a pointer.
+9. Leftovers, bold titles and table heads never cover a question, directly or through a pointer.
 
 ## Other rules that a user would notice
 - Numbers match whatever their case and punctuation: 2(B), 2.b and 2b are one question, as are A1
@@ -67,7 +67,13 @@
   It may have a number, but not a bullet. A `#` begins a heading at any indent, or after a "1.".
 - A CR alone ends a heading or a table's row, but lines are numbered by LF.
 - A pointer's own text counts toward its question, whatever the `pointers` rule says.
-- A table or a number is a real answer even where the client doesn't count its words.
+- A table's body or a number is a real answer even where the client doesn't count its words.
+- A bold line is no answer at any indent or in a quotation, but is one after a bullet or a list's
+  number, or in a code fence.
+- A table goes on until a line of the clean copy has no `|`. So two tables need a blank line between
+  them, and not just a mark, or the second one's head is a row of the first.
+- Where gives the lines from an answer's first word that can answer to its last. So it leaves out a
+  heading, a bold title, a table's head or a leftover at either end.
 - A line that holds only marks and notes is left out of the clean copy, and spare spaces around a
   mark are closed up, so put a mark after a list's indent. Between text and a `---` such a line
   stays as a blank one, so as not to make a heading.

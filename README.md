@@ -64,8 +64,15 @@ It's Markdown or plain text, in UTF-8, with these marks anywhere in it:
 A question that has required parts is covered when they all are. Any other is covered by a full
 answer, or by a full pointer to a covered question. A passage that holds only headings, symbols,
 a list's numbers or notes is no answer, and nor is a pointer's own text. Whether the words are a
-good answer is for you to judge. To print two braces, write `\{\{` or `\}\}`, and for an arrow after
-a comment, `--\>`. A `{>>` outside a note stops the run as a mistyped note.
+good answer is for you to judge.
+
+An empty template is no answer either. That means a line that is wholly one bold span, in `**` or
+`__`, and a table's first row when a `---|---` line is just below it, with or without outer bars.
+Their words still count. A bold line isn't a heading, so `headings: skip` doesn't skip it, and Where
+doesn't name it.
+
+To print two braces, write `\{\{` or `\}\}`, and for an arrow after a comment, `--\>`. A `{>>`
+outside a note stops the run as a mistyped note.
 
 ### Leftovers
 These are leftovers, anywhere in the clean copy, marked or not:
@@ -107,7 +114,8 @@ input is accepted is only tested.
 - Proved: a question is covered exactly when the rule above says so of the draft's passages, and so
   never without its required parts. Questions can't cover each other in a circle, and a pointer that
   ends short of a full and real answer covers nothing. A real answer has a word that's no symbol
-  or list's number, is outside headings and pointers, and holds no part of a leftover that was found.
+  or list's number, is outside headings, bold lines, table heads and pointers, and holds no part of
+  a leftover that was found.
 - Only tested: reading what a mark says and where its passage begins and ends, and whether a
   question that isn't covered is "partly answered" or "not answered".
 
@@ -115,8 +123,8 @@ input is accepted is only tested.
 - Proved: a question's count has each word that the client counts exactly once, if it's in a passage
   for that question or for one that it leads to through parts or, unless they're skipped, pointers.
   It has no others. The total has all the words that the client counts.
-- Only tested: finding the words, and which are numbers, symbols or a list's numbers, or in headings
-  or tables. The proofs of coverage rely on this too.
+- Only tested: finding the words, and which are numbers, symbols or a list's numbers, or in headings,
+  bold lines, tables or their heads. The proofs of coverage rely on this too.
 
 **Gaps**
 - Proved: if no gaps are listed, every required question is covered at any depth, none is partly

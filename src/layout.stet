@@ -1,4 +1,5 @@
 // Finds the headings and tables in the clean copy, which is Markdown or plain text.
+import unicode
 import ./tags
 
 // A divider is a line that's drawn and not read, such as a table's |---|---| or a code fence. A
@@ -7,7 +8,13 @@ pub type Place = body | heading | table_row | divider | list_label
 
 // `text` leaves out the # of a heading and the > of a quotation, and begins at byte `start`. A
 // heading in a list makes two lines, one for its number and one for its title.
-pub data Line { place: Place, start: Size, text: Str }
+pub data Line {
+  place: Place,
+  start: Size,
+  text: Str,
+  // A bold line or a table's head answers nothing, but is counted like any other line in its place.
+  is_template: Bool = false,
+}
 
 pub fn Line.end(self) -> Size { @start + @text.size }
 
@@ -39,6 +46,12 @@ fn is_drawn(text: Str) -> Bool { text.size >= 3 and text.bytes.all(b => drawing.
 
 fn is_underline(text: Str) -> Bool {
   text.size >= 2 and (text.bytes.all(b => b == '=') or text.bytes.all(b => b == '-'))
+}
+
+fn is_one_bold_span(text: Str) -> Bool {
+  bold = if text.starts_with("_") { "__" } else { "**" }
+  inside = text.strip_prefix(bold)?.strip_suffix(bold) else return false
+  inside == inside.trim() and not inside.contains(bold)
 }
 
 fn is_bullet(run: Str) -> Bool { run is "-" | "*" | "+" | "•" }
@@ -88,6 +101,26 @@ fn ends_with_lone_line(lines: [Line]) -> Bool {
     and not is_bullet(last.text.cut_in(spaces).0)
 }
 
+fn Line.is_table_rule(self) -> Bool { @place == :divider and @text.has('|') and @text.has('-') }
+
+// A head is a table's first row, so a later row isn't one even if it has a rule below it.
+fn mark_table_heads(edit lines: [Line]) {
+  proved require are_in_order(lines)
+  claim are_in_order(lines)
+
+  var is_in_table = false
+  for at in 1..lines.size {
+    is_above_rule = lines[at].is_table_rule()
+    edit line = lines[at - 1]
+    if line.place == :heading or not line.text.has('|') {
+      is_in_table = false
+    } else if not is_in_table and not line.is_table_rule() {
+      if is_above_rule { line.is_template = true }
+      is_in_table = is_above_rule or line.text.starts_with("|")
+    }
+  }
+}
+
 // Includes its ending, which may be a CR alone.
 fn first_line(text: Str) -> Str {
   end = text.find_in(line_ends) else return text
@@ -129,6 +162,8 @@ pub fn lines_of(clean: Str) -> List<Line> {
       line = Line { place: :heading, start: line.start + from, text: text[from..to] }
     } else if text.starts_with("|") {
       line.place = :table_row
+    } else {
+      line.is_template = is_one_bold_span(unicode.trim(text))
     }
 
     lines.push(line)
@@ -136,6 +171,7 @@ pub fn lines_of(clean: Str) -> List<Line> {
     last_quotes = quotes
   }
 
+  mark_table_heads(edit lines)
   lines
 }
 

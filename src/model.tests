@@ -132,6 +132,13 @@ fn Case.add_line(edit self, line: DrawnLine, next: Form?) {
   is_spaced = line.is_spaced or (next == :underlined and not line.form.is_heading())
   @pieces.push(Piece { source: line.form.suffix + if is_spaced { "\n\n" } else { "\n" } })
   @is_below_row = line.form.is_row() and not is_spaced
+
+  // "**&" is all one symbol.
+  if line.form is :bold | :also_bold {
+    for (edge, beside) in [(after_prefix - 1, after_prefix), (@pieces.size - 1, @pieces.size - 2)] {
+      if @pieces[beside].source == "&" { @pieces[edge].word = @pieces[beside].word }
+    }
+  }
 }
 
 fn Case.add_mark(edit self, drawn: DrawnMark) {

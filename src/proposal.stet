@@ -42,11 +42,12 @@ spec fn is_counted(word: Word, rules: Rules) -> Bool {
   by_kind == :count and by_place == :count
 }
 
-// The word is no symbol, heading or list's number, isn't in any pointer's own text, and holds no
-// part of a leftover.
+// The word is no symbol, heading, list's number, bold title or table's head. It isn't in any
+// pointer's own text, and holds no part of a leftover.
 spec fn can_answer(word: Word, passages: [Passage], left: [Leftover]) -> Bool {
   word.kind != :symbol
     and word.place is not :heading | :list_label
+    and not word.is_template
     and not is_in_pointer(word, passages)
     and not touches_leftover(word, left)
 }

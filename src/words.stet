@@ -9,7 +9,7 @@ import ./links
 pub type Kind = lettered | number | symbol
 
 // `start` and `end` are in bytes, and leave out any punctuation around the word.
-pub data Word { start: Size, end: Size, kind: Kind, place: Place }
+pub data Word { start: Size, end: Size, kind: Kind, place: Place, is_template: Bool }
 
 pub spec fn are_in_order(words: [Word]) -> Bool {
   every at, word in words {
@@ -29,10 +29,10 @@ pub fn Word.counts(self, rules: Rules) -> Bool {
   not is_skipped
 }
 
-// Whether it can make a passage a real answer, as the headings, bullets and numbers of an outline
-// can't. A table or a figure can, even where the client doesn't count its words.
+// Whether it can make a passage a real answer, as the titles, bullets and numbers of an outline
+// can't. A table's body or a figure can, even where the client doesn't count its words.
 pub fn Word.has_substance(self) -> Bool {
-  @kind != :symbol and @place is not :heading | :list_label
+  @kind != :symbol and @place is not :heading | :list_label and not @is_template
 }
 
 pub fn is_letter_or_digit(c: Char) -> Bool { unicode.is_letter(c) or unicode.is_digit(c) }
@@ -62,7 +62,14 @@ fn without_markup(text: Str) -> Text {
 }
 
 // Adds the words in a run of text that has no spaces, and begins at byte `start`.
-fn add_run(edit words: List<Word>, run: Str, start: Size, place: Place, rules: Rules) {
+fn add_run(
+  edit words: List<Word>,
+  run: Str,
+  start: Size,
+  place: Place,
+  is_template: Bool,
+  rules: Rules,
+) {
   proved require end_by(words, start)
   claim end_by(words, start + run.size)
 
@@ -78,7 +85,7 @@ fn add_run(edit words: List<Word>, run: Str, start: Size, place: Place, rules: R
 
     if is_letter_or_digit(c) {
       if not is_in_word {
-        words.push(Word { start: start + at, end: 0, kind: :number, place })
+        words.push(Word { start: start + at, end: 0, kind: :number, place, is_template })
       }
 
       is_in_word = true
@@ -94,7 +101,7 @@ fn add_run(edit words: List<Word>, run: Str, start: Size, place: Place, rules: R
 
   is_visible = run.chars.any(c => c != tags.unseen and not unicode.is_default_ignorable(c))
   if words.size == size_before and is_visible {
-    words.push(Word { start, end: start + run.size, kind: :symbol, place })
+    words.push(Word { start, end: start + run.size, kind: :symbol, place, is_template })
   }
 }
 
@@ -116,7 +123,8 @@ pub fn words_of(lines: [Line], rules: Rules) -> List<Word> {
       (run, after) = unicode.split_prefix_where(from_run, c => not c.is_space())
       is_in_margin = is_in_margin and layout.is_list_label(run)
       place = if is_in_margin { Place.list_label } else { line.place }
-      add_run(edit words, run, line.start + shown.size - from_run.size, place, rules)
+      start = line.start + shown.size - from_run.size
+      add_run(edit words, run, start, place, line.is_template, rules)
       rest = after
     }
   }

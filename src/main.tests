@@ -245,3 +245,18 @@ test "an empty template is no answer" with scenarios {
     expect run_on(asked, source) == CommandResult { exit_code: 1, stdout: report }
   })
 }
+
+test "a mark doesn't flatten a list" with scenarios {
+  with_tool(() => {
+    expect run_on("1. Name your deputy.\n", "- Ann\n\{\{answer 1}}  - Bo\{\{end}}\n")
+      == CommandResult { stdout: "No gaps. Questions covered: 1 of 1. Words: 4.\n" }
+    expect read_file("bid/proposal.md") == "- Ann\n  - Bo\n"
+  })
+}
+
+test "a mark doesn't take away a line break" with scenarios {
+  with_tool(() => {
+    expect run_on("1. Who?\n", "\{\{answer 1}}Ann\{\{end}}  \nBo\n").exit_code == 0
+    expect read_file("bid/proposal.md") == "Ann  \nBo\n"
+  })
+}

@@ -166,3 +166,44 @@ test "each character is traced to its line in the draft" (fragments: List<Fragme
     if not byte.is_space() { expect draft.line_at(at) == lines.remove(0) }
   }
 }
+
+// Each _ becomes a mark or a note.
+fn cleaned(pattern: Str) -> Text {
+  parse(pattern.replace("_", each(note, "<!-- x -->", `{{answer 1}}{{end}}`))).clean
+}
+
+test "an indent after the marks that begin a line is kept just if it's a list's" {
+  (indent, is_indent) = each(("", false), (" ", false), ("  ", true), ("\t", true), (" \t  ", true))
+  (text, is_item) = each(
+    ("- Bo", true),
+    ("•\tBo", true),
+    ("(iv) Bo", true),
+    ("*", true),
+    ("-_ Bo", true),
+    ("1_2_. Bo", true),
+    ("Bo", false),
+    ("*Bo*", false),
+    ("-_5", false),
+    ("1._5 days", false),
+  )
+  kept = if is_indent and is_item { indent } else { "" }
+  expect cleaned("- Ann\n{each("_", "__", "_   _")}{indent}{text}\n")
+    == "- Ann\n{kept}{text.replace("_", "")}\n"
+}
+
+test "any other gap before a bullet is closed up" {
+  (pattern, clean) = each((" _  - a", " - a"), ("a_  _  - b", "a  - b"), ("_  \n- a", "- a"))
+  expect cleaned(pattern) == clean
+}
+
+test "a line that has text keeps the two or more spaces that it ends in" {
+  (text, spaces) = (each("a", "_a", "a_", "a _", "a  _ _"), each("  ", "    "))
+  rest = each("\nb", "\r\nb", "")
+  expect cleaned(text + spaces + rest) == "a" + spaces + rest
+}
+
+test "no line break is made up from the spaces around marks and notes" {
+  source =
+    each("a_ \n", "a _ \n", "a  _\n", "a_\t\n", "a\n_  \n", "a <!--  \n-->\n", "a<!--\n-->  \n")
+  expect cleaned("{source}b") == "a\nb"
+}

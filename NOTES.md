@@ -75,7 +75,7 @@
 - Where gives the lines from an answer's first word that can answer to its last. So it leaves out a
   heading, a bold title, a table's head or a leftover at either end.
 - A line that holds only marks and notes is left out of the clean copy, and spare spaces around a
-  mark are closed up, so put a mark after a list's indent. Between text and a `---` such a line
-  stays as a blank one, so as not to make a heading.
+  mark are closed up, so put a line break's two spaces after the line's last mark. Between text and
+  a `---` such a line stays as a blank one, so as not to make a heading.
 - The outputs are written even if there are gaps, and replace those of an earlier run. If a run is
   cut short while it writes, gaps.txt is missing.

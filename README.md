@@ -74,6 +74,11 @@ doesn't name it.
 To print two braces, write `\{\{` or `\}\}`, and for an arrow after a comment, `--\>`. A `{>>`
 outside a note stops the run as a mistyped note.
 
+Spare spaces around a mark or a note are closed up, but these are kept for the layout:
+- Where marks or notes begin an unindented line, two or more spaces, or a tab, between the last of
+  them and a bullet or a list's number.
+- The two or more spaces that end a draft line, outside a note, if it has text for the client.
+
 ### Leftovers
 These are leftovers, anywhere in the clean copy, marked or not:
 - TBC, TBD, TODO, or two or more Xs together, in capitals and with no letter or digit on either side.

@@ -1,7 +1,10 @@
 // Builds the text for the client, and closes up the holes that marks and notes leave in it. It only
 // ever changes white space.
+import ./layout
+import ./marks { Piece }
 
 const spaces = ascii_set(" \t")
+const blanks = ascii_set(" \t\r\n")
 
 spec fn is_stop(byte: u8) -> Bool { byte is '.' | ',' | ';' }
 spec fn ends_between_words(text: [u8]) -> Bool { text.size == 0 or text[text.size - 1].is_space() }
@@ -54,10 +57,39 @@ pub fn CleanCopy.new() -> CleanCopy { CleanCopy {} }
 
 pub fn CleanCopy.leave_out(edit self) { @is_after_hole = true }
 
+fn begins_without_space(pieces: [Piece]) -> Bool {
+  for piece in pieces {
+    if piece is :text(text, _) and text.get(0) is some(first) { return not first.is_space() }
+  }
+
+  false
+}
+
+// A word can go on past a mark or a note, into the `later` pieces.
+fn first_word(text: Str, later: [Piece]) -> Text {
+  if text.cut_in(blanks) is (whole, some(_)) { return whole }
+  var word = "{text}"
+  for piece in later {
+    :text(next, _) = piece else continue
+    (more, after) = next.cut_in(blanks)
+    word.add(more)
+    if after is not none { break }
+  }
+
+  word
+}
+
+// One space only sets a mark apart from its text.
+fn is_indented_item(part: Str, later: [Piece]) -> Bool {
+  item = part.trim_start_chars(spaces)
+  indent = part[..part.size - item.size]
+  indent is not "" | " " and not item.is_empty() and layout.is_list_label(first_word(item, later))
+}
+
 // Whether `part` begins with punctuation that belongs to the word before it, unlike ".5".
-fn begins_with_stop(part: Str, runs_on: Bool) -> Bool {
+fn begins_with_stop(part: Str, later: [Piece]) -> Bool {
   part.get(0) is some('.' | ',' | ';')
-    and if part.size == 1 { not runs_on } else { spaces.has(part[1]) }
+    and if part.size == 1 { not begins_without_space(later) } else { spaces.has(part[1]) }
 }
 
 // Markdown takes hyphens just below some text for the underline of a heading.
@@ -69,20 +101,21 @@ fn CleanCopy.keep_rule_apart(edit self, part: Str) {
   }
 }
 
-fn CleanCopy.add_to_line(edit self, part: Str, runs_on: Bool) {
+fn CleanCopy.add_to_line(edit self, part: Str, later: [Piece]) {
   claim @given == old @given + part
 
   spec given = @given
   @given = proof_only(given + part)
   from_visible = part.trim_start_chars(spaces)
   visible = from_visible.trim_end_chars(spaces)
-  is_spare = @is_after_hole and (not @held.is_empty() or not @line_has_text)
+  is_spare = @is_after_hole
+    and (not @held.is_empty() or not (@line_has_text or is_indented_item(part, later)))
   if not is_spare { @held.add(part[..part.size - from_visible.size]) }
   spec leading = part.bytes[..part.size - from_visible.size]
   spec trailing = from_visible.bytes[visible.size..]
   if visible.is_empty() { return }
 
-  closes_up = @is_after_hole and @line_has_text and begins_with_stop(part, runs_on)
+  closes_up = @is_after_hole and @line_has_text and begins_with_stop(part, later)
   proof spaces_add_nothing(@text, @held)
   if not closes_up { @text.add(@held) }
   proof adding_to_both(@text, given + leading, visible)
@@ -91,6 +124,17 @@ fn CleanCopy.add_to_line(edit self, part: Str, runs_on: Bool) {
   @held = from_visible[visible.size..]
   @line_has_text = true
   @is_after_hole = false
+}
+
+// Two or more spaces at the end of a line are Markdown's line break.
+fn CleanCopy.keep_line_break(edit self, part: Str) {
+  proved require not part.ends_with("  ") or ends_between_words(@given)
+
+  if not part.ends_with("  ") { return }
+  if @is_after_hole { @held = part[part.trim_end_chars(" ").size..] }
+  proof spaces_add_nothing(@text, @held)
+  @text.add(@held)
+  @held.clear()
 }
 
 fn CleanCopy.end_line(edit self, ending: Str) {
@@ -116,8 +160,8 @@ fn CleanCopy.end_line(edit self, ending: Str) {
 
 fn CleanCopy.has_text_from(self, line: Int) -> Bool { @origins.last()?.line == line }
 
-// `runs_on` says that the next text begins with no space, and so continues the last word of this.
-pub fn CleanCopy.add(edit self, text: Str, first_line: Int, runs_on: Bool) {
+// `later` is the rest of the draft, which may continue the last word of this text.
+pub fn CleanCopy.add(edit self, text: Str, first_line: Int, later: [Piece]) {
   claim @given == old @given + text
 
   lines = text.split_inclusive('\n')
@@ -132,7 +176,9 @@ pub fn CleanCopy.add(edit self, text: Str, first_line: Int, runs_on: Bool) {
     }
 
     @keep_rule_apart(part)
-    @add_to_line(part, runs_on and part.size == line.size)
+    following = if part.size == line.size { later } else { [] }
+    @add_to_line(part, following)
+    if following.is_empty() and @has_text_from(number) { @keep_line_break(part) }
     if part.size < line.size { @end_line(line[part.size..]) }
   }
 }

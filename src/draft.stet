@@ -1,6 +1,6 @@
 // Reads a draft into its clean copy and the passages that are marked in it.
 import ./clean_copy { CleanCopy, Origin, wording }
-import ./marks { Opening, Piece }
+import ./marks { Opening }
 import ./mistake { Mistake }
 import ./numbering { levels_of }
 
@@ -58,14 +58,6 @@ fn Marking.end(edit self, number: Str, line: Int, offset: Size) {
   @passages[@unended.remove(latest).passage].end = offset
 }
 
-fn begins_without_space(pieces: [Piece]) -> Bool {
-  for piece in pieces {
-    if piece is :text(text, _) and text.get(0) is some(first) { return not first.is_space() }
-  }
-
-  false
-}
-
 pub fn parse(source: Str) -> Draft {
   // The clean copy has the words that are outside the marks and notes, in order, and no others.
   claim if succeeds { wording(result.clean) == wording(marks.for_client(source)) }
@@ -77,7 +69,7 @@ pub fn parse(source: Str) -> Draft {
 
     offset = clean.text.size
     if piece is :text(text, line) {
-      clean.add(text, line, begins_without_space(pieces[at + 1..]))
+      clean.add(text, line, pieces[at + 1..])
     } else {
       clean.leave_out()
     }

@@ -1,26 +1,7 @@
 # Notes
 
 ## Open questions about the spec
-- **What is the draft written in?** Taken as Markdown or plain text, with marks in `{{ }}`. Word
-  files aren't read.
-- **Does a question with required parts need an answer of its own too?** Taken as no: it's covered
-  once those parts are. If it asks something beyond them, list that as another part.
-- **Do partial answers add up to a full one?** Taken as no, since only a partner can tell. One of
-  the passages has to be marked as a full answer.
-- **Do the words that a pointer leads to count toward the pointing question's limit?** Taken as yes
-  unless the client's rules say otherwise, since counting too few is what gets a proposal rejected.
-- **May an optional question be answered in part?** Taken as no: it may be left out, but once it's
-  begun, what's missing from it is a gap.
-- **Is "12." on a line by itself an answer?** Taken as no, since it can't be told from an empty
-  numbered list, like "(a)" or "iv.". "12", "12 offices" and "250." are answers.
-- **Is other scaffolding an answer?** Taken as yes, since it looks like a short answer. So a title
-  in plain text or `\newpage` covers a question.
-- **Is `{{answer 1-3}}` a range?** Taken as no: it's question 1.3, and covers that if there is one.
-- **How is Chinese, Japanese or Thai counted?** Taken as by its spaces, so a whole sentence is one
-  word. Such a client would count characters.
-- **Which doubtful lines are headings?** Taken as: a one-line paragraph just above `---` is one, and
-  so is an indented `#` line, so `headings: skip` leaves out their words. An underlined title of two
-  lines isn't, so it can answer a question.
+None.
 
 ## Rules that must always hold
 1. A question is covered only when all its required parts are.
@@ -39,6 +20,10 @@
 - A part belongs to the nearest listed number that it extends, which has to come before it. With
   none, as for 1.1 without 1, it's a top-level question.
 - A question that's indented below another has to be a part of it.
+- A question with required parts needs no answer of its own. If it asks something beyond them, list
+  that as another part.
+- Partial answers never add up to a full one.
+- An optional question may be left out, but once it's begun, what's missing from it is a gap.
 - An optional part doesn't cover its question, even if the question has no other parts.
 - A part can't be covered by pointing to its own question, which needs that part. Mark the passage
   for both, as in `{{answer 2, 2a}}`.

@@ -93,6 +93,13 @@ gaps, in line order:
 
     - Draft line 3: "[Names TBC]" looks like a placeholder or a note.
 
+## Limits
+- A plain-text title, `\newpage` or any placeholder that isn't a leftover still answers a question.
+- A lone `**Yes**` or `12.` doesn't, so write `Yes` or `12`.
+- A limit that's spelt out in letters, or given in pages or characters, goes unnoticed.
+- `1-3` in a mark means question 1.3, and not a range.
+- Languages without spaces, such as Chinese, Japanese and Thai, are undercounted.
+
 ## How sure it is
 The proofs hold for all inputs that are accepted, and don't rule out a panic or a hang. That good
 input is accepted is only tested.
@@ -102,9 +109,9 @@ input is accepted is only tested.
   joined or split, though the proof leaves out whether there's a space before `.`, `,` or `;`. That
   text is what's saved as proposal.md, and words are only counted in it, so a note neither shows nor
   counts. A draft with a stray `}}` or `<!-` is never accepted.
-- Only tested: the space before a stop, lines and paragraphs, and other mistyped notes. Every slip
-  of one key is tried in five kinds of note. One that looks nothing like a note, such as
-  `(check this)`, is text.
+- Only tested: the space before a stop, indents, line breaks and paragraphs, and other mistyped
+  notes. Every slip of one key is tried in five kinds of note. One that looks nothing like a note,
+  such as `(check this)`, is text.
 
 **The client's questions**
 - Proved: each line that isn't blank, a comment or a rule becomes one question, in order, with the

@@ -47,3 +47,15 @@ awk 'BEGIN {
 }' > draft
 "$PROGRAM" asked draft > brackets
 expect_line brackets 'No gaps. Questions covered: 1 of 1. Words: 250001.'
+
+# A quarter of a million asides, each inside the last, and as many lines with a placeholder.
+awk 'BEGIN {
+  printf "{{answer 1}}TBD "
+  for (i = 0; i < 250000; i++) printf "[ab "
+  for (i = 0; i < 250000; i++) printf "]"
+  for (i = 0; i < 250000; i++) printf "\n{{note x}}  - TBC"
+  print "{{end}}"
+}' > draft
+"$PROGRAM" asked draft > leftovers || [ $? -eq 1 ]
+expect_line leftovers '250,003 gaps. Questions covered: 0 of 1. Words: 750002.'
+expect_line leftovers '- Draft line 250001: "TBC" looks like a placeholder or a note.'

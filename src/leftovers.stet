@@ -17,17 +17,20 @@ pub spec fn are_in_order(found: [Leftover]) -> Bool {
   }
 }
 
+const placeholder_initials = ascii_set("TX")
+
 fn is_placeholder(run: Str) -> Bool {
   run is "TBC" | "TBD" | "TODO" or (run.size >= 2 and run.bytes.all(b => b == 'X'))
 }
 
 fn placeholders_in(text: Str) -> List<Leftover> {
   var found = List<Leftover>(), rest = text
-  while not rest.is_empty() {
-    (_, from_run) = unicode.split_prefix_where(rest, c => not is_letter_or_digit(c))
-    (run, after) = unicode.split_prefix_where(from_run, is_letter_or_digit)
-    if is_placeholder(run) {
-      found.push(Leftover { start: text.size - from_run.size, end: text.size - after.size })
+  while rest.find_in(placeholder_initials) is some(at) {
+    (_, joined_to) = unicode.split_suffix_where(rest[..at], is_letter_or_digit)
+    (run, after) = unicode.split_prefix_where(rest[at..], is_letter_or_digit)
+    if joined_to.is_empty() and is_placeholder(run) {
+      end = text.size - after.size
+      found.push(Leftover { start: end - run.size, end })
     }
 
     rest = after

@@ -42,11 +42,11 @@ None.
 - Several words in parentheses after a `]` aren't an address, and `~~~ a ~~~` isn't a code fence. A
   line such as `[site]: https://a.example` only gives an address, so it neither counts nor answers.
 - For leftovers, an address is also what's in `<https://…>`, or in the `href` or `src` of `<a>` or
-  `<img>`. A link's text and title aren't, and nor is a bare `https://…`, since the client sees them.
+  `<img>`. A link's text and title aren't, and nor is a bare `https://…`, as the client sees them.
 - `[text][site]` needs a line that gives its address, as `[site]` does, in any case or spacing. That
   address has to have `://`. A footnote is `[^name]`, with no spaces.
-- A `[` is closed only in its own paragraph, which ends at a blank line, a heading, a ruled line or a
-  code fence, but not between a list's items or a table's rows.
+- A `[` is closed only in its own paragraph, which ends at a blank line, a heading, a ruled line or
+  a code fence, but not between a list's items or a table's rows.
 - A leftover inside another is one too, so it's a gap of its own if it begins on a later line.
 - An underlined heading is one line that begins a paragraph, with two or more `=` or `-` below it.
   It may have a number, but not a bullet. A `#` begins a heading at any indent, or after a "1.".

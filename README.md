@@ -81,7 +81,8 @@ Spare spaces around a mark or a note are closed up, but these are kept for the l
 
 ### Leftovers
 These are leftovers, anywhere in the clean copy, marked or not:
-- TBC, TBD, TODO, or two or more Xs together, in capitals and with no letter or digit on either side.
+- TBC, TBD, TODO, or two or more Xs together, in capitals and with no letter or digit on either
+  side.
 - A `[` and everything to the next `]` in the same paragraph, if that holds at least two letters.
   Markdown's links, images and footnotes are exempt, as is `\[`, so write `\[sic]`. `[site]` is a
   link only if a line gives its address.
@@ -135,8 +136,8 @@ input is accepted is only tested.
 - Proved: a question's count has each word that the client counts exactly once, if it's in a passage
   for that question or for one that it leads to through parts or, unless they're skipped, pointers.
   It has no others. The total has all the words that the client counts.
-- Only tested: finding the words, and which are numbers, symbols or a list's numbers, or in headings,
-  bold lines, tables or their heads. The proofs of coverage rely on this too.
+- Only tested: finding the words, and which are numbers, symbols or a list's numbers, or in
+  headings, bold lines, tables or their heads. The proofs of coverage rely on this too.
 
 **Gaps**
 - Proved: if no gaps are listed, every required question is covered at any depth, none is partly

@@ -13,6 +13,10 @@ None.
 7. My draft and the client's questions are never overwritten.
 8. I'm never told there are no gaps while the clean copy has a leftover.
 9. Leftovers, bold titles and table heads never cover a question, directly or through a pointer.
+10. A response has every word of the passages that it takes, once and in order, and no other words.
+11. The characters counted are exactly those of the response that I'm given, and I'm never told
+    there are no gaps while one is over its limit.
+12. A covered question's response is never empty.
 
 ## Other rules that a user would notice
 - Numbers match whatever their case and punctuation: 2(B), 2.b and 2b are one question, as are A1
@@ -62,5 +66,14 @@ None.
 - A line that holds only marks and notes is left out of the clean copy, and spare spaces around a
   mark are closed up, so put a line break's two spaces after the line's last mark. Between text and
   a `---` such a line stays as a blank one, so as not to make a heading.
+- A word that a mark cuts comes into a response without the punctuation or signs around it, and it's
+  a word by the client's rules. So `long{{end}}-term` gives "long" under `hyphens: split`.
+- A passage keeps all its text in a response, even where a pointer's own text lies inside it.
+- Markup is read in the whole clean copy, so a mark doesn't change what's a heading or a ruled line.
+  A heading's underline is a ruled line, as is a row with no text, such as `| | |`. A code fence
+  isn't. In code, `#` and ruled lines stay, but `**` and escapes are left out as they are elsewhere.
+- A backslash escapes only ASCII punctuation, and an escaped `*` is no part of a `**`.
+- In a response, white space is Unicode's, a CR alone ends a line, and a heading keeps its indent.
+- `{{character limit 20 characters}}` is accepted, as `{{limit 20 words}}` is.
 - The outputs are written even if there are gaps, and replace those of an earlier run. If a run is
   cut short while it writes, gaps.txt is missing.

@@ -45,6 +45,7 @@ pub spec fn Rules.follow(self, label: [u8], value: [u8]) -> Bool {
     or (label == "headings" and value == @headings.name)
     or (label == "tables" and value == @tables.name)
     or (label == "pointers" and value == @pointers.name)
+    or (label == "total limit" and @total_limit is none and value == "none")
     or (label == "total limit" and @total_limit is some(limit) and amount_in(value) == limit)
 }
 
@@ -59,6 +60,6 @@ pub fn Rules.set(edit self, name: RuleName, value: Str, line: Int) {
     :headings => @headings = counting(value, line)
     :tables => @tables = counting(value, line)
     :pointers => @pointers = counting(value, line)
-    :total_limit => @total_limit = parse_limit(value, line)
+    :total_limit => @total_limit = if value == "none" { none } else { parse_limit(value, line) }
   }
 }

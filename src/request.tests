@@ -21,6 +21,11 @@ test "each rule sets its own field" {
   expect parse("pointers: skip\n1 A").rules == Rules { pointers: :skip }
 }
 
+test "the total may be stated to have no limit, but not beside one" {
+  expect parse("total limit: {each("none", "None")}\n1 A").rules == Rules {}
+  expect parse("total limit: 9\ntotal limit: none\n1 A") fails Mistake { line: 2, .. }
+}
+
 test "a rule that can't be read is refused" {
   rule = each("hyphen: split", "hyphens: skip", "tables: no", "total limit: x", "numbers: count")
   expect parse("numbers: skip\n{rule}\n1 A") fails Mistake { line: 2, .. }

@@ -8,6 +8,7 @@ import ./draft { Draft, Passage }
 import ./leftovers { Quote }
 import ./proposal { Location, Proposal, is_span_of }
 import ./questions { Question, Questions }
+import ./reach { Links, is_closed, is_reached_from, reached_from }
 import ./request { Request }
 import ./spans { Span }
 
@@ -96,37 +97,10 @@ fn group_by_question(bid: Bid) -> List<Marked> {
   marked
 }
 
-// Where a reader goes from each question: to its parts, and perhaps along its pointers.
-type Links = List<List<Size>>
-
 fn links_between(asked: [Question], marked: [Marked], follows_pointers: Bool) -> Links {
   List.filled_by(asked.size, at => {
     if follows_pointers { asked[at].parts + marked[at].targets } else { asked[at].parts }
   })
-}
-
-fn reached_from(starts: [Size], links: Links) -> Set<Size> {
-  claim is_closed(result, links), every start in starts { result.has(start) }
-  claim is_reached_from(result, starts, links)
-
-  var reached = Set.of(starts), waiting = copy starts
-  while waiting.pop() is some(from) {
-    // All that's been found belongs, and only those that are waiting can lead to more.
-    invariant is_reached_from(reached, starts, links)
-    invariant every other in waiting { reached.has(other) }
-    invariant is_closed_but_for(waiting, reached, links)
-
-    for done, to in links[from] {
-      invariant is_reached_from(reached, starts, links) and reached.has(from)
-      invariant every other in waiting { reached.has(other) }
-      invariant every other in links[from][..done] { reached.has(other) }
-      invariant is_closed_but_for(waiting + [from], reached, links)
-
-      if reached.add(to) { waiting.push(to) }
-    }
-  }
-
-  reached
 }
 
 fn count_words(at: Size, bid: Bid, marked: [Marked], links: Links) -> Size {

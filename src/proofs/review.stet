@@ -94,31 +94,6 @@ spec fn are_links_for(links: Links, bid: Bid, follows_pointers: Bool) -> Bool {
   }
 }
 
-spec fn is_closed(group: Set<Size>, links: Links) -> Bool {
-  every from, next in links {
-    if group.has(from) {
-      every to in next { group.has(to) }
-    }
-  }
-}
-
-spec fn is_closed_but_for(waiting: [Size], group: Set<Size>, links: Links) -> Bool {
-  every from, next in links {
-    if group.has(from) and not waiting.has(from) {
-      every to in next { group.has(to) }
-    }
-  }
-}
-
-// Nothing in `reached` can be kept apart from the starts.
-spec fn is_reached_from(reached: Set<Size>, starts: [Size], links: Links) -> Bool {
-  every group: Set<Size> {
-    if is_closed(group, links) and every start in starts { group.has(start) } {
-      every other in reached { group.has(other) }
-    }
-  }
-}
-
 proof fn reach_is_where_it_leads(
   bid: Bid,
   links: Links,

@@ -14,9 +14,14 @@ pub data Line {
   text: Str,
   // A bold line or a table's head answers nothing, but is counted like any other line in its place.
   is_template: Bool = false,
+  // The bytes that a heading's # signs and their spaces take, just before `text` and just after it.
+  hashes: (Size, Size) = (0, 0),
 }
 
 pub fn Line.end(self) -> Size { @start + @text.size }
+
+// Any divider but a code fence.
+pub fn Line.is_ruled(self) -> Bool { @place == :divider and drawing.has(@text[0]) }
 
 pub spec fn are_in_order(lines: [Line]) -> Bool {
   every at, line in lines {
@@ -122,7 +127,7 @@ fn mark_table_heads(edit lines: [Line]) {
 }
 
 // Includes its ending, which may be a CR alone.
-fn first_line(text: Str) -> Str {
+pub fn first_line(text: Str) -> Str {
   end = text.find_in(line_ends) else return text
   text[..end + if text[end..].starts_with("\r\n") { 2 } else { 1 }]
 }
@@ -157,7 +162,9 @@ pub fn lines_of(clean: Str) -> List<Line> {
       line.place = :divider
     } else if after_hashes(text[number.size..].trim_start()) is some(title) {
       if not number.is_empty() { lines.push(Line { ..line, place: :heading, text: number }) }
-      line = Line { place: :heading, start: end - title.size, text: before_hashes(title) }
+      bare = before_hashes(title)
+      hashes = (text[number.size..].trim_start().size - title.size, title.size - bare.size)
+      line = Line { place: :heading, start: end - title.size, text: bare, hashes }
     } else if tags.find_title(text) is some((from, to)) {
       line = Line { place: :heading, start: line.start + from, text: text[from..to] }
     } else if text.starts_with("|") {
@@ -191,8 +198,10 @@ pub fn paragraphs_of(lines: [Line]) -> List<[Line]> {
 
 fn places(clean: Str) -> List<Place> { lines_of(clean).map(line => line.place) }
 
-expect lines_of("a\r\n> ## b \n")
-  == [Line { place: :body, start: 0, text: "a" }, Line { place: :heading, start: 8, text: "b" }]
+expect lines_of("a\r\n> ## b \n") == [
+  Line { place: :body, start: 0, text: "a" },
+  Line { place: :heading, start: 8, text: "b", hashes: (3, 0) },
+]
 
 expect places("#1 firm\n| a |\n|---|") == [:body, :table_row, :divider]
 expect places("Title\n===\n\na\nb\n---") == [:heading, :divider, :body, :body, :body, :divider]

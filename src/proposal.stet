@@ -1,11 +1,13 @@
 // Measures passages against the clean copy: which words they hold, and where a reader finds them.
 import scan
+import unicode
 import ./counting { Counting, Rules }
 import ./draft { Draft, Passage }
 import ./layout
 import ./leftovers { Leftover, Quote }
+import ./plain
 import ./spans { Span }
-import ./words { Word, are_in_order, words_of }
+import ./words { Word, are_in_order, is_letter_or_digit, words_of }
 
 // The lines are the clean copy's, and the section is the heading above the first of them.
 pub data Location { section: Text?, first_line: Int, last_line: Int }
@@ -15,11 +17,14 @@ type Heading { start: Size, title: Text }
 pub type Proposal {
   pub readonly counted: List<Word>,
   pub readonly leftovers: List<Quote>,
+  pub readonly plain: Text,  // for responses
+  clean: Str,
+  all: List<Word>,
   substance: List<Word>,  // the words that can make a real answer
   headings: List<Heading>,
   lines: scan.LineIndex,
 }
-  claim are_in_order(@counted), are_in_order(@substance)
+  claim are_in_order(@all), are_in_order(@counted), are_in_order(@substance)
 
 // A passage holds a word if it has any of it, so a mark in the middle of a word doesn't split it.
 pub spec fn holds(passage: Passage, word: Word) -> Bool {
@@ -140,6 +145,9 @@ pub fn Proposal.new(marked: Draft, rules: Rules) -> Proposal {
       .filter(line => line.place == :heading)
       .map(line => Heading { start: line.start, title: line.text }),
     lines: scan.LineIndex.new(marked.clean),
+    plain: plain.blanked_out(marked.clean, lines),
+    clean: marked.clean,
+    all,
   }
 }
 
@@ -150,6 +158,24 @@ pub fn Proposal.span_of(self, passage: Passage) -> Span {
   claim is_span_of(result, passage, @counted)
 
   held_by(passage, @counted)
+}
+
+pub fn Proposal.is_worded(self, passage: Passage) -> Bool {
+  @clean[passage.start..passage.end].chars.any(c => is_letter_or_digit(c))
+}
+
+// The passage's bytes, with the rest of any word that a mark cuts. It takes in the white space that
+// follows, so two stretches touch if there's nothing else between them.
+pub fn Proposal.stretch_of(self, passage: Passage) -> Span {
+  span = held_by(passage, @all)
+  var start = passage.start, end = passage.end
+  if span.start < span.end {
+    start = min(start, @all[span.start].extent(@clean).0)
+    end = max(end, @all[span.end - 1].extent(@clean).1)
+  }
+
+  (spaces, _) = unicode.split_prefix_where(@clean[end..], c => c.is_space())
+  Span { start, end: end + spaces.size }
 }
 
 // Returns none if the passage holds no real answer.

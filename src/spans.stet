@@ -1,4 +1,4 @@
-// Runs of consecutive words, by their positions in the proposal.
+// Runs of consecutive words or bytes, by their positions in the proposal.
 
 pub data Span { start: Size, end: Size } where start <= end
 
@@ -60,6 +60,21 @@ pub fn count_once(spans: [Span], size: Size) -> Size {
   }
 
   total
+}
+
+// Makes one of the spans that overlap or touch, and puts them in order.
+pub fn joined(spans: [Span]) -> List<Span> {
+  var in_order = copy spans, pieces = List<Span>()
+  in_order.sort_by_int(span => span.start)
+  for span in in_order {
+    if edit pieces.last() is some(last) and span.start <= last.end {
+      last.end = max(last.end, span.end)
+    } else {
+      pieces.push(span)
+    }
+  }
+
+  pieces
 }
 
 fn count_pairs(pairs: [(Size, Size)]) -> Size {

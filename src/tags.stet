@@ -79,6 +79,17 @@ fn first_shown(text: Str) -> Text? {
   character + "{unseen}".repeat(name.size - character.size)
 }
 
+// A named character stands for at most two others, of at most this many bytes in all.
+const max_shown_size = 6
+
+// `as_shown` puts a character in the first bytes of its name, so a word can begin or end inside the
+// name. This moves such an offset to the name's end.
+pub fn past_name(text: Str, offset: Size) -> Size {
+  before = text.bytes[..offset].last_items(max_shown_size)
+  start = offset - before.size + (before.find_last('&') else return offset)
+  max(offset, start + (first_shown(text[start..])?.size else return offset))
+}
+
 // Overwrites the HTML with what the reader sees of it, and keeps every other byte in its position.
 pub fn as_shown(text: Str) -> Text {
   claim result.size == text.size

@@ -1,0 +1,44 @@
+// Cuts each question's response out of the clean copy, to be pasted into a portal.
+import ./bid { Bid }
+import ./draft { Passage }
+import ./plain
+import ./reach { Links, reached_from }
+import ./spans { Span }
+
+// A response is only put together when it's asked for, since many may share one long answer.
+pub type Responses {
+  source: Text,                 // the clean copy, with its markup blanked out
+  stretches: List<List<Span>>,  // the bytes that each question's own passages add
+  links: Links,                 // the questions whose responses each takes in
+}
+
+fn adds_own_text(passage: Passage, bid: Bid) -> Bool {
+  passage.target is none or (bid.rules.pointers == :skip and bid.text.is_worded(passage))
+}
+
+pub fn Responses.new(bid: Bid) -> Responses {
+  Bid { asked, passages, text, .. } = bid
+  var stretches = List.filled(asked.all.size, List<Span>())
+  var links = asked.all.map(question => question.parts)
+  for passage in passages {
+    at = asked.find(passage.number) else continue
+    if adds_own_text(passage, bid) {
+      stretches[at].push(text.stretch_of(passage))
+    } else if passage.target is some(number) and asked.find(number) is some(target) {
+      links[at].push(target)
+    }
+  }
+
+  Responses { source: text.plain, stretches, links }
+}
+
+fn Responses.pieces(self, at: Size) -> List<Span> {
+  spans.joined(reached_from([at], @links).keys().flat_map(other => @stretches[other]))
+}
+
+pub fn Responses.text(self, at: Size) -> Text {
+  @pieces(at)
+    .map(piece => plain.tidied(@source[piece.start..piece.end]))
+    .filter(piece => not piece.is_empty())
+    .join("\n\n")
+}

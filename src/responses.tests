@@ -1,0 +1,87 @@
+import ./draft
+import ./request
+
+fn response(source: Str, asked: Str = "1\n2\n3") -> Text {
+  (client, marked) = (request.parse(asked), draft.parse(source))
+  Responses(Bid(client, marked)).text(0)
+}
+
+test "a response takes its parts at any depth, in the proposal's order, and nothing twice" {
+  asked = "1\n1.1\n1.1.1 \{\{optional}}\n1.2\n2"
+  source = [
+    `{{partial 1.2}}a{{end}} {{answer 2}}x{{end}} {{answer 1.1.1, 1}}b {{partial 1.1}}c{{end 1}}`,
+    `{{end 1.1.1}}d{{end}} {{answer 9}}y{{end}}`,
+  ]
+  expect response(source.join("\n"), asked) == "a\n\nb c\nd"
+}
+
+test "only white space joins two passages, and it stays as it's written" {
+  for (between, joined) in [
+    ("", "ab"),
+    (" \u{a0}", "a \u{a0}b"),
+    (` {{note x}} `, "a b"),
+    ("\r\n  ", "a\n  b"),
+    ("\n\n\n", "a\n\nb"),
+    (", ", "a\n\nb"),
+    ("\n## ", "a\n\nb"),
+  ] {
+    expect response(`{{answer 1}}a{{end}}` + between + `{{answer 1}}b{{end}}`) == joined
+  }
+}
+
+test "a piece with nothing left in it is dropped" {
+  empty = each("", " ", "**", "\n---\n", "\n##\n")
+  source = ["a", empty, "b", empty].map(text => "\{\{answer 1}}{text}\{\{end}}").join(" x\n\ny ")
+  expect response(source) == "a\n\nb"
+}
+
+// The draft is `text` with its « and » for the marks.
+fn cut(text: Str, rules: Str = "") -> Text {
+  response(text.replace("«", `{{answer 1}}`).replace("»", `{{end}}`), "{rules}\n1")
+}
+
+test "a word that a mark cuts is taken whole, and once" {
+  expect cut("an (un«fair ferr»y).") == "unfair ferry"
+  expect cut("a «t»ime«t»able«s» b") == "timetables"
+  expect cut("a ti«»me b") == ""
+  expect cut("«long»-term") == "long-term"
+  expect cut("«long»-term", "hyphens: split") == "long"
+  expect cut("«Ann»—Bo|«Cy»|Di") == "Ann\n\nCy"
+}
+
+test "a whole word has its last accent, and no piece of a named character" {
+  for word in ["caf&eacute;", "cafe\u{301}", "ca&#x66;", "caनी"] {
+    expect cut("«ca»{word[2..]}, b") == word
+  }
+
+  expect cut("a&nbsp;«& b»") == "& b"
+}
+
+test "the rules for counting words leave nothing out" {
+  rules = "numbers: skip\nsymbols: skip\nheadings: skip\ntables: skip"
+  expect cut("# Te«am\n& 12\n| An»n |", rules) == "Team\n& 12\n| Ann"
+  expect cut("1«2 ..».", rules) == "12 ..."
+}
+
+test "a mark doesn't change what is markup" {
+  expect cut("a «# b» c «---» d") == "# b\n\n---"
+  expect cut("#«# a #»#\n\nb\n|-«--|\nc»") == "a\n\nc"
+  expect cut(`*«*a*»* «b \»[`) == "a\n\nb ["
+}
+
+test "a pointer adds what its target takes, or its own text if pointers are skipped" {
+  (own, skipped) = each(("See 2.", "See 2."), ("2", "2"), ("é", "é"), ("→", "a"), ("", "a"))
+  source = "\{\{answer 3}}a\{\{end}} x \{\{answer 2 see 3}}\{\{end}} "
+    + "\{\{{each("answer", "partial")} 1 see 2}}{own}\{\{end}}"
+  expect response(source) == "a"
+  expect response(source, "pointers: skip\n1\n2\n3") == skipped
+}
+
+test "pointers in a circle, or to nothing, add nothing more" {
+  circle = `{{answer 1 see 2}}x{{end}} {{answer 2 see 1}}y{{end}} {{partial 2}}a{{end}}`
+  expect response(circle + ` {{answer 1 see 9}}z{{end}}`) == "a"
+}
+
+test "a passage keeps the text of a pointer that's inside it" {
+  expect response(`{{answer 1}}a {{answer 1 see 2}}b{{end}} c{{end}}`) == "a b c"
+}

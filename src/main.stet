@@ -1,4 +1,4 @@
-// coverage QUESTIONS DRAFT [--out FOLDER]
+// coverage QUESTIONS DRAFT [--out FOLDER] [--show NUMBER]
 //
 // Only this module reads or writes files.
 import cli
@@ -12,7 +12,8 @@ import ./layout
 import ./leftovers
 import ./marks
 import ./mistake { Mistake }
-import ./request
+import ./request { Request }
+import ./responses
 import ./review
 
 // Nothing is replaced or removed until it's known not to be an input.
@@ -27,10 +28,11 @@ data Options {
   questions: cli.File,  // the client's questions, and their rules for counting words
   draft: cli.File,      // the proposal, with its marks and notes
   out: cli.File?,       // write proposal.md, answers.md and gaps.txt in this folder
+  show: Text?,          // print this question's response, and send the gaps to standard error
 }
 
 Options is cli.Cli {
-  questions as "QUESTIONS", draft as "DRAFT", out as "-o --out FOLDER"
+  questions as "QUESTIONS", draft as "DRAFT", out as "-o --out FOLDER", show as "--show NUMBER"
 }
 
 // Each holds the message for the user.
@@ -47,6 +49,12 @@ fn read_source(file: cli.File) -> Text {
 
 fn mistake_in(file: cli.File, found: Mistake) -> Failure {
   :bad_input("{file.text()}:{found.line}: {found.message}")
+}
+
+fn question_to_show(options: Options, client: Request) -> Size? {
+  number = try options.show
+  client.questions.find(number)
+    else fail Failure.bad_input("{options.questions.text()} has no question {number}")
 }
 
 fn refuse_if_input(output: Path, options: Options) {
@@ -108,6 +116,7 @@ fn run(options: Options) -> Bool {
   draft_source = read_source(options.draft)
   client = request.parse(questions_source) catch e { fail mistake_in(options.questions, e) }
   marked = draft.parse(draft_source) catch e { fail mistake_in(options.draft, e) }
+  shown = question_to_show(options, client)
 
   found = review.assess(client, marked)
   all_gaps = gaps.find_gaps(client, found)
@@ -120,7 +129,9 @@ fn run(options: Options) -> Bool {
     }
   }
 
-  io.with_stdout(add => add(report)) catch e { fail Failure.write_failed(e.unquoted()) }
+  output = if shown is some(at) { responses.with_newline(found.responses.text(at)) } else { report }
+  io.with_stdout(add => add(output)) catch e { fail Failure.write_failed(e.unquoted()) }
+  if shown is not none { io.print_error(report.trim_suffix("\n")) }
   all_gaps.is_empty()
 }
 

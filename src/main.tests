@@ -260,3 +260,110 @@ test "a mark doesn't take away a line break" with scenarios {
     expect read_file("bid/proposal.md") == "Ann  \nBo\n"
   })
 }
+
+fn show(number: Str, asked: Str, source: [Str]) -> CommandResult {
+  write_file("asked", asked)
+  write_file("draft", source.join("\n") + "\n")
+  run_command("asked draft --show {number}")
+}
+
+test "--show prints a response, and sends the gaps to standard error" with scenarios {
+  with_tool(() => {
+    asked = """
+      2. Describe your method.
+        2(a) How will you gather evidence?
+        2(b) How will you manage risk?
+      """
+    source = [
+      `{{partial 2b}}We keep a risk log.{{end}}`,
+      "\nThis is for no question.\n",
+      `{{answer 2a}}We study sales {{note if they have any}} and {{answer 2b}}survey riders.`
+        + `{{end 2a}} Two seasons cut the risk.{{end 2b}}`,
+      `{{partial 2a}}We also ride a ferr{{end}}y daily.`,
+    ]
+    response = """
+      We keep a risk log.
+
+      We study sales and survey riders. Two seasons cut the risk.
+      We also ride a ferry
+
+      """
+    expect show("2", asked, source) == CommandResult {
+      stdout: response,
+      stderr: "No gaps. Questions covered: 3 of 3. Words: 27.\n",
+    }
+  })
+}
+
+test "a response has no raw Markdown, but keeps its leftovers" with scenarios {
+  with_tool(() => {
+    source = [
+      `{{answer 1}}`,
+      "## Our team ##\n",
+      `**Ann** leads our C# work \[sic].  `,
+      "- Bo\n  - Cy\n\n---\n",
+      "| Name | Days |\n|---|---|\n| Ann | TBC |",
+      `{{end}}`,
+    ]
+    response = """
+      Our team
+
+      Ann leads our C# work [sic].
+      - Bo
+        - Cy
+
+      | Name | Days |
+      | Ann | TBC |
+
+      """
+    report = """
+      1 gap. Questions covered: 1 of 1. Words: 10.
+      - Draft line 12: "TBC" looks like a placeholder or a note.
+
+      """
+    expect show("1", "headings: skip\ntables: skip\n1. Name your team.\n", source)
+      == CommandResult { exit_code: 1, stdout: response, stderr: report }
+  })
+}
+
+test "a response follows pointers, and its number matches as in a mark" with scenarios {
+  with_tool(() => {
+    asked = """
+      1. How will you gather evidence?
+      2. Who will you ask?
+      3. How will you consult?
+        3(a) With riders?
+      """
+    source = [
+      `{{answer 1}}We survey riders.{{end}}` + "\n",
+      `{{answer 2 see 1}}See question 1.{{end}}` + "\n",
+      `{{answer 3a see 2}}See question 2.{{end}} {{partial 3a see 1}}{{end}}` + "\n",
+      `{{partial 3a}}We also hold two meetings.{{end}}`,
+    ]
+    expect show("3A", asked, source) == CommandResult {
+      stdout: "We survey riders.\n\nWe also hold two meetings.\n",
+      stderr: "No gaps. Questions covered: 4 of 4. Words: 14.\n",
+    }
+  })
+}
+
+test "an empty response prints nothing" with scenarios {
+  with_tool(() => {
+    expect show("1", `1 Who? {{optional}}`, ["Hello."])
+      == CommandResult { stderr: "No gaps. Questions covered: 0 of 1. Words: 1.\n" }
+  })
+}
+
+test "--show works with --out, but nothing is written for an unknown number" with scenarios {
+  with_tool(() => {
+    for number in ["7b", "1,1"] {
+      expect run_command("asked draft --out bid --show {number}")
+        == refusal("asked has no question {number}")
+    }
+
+    expect read_file("bid/proposal.md") is none
+    expect run_command("asked draft --out bid --show 1")
+      == CommandResult { stdout: "We are.\n", stderr: no_gaps }
+    expect read_file("bid/gaps.txt") == no_gaps
+  })
+}

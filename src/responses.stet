@@ -42,3 +42,8 @@ pub fn Responses.text(self, at: Size) -> Text {
     .filter(piece => not piece.is_empty())
     .join("\n\n")
 }
+
+// A response as it's printed.
+pub fn with_newline(response: Str) -> Text {
+  if response.is_empty() { "" } else { "{response}\n" }
+}

@@ -10,6 +10,7 @@ import ./proposal { Location, Proposal, is_span_of }
 import ./questions { Question, Questions }
 import ./reach { Links, is_closed, is_reached_from, reached_from }
 import ./request { Request }
+import ./responses { Responses }
 import ./spans { Span }
 
 pub table Status | label: Str {
@@ -42,6 +43,7 @@ pub data Review {
   faulty_marks: List<FaultyMark>,
   leftovers: List<Quote>,
   total_words: Size,
+  responses: Responses,
 }
 
 // No question is covered without each of its required parts.
@@ -220,5 +222,11 @@ pub fn assess(client: Request, marked_draft: Draft) -> Review {
     FaultyMark { passage, fault: try find_fault(passage, asked, text, statuses, circles) }
   })
 
-  Review { standings, faulty_marks, leftovers: text.leftovers, total_words: text.word_count() }
+  Review {
+    standings,
+    faulty_marks,
+    leftovers: text.leftovers,
+    total_words: text.word_count(),
+    responses: Responses(bid),
+  }
 }

@@ -32,6 +32,10 @@ printf 'We are.\nAs above.\n' | diff - bid/final/proposal.md
 expect_text bid/final/answers.md '| 2 | How? | covered | line 1 | 1 | 4 |  |'
 diff out bid/final/gaps.txt
 
+expect_exit 0 "$PROGRAM" --show 2 asked draft
+echo 'We are.' | diff - out
+diff err bid/final/gaps.txt
+
 # The draft is safe even if an output's name is a link to it.
 cp draft original
 ln -s draft proposal.md

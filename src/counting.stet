@@ -1,7 +1,7 @@
 // The client's rules for counting words. Unless they say otherwise, all that a word processor would
 // count is counted.
 import ./mistake { Mistake }
-import ./questions { amount_in, parse_limit }
+import ./questions { gives_limit, parse_limit }
 
 pub type Joining = join | split
 pub type Counting = count | skip
@@ -45,8 +45,7 @@ pub spec fn Rules.follow(self, label: [u8], value: [u8]) -> Bool {
     or (label == "headings" and value == @headings.name)
     or (label == "tables" and value == @tables.name)
     or (label == "pointers" and value == @pointers.name)
-    or (label == "total limit" and @total_limit is none and value == "none")
-    or (label == "total limit" and @total_limit is some(limit) and amount_in(value) == limit)
+    or (label == "total limit" and gives_limit(value, :words, @total_limit))
 }
 
 pub fn Rules.set(edit self, name: RuleName, value: Str, line: Int) {
@@ -60,6 +59,6 @@ pub fn Rules.set(edit self, name: RuleName, value: Str, line: Int) {
     :headings => @headings = counting(value, line)
     :tables => @tables = counting(value, line)
     :pointers => @pointers = counting(value, line)
-    :total_limit => @total_limit = if value == "none" { none } else { parse_limit(value, line) }
+    :total_limit => @total_limit = parse_limit(value, :words, line)
   }
 }

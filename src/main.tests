@@ -367,3 +367,12 @@ test "--show works with --out, but nothing is written for an unknown number" wit
     expect read_file("bid/gaps.txt") == no_gaps
   })
 }
+
+test "a limit in words doesn't stand in for one in characters" with scenarios {
+  with_tool(() => {
+    asked = `1. Name your team. (Maximum 200 characters) {{limit 200}}` + "\n"
+    advice = `add {{character limit N}} or {{character limit none}}`
+    expect run_on(asked, `{{answer 1}}Ann leads.{{end}}` + "\n")
+      == refusal("asked:1: this question may state a limit, so {advice}")
+  })
+}

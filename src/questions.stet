@@ -1,7 +1,7 @@
 // The client's nested questions, which are written one to a line:
 //
 //     2. Describe your approach. {{limit 500}}
-//       2.1 What is your method?
+//       2.1 What is your method? {{character limit 2000}}
 //       2.2 Which tools do you use? {{optional}}
 import unicode
 import ./marks
@@ -11,7 +11,8 @@ import ./numbering { Levels, levels_of }
 pub data Question {
   number: Text,  // as the client spells it
   wording: Text,
-  limit: Size? = none,
+  limit: Size? = none,  // in words
+  character_limit: Size? = none,
   is_optional: Bool = false,
   parent: Size? = none,  // always an earlier question
   parts: List<Size> = [],
@@ -44,9 +45,20 @@ pub spec fn Questions.requires(self, at: Size) -> Bool {
   not question.is_optional and (question.parent is not some(parent) or @requires(parent))
 }
 
+// What a limit is measured in.
+pub table Unit | tag: Str          | plural: Str  | also_called: List<Str> {
+  words        | "limit"           | "words"      | ["word"]
+  characters   | "character limit" | "characters" | ["character", "chars"]
+}
+
 // The 50 of "50" or "50 words".
-pub spec fn amount_in(text: [u8]) -> Int? {
-  (text.trim().strip_suffix("words") else text.trim()).trim().parse_digits(10)
+pub spec fn amount_in(text: [u8], unit: Unit) -> Int? {
+  (text.trim().strip_suffix(unit.plural) else text.trim()).trim().parse_digits(10)
+}
+
+// Whether `text` gives this limit, or says that there's none.
+pub spec fn gives_limit(text: [u8], unit: Unit, limit: Size?) -> Bool {
+  if limit is some(amount) { amount_in(text, unit) == amount } else { text.trim() == "none" }
 }
 
 // What's between each {{ and its }}, in lower case.
@@ -58,42 +70,54 @@ spec fn tags_in(text: Str) -> List<Text> {
   [tag.trim().lower_ascii()] + tags_in(after)
 }
 
-spec fn waives_limit(tag: Str) -> Bool {
-  tag.starts_with("limit") and tag.bytes[5..].trim() == "none"
+spec fn has_tag_for(unit: Unit, tags: [Text]) -> Bool {
+  any tag in tags { tag.starts_with(unit.tag) }
+}
+
+spec fn is_limit_in(tags: [Text], unit: Unit, limit: Size?) -> Bool {
+  (limit is none or has_tag_for(unit, tags)) and every tag in tags {
+    if tag.starts_with(unit.tag) { gives_limit(tag.bytes[unit.tag.size..], unit, limit) }
+  }
 }
 
 // It has all that these tags say, and no limit or exemption that they don't.
 spec fn Question.follows(self, tags: [Text]) -> Bool {
   @is_optional == tags.has("optional")
-    and (@limit is none) == (every tag in tags { tag == "optional" or waives_limit(tag) })
+    and is_limit_in(tags, :words, @limit)
+    and is_limit_in(tags, :characters, @character_limit)
     and every tag in tags {
-      tag == "optional"
-        or (waives_limit(tag) and @limit is none)
-        or (tag.starts_with("limit")
-          and @limit is some(limit)
-          and amount_in(tag.bytes[5..]) == limit)
+      tag == "optional" or tag.starts_with("limit") or tag.starts_with("character limit")
     }
 }
 
 pub spec fn Question.is_read_from(self, line: Str) -> Bool {
   @follows(tags_in(line))
-    and (not may_state_limit(@wording) or any tag in tags_in(line) { tag.starts_with("limit") })
+    and (not may_state_limit(@wording, :words) or has_tag_for(:words, tags_in(line)))
+    and (not may_state_limit(@wording, :characters) or has_tag_for(:characters, tags_in(line)))
+}
+
+fn Unit.is_called(self, run: Str) -> Bool {
+  run.equals_no_case_ascii(@plural) or @also_called.any(name => run.equals_no_case_ascii(name))
 }
 
 // Which number is the limit, if any is, is for the user to say.
-fn may_state_limit(wording: Str) -> Bool {
+fn may_state_limit(wording: Str, unit: Unit) -> Bool {
   wording.chars.any(c => unicode.is_digit(c))
-    and unicode
-      .split_where(wording, c => not unicode.is_letter(c))
-      .any(run => run.equals_no_case_ascii("word") or run.equals_no_case_ascii("words"))
+    and unicode.split_where(wording, c => not unicode.is_letter(c)).any(run => unit.is_called(run))
 }
 
-pub fn parse_limit(text: Str, line: Int) -> Size {
-  claim if succeeds { amount_in(text) == result }
+fn missing_tag(unit: Unit, line: Int) -> Mistake {
+  choices = "\{\{{unit.tag} N}} or \{\{{unit.tag} none}}"
+  Mistake { line, message: "this question may state a limit, so add {choices}" }
+}
 
-  digits = text.trim().trim_suffix("words").trim()
+pub fn parse_limit(text: Str, unit: Unit, line: Int) -> Size? {
+  claim if succeeds { gives_limit(text, unit, result) }
+
+  if text.trim() == "none" { return none }
+  digits = text.trim().trim_suffix(unit.plural).trim()
   limit = digits.parse_digits(10)
-    else fail Mistake { line, message: "a limit has to be a number of words, such as 1500" }
+    else fail Mistake { line, message: "a limit has to be a number of {unit.plural}, such as 1500" }
   Size.of(limit) else fail Mistake { line, message: "this limit is too large" }
 }
 
@@ -112,25 +136,32 @@ fn has_comment(wording: Str) -> Bool {
 // Reads the wording from the question's whole line, and takes out the tags that may be anywhere in
 // it.
 fn Question.read_wording(edit self, text: Str, line: Int) {
-  require @limit is none and not @is_optional
+  require @limit is none and @character_limit is none and not @is_optional
   claim if succeeds { @is_read_from(text) }
 
-  var rest = text, wording = "", has_limit_tag = false
+  var rest = text, wording = "", has_word_tag = false, has_character_tag = false
   spec var tags = List<Text>()
   while rest.cut_text("\{\{") is (before, some(opened)) {
     invariant tags + tags_in(rest) == tags_in(text) and @follows(tags)
-    invariant has_limit_tag == any tag in tags { tag.starts_with("limit") }
+    invariant has_word_tag == has_tag_for(:words, tags)
+    invariant has_character_tag == has_tag_for(:characters, tags)
 
     (tag, some(after)) = opened.cut_text("}}")
       else fail Mistake { line, message: `this {{ has no }}` }
     name = tag.trim().lower_ascii()
     if name == "optional" {
       @is_optional = true
-    } else if name.strip_prefix("limit") is some(amount) and not has_limit_tag {
-      has_limit_tag = true
-      if amount.trim() != "none" { @limit = parse_limit(amount, line) }
+    } else if name.strip_prefix(Unit.words.tag) is some(amount) and not has_word_tag {
+      has_word_tag = true
+      @limit = parse_limit(amount, :words, line)
+    } else if name.strip_prefix(Unit.characters.tag) is some(amount) and not has_character_tag {
+      has_character_tag = true
+      @character_limit = parse_limit(amount, :characters, line)
     } else {
-      fail Mistake { line, message: `a question may have one {{limit N}}, and {{optional}}` }
+      fail Mistake {
+        line,
+        message: `a question may have one {{limit N}}, one {{character limit N}}, and {{optional}}`,
+      }
     }
 
     wording.add("{before} ")
@@ -151,11 +182,9 @@ fn Question.read_wording(edit self, text: Str, line: Int) {
   }
 
   @wording = unicode.words(wording)[1..].join(" ")
-  if not has_limit_tag and may_state_limit(@wording) {
-    fail Mistake {
-      line,
-      message: `this question may state a limit, so add {{limit N}} or {{limit none}}`,
-    }
+  if not has_word_tag and may_state_limit(@wording, :words) { fail missing_tag(:words, line) }
+  if not has_character_tag and may_state_limit(@wording, :characters) {
+    fail missing_tag(:characters, line)
   }
 }
 
@@ -215,6 +244,7 @@ pub fn Outline.add(edit self, text: Str, line: Int) {
     at < @all.size
       and @all[at].wording == earlier.wording
       and @all[at].limit == earlier.limit
+      and @all[at].character_limit == earlier.character_limit
       and @all[at].is_optional == earlier.is_optional
   }
 

@@ -133,3 +133,47 @@ test "a question needs a limit tag just if its wording has a digit and speaks of
   expect outline(asked + `{{limit 7}}`).all[1].limit == 7
   expect outline(asked + `{{ Limit  None }}`).all[1].limit is none
 }
+
+test "a question may have a limit in characters, with or without one in words" {
+  (word_tag, limit) = each(("", none), (`{{limit none}}`, none), (`{{limit 5}}`, some(Size(5))))
+  (character_tag, character_limit) = each(
+    (`{{character limit none}}`, none),
+    (`{{character limit 0}}`, some(Size(0))),
+    (`{{ Character Limit  20 characters }}`, some(Size(20))),
+  )
+  for tags in [word_tag + character_tag, character_tag + word_tag] {
+    expect outline("1. Who? {tags}").all
+      == [Question { number: "1", wording: "Who?", limit, character_limit }]
+  }
+}
+
+test "a limit in characters that can't be read is refused, and never dropped" {
+  tag = each(
+    `{character limit 5}`,
+    `{{character limit}}`,
+    `{{characters limit 5}}`,
+    `{{character limit -5}}`,
+    `{{character limit 5 words}}`,
+    `{{limit 5 characters}}`,
+    `{{character limit 999999999999999999}}`,
+    `{{character limit 5}} {{character limit 5}}`,
+    `{{character limit none}} {{character limit 5}}`,
+  )
+  expect outline("1. Who?\n2. How? {tag}") fails Mistake { line: 2, .. }
+}
+
+test "wording with a digit needs a tag for each unit that it names, and no other will do" {
+  (phrase, names_characters) = each(
+    ("Characters)", true),
+    ("-character", true),
+    ("CHARS.", true),
+    ("char", false),
+    ("characteristics", false),
+    ("échars", false),
+  )
+  (digit, words) = (each("", "20"), each("", " words"))
+  (word_tag, character_tag) = (each("", `{{limit 9}}`), each("", `{{character limit none}}`))
+  lacks_tag = (words != "" and word_tag == "") or (names_characters and character_tag == "")
+  expect is_accepted([("1. Who? {digit}{phrase}{words} {word_tag}{character_tag}", 0)], "")
+    == (digit == "" or not lacks_tag)
+}

@@ -1,5 +1,5 @@
-// The client's rules for counting words. Unless they say otherwise, all that a word processor would
-// count is counted.
+// The client's rules for counting words and characters. Unless they say otherwise, all that a word
+// processor would count is counted.
 import ./mistake { Mistake }
 import ./questions { gives_limit, parse_limit }
 
@@ -14,6 +14,7 @@ pub data Rules {
   headings: Counting = :count,
   tables: Counting = :count,
   pointers: Counting = :count,  // the words of the answer that a pointer leads to
+  spaces: Counting = :count,    // white space, among a response's characters
   total_limit: Size? = none,    // for the whole proposal
 }
 
@@ -25,6 +26,7 @@ pub table RuleName | label: Str {
   headings         | "headings"
   tables           | "tables"
   pointers         | "pointers"
+  spaces           | "spaces"
   total_limit      | "total limit"
 }
 
@@ -45,6 +47,7 @@ pub spec fn Rules.follow(self, label: [u8], value: [u8]) -> Bool {
     or (label == "headings" and value == @headings.name)
     or (label == "tables" and value == @tables.name)
     or (label == "pointers" and value == @pointers.name)
+    or (label == "spaces" and value == @spaces.name)
     or (label == "total limit" and gives_limit(value, :words, @total_limit))
 }
 
@@ -59,6 +62,7 @@ pub fn Rules.set(edit self, name: RuleName, value: Str, line: Int) {
     :headings => @headings = counting(value, line)
     :tables => @tables = counting(value, line)
     :pointers => @pointers = counting(value, line)
+    :spaces => @spaces = counting(value, line)
     :total_limit => @total_limit = parse_limit(value, :words, line)
   }
 }

@@ -1,12 +1,13 @@
 // Lists what has to be mended before the proposal goes out.
 import ./leftovers { Quote }
-import ./questions { Question, Questions }
+import ./questions { Question, Questions, Unit }
 import ./request { Request }
 import ./review { FaultyMark, Review, Standing }
 
 pub type Gap =
   | uncovered(question: Size)
   | too_long(question: Size, limit: Size)
+  | too_many_characters(question: Size, limit: Size)
   | proposal_too_long(limit: Size)
   | faulty(FaultyMark)
   | leftover(Quote)
@@ -29,6 +30,8 @@ pub spec fn is_ready(client: Request, found: Review) -> Bool {
       (standing.status == :covered
           or (standing.status == :missing and not client.questions.requires(at)))
         and (client.questions.all[at].limit is not some(limit) or standing.words <= limit)
+        and (client.questions.all[at].character_limit is not some(most)
+          or found.responses.characters(at) <= most)
     }
 }
 
@@ -38,6 +41,8 @@ spec fn is_true(gap: Gap, client: Request, found: Review) -> Bool {
     :too_long(at, limit) => client.questions.all.get(at)?.limit == limit
       and found.standings.get(at) is some(standing)
       and standing.words > limit
+    :too_many_characters(at, limit) => client.questions.all.get(at)?.character_limit == limit
+      and found.responses.characters(at) > limit
     :proposal_too_long(limit) => client.rules.total_limit == limit and found.total_words > limit
     :faulty(mark) => found.faulty_marks.has(mark)
     :leftover(quote) => found.leftovers.has(quote)
@@ -54,6 +59,7 @@ pub fn find_gaps(client: Request, found: Review) -> List<Gap> {
           or question.parent is not none
           or found.standings[at].status == :covered)
         and (question.limit is not some(limit) or found.standings[at].words <= limit)
+        and (question.character_limit is not some(most) or found.responses.characters(at) <= most)
     }
   }
 
@@ -76,6 +82,9 @@ pub fn find_gaps(client: Request, found: Review) -> List<Gap> {
     unfinished.push(is_unfinished)
     if is_unfinished { gaps.push(:uncovered(at)) }
     if question.limit is some(limit) and standing.words > limit { gaps.push(:too_long(at, limit)) }
+    if question.character_limit is some(limit) and found.responses.characters(at) > limit {
+      gaps.push(:too_many_characters(at, limit))
+    }
   }
 
   if client.rules.total_limit is some(limit) and found.total_words > limit {
@@ -97,8 +106,8 @@ fn describe_uncovered(at: Size, asked: [Question], standings: [Standing]) -> Tex
   "Question {question.number} is {standings[at].status.label}{reason}{wording}"
 }
 
-fn describe_excess(words: Size, limit: Size) -> Text {
-  "has {words.with_noun("word", "words")}, which is {words - limit} over its limit of {limit}."
+fn describe_excess(amount: Size, unit: Unit, limit: Size) -> Text {
+  "has {unit.describe(amount)}, which is {amount - limit} over its limit of {limit}."
 }
 
 fn describe_fault(mark: FaultyMark) -> Text {
@@ -125,8 +134,12 @@ fn describe(gap: Gap, asked: [Question], found: Review) -> Text {
   match gap {
     :uncovered(at) => describe_uncovered(at, asked, found.standings)
     :too_long(at, limit) =>
-      "Question {asked[at].number} {describe_excess(found.standings[at].words, limit)}"
-    :proposal_too_long(limit) => "The proposal {describe_excess(found.total_words, limit)}"
+      "Question {asked[at].number} {describe_excess(found.standings[at].words, :words, limit)}"
+    :too_many_characters(at, limit) => {
+      excess = describe_excess(found.responses.characters(at), :characters, limit)
+      "Question {asked[at].number} {excess}"
+    }
+    :proposal_too_long(limit) => "The proposal {describe_excess(found.total_words, :words, limit)}"
     :faulty(mark) => describe_fault(mark)
     :leftover(quote) =>
       "Draft line {quote.line}: \"{quote.text}\" looks like a placeholder or a note."

@@ -104,3 +104,56 @@ test "a question with no limit of its own is still under its parent's, and the t
     """
   expect reported("total limit: 9\n{asked}", source).contains("The proposal has 10 words")
 }
+
+test "too many characters is a gap, after that question's gap for words" {
+  asked = [
+    "total limit: none",
+    `1. Name your team. (Maximum 20 characters) {{character limit 20}}`,
+    `2. State your fee. {{character limit 16}} {{limit 4}}`,
+    `3. Why you? {{limit 2}} {{character limit 10}}`,
+    `4. Name 2 referees of good character. {{character limit none}}`,
+  ]
+  source = [
+    `{{answer 1}}Ann leads a team of five.{{end}}`,
+    `{{answer 2}}Our fee is **£900**.{{end}}`,
+    `{{answer 3}}We know ports.{{end}}`,
+    `{{answer 4}}Bo and Cy.{{end}}`,
+  ]
+  expect reported(asked.join("\n"), source.join("\n\n")) == """
+    3 gaps. Questions covered: 4 of 4. Words: 16.
+    - Question 1 has 25 characters, which is 5 over its limit of 20.
+    - Question 3 has 3 words, which is 1 over its limit of 2.
+    - Question 3 has 14 characters, which is 4 over its limit of 10.
+
+    """
+}
+
+test "spaces and pointers may be skipped" {
+  asked = [
+    "pointers: skip\nspaces: skip",
+    `1. How will you gather evidence? {{character limit 15}}`,
+    `2. Who will you ask? {{character limit 8}}`,
+    `3. How will you consult? {{character limit 14}}`,
+  ]
+  source = [
+    `{{answer 1}}We survey` + "\n" + `riders.{{end}}`,
+    `{{answer 2 see 1}}See above.{{end}}`,
+    `{{answer 3 see 1}}{{end}}`,
+  ]
+  expect reported(asked.join("\n"), source.join("\n\n")) == """
+    2 gaps. Questions covered: 3 of 3. Words: 5.
+    - Question 2 has 9 characters, which is 1 over its limit of 8.
+    - Question 3 has 15 characters, which is 1 over its limit of 14.
+
+    """
+}
+
+test "each code point is a character, as is each line break between a question's parts" {
+  (spaces, size) = each(("count", 9), ("skip", 5))
+  source = "\{\{answer 1.1}}£\u{a0}e\u{301}\r\n🚢\{\{end}} x \{\{answer 1.2}}a\{\{end}}\n"
+  for limit in [size - 1, size] {
+    report = reported("spaces: {spaces}\n1 \{\{character limit {limit}}}\n1.1\n1.2", source)
+    expect report.contains("has {size} characters, which is 1 over") == (limit < size)
+    expect report.starts_with("No gaps") == (limit == size)
+  }
+}

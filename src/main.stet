@@ -22,10 +22,10 @@ claim before io.remove(removed, _) { refuse_if_input(output: removed) returned _
 claim never uses files except [files.read, io.make_folders, io.lock, io.save, io.remove]
 claim never uses io.save except [save_outputs]
 
-// Checks that a proposal answers each of the client's questions, within their word limits.
+// Checks that a proposal answers each of the client's questions, within their limits.
 // Exits with 0 if there are no gaps, and with 1 if there are.
 data Options {
-  questions: cli.File,  // the client's questions, and their rules for counting words
+  questions: cli.File,  // the client's questions, and their rules for counting
   draft: cli.File,      // the proposal, with its marks and notes
   out: cli.File?,       // write proposal.md, answers.md and gaps.txt in this folder
   show: Text?,          // print this question's response, and send the gaps to standard error

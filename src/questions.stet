@@ -46,10 +46,12 @@ pub spec fn Questions.requires(self, at: Size) -> Bool {
 }
 
 // What a limit is measured in.
-pub table Unit | tag: Str          | plural: Str  | also_called: List<Str> {
-  words        | "limit"           | "words"      | ["word"]
-  characters   | "character limit" | "characters" | ["character", "chars"]
+pub table Unit | tag: Str          | singular: Str | plural: Str  | abbreviation: Str? {
+  words        | "limit"           | "word"        | "words"      | none
+  characters   | "character limit" | "character"   | "characters" | "chars"
 }
+
+pub fn Unit.describe(self, amount: Size) -> Text { amount.with_noun(@singular, @plural) }
 
 // The 50 of "50" or "50 words".
 pub spec fn amount_in(text: [u8], unit: Unit) -> Int? {
@@ -97,7 +99,9 @@ pub spec fn Question.is_read_from(self, line: Str) -> Bool {
 }
 
 fn Unit.is_called(self, run: Str) -> Bool {
-  run.equals_no_case_ascii(@plural) or @also_called.any(name => run.equals_no_case_ascii(name))
+  run.equals_no_case_ascii(@singular)
+    or run.equals_no_case_ascii(@plural)
+    or (@abbreviation is some(short) and run.equals_no_case_ascii(short))
 }
 
 // Which number is the limit, if any is, is for the user to say.

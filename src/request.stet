@@ -1,4 +1,4 @@
-// Reads the client's request: their rules for counting words, and their questions.
+// Reads the client's request: their rules for counting, and their questions.
 import unicode
 import ./counting { RuleName, Rules }
 import ./mistake { Mistake }

@@ -19,6 +19,7 @@ test "each rule sets its own field" {
   expect parse("symbols: skip\n1 A").rules == Rules { symbols: :skip }
   expect parse("headings: skip\n1 A").rules == Rules { headings: :skip }
   expect parse("pointers: skip\n1 A").rules == Rules { pointers: :skip }
+  expect parse("spaces: skip\n1 A").rules == Rules { spaces: :skip }
 }
 
 test "the total may be stated to have no limit, but not beside one" {

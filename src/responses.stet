@@ -1,5 +1,6 @@
 // Cuts each question's response out of the clean copy, to be pasted into a portal.
 import ./bid { Bid }
+import ./counting { Counting }
 import ./draft { Passage }
 import ./plain
 import ./reach { Links, reached_from }
@@ -10,6 +11,7 @@ pub type Responses {
   source: Text,                 // the clean copy, with its markup blanked out
   stretches: List<List<Span>>,  // the bytes that each question's own passages add
   links: Links,                 // the questions whose responses each takes in
+  pub readonly spaces: Counting,
 }
 
 fn adds_own_text(passage: Passage, bid: Bid) -> Bool {
@@ -29,7 +31,7 @@ pub fn Responses.new(bid: Bid) -> Responses {
     }
   }
 
-  Responses { source: text.plain, stretches, links }
+  Responses { source: text.plain, stretches, links, spaces: bid.rules.spaces }
 }
 
 fn Responses.pieces(self, at: Size) -> List<Span> {
@@ -42,6 +44,15 @@ pub fn Responses.text(self, at: Size) -> Text {
     .filter(piece => not piece.is_empty())
     .join("\n\n")
 }
+
+pub fn count_characters(response: Str, spaces: Counting) -> Size {
+  match spaces {
+    :count => response.char_count()
+    :skip => response.char_list().count(c => not c.is_space())
+  }
+}
+
+pub fn Responses.characters(self, at: Size) -> Size { count_characters(@text(at), @spaces) }
 
 // A response as it's printed.
 pub fn with_newline(response: Str) -> Text {

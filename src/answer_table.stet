@@ -1,7 +1,7 @@
 // The cross-reference table, in Markdown, which tells the client where each answer is.
 import ./proposal { Location }
 import ./questions { Question }
-import ./review { Standing }
+import ./review { Review, Standing }
 
 spec fn has_line(locations: [Location], section: Text?, line: Int) -> Bool {
   any place in locations {
@@ -74,6 +74,10 @@ fn see_also(at: Size, parts: [Size], standings: [Standing]) -> List<Size> {
     .filter(other => other != at and standings[other].status != :missing)
 }
 
+fn limit_cell(limit: Size?) -> Text {
+  if limit is some(amount) { "{amount}" } else { "" }
+}
+
 fn cells_for(at: Size, asked: [Question], standings: [Standing]) -> List<Text> {
   question = asked[at]
   standing = standings[at]
@@ -85,13 +89,28 @@ fn cells_for(at: Size, asked: [Question], standings: [Standing]) -> List<Text> {
     merged(standing.locations).map(location => describe(location)).join("; "),
     related.map(other => asked[other].number).join(", "),
     "{standing.words}",
-    if question.limit is some(limit) { "{limit}" } else { "" },
+    limit_cell(question.limit),
   ]
 }
 
-pub fn render(asked: [Question], standings: [Standing]) -> Text {
-  var text = row(["No.", "Question", "Status", "Where", "See", "Words", "Limit"])
-  text.add("|---|---|---|---|---|--:|--:|\n")
-  for at in 0..asked.size { text.add(row(cells_for(at, asked, standings))) }
+pub fn render(asked: [Question], found: Review) -> Text {
+  shows_characters = asked.any(question => question.character_limit is not none)
+  var head: List<Text> = ["No.", "Question", "Status", "Where", "See", "Words", "Limit"]
+  var rule = "|---|---|---|---|---|--:|--:|"
+  if shows_characters {
+    head += ["Characters", "Character limit"]
+    rule += "--:|--:|"
+  }
+
+  var text = "{row(head)}{rule}\n"
+  for at, question in asked {
+    var cells = cells_for(at, asked, found.standings)
+    if shows_characters {
+      cells += ["{found.responses.characters(at)}", limit_cell(question.character_limit)]
+    }
+
+    text.add(row(cells))
+  }
+
   text
 }

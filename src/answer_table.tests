@@ -5,7 +5,7 @@ import ./request
 fn rows(asked: Str, source: [Str]) -> List<Text> {
   client = request.parse(asked)
   found = review.assess(client, draft.parse(source.join("\n")))
-  render(client.questions.all, found.standings).lines()[2..].map(line => "{line}")
+  render(client.questions.all, found).lines()[2..].map(line => "{line}")
 }
 
 test "each question has a row, and a pointer's row says where it ends up" {
@@ -48,4 +48,30 @@ test "wherever a note is put among the questions, it's refused or the table is u
       expect shown == plain
     }
   }
+}
+
+test "there are columns for characters just if some question has a limit in them" {
+  marked = draft.parse(`{{answer 1}}**Ann** leads.{{end}}`)
+  (tag, expected) = each(
+    (
+      `{{character limit 20}}`,
+      [
+        "| No. | Question | Status | Where | See | Words | Limit | Characters | Character limit |",
+        "|---|---|---|---|---|--:|--:|--:|--:|",
+        "| 1 | Who? | covered | line 1 |  | 2 |  | 10 |  |",
+        "| 2 | How? | not answered |  |  | 0 |  | 0 | 20 |",
+      ],
+    ),
+    (
+      `{{character limit none}}`,
+      [
+        "| No. | Question | Status | Where | See | Words | Limit |",
+        "|---|---|---|---|---|--:|--:|",
+        "| 1 | Who? | covered | line 1 |  | 2 |  |",
+        "| 2 | How? | not answered |  |  | 0 |  |",
+      ],
+    ),
+  )
+  client = request.parse("1 Who?\n2 How? {tag}")
+  expect render(client.questions.all, review.assess(client, marked)) == expected.join("\n") + "\n"
 }

@@ -122,7 +122,7 @@ fn run(options: Options) -> Bool {
   all_gaps = gaps.find_gaps(client, found)
   report = gaps.report(all_gaps, client.questions.all, found)
   if options.out is some(folder) {
-    answers = answer_table.render(client.questions.all, found.standings)
+    answers = answer_table.render(client.questions.all, found)
     outputs = Outputs { proposal: marked.clean, answers, gaps: report }
     save_outputs(folder.path(), outputs, options) catch io.Error(e) {
       fail Failure.write_failed(e.unquoted())

@@ -402,7 +402,7 @@ fn expect_agreement(drawn: Drawn) {
 
   expect marked.clean == clean_text(case.pieces).replace("\n", ending)
   expect found.total_words == case.total_words()
-  rows = answer_table.render(client.questions.all, found.standings).lines()[2..]
+  rows = answer_table.render(client.questions.all, found).lines()[2..]
   expect rows.size == case.questions.size
   for at, row in rows {
     expect found.standings[at].status == case.status(at)

@@ -27,7 +27,7 @@ claim never uses io.save except [save_outputs]
 data Options {
   questions: cli.File,  // the client's questions, and their rules for counting
   draft: cli.File,      // the proposal, with its marks and notes
-  out: cli.File?,       // write proposal.md, answers.md and gaps.txt in this folder
+  out: cli.File?,       // write proposal.md, answers.md, responses.txt and gaps.txt in this folder
   show: Text?,          // print this question's response, and send the gaps to standard error
 }
 
@@ -70,7 +70,7 @@ fn refuse_if_input(output: Path, options: Options) {
   }
 }
 
-data Outputs { proposal: Str, answers: Str, gaps: Str }
+data Outputs { proposal: Str, answers: Str, responses: Str, gaps: Str }
 
 fn proposal_path(folder: Path) -> Path { "{folder}/proposal.md" }
 
@@ -79,17 +79,20 @@ fn save_outputs(folder: Path, outputs: Outputs, options: Options) {
 
   proposal_file = proposal_path(folder)
   answers_file: Path = "{folder}/answers.md"
+  responses_file: Path = "{folder}/responses.txt"
   gaps_file: Path = "{folder}/gaps.txt"
   io.make_folders(folder)
   _lock = io.lock("{folder}/")
   refuse_if_input(proposal_file, options)
   refuse_if_input(answers_file, options)
+  refuse_if_input(responses_file, options)
   refuse_if_input(gaps_file, options)
 
   // If this is cut short, an old "No gaps" must not be left beside a new proposal.
   io.remove(gaps_file)
   io.save(proposal_file, outputs.proposal)
   io.save(answers_file, outputs.answers)
+  io.save(responses_file, outputs.responses)
   io.save(gaps_file, outputs.gaps)
 }
 
@@ -123,7 +126,8 @@ fn run(options: Options) -> Bool {
   report = gaps.report(all_gaps, client.questions.all, found)
   if options.out is some(folder) {
     answers = answer_table.render(client.questions.all, found)
-    outputs = Outputs { proposal: marked.clean, answers, gaps: report }
+    to_paste = found.responses.render(client.questions.all)
+    outputs = Outputs { proposal: marked.clean, answers, responses: to_paste, gaps: report }
     save_outputs(folder.path(), outputs, options) catch io.Error(e) {
       fail Failure.write_failed(e.unquoted())
     }

@@ -6,6 +6,7 @@ const example_questions: [u8] = embed "../example/questions.txt"
 const example_draft: [u8] = embed "../example/draft.md"
 const example_proposal: [u8] = embed "../example/expected/proposal.md"
 const example_answers: [u8] = embed "../example/expected/answers.md"
+const example_responses: [u8] = embed "../example/expected/responses.txt"
 const example_gaps: [u8] = embed "../example/expected/gaps.txt"
 const no_gaps = "No gaps. Questions covered: 1 of 1. Words: 2.\n"
 
@@ -55,7 +56,8 @@ test "input that can't be read is refused with its file and line" with scenarios
   })
 }
 
-test "the example gives a clean proposal, an answer table and a list of gaps" with scenarios {
+test "the example gives a clean proposal, an answer table, responses and a list of gaps"
+    with scenarios {
   with_tool(() => {
     write_file("asked", example_questions)
     write_file("draft", example_draft)
@@ -63,6 +65,7 @@ test "the example gives a clean proposal, an answer table and a list of gaps" wi
     expect result.exit_code == 1 and result.stdout.bytes == example_gaps
     expect read_file("bid/final/proposal.md")?.bytes == example_proposal
     expect read_file("bid/final/answers.md")?.bytes == example_answers
+    expect read_file("bid/final/responses.txt")?.bytes == example_responses
     expect read_file("bid/final/gaps.txt")?.bytes == example_gaps
   })
 }
@@ -77,7 +80,7 @@ test "nothing is written while a note is mistyped" with scenarios {
 }
 
 test "an input is never overwritten" with scenarios {
-  name = each("proposal.md", "answers.md", "gaps.txt")
+  name = each("proposal.md", "answers.md", "responses.txt", "gaps.txt")
   arguments = each("{name} draft", "asked {name}")
   with_tool(() => {
     write_file(name, "1. Who?\n")
@@ -111,6 +114,12 @@ test "whatever fails, gaps.txt is only ever beside the files that it describes" 
       is_old = report == no_gaps
       expect read_file("bid/proposal.md") == if is_old { "We are." } else { "Unmarked." }
       expect read_file("bid/answers.md")?.contains("| covered |") == is_old
+      expect read_file("bid/responses.txt")
+        == if is_old {
+          "=== 1: 7 characters ===\nWe are.\n\n"
+        } else {
+          "=== 1: 0 characters ===\n\n"
+        }
     }
   })
 }
@@ -137,6 +146,7 @@ test "damaged input is refused or reviewed, with no panic or hang" (
     marked = draft.parse(source) catch _ { return 0 }
     found = review.assess(client, marked)
     gaps.report(gaps.find_gaps(client, found), client.questions.all, found).size
+      + found.responses.render(client.questions.all).size
   })
 }
 
@@ -374,5 +384,16 @@ test "a limit in words doesn't stand in for one in characters" with scenarios {
     advice = `add {{character limit N}} or {{character limit none}}`
     expect run_on(asked, `{{answer 1}}Ann leads.{{end}}` + "\n")
       == refusal("asked:1: this question may state a limit, so {advice}")
+  })
+}
+
+test "a draft isn't overwritten by the responses" with scenarios {
+  with_tool(() => {
+    source = `{{answer 1}}We know ports.{{end}}` + "\n"
+    write_file("asked", "1. Why you?\n")
+    write_file("bid/responses.txt", source)
+    expect run_command("asked bid/responses.txt --out bid")
+      == refusal("bid/responses.txt would be overwritten, so choose another --out")
+    expect read_file("bid/responses.txt") == source and read_file("bid/proposal.md") is none
   })
 }

@@ -3,6 +3,7 @@ import ./bid { Bid }
 import ./counting { Counting }
 import ./draft { Passage }
 import ./plain
+import ./questions { Question, Unit }
 import ./reach { Links, reached_from }
 import ./spans { Span }
 
@@ -57,4 +58,16 @@ pub fn Responses.characters(self, at: Size) -> Size { count_characters(@text(at)
 // A response as it's printed.
 pub fn with_newline(response: Str) -> Text {
   if response.is_empty() { "" } else { "{response}\n" }
+}
+
+// Every question's response, under its number and its count.
+pub fn Responses.render(self, asked: [Question]) -> Text {
+  var text = ""
+  for at, question in asked {
+    response = @text(at)
+    size = Unit.characters.describe(count_characters(response, @spaces))
+    text.add("=== {question.number}: {size} ===\n{with_newline(response)}\n")
+  }
+
+  text
 }

@@ -1,5 +1,6 @@
 // Compares the program, from the text of its inputs onward, with a slow and plain model.
 import random
+import unicode
 import ./answer_table
 import ./counting { Counting, Joining, Rules }
 import ./draft
@@ -17,6 +18,7 @@ table Token | pieces: List<Text>                        | leftover: Str? {
   years     | ["2026", "–", "27"]                       | none
   price     | ["(£", "4", "2", ")"]                     | none
   link      | ["[", "site", "](http://a.example/b-c)"]  | none
+  escaped   | [`\[`, "sic", "]"]                        | none
   symbol    | ["&"]                                     | none
   unknown   | ["TB", "C"]                               | "TBC"
   aside     | ["[", "ask", " ", "Bo", "]"]              | "[ask Bo]"
@@ -42,9 +44,17 @@ fn Form.is_row(self) -> Bool { self is :table_row | :table_head | :bare_head }
 // A Pick chooses among however many things there turn out to be.
 type Pick = u8
 type Limit = Int where 0 <= it <= 20
+type CharacterLimit = Int where 0 <= it <= 100
 type Tokens = List<Token> where 1 <= it.size <= 4
 data DrawnLine { form: Form, tokens: Tokens, is_spaced: Bool }
-data DrawnQuestion { parent: Pick?, is_optional: Bool, limit: Limit? }
+
+data DrawnQuestion {
+  parent: Pick?,
+  is_optional: Bool,
+  limit: Limit?,
+  character_limit: CharacterLimit?,
+}
+
 data DrawnMark { question: Pick, is_partial: Bool, target: Pick?, start: Pick, size: Pick }
 
 type DrawnQuestions = List<DrawnQuestion> where 1 <= it.size <= 7
@@ -59,7 +69,14 @@ data Drawn {
   uses_crlf: Bool,
 }
 
-data Question { number: Text, parent: Int?, is_optional: Bool, limit: Limit? }
+data Question {
+  number: Text,
+  parent: Int?,
+  is_optional: Bool,
+  limit: Limit?,
+  character_limit: CharacterLimit?,
+}
+
 data Word { counts: Bool, can_answer: Bool, line: Int, section: Text? }
 
 // The draft is a row of pieces, and a mark can go between any two. Several may make one word.
@@ -82,7 +99,8 @@ fn Case.add_question(edit self, drawn: DrawnQuestion) {
   at = @questions.size
   parent = if at == 0 { none } else { drawn.parent.map(pick => Int(pick) % at) }
   number = if parent is some(outer) { "{@questions[outer].number}.{at}" } else { "{at + 1}" }
-  @questions.push(Question { number, parent, is_optional: drawn.is_optional, limit: drawn.limit })
+  DrawnQuestion { is_optional, limit, character_limit, .. } = drawn
+  @questions.push(Question { number, parent, is_optional, limit, character_limit })
 }
 
 fn Case.new_word(self, first_piece: Str, token: Token, form: Form) -> Word {
@@ -103,7 +121,7 @@ fn Case.add_token(edit self, token: Token, form: Form) {
     is_outside_word = match source {
       "-" | "–" => @rules.hyphens == :split
       "/" => @rules.slashes == :split
-      else => source == "—" or "()[] ".has(source[0])
+      else => source == "—" or `()[] \`.has(source[0])
     }
 
     if is_outside_word or source.contains("secret") {
@@ -185,12 +203,14 @@ fn Case.request_text(self) -> Text {
     headings: {@rules.headings.name}
     tables: {@rules.tables.name}
     pointers: {@rules.pointers.name}
+    spaces: {@rules.spaces.name}
     """
   if @rules.total_limit is some(limit) { text.add("\ntotal limit: {limit}") }
   for question in @questions {
     text.add("\n{question.number} Why?")
     if question.is_optional { text.add(`{{optional}}`) }
     if question.limit is some(limit) { text.add("\{\{limit {limit}}}") }
+    if question.character_limit is some(limit) { text.add("\{\{character limit {limit}}}") }
   }
 
   text
@@ -294,6 +314,67 @@ fn Case.word_count(self, question: Int) -> Int {
 
 fn Case.total_words(self) -> Int { @words.count(word => word.counts) }
 
+fn Case.gives_own_text(self, mark: Mark) -> Bool {
+  has_letter_or_digit =
+    clean_text(@pieces[mark.start..mark.end]).bytes.any(b => { b.is_letter() or b.is_digit() })
+
+  mark.target is none or (@rules.pointers == :skip and has_letter_or_digit)
+}
+
+// The marks whose text is in this question's response.
+fn Case.marks_taken(self, question: Int) -> List<Mark> {
+  var seen = Set.of([question])
+  for _ in @questions {
+    seen.extend(seen.keys().flat_map(other => @parts(other)))
+    pointers = @marks_for(seen.keys()).filter(mark => not @gives_own_text(mark))
+    seen.extend(pointers.filter_map(mark => mark.target))
+  }
+
+  @marks_for(seen.keys()).filter(mark => @gives_own_text(mark))
+}
+
+fn as_pasted(source: Str) -> Text {
+  var text = "{shown(source)}"
+  for markup in ["## ", "===\n", "|---|\n", "---|---\n", "**", `\`] {
+    text = text.replace(markup, "")
+  }
+
+  text
+}
+
+fn Case.response(self, question: Int) -> Text {
+  marks = @marks_taken(question)
+  words = @words_in(marks)
+  var cuttings: List<Text> = [""]
+  for at, piece in @pieces {
+    is_taken = marks.any(mark => mark.start <= at < mark.end)
+      or (piece.word is some(word) and words.has(word))
+    if is_taken or unicode.trim(shown(piece.source)).is_empty() {
+      cuttings[cuttings.size - 1].add(as_pasted(piece.source))
+    } else {
+      cuttings.push("")
+    }
+  }
+
+  cuttings.map(text => "{unicode.trim(text)}").filter(text => text != "").join("\n\n")
+}
+
+fn Case.characters(self, question: Int) -> Int {
+  @response(question)
+    .char_list()
+    .count(c => { @rules.spaces == :count or c is not ' ' | '\n' | '\u{a0}' })
+}
+
+fn Case.responses_file(self) -> Text {
+  var text = ""
+  for at, question in @questions {
+    text.add("=== {question.number}: {@characters(at).with_noun("character", "characters")} ===\n")
+    text.add(if @response(at) == "" { "\n" } else { "{@response(at)}\n\n" })
+  }
+
+  text
+}
+
 fn Case.is_expected(self, question: Int) -> Bool {
   if @questions[question].is_optional { return @status(question) != :missing }
   @questions[question].parent is not some(parent) or @is_expected(parent)
@@ -328,6 +409,9 @@ fn Case.gaps(self, passages: [draft.Passage]) -> List<Gap> {
   for at, question in @questions {
     if @is_expected(at) and not @is_covered(at) { all.push(:uncovered(at)) }
     if question.limit is some(limit) and @word_count(at) > limit { all.push(:too_long(at, limit)) }
+    if question.character_limit is some(limit) and @characters(at) > limit {
+      all.push(:too_many_characters(at, limit))
+    }
   }
 
   if @rules.total_limit is some(limit) and @total_words() > limit {
@@ -381,7 +465,7 @@ fn Case.see_cell(self, question: Int) -> Text {
 
 fn Case.row(self, at: Int) -> Text {
   question = @questions[at]
-  cells: List<Text> = [
+  var cells: List<Text> = [
     question.number,
     if question.is_optional { "Why? (optional)" } else { "Why?" },
     @status(at).label,
@@ -390,6 +474,10 @@ fn Case.row(self, at: Int) -> Text {
     "{@word_count(at)}",
     question.limit.map(limit => "{limit}") else "",
   ]
+  if @questions.any(other => other.character_limit is not none) {
+    cells += ["{@characters(at)}", question.character_limit.map(limit => "{limit}") else ""]
+  }
+
   "| {cells.join(" | ")} |"
 }
 
@@ -408,8 +496,11 @@ fn expect_agreement(drawn: Drawn) {
     expect found.standings[at].status == case.status(at)
     expect found.standings[at].words == case.word_count(at)
     expect row == case.row(at)
+    expect found.responses.text(at) == case.response(at)
+    expect found.standings[at].status != :covered or found.responses.text(at) != ""
   }
 
+  expect found.responses.render(client.questions.all) == case.responses_file()
   expect gaps.find_gaps(client, found) == case.gaps(marked.passages)
 }
 
@@ -427,6 +518,7 @@ fn busy_draft(edit rng: random.Rng) -> Drawn {
       parent: if one_in(edit rng, 3) { none } else { any_pick(edit rng) },
       is_optional: one_in(edit rng, 4),
       limit: any_limit(edit rng),
+      character_limit: CharacterLimit.of(rng.below(300)),
     }),
     lines: List.filled_by(rng.below(11), _ => DrawnLine {
       form: any_of(edit rng, Form.all),
@@ -451,6 +543,7 @@ fn busy_draft(edit rng: random.Rng) -> Drawn {
       headings: any_of(edit rng, Counting.all),
       tables: any_of(edit rng, Counting.all),
       pointers: any_of(edit rng, Counting.all),
+      spaces: any_of(edit rng, Counting.all),
     },
     total_limit: any_limit(edit rng),
     uses_crlf: one_in(edit rng, 4),

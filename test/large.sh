@@ -24,6 +24,16 @@ awk 'BEGIN {
 expect_line wide/gaps.txt 'No gaps. Questions covered: 10100 of 10100. Words: 1000000.'
 expect_line wide/answers.md '| 100.100 | How? | covered | lines 99991–100000 |  | 100 | 100 |'
 [ "$(wc -w < wide/proposal.md)" -eq 1000000 ]
+expect_line wide/responses.txt '=== 100: 19,999 characters ==='
+
+# The same, with a limit in characters on each, which the questions just miss.
+sed 's/{{limit 10000}}/{{character limit 19998}}/; s/{{limit 100}}/{{character limit 199}}/' \
+  asked > portal
+"$PROGRAM" portal draft --out wide --show 100 > shown 2> /dev/null || [ $? -eq 1 ]
+expect_line wide/gaps.txt '100 gaps. Questions covered: 10100 of 10100. Words: 1000000.'
+expect_line wide/gaps.txt \
+  '- Question 100 has 19,999 characters, which is 1 over its limit of 19998.'
+tail -n 1000 wide/proposal.md | diff - shown
 
 # A chain of 2,000 pointers, in the order that takes the most passes to follow.
 awk 'BEGIN {
@@ -36,6 +46,7 @@ awk 'BEGIN {
 }'
 "$PROGRAM" asked draft --out chain > /dev/null
 expect_line chain/answers.md '| 2000 | Why? | covered | line 1 | 1999 | 2000 |  |'
+[ "$(grep -cxF Because. chain/responses.txt)" -eq 2000 ]
 
 # A million brackets on one line. Each could begin a note or a tag, and none does.
 echo '1 Why?' > asked
@@ -59,3 +70,10 @@ awk 'BEGIN {
 "$PROGRAM" asked draft > leftovers || [ $? -eq 1 ]
 expect_line leftovers '250,003 gaps. Questions covered: 0 of 1. Words: 750002.'
 expect_line leftovers '- Draft line 250001: "TBC" looks like a placeholder or a note.'
+
+# One response of 200,000 pieces, each full of markup and with a word that its marks cut.
+awk 'BEGIN {
+  for (i = 0; i < 200000; i++) print "{{answer 1}}## **a** #\r\n---\r\n\\[b{{end}}c d"
+}' > draft
+"$PROGRAM" asked draft --show 1 > shown 2> /dev/null
+awk 'BEGIN { for (i = 0; i < 200000; i++) print (i ? "\n" : "") "a\n[bc" }' | cmp - shown

@@ -17,14 +17,14 @@ type Heading { start: Size, title: Text }
 pub type Proposal {
   pub readonly counted: List<Word>,
   pub readonly leftovers: List<Quote>,
-  pub readonly plain: Text,  // for responses
+  pub readonly plain: Text,            // for responses
+  pub readonly stretches: List<Span>,  // the bytes that each passage would add to one
   clean: Str,
-  all: List<Word>,
   substance: List<Word>,  // the words that can make a real answer
   headings: List<Heading>,
   lines: scan.LineIndex,
 }
-  claim are_in_order(@all), are_in_order(@counted), are_in_order(@substance)
+  claim are_in_order(@counted), are_in_order(@substance)
 
 // A passage holds a word if it has any of it, so a mark in the middle of a word doesn't split it.
 pub spec fn holds(passage: Passage, word: Word) -> Bool {
@@ -80,7 +80,9 @@ fn held_by(passage: Passage, words: [Word]) -> Span {
 
   start = words.partition_point(word => word.end <= passage.start)
   if passage.start == passage.end { return Span { start, end: start } }
-  Span { start, end: start + words[start..].partition_point(word => word.start < passage.end) }
+
+  // Searching all the words again is quicker than searching the rest, since its path is cached.
+  Span { start, end: words.partition_point(word => word.start < passage.end) }
 }
 
 // "See section 2" answers nothing, even if some wider passage happens to hold it.
@@ -122,6 +124,22 @@ fn without_leftovers(words: [Word], left: [Leftover]) -> List<Word> {
   kept
 }
 
+// The passage's bytes, with the rest of any word that a mark cuts. It takes in the white space that
+// follows, so two stretches touch if there's nothing else between them.
+fn stretch_of(passage: Passage, words: [Word], clean: Str) -> Span {
+  proved require are_in_order(words)
+
+  span = held_by(passage, words)
+  var start = passage.start, end = passage.end
+  if span.start < span.end {
+    start = min(start, words[span.start].extent(clean).0)
+    end = max(end, words[span.end - 1].extent(clean).1)
+  }
+
+  (spaces, _) = unicode.split_prefix_where(clean[end..], c => c.is_space())
+  Span { start, end: end + spaces.size }
+}
+
 pub fn Proposal.new(marked: Draft, rules: Rules) -> Proposal {
   spec found = words_of(layout.lines_of(marked.clean), rules)
   spec left = leftovers.find(marked.clean, layout.lines_of(marked.clean))
@@ -137,6 +155,7 @@ pub fn Proposal.new(marked: Draft, rules: Rules) -> Proposal {
   all = words_of(lines, rules)
   unfinished = leftovers.find(marked.clean, lines)
   finished = without_leftovers(all.filter(word => word.has_substance()), unfinished)
+  stretches = marked.passages.map(passage => stretch_of(passage, all, marked.clean))
   Proposal {
     counted: all.filter(word => word.counts(rules)),
     leftovers: leftovers.quote(unfinished, marked),
@@ -147,7 +166,7 @@ pub fn Proposal.new(marked: Draft, rules: Rules) -> Proposal {
     lines: scan.LineIndex.new(marked.clean),
     plain: plain.blanked_out(marked.clean, lines),
     clean: marked.clean,
-    all,
+    stretches,
   }
 }
 
@@ -162,20 +181,6 @@ pub fn Proposal.span_of(self, passage: Passage) -> Span {
 
 pub fn Proposal.is_worded(self, passage: Passage) -> Bool {
   @clean[passage.start..passage.end].chars.any(c => is_letter_or_digit(c))
-}
-
-// The passage's bytes, with the rest of any word that a mark cuts. It takes in the white space that
-// follows, so two stretches touch if there's nothing else between them.
-pub fn Proposal.stretch_of(self, passage: Passage) -> Span {
-  span = held_by(passage, @all)
-  var start = passage.start, end = passage.end
-  if span.start < span.end {
-    start = min(start, @all[span.start].extent(@clean).0)
-    end = max(end, @all[span.end - 1].extent(@clean).1)
-  }
-
-  (spaces, _) = unicode.split_prefix_where(@clean[end..], c => c.is_space())
-  Span { start, end: end + spaces.size }
 }
 
 // Returns none if the passage holds no real answer.

@@ -23,10 +23,10 @@ pub fn Responses.new(bid: Bid) -> Responses {
   Bid { asked, passages, text, .. } = bid
   var stretches = List.filled(asked.all.size, List<Span>())
   var links = asked.all.map(question => question.parts)
-  for passage in passages {
+  for position, passage in passages {
     at = asked.find(passage.number) else continue
     if adds_own_text(passage, bid) {
-      stretches[at].push(text.stretch_of(passage))
+      stretches[at].push(text.stretches[position])
     } else if passage.target is some(number) and asked.find(number) is some(target) {
       links[at].push(target)
     }

@@ -142,3 +142,54 @@ pub spec fn Bid.are_places_for(self, places: [Location], at: Size, targets: [Siz
       })
   }
 }
+
+// Whether the passage at this position is a pointer whose own text goes into a response.
+pub spec fn Bid.is_quoted_pointer(self, position: Int) -> Bool {
+  @rules.pointers == :skip and @text.excerpts.get(position)?.is_worded_pointer == true
+}
+
+pub spec fn Bid.draws_on(self, from: Size, to: Size) -> Bool {
+  (@asked.all.get(from) is some(question) and question.parts.has(to))
+    or any position, passage in @passages {
+      @is_for(passage, from) and @target_of(passage) == to and not @is_quoted_pointer(position)
+    }
+}
+
+pub spec fn Bid.is_self_contained(self, group: Set<Size>) -> Bool {
+  every from in group {
+    every to: Size {
+      if @draws_on(from, to) { group.has(to) }
+    }
+  }
+}
+
+// Whether the response to `at` takes the passages of `other`.
+pub spec fn Bid.responds_with(self, at: Size, other: Size) -> Bool {
+  opaque
+  every group: Set<Size> {
+    if @is_self_contained(group) and group.has(at) { group.has(other) }
+  }
+}
+
+// Whether one of the question's own passages gives this byte of the clean copy.
+pub spec fn Bid.gives_byte(self, at: Size, byte: Int) -> Bool {
+  any position, passage in @passages {
+    @is_for(passage, at)
+      and (passage.target is none or @is_quoted_pointer(position))
+      and @text.excerpts.get(position)?.stretch is some(stretch)
+      and stretch.start <= byte < stretch.end
+  }
+}
+
+pub spec fn Bid.is_in_response(self, at: Size, byte: Int) -> Bool {
+  any other in 0..@asked.all.size { @responds_with(at, other) and @gives_byte(other, byte) }
+}
+
+// The response takes a real answer, or a pointer's text that has a letter or a digit.
+pub spec fn Bid.has_something_to_say(self, at: Size) -> Bool {
+  any position, passage in @passages {
+    @asked.find(passage.number) is some(owner)
+      and @responds_with(at, owner)
+      and (@is_real_answer(passage) or @is_quoted_pointer(position))
+  }
+}

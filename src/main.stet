@@ -109,6 +109,14 @@ fn run(options: Options) -> Bool {
     }
   }
 
+  // What's shown is the very response whose characters were counted.
+  claim if succeeds and options.show is some(number) {
+    any review.assess(client, _) returned found {
+      client.questions.find(number) is some(at)
+        and io.printed() == responses.with_newline(found.responses.text(at)).bytes
+    }
+  }
+
   claim before save_outputs(_, outputs, _) {
     any read_source(file) returned source {
       file == options.draft and wording(outputs.proposal) == wording(marks.for_client(source))

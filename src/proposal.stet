@@ -12,15 +12,17 @@ import ./words { Word, are_in_order, is_letter_or_digit, words_of }
 // The lines are the clean copy's, and the section is the heading above the first of them.
 pub data Location { section: Text?, first_line: Int, last_line: Int }
 
+// What a passage could add to a response. A pointer is worded if its text has a letter or a digit.
+pub data Excerpt { stretch: Span, is_worded_pointer: Bool }
+
 type Heading { start: Size, title: Text }
 
 pub type Proposal {
   pub readonly counted: List<Word>,
   pub readonly leftovers: List<Quote>,
-  pub readonly plain: Text,            // for responses
-  pub readonly stretches: List<Span>,  // the bytes that each passage would add to one
-  clean: Str,
-  substance: List<Word>,  // the words that can make a real answer
+  pub readonly plain: Text,              // for responses
+  pub readonly excerpts: List<Excerpt>,  // one for each passage, in the same order
+  substance: List<Word>,                 // the words that can make a real answer
   headings: List<Heading>,
   lines: scan.LineIndex,
 }
@@ -128,6 +130,7 @@ fn without_leftovers(words: [Word], left: [Leftover]) -> List<Word> {
 // follows, so two stretches touch if there's nothing else between them.
 fn stretch_of(passage: Passage, words: [Word], clean: Str) -> Span {
   proved require are_in_order(words)
+  claim result.start <= passage.start and passage.end <= result.end
 
   span = held_by(passage, words)
   var start = passage.start, end = passage.end
@@ -140,11 +143,26 @@ fn stretch_of(passage: Passage, words: [Word], clean: Str) -> Span {
   Span { start, end: end + spaces.size }
 }
 
+fn excerpt_of(passage: Passage, words: [Word], clean: Str) -> Excerpt {
+  proved require are_in_order(words)
+
+  Excerpt {
+    stretch: stretch_of(passage, words, clean),
+    is_worded_pointer: passage.target is not none
+      and clean[passage.start..passage.end].chars.any(c => is_letter_or_digit(c)),
+  }
+}
+
 pub fn Proposal.new(marked: Draft, rules: Rules) -> Proposal {
   spec found = words_of(layout.lines_of(marked.clean), rules)
   spec left = leftovers.find(marked.clean, layout.lines_of(marked.clean))
   claim result.leftovers.is_empty() == left.is_empty()
   claim result.counted == found.filter(word => is_counted(word, rules))
+  claim result.excerpts.size == marked.passages.size and every at, passage in marked.passages {
+    result.excerpts[at].stretch.start <= passage.start
+      and passage.end <= result.excerpts[at].stretch.end
+  }
+
   claim every passage: Passage {
     result.has_answer_in(passage) == any word in found {
       holds(passage, word) and can_answer(word, marked.passages, left)
@@ -155,7 +173,7 @@ pub fn Proposal.new(marked: Draft, rules: Rules) -> Proposal {
   all = words_of(lines, rules)
   unfinished = leftovers.find(marked.clean, lines)
   finished = without_leftovers(all.filter(word => word.has_substance()), unfinished)
-  stretches = marked.passages.map(passage => stretch_of(passage, all, marked.clean))
+  excerpts = marked.passages.map(passage => excerpt_of(passage, all, marked.clean))
   Proposal {
     counted: all.filter(word => word.counts(rules)),
     leftovers: leftovers.quote(unfinished, marked),
@@ -165,8 +183,7 @@ pub fn Proposal.new(marked: Draft, rules: Rules) -> Proposal {
       .map(line => Heading { start: line.start, title: line.text }),
     lines: scan.LineIndex.new(marked.clean),
     plain: plain.blanked_out(marked.clean, lines),
-    clean: marked.clean,
-    stretches,
+    excerpts,
   }
 }
 
@@ -177,10 +194,6 @@ pub fn Proposal.span_of(self, passage: Passage) -> Span {
   claim is_span_of(result, passage, @counted)
 
   held_by(passage, @counted)
-}
-
-pub fn Proposal.is_worded(self, passage: Passage) -> Bool {
-  @clean[passage.start..passage.end].chars.any(c => is_letter_or_digit(c))
 }
 
 // Returns none if the passage holds no real answer.

@@ -60,6 +60,7 @@ pub spec fn amount_in(text: [u8], unit: Unit) -> Int? {
 
 // Whether `text` gives this limit, or says that there's none.
 pub spec fn gives_limit(text: [u8], unit: Unit, limit: Size?) -> Bool {
+  opaque
   if limit is some(amount) { amount_in(text, unit) == amount } else { text.trim() == "none" }
 }
 

@@ -1,10 +1,12 @@
 // Cuts each question's response out of the clean copy, to be pasted into a portal.
+part proofs/responses
+
 import ./bid { Bid }
 import ./counting { Counting }
 import ./draft { Passage }
 import ./plain
 import ./questions { Question, Unit }
-import ./reach { Links, reached_from }
+import ./reach { Links, is_closed, is_reached_from, reached_from }
 import ./spans { Span }
 
 // A response is only put together when it's asked for, since many may share one long answer.
@@ -15,18 +17,20 @@ pub type Responses {
   pub readonly spaces: Counting,
 }
 
-fn adds_own_text(passage: Passage, bid: Bid) -> Bool {
-  passage.target is none or (bid.rules.pointers == :skip and bid.text.is_worded(passage))
-}
-
 pub fn Responses.new(bid: Bid) -> Responses {
+  claim result.are_for(bid)
+
   Bid { asked, passages, text, .. } = bid
   var stretches = List.filled(asked.all.size, List<Span>())
   var links = asked.all.map(question => question.parts)
   for position, passage in passages {
+    invariant has_stretches(stretches, bid, passages[..position])
+    invariant has_links(links, bid, passages[..position])
+
     at = asked.find(passage.number) else continue
-    if adds_own_text(passage, bid) {
-      stretches[at].push(text.stretches[position])
+    excerpt = text.excerpts[position]
+    if passage.target is none or (bid.rules.pointers == :skip and excerpt.is_worded_pointer) {
+      stretches[at].push(excerpt.stretch)
     } else if passage.target is some(number) and asked.find(number) is some(target) {
       links[at].push(target)
     }
@@ -36,7 +40,25 @@ pub fn Responses.new(bid: Bid) -> Responses {
 }
 
 fn Responses.pieces(self, at: Size) -> List<Span> {
-  spans.joined(reached_from([at], @links).keys().flat_map(other => @stretches[other]))
+  // They hold just what the response takes, once and in order.
+  claim spans.are_apart(result)
+  claim every bid: Bid {
+    if @are_for(bid) {
+      every byte: Int { spans.is_held(result, byte) == bid.is_in_response(at, byte) }
+    }
+  }
+
+  reached = reached_from([at], @links)
+  taken = reached.keys().flat_map(other => @stretches[other])
+  prove every bid: Bid {
+    if @are_for(bid) {
+      every byte: Int { spans.is_held(taken, byte) == bid.is_in_response(at, byte) }
+    }
+  } by {
+    if @are_for(bid) { held_if_taken(self, bid, at, reached, taken) }
+  }
+
+  spans.joined(taken)
 }
 
 pub fn Responses.text(self, at: Size) -> Text {
@@ -53,7 +75,11 @@ pub fn count_characters(response: Str, spaces: Counting) -> Size {
   }
 }
 
-pub fn Responses.characters(self, at: Size) -> Size { count_characters(@text(at), @spaces) }
+pub fn Responses.characters(self, at: Size) -> Size {
+  claim result == @text(at).char_list().count(c => @spaces == :count or not c.is_space())
+
+  count_characters(@text(at), @spaces)
+}
 
 // A response as it's printed.
 pub fn with_newline(response: Str) -> Text {

@@ -195,6 +195,7 @@ pub fn assess(client: Request, marked_draft: Draft) -> Review {
   claim given.covers_just(result.standings.map(standing => standing.status == :covered))
   claim every at, standing in result.standings { standing.words == given.word_count(at) }
   claim result.total_words == given.text.counted.size
+  claim result.responses.are_for(given)
   claim result.leftovers == given.text.leftovers
   claim every at, standing in result.standings {
     given.are_places_for(standing.locations, at, standing.targets)
@@ -217,6 +218,7 @@ pub fn assess(client: Request, marked_draft: Draft) -> Review {
     targets: marked[at].targets,
   })
 
+  proof same_places(bid, given, standings)
   circles = linked.strongly_connected_components().labels
   faulty_marks = marked_draft.passages.filter_map(passage => {
     FaultyMark { passage, fault: try find_fault(passage, asked, text, statuses, circles) }

@@ -62,11 +62,30 @@ pub fn count_once(spans: [Span], size: Size) -> Size {
   total
 }
 
+// They're in order, and no two overlap or touch.
+pub spec fn are_apart(spans: [Span]) -> Bool {
+  every at, span in spans {
+    every earlier in 0..at { spans[earlier].end < span.start }
+  }
+}
+
 // Makes one of the spans that overlap or touch, and puts them in order.
 pub fn joined(spans: [Span]) -> List<Span> {
+  claim are_apart(result)
+  claim every position: Int { is_held(result, position) == is_held(spans, position) }
+
   var in_order = copy spans, pieces = List<Span>()
   in_order.sort_by_int(span => span.start)
-  for span in in_order {
+  for at, span in in_order {
+    invariant are_apart(pieces)
+    invariant every position: Int {
+      is_held(pieces, position) == is_held(in_order[..at], position)
+    }
+
+    invariant if pieces.last() is some(last) {
+      every later in in_order[at..] { last.start <= later.start }
+    }
+
     if edit pieces.last() is some(last) and span.start <= last.end {
       last.end = max(last.end, span.end)
     } else {

@@ -184,3 +184,15 @@ proof fn places_agree(
     every place: Location { own.locations.has(place) == bid.is_answered_at(other, place) }
   }
 }
+
+// The prover doesn't see this in the middle of `assess`.
+proof fn same_places(bid: Bid, given: Bid, standings: [Standing]) {
+  require identical(bid, given)
+  require every at, standing in standings {
+    bid.are_places_for(standing.locations, at, standing.targets)
+  }
+
+  claim every at, standing in standings {
+    given.are_places_for(standing.locations, at, standing.targets)
+  }
+}

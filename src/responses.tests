@@ -1,5 +1,8 @@
+import random
 import ./draft
 import ./request
+import ./review
+import ./words
 
 fn response(source: Str, asked: Str = "1\n2\n3") -> Text {
   (client, marked) = (request.parse(asked), draft.parse(source))
@@ -84,4 +87,54 @@ test "pointers in a circle, or to nothing, add nothing more" {
 
 test "a passage keeps the text of a pointer that's inside it" {
   expect response(`{{answer 1}}a {{answer 1 see 2}}b{{end}} c{{end}}`) == "a b c"
+}
+
+const scraps: [Str] = [
+  "a",
+  "é",
+  "7",
+  "\u{301}",
+  " ",
+  "\u{a0}",
+  "\n",
+  "\r",
+  "# ",
+  "**",
+  "*",
+  "\\",
+  "---",
+  "|",
+  "> ",
+  "1. ",
+  "```",
+  "&eacute;",
+  "&nbsp;",
+  "&",
+  "<b>",
+  "<br>",
+  "[a](é)",
+  "—",
+]
+
+fn letters_of(text: Str) -> Text {
+  text.char_list().filter(c => words.is_letter_or_digit(c)).map(c => "{c}").join("")
+}
+
+test "wherever its marks fall, a response loses no letter, and isn't empty if it covers" {
+  var rng = random.new(each(0..10))
+  client = request.parse("pointers: skip\n1\n2")
+  for _ in 0..1000 {
+    var chars = List
+      .filled_by(rng.below(12), _ => scraps[rng.below(scraps.size)])
+      .flat_map(scrap => scrap.char_list().map(c => "{c}"))
+    start = rng.below(chars.size + 1)
+    chars.insert(start + rng.below(chars.size + 1 - start), `{{end}}`)
+    chars.insert(start, if rng.below(4) == 0 { `{{answer 1 see 2}}` } else { `{{answer 1}}` })
+    marked = draft.parse(chars.join("") + "\n\n" + `{{answer 2}}z{{end}}`)
+    found = review.assess(client, marked)
+    (passage, shown) = (marked.passages[0], letters_of(found.responses.text(0)))
+    expect shown.contains(letters_of(marked.clean[passage.start..passage.end]))
+    expect letters_of(marked.clean).contains(shown)
+    expect found.standings[0].status != :covered or shown != ""
+  }
 }

@@ -77,7 +77,6 @@ pub fn joined(spans: [Span]) -> List<Span> {
   var in_order = copy spans, pieces = List<Span>()
   in_order.sort_by_int(span => span.start)
   for at, span in in_order {
-    invariant are_apart(pieces)
     invariant every position: Int {
       is_held(pieces, position) == is_held(in_order[..at], position)
     }

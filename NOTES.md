@@ -74,6 +74,7 @@ None.
   isn't. In code, `#` and ruled lines stay, but `**` and escapes are left out as they are elsewhere.
 - A backslash escapes only ASCII punctuation, and an escaped `*` is no part of a `**`.
 - In a response, white space is Unicode's, a CR alone ends a line, and a heading keeps its indent.
+- In responses.txt, a count is written as in the gaps: "1 character" or "1,200 characters".
 - `{{character limit 20 characters}}` is accepted, as `{{limit 20 words}}` is.
 - The outputs are written even if there are gaps, and replace those of an earlier run. If a run is
   cut short while it writes, gaps.txt is missing.

@@ -1,22 +1,28 @@
 # Proposal Answer Coverage
 
-`coverage` checks that a proposal answers each of the client's numbered questions within their word
-limits. It writes a clean proposal, an answer table and a list of gaps.
+`coverage` checks that a proposal answers each of the client's numbered questions within their limits
+in words or characters. It writes a clean proposal, an answer table, a response to each question for
+pasting into a portal, and a list of gaps.
 
 Build it with `stet build`, which writes tmp/main, and try the example:
 
     tmp/main example/questions.txt example/draft.md --out tmp/bid
 
-That prints the gaps, and writes three files, which you can also see in example/expected:
+That prints the gaps, and writes four files, which you can also see in example/expected:
 
 | File | For | What it holds |
 |---|---|---|
 | proposal.md | the client | the draft without its marks and notes |
 | answers.md | the client | each question's status and word count, and where in proposal.md it's answered |
+| responses.txt | a portal | each question's response, under a line such as `=== 2(a): 118 characters ===` |
 | gaps.txt | you | what's unanswered, too long or wrongly marked |
 
 Without `--out` it only prints the gaps. It exits with 0 if there are none and 1 if there are some.
 It exits with 2, and writes nothing, if an input can't be understood, and with 3 if it can't write.
+
+`--show 2a` prints that question's response, or nothing if it's empty, and sends the gaps to
+standard error. It works with or without `--out`, and the exit code is the same. The number matches
+as in a mark, and for an unknown one it exits with 2 and writes nothing.
 
 ## The client's questions
 
@@ -25,7 +31,7 @@ It exits with 2, and writes nothing, if an input can't be understood, and with 3
 
     1. Describe your firm. {{limit 25}}
     2. Describe your approach. {{limit 35}}
-      2(a) How will you gather evidence?
+      2(a) How will you gather evidence? {{character limit 200}}
       2(b) Which software will you use? {{optional}}
 
 Each question goes on one line, after its whole number. Questions nest by their numbers, so 2.1 and
@@ -36,6 +42,10 @@ A limit is never guessed from the wording. If the wording, without the question'
 digit and "word" or "words", in any case and with no letter on either side, the question is refused
 until you add `{{limit N}}` or `{{limit none}}`. With `none` it has no limit of its own, though its
 parents' limits and the total still apply.
+
+A question may also have one `{{character limit N}}` or `{{character limit none}}`, which is for its
+[response](#responses). Wording with a digit and "character", "characters" or "chars" is refused in
+the same way until it has one. Neither kind of tag stands in for the other.
 
 The client's counting rules go on lines of their own. The first choice is the default.
 
@@ -48,7 +58,8 @@ The client's counting rules go on lines of their own. The first choice is the de
 | `headings:` | `count`, `skip` | Markdown headings |
 | `tables:` | `count`, `skip` | lines that begin with `\|` |
 | `pointers:` | `count`, `skip` | whether an answer also counts for a question that points to it |
-| `total limit:` | none, or a number | the whole proposal, marked or not |
+| `spaces:` | `count`, `skip` | whether white space, line breaks included, counts as characters |
+| `total limit:` | `none`, or a number | the words of the whole proposal, marked or not |
 
 ## The draft
 It's Markdown or plain text, in UTF-8, with these marks anywhere in it:
@@ -94,10 +105,34 @@ gaps, in line order:
 
     - Draft line 3: "[Names TBC]" looks like a placeholder or a note.
 
+## Responses
+A question's response is text from the clean copy:
+- It takes the passages, full or partial, of the question and of its parts at any depth. A word that
+  a mark cuts is taken whole. The rules for counting words leave nothing out.
+- A pointer adds all that its target takes, and not its own text. With `pointers: skip`, a pointer
+  whose text has a letter or a digit adds that text instead.
+- The text is in the proposal's order, and none comes twice. Passages that overlap, or have only
+  white space between them, make one piece. One blank line parts the pieces.
+- Portals show Markdown raw, so it leaves out a heading's `#` signs with their spaces, whole ruled
+  lines such as `|---|`, every `**`, and a backslash that escapes punctuation. Other markup and
+  leftovers stay as written.
+- Each piece is then trimmed, and dropped if it's empty. Lines end in LF, with no white space before
+  it, and several blank lines become one. Other line breaks and indents stay.
+
+Its characters are its Unicode code points, so `£` and a line break are one each. The newline that's
+printed after it isn't counted. Going over a limit is a gap, after that question's gap for
+words:
+
+    - Question 1 has 25 characters, which is 5 over its limit of 20.
+
+If any question has a limit in characters, answers.md has two more columns, Characters and Character
+limit.
+
 ## Limits
+- A portal may count a line break or an emoji as two characters, so leave some room.
 - A plain-text title, `\newpage` or any placeholder that isn't a leftover still answers a question.
 - A lone `**Yes**` or `12.` doesn't, so write `Yes` or `12`.
-- A limit that's spelt out in letters, or given in pages or characters, goes unnoticed.
+- A limit that's spelt out in letters, or given in pages, goes unnoticed.
 - `1-3` in a mark means question 1.3, and not a range.
 - Languages without spaces, such as Chinese, Japanese and Thai, are undercounted.
 
@@ -116,9 +151,9 @@ input is accepted is only tested.
 
 **The client's questions**
 - Proved: each line that isn't blank, a comment or a rule becomes one question, in order, with the
-  limit that its tag gives, and is optional only if it says so. Each stated rule is kept. A question
-  is among its parent's parts, and no other's. One whose wording seems to state a limit has a limit
-  tag.
+  limits that its tags give, and is optional only if it says so. Each stated rule is kept. A
+  question is among its parent's parts, and no other's. One whose wording seems to state a limit in
+  words or in characters has a tag of that kind.
 - Only tested: splitting the file into lines and a rule into its name and choice, the default rules,
   a question's number and wording, which wordings seem to state a limit, which question a number
   names, which is its parent, and that no comment reaches answers.md.
@@ -139,11 +174,22 @@ input is accepted is only tested.
 - Only tested: finding the words, and which are numbers, symbols or a list's numbers, or in
   headings, bold lines, tables or their heads. The proofs of coverage rely on this too.
 
+**Responses**
+- Proved: the pieces that are cut for a response are in order and never overlap. They hold all of
+  each passage that the rules above take, and nothing but the stretches that were found for those
+  passages. A covered question takes a real answer or, under `pointers: skip`, a pointer's text that
+  was found to have a letter or a digit. The count that's held against a limit is that of the code
+  points which `--show` prints, less its last newline and any white space that's skipped.
+- Only tested: how far a stretch goes past its marks, for a cut word and white space, whether a
+  pointer's text has a letter or a digit, leaving out the markup, and tidying and joining the
+  pieces. So it's only tested that the finished text has just the passages' words and is never empty
+  for a covered question, and that responses.txt and answers.md give the same text and counts.
+
 **Gaps**
 - Proved: if no gaps are listed, every required question is covered at any depth, none is partly
-  answered, no count is over its limit, and no leftover was found in the clean copy. A review only
-  exits with 0 if that's so of the two files that it read. A question that's listed as not covered
-  or too long really is.
+  answered, no count of words or characters is over its limit, and no leftover was found in the
+  clean copy. A review only exits with 0 if that's so of the two files that it read. A question
+  that's listed as not covered or too long really is.
 - Only tested: finding the leftovers and their lines in the draft, that the list is complete when
   there are gaps, faulty marks, the wording, and the other exit codes.
 
@@ -158,6 +204,6 @@ input is accepted is only tested.
 - Only tested: that the system knows an input through a link, and that two runs at once, a crash or
   a failing disk never leave gaps.txt beside files from another run.
 
-The clean copy, the gaps and each row of the table are also compared with a plain model, on
-thousands of generated outlines and drafts. A script runs a million words under 10,000 questions,
-which take under a second.
+The clean copy, the responses, the gaps and each row of the table are also compared with a plain
+model, on thousands of generated outlines and drafts. A script runs a million words under 10,000
+questions, which take under a second.

@@ -1,8 +1,8 @@
 # Proposal Answer Coverage
 
-`coverage` checks that a proposal answers each of the client's numbered questions within their limits
-in words or characters. It writes a clean proposal, an answer table, a response to each question for
-pasting into a portal, and a list of gaps.
+`coverage` checks that a proposal answers each of the client's numbered questions within their
+limits in words or characters. It writes a clean proposal, an answer table, a response to each
+question for pasting into a portal, and a list of gaps.
 
 Build it with `stet build`, which writes tmp/main, and try the example:
 
@@ -120,8 +120,7 @@ A question's response is text from the clean copy:
   it, and several blank lines become one. Other line breaks and indents stay.
 
 Its characters are its Unicode code points, so `£` and a line break are one each. The newline that's
-printed after it isn't counted. Going over a limit is a gap, after that question's gap for
-words:
+printed after it isn't counted. Going over a limit is a gap, after that question's gap for words:
 
     - Question 1 has 25 characters, which is 5 over its limit of 20.
 

@@ -1,7 +1,13 @@
 # Notes
 
 ## Open questions about the spec
-None.
+- What should `--only` say when the chosen questions have no gaps, but others do? Its ticket asks
+  for "No gaps" and exit code 0, which rules 5, 8 and 11 forbid while a required question isn't
+  covered, a limit is passed or there's a leftover. There the rules win: it lists nothing, begins
+  "3 gaps outside the chosen questions." and exits with 1. Rule 5 is taken to cover the total limit,
+  and the required parts of an optional question that's begun. If the other gaps are just faulty
+  marks or partly answered optional questions, it says "No gaps", as the ticket asks. If partners
+  should get 0 whenever their own questions are done, those three rules need an exception.
 
 ## Rules that must always hold
 1. A question is covered only when all its required parts are.
@@ -17,6 +23,9 @@ None.
 11. The characters counted are exactly those of the response that I'm given, and I'm never told
     there are no gaps while one is over its limit.
 12. A covered question's response is never empty.
+13. With `--only`, every gap that belongs to a chosen question is listed once, and nothing is listed
+    that the full list lacks.
+14. Choosing questions changes no status, count, response or file.
 
 ## Other rules that a user would notice
 - Numbers match whatever their case and punctuation: 2(B), 2.b and 2b are one question, as are A1
@@ -76,5 +85,8 @@ None.
 - In a response, white space is Unicode's, a CR alone ends a line, and a heading keeps its indent.
 - In responses.txt, a count is written as in the gaps: "1 character" or "1,200 characters".
 - `{{character limit 20 characters}}` is accepted, as `{{limit 20 words}}` is.
+- In `--only`, spaces around a number and spare commas are ignored, but a space doesn't part two
+  numbers. If the option is given twice, both lists count.
+- A mark for an unknown number, such as 2(z), belongs to no question, and not to 2.
 - The outputs are written even if there are gaps, and replace those of an earlier run. If a run is
   cut short while it writes, gaps.txt is missing.

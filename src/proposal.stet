@@ -20,9 +20,10 @@ type Heading { start: Size, title: Text }
 pub type Proposal {
   pub readonly counted: List<Word>,
   pub readonly leftovers: List<Quote>,
-  pub readonly plain: Text,              // for responses
-  pub readonly excerpts: List<Excerpt>,  // one for each passage, in the same order
-  substance: List<Word>,                 // the words that can make a real answer
+  pub readonly leftover_starts: List<Size>,  // of every leftover, whether it's quoted or not
+  pub readonly plain: Text,                  // for responses
+  pub readonly excerpts: List<Excerpt>,      // one for each passage, in the same order
+  substance: List<Word>,                     // the words that can make a real answer
   headings: List<Heading>,
   lines: scan.LineIndex,
 }
@@ -177,6 +178,7 @@ pub fn Proposal.new(marked: Draft, rules: Rules) -> Proposal {
   Proposal {
     counted: all.filter(word => word.counts(rules)),
     leftovers: leftovers.quote(unfinished, marked),
+    leftover_starts: unfinished.map(leftover => leftover.start),
     substance: without_signposts(finished, marked.passages),
     headings: lines
       .filter(line => line.place == :heading)

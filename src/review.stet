@@ -42,6 +42,7 @@ pub data Review {
   standings: List<Standing>,
   faulty_marks: List<FaultyMark>,
   leftovers: List<Quote>,
+  leftover_starts: List<Size>,  // in bytes of the clean copy
   total_words: Size,
   responses: Responses,
 }
@@ -228,6 +229,7 @@ pub fn assess(client: Request, marked_draft: Draft) -> Review {
     standings,
     faulty_marks,
     leftovers: text.leftovers,
+    leftover_starts: text.leftover_starts,
     total_words: text.word_count(),
     responses: Responses(bid),
   }

@@ -95,6 +95,13 @@ pub fn joined(spans: [Span]) -> List<Span> {
   pieces
 }
 
+pub fn has_position(spans: [Span], position: Size) -> Bool {
+  proved require are_apart(spans)
+
+  spans.get(spans.partition_point(span => span.end <= position)) is some(next)
+    and next.start <= position
+}
+
 fn count_pairs(pairs: [(Size, Size)]) -> Size {
   count_once(pairs.map(((start, end)) => Span { start, end }), 20)
 }

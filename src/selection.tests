@@ -1,0 +1,70 @@
+import ./request
+
+// The gaps that are listed for these questions, without the report's first line.
+fn listed(numbers: [Str], asked: Str, source: Str) -> List<Text> {
+  client = request.parse(asked)
+  marked = draft.parse(source)
+  found = review.assess(client, marked)
+  named = numbers.map(number => client.questions.find(number) else panic("it's asked"))
+  own = gaps_of(named, gaps.find_gaps(client, found), client.questions, marked, found)
+  gaps.report(own, client.questions.all, found).lines()[1..].map(line => "{line}")
+}
+
+fn leftover(line: Int, text: Str) -> Text {
+  "- Draft line {line}: \"{text}\" looks like a placeholder or a note."
+}
+
+test "a question brings its parts at any depth, but not its parent or its neighbors" {
+  asked = "1\n1.1\n1.2\n10\n1.1.1\n1.1.1.1"
+  expected: List<Text> = ["1.1", "1.1.1", "1.1.1.1"]
+  for numbers in [["1.1", "1.1"], ["1.1.1.1", "1.1"]] {
+    expect listed(numbers, asked, "").map(line => "{line.words().list()[2]}") == expected
+  }
+}
+
+test "a faulty pointer belongs to the question that it's from, and not to its target" {
+  source = `{{answer 1 see 2}}{{end}}`
+  expect listed(["1"], "1\n2", source) == [
+    "- Question 1 is not answered.",
+    "- Draft line 1: the pointer from 1 to 2 leads to no answer.",
+  ]
+  expect listed(["2"], "1\n2", source) == ["- Question 2 is not answered."]
+}
+
+test "a mark for several questions is a gap for each of them by itself" {
+  expect listed(["2"], "1\n2", `{{answer 1, 2}}{{end}} {{answer 2}}a{{end}}`)
+    == ["- Draft line 1: the passage for 2 covers nothing, since it holds no answer."]
+}
+
+test "the total limit, an unknown question and an unmarked leftover belong to no question" {
+  source = `{{answer 1}}a{{end}} {{answer 1z}}b TBC{{end}} TODO`
+  expect listed(["1"], "total limit: 1\n1", source) == []
+}
+
+test "a leftover belongs to a question only if it begins between that question's marks" {
+  (source, is_inside) = each(
+    (`{{answer 1}}TBC a{{end}}`, true),
+    (`{{answer 1}}a T{{end}}BC`, true),
+    (`{{answer 1}}a{{end}} {{partial 1 see 2}}See TBC{{end}}`, true),
+    (`{{answer 2}}b {{answer 1}}a {{end 2}} TBC{{end}}`, true),
+    (`T{{answer 1}}BC a{{end}}`, false),
+    (`{{answer 1}}a {{end}}TBC`, false),
+    (`{{answer 1}}a -{{end}}TBC`, false),
+    (`{{answer 1}}a{{end}} -{{partial 1 see 2}}{{end}}TBC`, false),
+    (`{{answer 1 see 2}}{{end}} {{answer 2}}TBC{{end}}`, false),
+  )
+  expect listed(["1"], "1\n2", source + ` {{answer 2}}b{{end}}`)
+    == if is_inside { [leftover(1, "TBC")] } else { [] }
+}
+
+test "a line is listed once, with its first leftover, whichever of them is the question's" {
+  source = `TODO {{answer 1}}a TBC{{end}} {{answer 2}}b TBD [or so]{{end}}`
+  for numbers in [["1", "1"], ["2", "2"], ["1", "2"]] {
+    expect listed(numbers, "1\n2", source) == [leftover(1, "TODO")]
+  }
+}
+
+test "a leftover's line is the draft's, even where a note joins two lines" {
+  source = "[ask \{\{note a\n}} \{\{answer 1}}Ann TBC] We do.\{\{end}}"
+  expect listed(["1"], "1", source) == [leftover(2, "TBC")]
+}

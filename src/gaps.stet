@@ -146,10 +146,17 @@ fn describe(gap: Gap, asked: [Question], found: Review) -> Text {
   }
 }
 
-pub fn report(gaps: [Gap], asked: [Question], found: Review) -> Text {
+pub fn count_of(gaps: [Gap]) -> Text {
+  if gaps.is_empty() { "No gaps" } else { gaps.size.with_noun("gap", "gaps") }
+}
+
+pub fn first_line(opening: Str, asked: [Question], found: Review) -> Text {
   covered = found.standings.count(standing => standing.status == :covered)
-  var text = if gaps.is_empty() { "No gaps" } else { gaps.size.with_noun("gap", "gaps") }
-  text.add(". Questions covered: {covered} of {asked.size}. Words: {found.total_words}.\n")
+  "{opening}. Questions covered: {covered} of {asked.size}. Words: {found.total_words}.\n"
+}
+
+pub fn report(gaps: [Gap], asked: [Question], found: Review) -> Text {
+  var text = first_line(count_of(gaps), asked, found)
   for gap in gaps { text.add("- {describe(gap, asked, found)}\n") }
   text
 }

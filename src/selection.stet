@@ -43,3 +43,25 @@ pub fn gaps_of(
     :leftover(quote) => lines.has(quote.line)
   })
 }
+
+// Nobody is told "No gaps" while there's one of these, whoever it belongs to. See NOTES.md.
+fn rules_out_no_gaps(gap: Gap, asked: Questions) -> Bool {
+  match gap {
+    :uncovered(at) => not asked.all[at].is_optional
+    :too_long(_, _) | :too_many_characters(_, _) | :proposal_too_long(_) | :leftover(_) => true
+    :faulty(_) => false
+  }
+}
+
+// What the user is told. It's clear if the report says "No gaps".
+pub data Verdict { report: Text, is_clear: Bool }
+
+// `own` has those of `all_gaps` that are to be listed.
+pub fn verdict_on(own: [Gap], all_gaps: [Gap], asked: Questions, found: Review) -> Verdict {
+  if own.is_empty() and all_gaps.any(gap => rules_out_no_gaps(gap, asked)) {
+    opening = "{gaps.count_of(all_gaps)} outside the chosen questions"
+    return Verdict { report: gaps.first_line(opening, asked.all, found), is_clear: false }
+  }
+
+  Verdict { report: gaps.report(own, asked.all, found), is_clear: own.is_empty() }
+}

@@ -1,13 +1,18 @@
 import ./request
 
-// The gaps that are listed for these questions, without the report's first line.
-fn listed(numbers: [Str], asked: Str, source: Str) -> List<Text> {
+fn verdict(numbers: [Str], asked: Str, source: Str) -> Verdict {
   client = request.parse(asked)
   marked = draft.parse(source)
   found = review.assess(client, marked)
   named = numbers.map(number => client.questions.find(number) else panic("it's asked"))
-  own = gaps_of(named, gaps.find_gaps(client, found), client.questions, marked, found)
-  gaps.report(own, client.questions.all, found).lines()[1..].map(line => "{line}")
+  all_gaps = gaps.find_gaps(client, found)
+  own = gaps_of(named, all_gaps, client.questions, marked, found)
+  verdict_on(own, all_gaps, client.questions, found)
+}
+
+// The gaps that are listed for these questions, without the report's first line.
+fn listed(numbers: [Str], asked: Str, source: Str) -> List<Text> {
+  verdict(numbers, asked, source).report.lines()[1..].map(line => "{line}")
 }
 
 fn leftover(line: Int, text: Str) -> Text {
@@ -67,4 +72,26 @@ test "a line is listed once, with its first leftover, whichever of them is the q
 test "a leftover's line is the draft's, even where a note joins two lines" {
   source = "[ask \{\{note a\n}} \{\{answer 1}}Ann TBC] We do.\{\{end}}"
   expect listed(["1"], "1", source) == [leftover(2, "TBC")]
+}
+
+test "it never says No gaps while another question is skipped or too long, or there's a leftover" {
+  (asked, source, count) = each(
+    ("2", "b c", "1 gap"),
+    ("2", `{{partial 2}}b c{{end}}`, "1 gap"),
+    ("2\n2.1", "b c", "2 gaps"),
+    (`2 {{optional}}` + "\n2.1", `{{answer 2}}b c{{end}}`, "2 gaps"),
+    (`2 {{limit 1}}`, `{{answer 2}}b c{{end}}`, "1 gap"),
+    (`2 {{character limit 2}}`, `{{answer 2}}b c{{end}}`, "1 gap"),
+    ("total limit: 2", "b c", "1 gap"),
+    ("", "b TBC", "1 gap"),
+  )
+  told = verdict(["1"], "1\n{asked}", `{{answer 1}}a{{end}} ` + source)
+  expect not told.is_clear and told.report.lines().size == 1
+  expect told.report.starts_with("{count} outside the chosen questions. Questions covered: ")
+}
+
+test "someone else's faulty mark or half-done optional question still leaves No gaps" {
+  source = each(`{{answer 9}}b{{end}}`, `{{answer 2}}{{end}} b`, `{{partial 2}}b{{end}}`)
+  expect verdict(["1"], "1\n" + `2 {{optional}}`, `{{answer 1}}a{{end}} ` + source)
+    == Verdict { report: "No gaps. Questions covered: 1 of 2. Words: 2.\n", is_clear: true }
 }

@@ -1,4 +1,4 @@
-// coverage QUESTIONS DRAFT [--out FOLDER] [--show NUMBER]
+// coverage QUESTIONS DRAFT [--out FOLDER] [--show NUMBER] [--only NUMBERS]
 //
 // Only this module reads or writes files.
 import cli
@@ -15,6 +15,7 @@ import ./mistake { Mistake }
 import ./request { Request }
 import ./responses
 import ./review
+import ./selection { Verdict }
 
 // Nothing is replaced or removed until it's known not to be an input.
 claim before io.save(saved, _) { refuse_if_input(output: saved) returned _ }
@@ -29,10 +30,15 @@ data Options {
   draft: cli.File,      // the proposal, with its marks and notes
   out: cli.File?,       // write proposal.md, answers.md, responses.txt and gaps.txt in this folder
   show: Text?,          // print this question's response, and send the gaps to standard error
+  only: List<Text>,     // list only the gaps of these questions and their parts, as in 2,4b
 }
 
 Options is cli.Cli {
-  questions as "QUESTIONS", draft as "DRAFT", out as "-o --out FOLDER", show as "--show NUMBER"
+  questions as "QUESTIONS",
+  draft as "DRAFT",
+  out as "-o --out FOLDER",
+  show as "--show NUMBER",
+  only as "--only NUMBERS"
 }
 
 // Each holds the message for the user.
@@ -51,10 +57,28 @@ fn mistake_in(file: cli.File, found: Mistake) -> Failure {
   :bad_input("{file.text()}:{found.line}: {found.message}")
 }
 
-fn question_to_show(options: Options, client: Request) -> Size? {
-  number = try options.show
+fn find_question(number: Str, options: Options, client: Request) -> Size {
   client.questions.find(number)
     else fail Failure.bad_input("{options.questions.text()} has no question {number}")
+}
+
+fn question_to_show(options: Options, client: Request) -> Size? {
+  find_question(try options.show, options, client)
+}
+
+fn questions_to_list(options: Options, client: Request) -> List<Size>? {
+  if options.only.is_empty() { return none }
+  var named = List<Size>()
+  for list in options.only {
+    numbers = list.split(',').map(number => number.trim()).filter(number => not number.is_empty())
+    if numbers.is_empty() {
+      fail Failure.bad_input("--only needs numbers, as in --only 2,4b")
+    }
+
+    for number in numbers { named.push(find_question(number, options, client)) }
+  }
+
+  named
 }
 
 fn refuse_if_input(output: Path, options: Options) {
@@ -96,7 +120,7 @@ fn save_outputs(folder: Path, outputs: Outputs, options: Options) {
   io.save(gaps_file, outputs.gaps)
 }
 
-// Returns whether the proposal is free of gaps.
+// Returns whether the user was told that there are no gaps.
 fn run(options: Options) -> Bool {
   claim if succeeds and result {
     any request.parse(asked) returned client {
@@ -128,23 +152,31 @@ fn run(options: Options) -> Bool {
   client = request.parse(questions_source) catch e { fail mistake_in(options.questions, e) }
   marked = draft.parse(draft_source) catch e { fail mistake_in(options.draft, e) }
   shown = question_to_show(options, client)
+  chosen = questions_to_list(options, client)
 
   found = review.assess(client, marked)
   all_gaps = gaps.find_gaps(client, found)
-  report = gaps.report(all_gaps, client.questions.all, found)
+  full_report = gaps.report(all_gaps, client.questions.all, found)
   if options.out is some(folder) {
     answers = answer_table.render(client.questions.all, found)
     to_paste = found.responses.render(client.questions.all)
-    outputs = Outputs { proposal: marked.clean, answers, responses: to_paste, gaps: report }
+    outputs = Outputs { proposal: marked.clean, answers, responses: to_paste, gaps: full_report }
     save_outputs(folder.path(), outputs, options) catch io.Error(e) {
       fail Failure.write_failed(e.unquoted())
     }
   }
 
+  Verdict { report, is_clear } = if chosen is some(named) {
+    own_gaps = selection.gaps_of(named, all_gaps, client.questions, marked, found)
+    selection.verdict_on(own_gaps, all_gaps, client.questions, found)
+  } else {
+    Verdict { report: full_report, is_clear: all_gaps.is_empty() }
+  }
+
   output = if shown is some(at) { responses.with_newline(found.responses.text(at)) } else { report }
   io.with_stdout(add => add(output)) catch e { fail Failure.write_failed(e.unquoted()) }
   if shown is not none { io.print_error(report.trim_suffix("\n")) }
-  all_gaps.is_empty()
+  is_clear
 }
 
 fn report_error(exit_code: u8, message: Str) -> u8 {

@@ -397,3 +397,140 @@ test "a draft isn't overwritten by the responses" with scenarios {
     expect read_file("bid/responses.txt") == source and read_file("bid/proposal.md") is none
   })
 }
+
+// A bid that several partners have worked on, with every kind of gap.
+fn with_shared_bid(scene: fn()) {
+  asked = [
+    "total limit: 20",
+    `1. Describe your firm. {{limit 3}}`,
+    `2. Describe your method. {{limit 8}}`,
+    `  2(a) How will you gather evidence? {{character limit 20}}`,
+    "  2(b) How will you manage risk?",
+    "3. How will you consult staff?",
+    "4. State your fee.",
+  ]
+  source = [
+    `{{answer 1}}We have advised ports since TBC.{{end}}` + "\n",
+    `{{answer 2a}}We will study three years of ticket sales.{{end}}`,
+    `{{answer 2b}}[Ask Priya]{{end}}` + "\n",
+    `{{answer 3 see 2b}}See above.{{end}}`,
+    `{{answer 9}}It costs £900.{{end}}`,
+    "TODO",
+  ]
+  with_tool(() => {
+    write_file("asked", asked.join("\n") + "\n")
+    write_file("draft", source.join("\n") + "\n")
+    scene()
+  })
+}
+
+test "--only lists the gaps of a question and its parts, once each" with scenarios {
+  with_shared_bid(() => {
+    report = """
+      6 gaps. Questions covered: 2 of 6. Words: 22.
+      - Question 2 is partly answered (it needs 2(b)): Describe your method.
+      - Question 2 has 10 words, which is 2 over its limit of 8.
+      - Question 2(a) has 42 characters, which is 22 over its limit of 20.
+      - Question 2(b) is not answered: How will you manage risk?
+      - Draft line 4: the passage for 2b covers nothing, since it holds no answer.
+      - Draft line 4: "[Ask Priya]" looks like a placeholder or a note.
+
+      """
+    for numbers in ["2,2a", "2", "2,2."] {
+      expect run_command("asked draft --only {numbers}")
+        == CommandResult { exit_code: 1, stdout: report }
+    }
+  })
+}
+
+test "--only keeps the usual order, and its numbers match as in a mark" with scenarios {
+  with_shared_bid(() => {
+    report = """
+      4 gaps. Questions covered: 2 of 6. Words: 22.
+      - Question 2(b) is not answered: How will you manage risk?
+      - Question 4 is not answered: State your fee.
+      - Draft line 4: the passage for 2b covers nothing, since it holds no answer.
+      - Draft line 4: "[Ask Priya]" looks like a placeholder or a note.
+
+      """
+    for numbers in ["4,2.B", "'4, 2(b),'", "4 --only 2b"] {
+      expect run_command("asked draft --only {numbers}")
+        == CommandResult { exit_code: 1, stdout: report }
+    }
+  })
+}
+
+test "--only doesn't follow pointers, and --show may show any question" with scenarios {
+  with_shared_bid(() => {
+    report = """
+      2 gaps. Questions covered: 2 of 6. Words: 22.
+      - Question 3 is not answered: How will you consult staff?
+      - Draft line 6: the pointer from 3 to 2b leads to no answer.
+
+      """
+    expect run_command("asked draft --only 3") == CommandResult { exit_code: 1, stdout: report }
+    expect run_command("asked draft --only 3 --show 2a") == CommandResult {
+      exit_code: 1,
+      stdout: "We will study three years of ticket sales.\n",
+      stderr: report,
+    }
+  })
+}
+
+test "--only changes none of the files" with scenarios {
+  with_shared_bid(() => {
+    full = run_command("asked draft --out all")
+    expect run_command("asked draft --out mine --only 3").stdout.starts_with("2 gaps")
+    expect read_file("mine/gaps.txt") == full.stdout
+    for name in ["proposal.md", "answers.md", "responses.txt"] {
+      expect read_file("mine/{name}") is some(text) and read_file("all/{name}") == text
+    }
+  })
+}
+
+test "--only refuses an unknown number or an empty list, and writes nothing" with scenarios {
+  with_shared_bid(() => {
+    expect run_command("asked draft --out bid --only 1,77") == refusal("asked has no question 77")
+    expect run_command("asked draft --out bid --only '1 2'") == refusal("asked has no question 1 2")
+    for numbers in ["''", ",", "' , '", "1 --only ''"] {
+      expect run_command("asked draft --out bid --only {numbers}")
+        == refusal("--only needs numbers, as in --only 2,4b")
+    }
+
+    expect read_file("bid/proposal.md") is none
+  })
+}
+
+test "--only lists a shared line with its first leftover" with scenarios {
+  with_tool(() => {
+    source = [
+      `{{answer 1}}Ann leads, with TBC.{{end}} {{answer 2}}Our fee is £XXX,`,
+      `with tax.{{end}} TODO`,
+      `{{answer 1}}Bo helps [if free].{{end}}`,
+    ]
+    report = """
+      1 gap. Questions covered: 2 of 2. Words: 15.
+      - Draft line 1: "TBC" looks like a placeholder or a note.
+
+      """
+    write_file("asked", "1. Name your team.\n2. State your fee.\n")
+    write_file("draft", source.join("\n") + "\n")
+    expect run_command("asked draft --only 2") == CommandResult { exit_code: 1, stdout: report }
+  })
+}
+
+test "--only exits with 0 for no gaps, but not while another question is skipped" with scenarios {
+  with_tool(() => {
+    fee = `{{answer 2}}Our fee is £900.{{end}}` + "\n"
+    write_file("asked", "1. Name your team.\n2. State your fee.\n")
+    write_file("draft", `{{answer 1}}Ann leads.{{end}}` + "\n\n" + fee)
+    expect run_command("asked draft --only 2")
+      == CommandResult { stdout: "No gaps. Questions covered: 2 of 2. Words: 6.\n" }
+
+    write_file("draft", fee)
+    expect run_command("asked draft --only 2") == CommandResult {
+      exit_code: 1,
+      stdout: "1 gap outside the chosen questions. Questions covered: 1 of 2. Words: 4.\n",
+    }
+  })
+}

@@ -8,6 +8,7 @@ import ./gaps { Gap }
 import ./leftovers { Quote }
 import ./request
 import ./review { Fault, FaultyMark, Status }
+import ./selection
 
 table Token | pieces: List<Text>                        | leftover: Str? {
   word      | ["wo", "rd"]                              | none
@@ -58,6 +59,7 @@ data DrawnQuestion {
 data DrawnMark { question: Pick, is_partial: Bool, target: Pick?, start: Pick, size: Pick }
 
 type DrawnQuestions = List<DrawnQuestion> where 1 <= it.size <= 7
+type Picks = List<Pick> where 1 <= it.size <= 3
 type DrawnLines = List<DrawnLine> where it.size <= 10
 
 data Drawn {
@@ -67,6 +69,7 @@ data Drawn {
   rules: Rules,
   total_limit: Limit?,
   uses_crlf: Bool,
+  only: Picks,
 }
 
 data Question {
@@ -427,6 +430,36 @@ fn Case.gaps(self, passages: [draft.Passage]) -> List<Gap> {
   all + @quotes().map(quote => Gap.leftover(quote))
 }
 
+fn Case.has_leftover_on(self, line: Int, mark: Mark) -> Bool {
+  for at in mark.start..mark.end {
+    if @pieces[at].begins_leftover is none { continue }
+    if @pieces[..at].sum(piece => piece.source.count("\n")) + 1 == line { return true }
+  }
+
+  false
+}
+
+fn Case.belongs_to(self, gap: Gap, question: Int) -> Bool {
+  match gap {
+    :uncovered(at) | :too_long(at, _) | :too_many_characters(at, _) => at == question
+    :proposal_too_long(_) => false
+    :faulty(mark) => mark.passage.number == @number(question)
+    :leftover(quote) => @marks_for([question]).any(mark => @has_leftover_on(quote.line, mark))
+  }
+}
+
+// Whether the rules in NOTES.md forbid "No gaps", whichever questions are chosen.
+fn Case.would_be_rejected(self) -> Bool {
+  for at, question in @questions {
+    if not question.is_optional and @is_expected(at) and not @is_covered(at) { return true }
+    if question.limit is some(limit) and @word_count(at) > limit { return true }
+    if question.character_limit is some(limit) and @characters(at) > limit { return true }
+  }
+
+  (@rules.total_limit is some(limit) and @total_words() > limit)
+    or @pieces.any(piece => piece.begins_leftover is not none)
+}
+
 // Each line from the first word of an answer to its last, under the heading of the first.
 fn Case.answer_lines(self, question: Int) -> List<(Text?, Int)> {
   marks = @marks_for([question] + @under(@targets([question]))).filter(mark => @is_real(mark))
@@ -501,7 +534,16 @@ fn expect_agreement(drawn: Drawn) {
   }
 
   expect found.responses.render(client.questions.all) == case.responses_file()
-  expect gaps.find_gaps(client, found) == case.gaps(marked.passages)
+  all_gaps = gaps.find_gaps(client, found)
+  expect all_gaps == case.gaps(marked.passages)
+
+  named = drawn.only.map(pick => Size(Int(pick) % case.questions.size))
+  chosen = case.under(named.map(at => Int(at)), false)
+  own = selection.gaps_of(named, all_gaps, client.questions, marked, found)
+  expect own == all_gaps.filter(gap => chosen.any(question => case.belongs_to(gap, question)))
+  verdict = selection.verdict_on(own, all_gaps, client.questions, found)
+  expect verdict.is_clear == (own.is_empty() and not case.would_be_rejected())
+  expect verdict.is_clear == verdict.report.starts_with("No gaps")
 }
 
 test "the review agrees with the model" (drawn: Drawn) { expect_agreement(drawn) }
@@ -547,6 +589,7 @@ fn busy_draft(edit rng: random.Rng) -> Drawn {
     },
     total_limit: any_limit(edit rng),
     uses_crlf: one_in(edit rng, 4),
+    only: List.filled_by(1 + rng.below(3), _ => any_pick(edit rng)),
   }
 }
 

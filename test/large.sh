@@ -35,6 +35,10 @@ expect_line wide/gaps.txt \
   '- Question 100 has 19,999 characters, which is 1 over its limit of 19998.'
 tail -n 1000 wide/proposal.md | diff - shown
 
+# Every question but the first is chosen by name, and so is each of their parts.
+"$PROGRAM" portal draft --only "$(awk 'NR > 101 { printf "%s,", $1 }' portal)" > own || [ $? -eq 1 ]
+expect_line own '99 gaps. Questions covered: 10100 of 10100. Words: 1000000.'
+
 # A chain of 2,000 pointers, in the order that takes the most passes to follow.
 awk 'BEGIN {
   print "1 Why?" > "asked"
@@ -77,3 +81,14 @@ awk 'BEGIN {
 }' > draft
 "$PROGRAM" asked draft --show 1 > shown 2> /dev/null
 awk 'BEGIN { for (i = 0; i < 200000; i++) print (i ? "\n" : "") "a\n[bc" }' | cmp - shown
+
+# Two partners share 200,000 lines. Each line has a passage for both, and a leftover for just one.
+printf '1 Why?\n2 How?\n' > asked
+awk 'BEGIN {
+  for (i = 0; i < 200000; i++) {
+    print "TODO {{answer " 1 + i % 2 "}}a TBC{{end}} {{answer " 2 - i % 2 "}}b{{end}}"
+  }
+}' > draft
+"$PROGRAM" asked draft --only 2 > own || [ $? -eq 1 ]
+expect_line own '100,000 gaps. Questions covered: 2 of 2. Words: 800000.'
+expect_line own '- Draft line 200000: "TODO" looks like a placeholder or a note.'

@@ -21,18 +21,38 @@ fn needs_answer(question: Question, standing: Standing, unfinished: [Bool]) -> B
   }
 }
 
-// Nothing that's required is skipped, nothing is half done or left over, and nothing is too long.
-pub spec fn is_ready(client: Request, found: Review) -> Bool {
+spec fn meets_request(at: Size, client: Request, found: Review) -> Bool {
+  client.questions.all.get(at) is some(question)
+    and found.standings.get(at) is some(standing)
+    and (standing.status == :covered or not client.questions.requires(at))
+    and (question.limit is not some(limit) or standing.words <= limit)
+    and (question.character_limit is not some(most) or found.responses.characters(at) <= most)
+}
+
+// Nothing that's required is skipped, nothing is left over, and nothing is too long.
+pub spec fn is_acceptable(client: Request, found: Review) -> Bool {
   found.standings.size == client.questions.all.size
     and found.leftovers.is_empty()
     and (client.rules.total_limit is not some(total) or found.total_words <= total)
-    and every at, standing in found.standings {
-      (standing.status == :covered
-          or (standing.status == :missing and not client.questions.requires(at)))
-        and (client.questions.all[at].limit is not some(limit) or standing.words <= limit)
-        and (client.questions.all[at].character_limit is not some(most)
-          or found.responses.characters(at) <= most)
-    }
+    and every at in 0..found.standings.size { meets_request(at, client, found) }
+}
+
+// Nor is an optional question half done.
+pub spec fn is_ready(client: Request, found: Review) -> Bool {
+  is_acceptable(client, found) and every standing in found.standings { standing.status != :partial }
+}
+
+// Nobody is told "No gaps" while there's one of these, whoever it belongs to. See NOTES.md.
+pub fn rules_out_no_gaps(gap: Gap, asked: [Question]) -> Bool {
+  match gap {
+    :uncovered(at) => asked.get(at)?.is_optional != true
+    :too_long(_, _) | :too_many_characters(_, _) | :proposal_too_long(_) | :leftover(_) => true
+    :faulty(_) => false
+  }
+}
+
+pub spec fn are_minor(gaps: [Gap], asked: [Question]) -> Bool {
+  every gap in gaps { not rules_out_no_gaps(gap, asked) }
 }
 
 spec fn is_true(gap: Gap, client: Request, found: Review) -> Bool {
@@ -72,11 +92,21 @@ pub fn find_gaps(client: Request, found: Review) -> List<Gap> {
     found.total_words <= limit
   }
 
+  // The gaps that --only can pass over in silence do no such harm.
+  claim if are_minor(result, client.questions.all) and found.needs_all_parts(client.questions.all) {
+    is_acceptable(client, found)
+  }
+
   // No gap is made up.
   claim every gap in result { is_true(gap, client, found) }
 
   var gaps = List<Gap>(), unfinished = List<Bool>()
   for at, question in client.questions.all {
+    invariant if are_minor(gaps, client.questions.all)
+        and found.needs_all_parts(client.questions.all) {
+      every done in 0..at { meets_request(done, client, found) }
+    }
+
     standing = found.standings[at]
     is_unfinished = needs_answer(question, standing, unfinished)
     unfinished.push(is_unfinished)

@@ -127,7 +127,8 @@ fn run(options: Options) -> Bool {
       any draft.parse(source) returned marked {
         read_source(options.questions) returned asked
           and read_source(options.draft) returned source
-          and gaps.is_ready(client, review.assess(client, marked))
+          and gaps.is_acceptable(client, review.assess(client, marked))
+          and (not options.only.is_empty() or gaps.is_ready(client, review.assess(client, marked)))
           and leftovers.find(marked.clean, layout.lines_of(marked.clean)).is_empty()
       }
     }
@@ -144,6 +145,13 @@ fn run(options: Options) -> Bool {
   claim before save_outputs(_, outputs, _) {
     any read_source(file) returned source {
       file == options.draft and wording(outputs.proposal) == wording(marks.for_client(source))
+    }
+  }
+
+  // gaps.txt has the full list, whichever questions are chosen.
+  claim before save_outputs(_, outputs, _) {
+    any review.assess(client, _) returned found {
+      outputs.gaps == gaps.report(gaps.find_gaps(client, found), client.questions.all, found)
     }
   }
 

@@ -158,6 +158,7 @@ pub fn Proposal.new(marked: Draft, rules: Rules) -> Proposal {
   spec found = words_of(layout.lines_of(marked.clean), rules)
   spec left = leftovers.find(marked.clean, layout.lines_of(marked.clean))
   claim result.leftovers.is_empty() == left.is_empty()
+  claim result.leftover_starts == left.map(leftover => leftover.start)
   claim result.counted == found.filter(word => is_counted(word, rules))
   claim result.excerpts.size == marked.passages.size and every at, passage in marked.passages {
     result.excerpts[at].stretch.start <= passage.start

@@ -198,6 +198,7 @@ pub fn assess(client: Request, marked_draft: Draft) -> Review {
   claim result.total_words == given.text.counted.size
   claim result.responses.are_for(given)
   claim result.leftovers == given.text.leftovers
+  claim result.leftover_starts == given.text.leftover_starts
   claim every at, standing in result.standings {
     given.are_places_for(standing.locations, at, standing.targets)
       and every to: Size { standing.targets.has(to) == given.points(at, to) }

@@ -5,8 +5,35 @@ import ./questions { Questions }
 import ./review { Review }
 import ./spans { Span }
 
-// Whether each question is named, or is a part of one that is, at any depth.
+// The question is named, or is a part of one that is, at any depth.
+spec fn is_chosen(at: Size, named: [Size], asked: Questions) -> Bool {
+  decreases at
+
+  question = asked.all.get(at) else return false
+  named.has(at) or (question.parent is some(parent) and is_chosen(parent, named, asked))
+}
+
+spec fn is_chosen_passage(passage: Passage, named: [Size], asked: Questions) -> Bool {
+  asked.find(passage.number) is some(at) and is_chosen(at, named, asked)
+}
+
+spec fn belongs(gap: Gap, named: [Size], asked: Questions, marked: Draft, found: Review) -> Bool {
+  match gap {
+    :uncovered(at) | :too_long(at, _) | :too_many_characters(at, _) => is_chosen(at, named, asked)
+    :proposal_too_long(_) => false
+    :faulty(mark) => is_chosen_passage(mark.passage, named, asked)
+    :leftover(quote) => any start in found.leftover_starts {
+      marked.line_at(start) == quote.line and any passage in marked.passages {
+        is_chosen_passage(passage, named, asked) and passage.start <= start < passage.end
+      }
+    }
+  }
+}
+
 fn with_parts(named: [Size], asked: Questions) -> List<Bool> {
+  claim result.size == asked.all.size
+  claim every at, flag in result { flag == is_chosen(at, named, asked) }
+
   is_named = Set.of(named)
   var chosen = List<Bool>()
   for at, question in asked.all {
@@ -22,8 +49,31 @@ fn is_for_chosen(passage: Passage, chosen: [Bool], asked: Questions) -> Bool {
 
 // The draft's lines on which a leftover begins between the marks of one of these passages.
 fn lines_with_leftovers(passages: [Passage], marked: Draft, starts: [Size]) -> Set<Int> {
-  inside = spans.joined(passages.map(passage => Span { start: passage.start, end: passage.end }))
-  Set.of(starts.filter(start => spans.has_position(inside, start)).map(at => marked.line_at(at)))
+  claim every line: Int {
+    result.has(line) == any start in starts {
+      marked.line_at(start) == line
+        and any passage in passages { passage.start <= start < passage.end }
+    }
+  }
+
+  between_marks = passages.map(passage => Span { start: passage.start, end: passage.end })
+  inside = spans.joined(between_marks)
+  prove every start: Int {
+    spans.is_held(inside, start) == any passage in passages { passage.start <= start < passage.end }
+  }
+
+  var lines = Set<Int>()
+  for done, start in starts {
+    invariant every line: Int {
+      lines.has(line) == any earlier in starts[..done] {
+        marked.line_at(earlier) == line and spans.is_held(inside, earlier)
+      }
+    }
+
+    if spans.has_position(inside, start) { lines.add(marked.line_at(start)) }
+  }
+
+  lines
 }
 
 pub fn gaps_of(
@@ -33,6 +83,8 @@ pub fn gaps_of(
   marked: Draft,
   found: Review,
 ) -> List<Gap> {
+  claim result == all_gaps.filter(gap => belongs(gap, named, asked, marked, found))
+
   chosen = with_parts(named, asked)
   passages = marked.passages.filter(passage => is_for_chosen(passage, chosen, asked))
   lines = lines_with_leftovers(passages, marked, found.leftover_starts)
@@ -44,21 +96,17 @@ pub fn gaps_of(
   })
 }
 
-// Nobody is told "No gaps" while there's one of these, whoever it belongs to. See NOTES.md.
-fn rules_out_no_gaps(gap: Gap, asked: Questions) -> Bool {
-  match gap {
-    :uncovered(at) => not asked.all[at].is_optional
-    :too_long(_, _) | :too_many_characters(_, _) | :proposal_too_long(_) | :leftover(_) => true
-    :faulty(_) => false
-  }
-}
-
 // What the user is told. It's clear if the report says "No gaps".
 pub data Verdict { report: Text, is_clear: Bool }
 
 // `own` has those of `all_gaps` that are to be listed.
 pub fn verdict_on(own: [Gap], all_gaps: [Gap], asked: Questions, found: Review) -> Verdict {
-  if own.is_empty() and all_gaps.any(gap => rules_out_no_gaps(gap, asked)) {
+  claim result.is_clear == (own.is_empty() and gaps.are_minor(all_gaps, asked.all))
+  claim if result.is_clear or not own.is_empty() {
+    result.report == gaps.report(own, asked.all, found)
+  }
+
+  if own.is_empty() and all_gaps.any(gap => gaps.rules_out_no_gaps(gap, asked.all)) {
     opening = "{gaps.count_of(all_gaps)} outside the chosen questions"
     return Verdict { report: gaps.first_line(opening, asked.all, found), is_clear: false }
   }

@@ -97,6 +97,7 @@ pub fn joined(spans: [Span]) -> List<Span> {
 
 pub fn has_position(spans: [Span], position: Size) -> Bool {
   proved require are_apart(spans)
+  claim result == is_held(spans, position)
 
   spans.get(spans.partition_point(span => span.end <= position)) is some(next)
     and next.start <= position

@@ -24,6 +24,8 @@ It exits with 2, and writes nothing, if an input can't be understood, and with 3
 standard error. It works with or without `--out`, and the exit code is the same. The number matches
 as in a mark, and for an unknown one it exits with 2 and writes nothing.
 
+`--only 2,4b` lists [just the gaps of those questions](#your-own-gaps).
+
 ## The client's questions
 
     // A comment
@@ -127,6 +129,31 @@ printed after it isn't counted. Going over a limit is a gap, after that question
 If any question has a limit in characters, answers.md has two more columns, Characters and Character
 limit.
 
+## Your own gaps
+`--only 2,4b` chooses those questions and their parts at any depth, but not their parents or the
+questions that they point to. The numbers are parted by commas, and match as in a mark. For an
+unknown number or an empty list, it exits with 2 and writes nothing.
+
+It lists the gaps that belong to the chosen questions, once each, in their usual order and wording.
+These belong to a question:
+- It's not answered, partly answered, or over its limit in words or characters.
+- A passage for it, or a pointer from it, is faulty.
+- A draft line's gap for leftovers, if any leftover that begins on that line begins between the
+  marks of a passage or pointer for it. The gap still quotes the line's first, which may not be
+  yours.
+
+Other gaps, such as the total limit's, belong to no question. The first line counts the gaps that
+are listed, and the exit code goes with it. Its other figures are for the whole proposal.
+
+There's one exception. You're never told "No gaps" while any required question or part is skipped,
+any limit is passed, or there's a leftover. If none of the gaps is yours, it then lists nothing,
+exits with 1, and says:
+
+    3 gaps outside the chosen questions. Questions covered: 5 of 6. Words: 22.
+
+With `--show`, which may show any question, the list goes to standard error. The files that `--out`
+writes are the same with or without `--only`, so gaps.txt has the full list.
+
 ## Limits
 - A portal may count a line break or an emoji as two characters, so leave some room.
 - A plain-text title, `\newpage` or any placeholder that isn't a leftover still answers a question.
@@ -185,12 +212,20 @@ input is accepted is only tested.
   for a covered question, and that responses.txt and answers.md give the same text and counts.
 
 **Gaps**
-- Proved: if no gaps are listed, every required question is covered at any depth, none is partly
-  answered, no count of words or characters is over its limit, and no leftover was found in the
-  clean copy. A review only exits with 0 if that's so of the two files that it read. A question
-  that's listed as not covered or too long really is.
+- Proved: if the full list has no gaps, every required question is covered at any depth, none is
+  partly answered, no count of words or characters is over its limit, and no leftover was found in
+  the clean copy. A review only exits with 0 if that's so of the two files that it read, though with
+  `--only` an optional question may be partly answered. A question that's listed as not covered or
+  too long really is.
 - Only tested: finding the leftovers and their lines in the draft, that the list is complete when
   there are gaps, faulty marks, the wording, and the other exit codes.
+
+**Your own gaps**
+- Proved: the gaps that are picked from the full list are exactly those that belong to the named
+  questions or their parts, once each and in order. The text that's passed on for gaps.txt is the
+  full list's, whichever questions are chosen.
+- Only tested: reading the numbers, where a passage and a leftover begin and on which line, printing
+  the gaps that were picked, the first line, and that the other files and `--show` don't change.
 
 **The answer table**
 - Proved: the places that are gathered for Where are just those of the question's own answers and of
@@ -203,6 +238,6 @@ input is accepted is only tested.
 - Only tested: that the system knows an input through a link, and that two runs at once, a crash or
   a failing disk never leave gaps.txt beside files from another run.
 
-The clean copy, the responses, the gaps and each row of the table are also compared with a plain
-model, on thousands of generated outlines and drafts. A script runs a million words under 10,000
-questions, which take under a second.
+The clean copy, the responses, the gaps, those that `--only` picks and each row of the table are
+also compared with a plain model, on thousands of generated outlines and drafts. A script runs a
+million words under 10,000 questions, which take under a second.

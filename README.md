@@ -164,16 +164,22 @@ writes are the same with or without `--only`, so gaps.txt has the full list.
 
 ## How sure it is
 The proofs hold for all inputs that are accepted, and don't rule out a panic or a hang. That good
-input is accepted is only tested.
+input is accepted is only tested. So are two jobs that several of the rules below rely on:
+- **Reading the draft's text.** That's what each mark says and where its passage begins and ends,
+  what's a word, a number, a symbol or a leftover, and what's a heading, a bold line, a list's
+  number, a table or its head. A mistake there can give a wrong count or a false "No gaps" with
+  every proof still true. REVIEWS.md has known cases.
+- **Writing the results.** That's the gaps as they're printed, and all of gaps.txt, answers.md and
+  responses.txt, including their statuses and counts.
 
 **The clean copy**
-- Proved: it has exactly the words that are outside `{{ }}` and `<!-- -->`, in order. None are
-  joined or split, though the proof leaves out whether there's a space before `.`, `,` or `;`. That
-  text is what's saved as proposal.md, and words are only counted in it, so a note neither shows nor
-  counts. A draft with a stray `}}` or `<!-` is never accepted.
-- Only tested: the space before a stop, indents, line breaks and paragraphs, and other mistyped
-  notes. Every slip of one key is tried in five kinds of note. One that looks nothing like a note,
-  such as `(check this)`, is text.
+- Proved: proposal.md has exactly the words that are outside `{{ }}` and `<!-- -->`, in order, with
+  none joined or split. Only that text is counted, so a note's words neither show nor count. A draft
+  with a stray `}}` or `<!-` is never accepted.
+- Only tested: whether there's a space before `.`, `,` or `;`, and the indents, line breaks and
+  paragraphs. The space that a note leaves behind can still change a count or a status.
+- Also only tested: refusing other mistyped notes. Every slip of one key is tried in five kinds of
+  note. One that looks nothing like a note, such as `(check this)`, is text.
 
 **The client's questions**
 - Proved: each line that isn't blank, a comment or a rule becomes one question, in order, with the
@@ -185,56 +191,53 @@ input is accepted is only tested.
   names, which is its parent, and that no comment reaches answers.md.
 
 **Coverage**
-- Proved: a question is covered exactly when the rule above says so of the draft's passages, and so
-  never without its required parts. Questions can't cover each other in a circle, and a pointer that
-  ends short of a full and real answer covers nothing. A real answer has a word that's no symbol
-  or list's number, is outside headings, bold lines, table heads and pointers, and holds no part of
-  a leftover that was found.
-- Only tested: reading what a mark says and where its passage begins and ends, and whether a
-  question that isn't covered is "partly answered" or "not answered".
+- Proved: a question with required parts is covered exactly when they all are. Any other is covered
+  exactly when it has a full and real answer, or a full pointer to a covered question. Questions
+  can't cover each other in a circle. A real answer needs a word that isn't a symbol or a list's
+  number, and isn't in a heading, a bold line, a table's head, a pointer or a leftover.
+- Only tested: whether a question that isn't covered is "partly answered" or "not answered".
 
 **Word counts**
-- Proved: a question's count has each word that the client counts exactly once, if it's in a passage
-  for that question or for one that it leads to through parts or, unless they're skipped, pointers.
-  It has no others. The total has all the words that the client counts.
-- Only tested: finding the words, and which are numbers, symbols or a list's numbers, or in
-  headings, bold lines, tables or their heads. The proofs of coverage rely on this too.
+- Proved: a question's count has the words of its own passages, of its parts, and of all that they
+  point to, unless pointers are skipped. It has each word once, and none that the client skips. The
+  total has every word that the client counts.
+- Only tested: parting words at hyphens and slashes as the client's rules say.
 
 **Responses**
-- Proved: the pieces that are cut for a response are in order and never overlap. They hold all of
-  each passage that the rules above take, and nothing but the stretches that were found for those
-  passages. A covered question takes a real answer or, under `pointers: skip`, a pointer's text that
-  was found to have a letter or a digit. The count that's held against a limit is that of the code
-  points which `--show` prints, less its last newline and any white space that's skipped.
-- Only tested: how far a stretch goes past its marks, for a cut word and white space, whether a
-  pointer's text has a letter or a digit, leaving out the markup, and tidying and joining the
-  pieces. So it's only tested that the finished text has just the passages' words and is never empty
-  for a covered question, and that responses.txt and answers.md give the same text and counts.
+- Proved: the right passages are chosen for a response, and cut out whole, in order, with no text
+  twice. For a covered question they include a real answer or, under `pointers: skip`, a pointer's
+  own text. The characters that are held against a limit are those of the response that `--show`
+  prints, less any white space that's skipped.
+- Only tested: how much is taken beyond a passage's marks, whether a pointer's text has a letter or
+  a digit, leaving out the markup, and tidying and joining the pieces. So it's only tested that the
+  finished response has just the passages' words, and is never empty for a covered question.
 
 **Gaps**
 - Proved: if the full list has no gaps, every required question is covered at any depth, none is
   partly answered, no count of words or characters is over its limit, and no leftover was found in
-  the clean copy. A review only exits with 0 if that's so of the two files that it read, though with
-  `--only` an optional question may be partly answered. A question that's listed as not covered or
-  too long really is.
-- Only tested: finding the leftovers and their lines in the draft, that the list is complete when
-  there are gaps, faulty marks, the wording, and the other exit codes.
+  the clean copy. A review exits with 0 only if all that is so, except that with `--only` an
+  optional question may be partly answered. A question that's listed as not covered or too long
+  really is.
+- Only tested: that the list is complete when there are gaps, finding faulty marks, each gap's line
+  in the draft, and the other exit codes.
 
 **Your own gaps**
-- Proved: the gaps that are picked from the full list are exactly those that belong to the named
-  questions or their parts, once each and in order. The text that's passed on for gaps.txt is the
-  full list's, whichever questions are chosen.
-- Only tested: reading the numbers, where a passage and a leftover begin and on which line, printing
-  the gaps that were picked, the first line, and that the other files and `--show` don't change.
+- Proved: the gaps that are picked from the full list are exactly those that belong to the chosen
+  questions or their parts, once each and in order. gaps.txt is made from the full list, whichever
+  questions are chosen.
+- Only tested: reading the numbers after `--only`, which line a leftover is on, that the first line
+  and the exit code go with the gaps that are listed, and that the other files and `--show` don't
+  change.
 
 **The answer table**
-- Proved: the places that are gathered for Where are just those of the question's own answers and of
-  all that its pointers lead to, and joining them adds and loses no line. The questions that are
-  chosen for See are its parts and the others that it points to, less any that's "not answered".
-- Only tested: an answer's heading and line numbers, and writing all of that into the rows.
+- Proved: the places chosen for the Where column are just those of the question's own answers and of
+  all that its pointers lead to. Joining them adds and loses no line. The questions chosen for See
+  are its parts and the others that it points to, less any that's "not answered".
+- Only tested: finding an answer's heading and line numbers.
 
 **Your files**
-- Proved: no file is replaced or removed until the system has said that it's neither input.
+- Proved: no file is replaced or removed until the system has said that it's neither input. The
+  system can't tell where piped text came from, so that doesn't protect a file that you pipe in.
 - Only tested: that the system knows an input through a link, and that two runs at once, a crash or
   a failing disk never leave gaps.txt beside files from another run.
 

@@ -534,3 +534,18 @@ test "--only exits with 0 for no gaps, but not while another question is skipped
     }
   })
 }
+
+test "a comment whose signs were escaped doesn't reach the client" with scenarios {
+  with_tool(() => {
+    advice = `the client could read this comment, so write it as {{note like this}}`
+    converted = ["# Fees\n", `{{answer 1}}Fee 900 \<!\-- could go to 700 \--\>{{end}}`]
+    expect show("1", "1. State your fee.\n", converted) == refusal("draft:3: {advice}")
+
+    named = [
+      `{{note We write &lt;!-- in HTML}}`,
+      `{{answer 1}}Fee 900.{{end}} &lt;!-- could go to 700 --&gt;`,
+    ]
+    expect run_on("1. State your fee.\n", named.join("\n") + "\n") == refusal("draft:2: {advice}")
+    expect read_file("bid/proposal.md") is none
+  })
+}

@@ -155,3 +155,40 @@ test "a reviewer's comment is refused wherever it is, unless it's in a note" {
   expect text_in("a<!-- {comment} -->b") == "ab"
   if comment.ends_with("}") { expect text_in("a\{\{note {comment}}}b") == "ab" }
 }
+
+// Ways that a converter may write a sign, beginning with the sign itself.
+fn spellings(sign: Char, name: Str) -> List<Text> {
+  [
+    "{sign}",
+    "\\{sign}",
+    "\\\\\\{sign}",
+    "&{name};",
+    "\\&{name};",
+    "&amp;{name};",
+    "&#{Int(sign)};",
+    "&#x{Int(sign).hex(2)};",
+  ]
+}
+
+test "no comment shows, however its signs are escaped" {
+  (dash, name) = each(('-', "#45"), ('‐', "hyphen"), ('–', "ndash"), ('—', "mdash"), ('−', "minus"))
+  before = each("", "a & b", "<!-- a -->", `{{answer 1}}`)
+  for angle in spellings('<', "lt") {
+    for bang in spellings('!', "excl") {
+      for hyphen in spellings(dash, name) {
+        opening = "{angle}{bang}{hyphen}{hyphen}"
+        if opening == "<!--" { continue }
+        for closing in ["-->", `\--\>`, "--&gt;", ""] {
+          expect split("first\n{before}{opening} secret {closing}") fails Mistake { line: 2, .. }
+        }
+
+        expect text_in("a\{\{note {opening}}}b") == "ab"
+      }
+    }
+  }
+}
+
+test "escaped signs that begin no comment are text" {
+  text = each(`\<5`, `&lt;5 &amp; more`, `\<\!DOCTYPE`, `&lt;- a`, `Yes\!\- a`, `&lt;! - a`, `<\`)
+  expect split(text) == [:text(text, 1)]
+}

@@ -26,6 +26,7 @@
 13. With `--only`, every gap that belongs to a chosen question is listed once, and nothing is listed
     that the full list lacks.
 14. Choosing questions changes no status, count, response or file.
+15. A comment never reaches the client because its signs were escaped.
 
 ## Other rules that a user would notice
 - Numbers match whatever their case and punctuation: 2(B), 2.b and 2b are one question, as are A1
@@ -46,6 +47,8 @@
   and a comment such as `[//]: # (text)` stop the run. To print `[[note`, write `\[[note`.
 - So does `<!` with one hyphen or a dash, and a stray `-->` anywhere after a comment or something
   like one (`<!`, `!-`, `<--`, `<1--`), since it may be where a note was meant to end.
+- A comment's opening is escaped if any of its signs is named, as in `&#60;` or `&ndash;`, or has a
+  backslash before it. So `\<!-- a -->` stops the run too, and so does such a comment in a question.
 - Words are counted in the clean copy. A passage holds a word if it has any part of it.
 - Spaces, `|`, an em dash and `--` part words, and an en dash is like a hyphen. A link's address,
   Markdown's `#` and `>` and its ruled lines never count. A list's "1." is a number.

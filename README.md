@@ -85,7 +85,8 @@ Their words still count. A bold line isn't a heading, so `headings: skip` doesn'
 doesn't name it.
 
 To print two braces, write `\{\{` or `\}\}`, and for an arrow after a comment, `--\>`. A `{>>`
-outside a note stops the run as a mistyped note.
+outside a note stops the run as a mistyped note. So does `<!` with a hyphen or a dash whose signs a
+converter has escaped, as in `\<!\--` or `&lt;!--`.
 
 Spare spaces around a mark or a note are closed up, but these are kept for the layout:
 - Where marks or notes begin an unindented line, two or more spaces, or a tab, between the last of

@@ -72,8 +72,10 @@ type Chunk = fragment(Fragment) | text(Text) | note(Text, nested: Fragment) | co
 fn Chunk.source(self) -> Text {
   match self {
     :fragment(fragment) => fragment.source
-    :text(text) =>
-      text.split_in(ascii_set("\{}<>")).list().join("").replace("[", `\[`).replace("#", `\#`)
+    :text(text) => {
+      bare = text.split_in(ascii_set("\{}<>")).list().join("").replace("&", "& ")
+      bare.replace("[", `\[`).replace("#", `\#`) + if bare.ends_with("\\") { "a" } else { "" }
+    }
     :note(text, nested) => "\{\{note: x{Chunk.text(text).source()}{nested.source}}}"
     :comment(text) => "<!--{text.replace("--", "- ")} -->"
   }

@@ -2,6 +2,7 @@
 // Whatever looks like a mistyped note is refused, so that it can't pass for text.
 part proofs/marks
 
+import html
 import scan
 import unicode
 import ./mistake { Mistake }
@@ -62,7 +63,7 @@ const letters = ascii_set_where(c => c.is_letter())
 const spaces = ascii_set(" \t")
 const blanks = ascii_set(" \t\r\n")
 const between_numbers = ascii_set(", \t\r\n")
-const brackets = ascii_set("\{}<>[]")
+const brackets = ascii_set("\{}<>[]&")
 
 fn read_keyword(edit scanner: scan.Scanner) -> Keyword? {
   claim after_braces(scanner.rest, 2) == after_braces(old scanner.rest, 2)
@@ -181,6 +182,26 @@ fn is_comment_with_one_dash(text: Str) -> Bool {
   ["<!-", "<!–", "<!—"].any(opening => text.starts_with(opening))
 }
 
+// The sign that `text` begins with, whether it's escaped, named or plain, and what follows it.
+fn unescape_first(text: Str) -> (Char, Str)? {
+  var rest = text.trim_start_chars("\\")
+  sign = try rest.next_char()
+  if sign != '&' { return (sign, rest) }
+  while rest.strip_prefix("amp;") is some(name) { rest = name }
+  (named, size) = try html.parse_reference(rest, in_attribute: false)
+  (try named.chars.first(), rest[size..])
+}
+
+// A converter escapes the signs of "<!--", and a response or a preview turns them back.
+fn is_escaped_comment(text: Str) -> Bool {
+  claim result or not text.starts_with("<!-")  // Its backslash may come before the <.
+
+  unescape_first(text) is some(('<', from_bang))
+    and unescape_first(from_bang) is some(('!', from_dash))
+    and unescape_first(from_dash) is some((dash, _))
+    and (dash is '-' | '−' or unicode.category(dash) == :dash_punctuation)
+}
+
 // Whether this text begins at the ] of "[//]: # (a comment)". That defines a link to nowhere, which
 // a preview hides.
 fn is_link_to_nowhere(text: Str) -> Bool {
@@ -214,9 +235,9 @@ fn find_typo(before: Str, rest: Str, is_after_comment: Bool) -> Text? {
     `this }} has no {{`
   } else if is_mark_without_braces(rest) and not before.ends_with("\\") {
     "a mark or a note needs two braces on each side"
-  } else if is_comment_with_one_dash(rest) {
+  } else if is_comment_with_one_dash(rest) and not before.ends_with("\\") {
     "a comment begins with <!-- and its two hyphens"
-  } else if is_link_to_nowhere(rest) or rest.starts_with(`{>>`) {
+  } else if is_escaped_comment(rest) or is_link_to_nowhere(rest) or rest.starts_with(`{>>`) {
     `the client could read this comment, so write it as {{note like this}}`
   } else if rest[0] == '>' and before.ends_with("--") and is_after_comment {
     `this --> has no <!-- of its own. For an arrow, write --\> or →`
@@ -246,7 +267,8 @@ fn read_text(edit scanner: scan.Scanner, lines: scan.LineIndex, first_comment: S
     before = scanner.eat_until_one_of(brackets)
     proof no_opening_in(from, before.size)
     rest = scanner.rest
-    if rest.is_empty() or rest.starts_with("\{\{") or rest.starts_with("<!--") { break }
+    is_comment = rest.starts_with("<!--") and not before.ends_with("\\")
+    if rest.is_empty() or rest.starts_with("\{\{") or is_comment { break }
 
     if find_typo(before, rest, scanner.offset() > first_comment) is some(message) {
       fail Mistake { line: lines.line_at(scanner.offset()), message }

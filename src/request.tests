@@ -122,6 +122,6 @@ test "every question is read with its limit, under the nearest number that it ex
 }
 
 test "a comment doesn't pass for a question's wording" {
-  comment = each("<!-- ask Priya -->", "// ask Priya", `// was {{optional}}`)
+  comment = each("<!-- ask Priya -->", `\<!\-- ask Priya`, "// ask Priya", `// was {{optional}}`)
   expect parse("1 Who?\n2 How? {comment}") fails Mistake { line: 2, .. }
 }

@@ -549,3 +549,21 @@ test "a comment whose signs were escaped doesn't reach the client" with scenario
     expect read_file("bid/proposal.md") is none
   })
 }
+
+test "a mark or a note doesn't move a fee to another column" with scenarios {
+  with_tool(() => {
+    source = [
+      "\{\{answer 1}}\tDays\tFee",
+      "Survey\t\{\{note ask Ann}}\t900",
+      "Report \{\{note check}}\t5\t400\{\{end}}",
+    ]
+    columns = "\tDays\tFee\nSurvey\t\t900\nReport\t5\t400\n"
+    expect show("1", "1. State your fee.\n", source) == CommandResult {
+      stdout: columns,
+      stderr: "No gaps. Questions covered: 1 of 1. Words: 7.\n",
+    }
+
+    expect run_command("asked draft --out bid").exit_code == 0
+    expect read_file("bid/proposal.md") == columns
+  })
+}

@@ -209,3 +209,21 @@ test "no line break is made up from the spaces around marks and notes" {
     each("a_ \n", "a _ \n", "a  _\n", "a_\t\n", "a\n_  \n", "a <!--  \n-->\n", "a<!--\n-->  \n")
   expect cleaned("{source}b") == "a\nb"
 }
+
+// Every text that has `size` of these keys.
+fn all_texts(keys: [Str], size: Size) -> List<Text> {
+  List.filled_by(keys.size.pow(size), digits => {
+    List.filled_by(size, at => keys[digits / keys.size.pow(at) % keys.size]).join("")
+  })
+}
+
+fn cells(row: Str) -> List<Text> { row.split('\t').map(cell => cell.replace(" ", "")) }
+
+test "all that's in a line stays in its tabbed column" {
+  ending = each("\n", "\r\n", "")
+  for pattern in all_texts(["\t", " ", "_", "9", "-", "."], 6) {
+    written = pattern.replace("_", "") + ending
+    if written.is_blank() { continue }
+    expect cells(parse(pattern.replace("_", note) + ending).clean) == cells(written)
+  }
+}

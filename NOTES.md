@@ -27,6 +27,7 @@
     that the full list lacks.
 14. Choosing questions changes no status, count, response or file.
 15. A comment never reaches the client because its signs were escaped.
+16. No mark or note moves a figure out of its tabbed column.
 
 ## Other rules that a user would notice
 - Numbers match whatever their case and punctuation: 2(B), 2.b and 2b are one question, as are A1
@@ -78,6 +79,9 @@
 - A line that holds only marks and notes is left out of the clean copy, and spare spaces around a
   mark are closed up, so put a line break's two spaces after the line's last mark. Between text and
   a `---` such a line stays as a blank one, so as not to make a heading.
+- Where the white space around a mark or a note has a tab, after some text, only its tabs stay.
+- The tabs that begin a piece include its line's indent, even before the mark, but not a tab between
+  earlier text and the mark. A lone `-` is a word there, as it may stand for an empty cell.
 - A word that a mark cuts comes into a response without the punctuation or signs around it, and it's
   a word by the client's rules. So `long{{end}}-term` gives "long" under `hyphens: split`.
 - A passage keeps all its text in a response, even where a pointer's own text lies inside it.

@@ -89,8 +89,9 @@ outside a note stops the run as a mistyped note. So does `<!` with a hyphen or a
 converter has escaped, as in `\<!\--` or `&lt;!--`.
 
 Spare spaces around a mark or a note are closed up, but these are kept for the layout:
-- Where marks or notes begin an unindented line, two or more spaces, or a tab, between the last of
-  them and a bullet or a list's number.
+- Every tab in a line that has text for the client.
+- Where marks or notes begin an unindented line, two or more spaces between the last of them and a
+  bullet or a list's number.
 - The two or more spaces that end a draft line, outside a note, if it has text for the client.
 
 ### Leftovers
@@ -119,8 +120,10 @@ A question's response is text from the clean copy:
 - Portals show Markdown raw, so it leaves out a heading's `#` signs with their spaces, whole ruled
   lines such as `|---|`, every `**`, and a backslash that escapes punctuation. Other markup and
   leftovers stay as written.
-- Each piece is then trimmed, and dropped if it's empty. Lines end in LF, with no white space before
-  it, and several blank lines become one. Other line breaks and indents stay.
+- Each piece is then trimmed, and dropped if it's empty. It keeps the tabs that begin it, if its
+  first line has another tab between two words.
+- Lines end in LF, with no white space before it, and several blank lines become one. Other line
+  breaks and indents stay.
 
 Its characters are its Unicode code points, so `£` and a line break are one each. The newline that's
 printed after it isn't counted. Going over a limit is a gap, after that question's gap for words:
@@ -159,6 +162,8 @@ writes are the same with or without `--only`, so gaps.txt has the full list.
 - A portal may count a line break or an emoji as two characters, so leave some room.
 - A plain-text title, `\newpage` or any placeholder that isn't a leftover still answers a question.
 - A lone `**Yes**` or `12.` doesn't, so write `Yes` or `12`.
+- Columns that are lined up with spaces may shift at a mark or a note, so use tabs or `|`.
+- A passage that begins partway along a row has no place for the cells before it, so mark whole rows.
 - A limit that's spelt out in letters, or given in pages, goes unnoticed.
 - `1-3` in a mark means question 1.3, and not a range.
 - Languages without spaces, such as Chinese, Japanese and Thai, are undercounted.

@@ -101,6 +101,23 @@ fn CleanCopy.keep_rule_apart(edit self, part: Str) {
   }
 }
 
+fn tabs_of(gap: Str) -> Text {
+  claim every byte in result.bytes { byte == '\t' }
+
+  "\t".repeat(gap.bytes.count(byte => byte == '\t'))
+}
+
+// Tabs part a table's columns, so beside a hole they stay and the spaces go. They're added at once,
+// so that a passage begins after those that come before its mark.
+fn CleanCopy.keep_tabs(edit self) {
+  if not @line_has_text { return }
+  tabs = tabs_of(@held)
+  if tabs.is_empty() and not @text.ends_with("\t") { return }
+  proof spaces_add_nothing(@text, tabs)
+  @text.add(tabs)
+  @held.clear()
+}
+
 fn CleanCopy.add_to_line(edit self, part: Str, later: [Piece]) {
   claim @given == old @given + part
 
@@ -110,8 +127,9 @@ fn CleanCopy.add_to_line(edit self, part: Str, later: [Piece]) {
   visible = from_visible.trim_end_chars(spaces)
   is_spare = @is_after_hole
     and (not @held.is_empty() or not (@line_has_text or is_indented_item(part, later)))
-  if not is_spare { @held.add(part[..part.size - from_visible.size]) }
-  spec leading = part.bytes[..part.size - from_visible.size]
+  leading = part[..part.size - from_visible.size]
+  if is_spare { @held.add(tabs_of(leading)) } else { @held.add(leading) }
+  if @is_after_hole { @keep_tabs() }
   spec trailing = from_visible.bytes[visible.size..]
   if visible.is_empty() { return }
 
@@ -179,6 +197,6 @@ pub fn CleanCopy.add(edit self, text: Str, first_line: Int, later: [Piece]) {
     following = if part.size == line.size { later } else { [] }
     @add_to_line(part, following)
     if following.is_empty() and @has_text_from(number) { @keep_line_break(part) }
-    if part.size < line.size { @end_line(line[part.size..]) }
+    if part.size < line.size { @end_line(line[part.size..]) } else { @keep_tabs() }
   }
 }

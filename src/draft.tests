@@ -174,7 +174,7 @@ fn cleaned(pattern: Str) -> Text {
   parse(pattern.replace("_", each(note, "<!-- x -->", `{{answer 1}}{{end}}`))).clean
 }
 
-test "an indent after the marks that begin a line is kept just if it's a list's" {
+test "an indent after the marks that begin a line keeps its spaces just if it's a list's" {
   (indent, is_indent) = each(("", false), (" ", false), ("  ", true), ("\t", true), (" \t  ", true))
   (text, is_item) = each(
     ("- Bo", true),
@@ -188,7 +188,7 @@ test "an indent after the marks that begin a line is kept just if it's a list's"
     ("-_5", false),
     ("1._5 days", false),
   )
-  kept = if is_indent and is_item { indent } else { "" }
+  kept = if is_indent and is_item { indent } else { indent.trim_chars(" ") }
   expect cleaned("- Ann\n{each("_", "__", "_   _")}{indent}{text}\n")
     == "- Ann\n{kept}{text.replace("_", "")}\n"
 }
@@ -206,8 +206,21 @@ test "a line that has text keeps the two or more spaces that it ends in" {
 
 test "no line break is made up from the spaces around marks and notes" {
   source =
-    each("a_ \n", "a _ \n", "a  _\n", "a_\t\n", "a\n_  \n", "a <!--  \n-->\n", "a<!--\n-->  \n")
+    each("a_ \n", "a _ \n", "a  _\n", "a\n_\t\n", "a\n_  \n", "a <!--  \n-->\n", "a<!--\n-->  \n")
   expect cleaned("{source}b") == "a\nb"
+}
+
+test "beside a mark or a note, a tab stays and the spaces go" {
+  (pattern, clean) = each(
+    ("a_\t\nb", "a\t\nb"),
+    ("a \t _ \t b", "a\t\tb"),
+    ("a\t_ _ b", "a\tb"),
+    ("a\t_.", "a\t."),
+    ("a _\t  \nb", "a\t  \nb"),
+    ("a\t  _\nb", "a\t\nb"),
+    ("\t _ a \t b", "\t a \t b"),
+  )
+  expect cleaned(pattern) == clean
 }
 
 // Every text that has `size` of these keys.

@@ -46,6 +46,17 @@ fn whole_line(clean: Str, line: Line) -> (Size, Size) {
   (above.size, line.start + layout.first_line(clean[line.start..]).size)
 }
 
+// Moves an offset in what `blanked_out` returned to its line's start, if it's only tabbed in.
+pub fn before_tabs(plain: Str, offset: Size) -> Size {
+  claim result <= offset
+
+  (above, indent) =
+    unicode.split_suffix_where(plain[..offset], c => { c is ' ' | '\t' or c == tags.unseen })
+
+  is_first = above.is_empty() or above.ends_with("\n")
+  if is_first and indent.has('\t') { above.size } else { offset }
+}
+
 // Closes up a piece of what `blanked_out` returned, and takes out its spare white space.
 pub fn tidied(piece: Str) -> Text {
   var text = ""
@@ -56,5 +67,9 @@ pub fn tidied(piece: Str) -> Text {
     text.push('\n')
   }
 
-  unicode.trim(text)
+  // The tabs that begin a table's first row keep it above the right columns.
+  trimmed = unicode.trim(text)
+  if not trimmed.cut('\n').0.has('\t') { return trimmed }
+  (indent, _) = unicode.split_prefix_where(text, c => c.is_space())
+  "\t".repeat(indent.count("\t")) + trimmed
 }

@@ -129,7 +129,7 @@ fn without_leftovers(words: [Word], left: [Leftover]) -> List<Word> {
 
 // The passage's bytes, with the rest of any word that a mark cuts. It takes in the white space that
 // follows, so two stretches touch if there's nothing else between them.
-fn stretch_of(passage: Passage, words: [Word], clean: Str) -> Span {
+fn stretch_of(passage: Passage, words: [Word], clean: Str, blanked: Str) -> Span {
   proved require are_in_order(words)
   claim result.start <= passage.start and passage.end <= result.end
 
@@ -141,14 +141,14 @@ fn stretch_of(passage: Passage, words: [Word], clean: Str) -> Span {
   }
 
   (spaces, _) = unicode.split_prefix_where(clean[end..], c => c.is_space())
-  Span { start, end: end + spaces.size }
+  Span { start: plain.before_tabs(blanked, start), end: end + spaces.size }
 }
 
-fn excerpt_of(passage: Passage, words: [Word], clean: Str) -> Excerpt {
+fn excerpt_of(passage: Passage, words: [Word], clean: Str, blanked: Str) -> Excerpt {
   proved require are_in_order(words)
 
   Excerpt {
-    stretch: stretch_of(passage, words, clean),
+    stretch: stretch_of(passage, words, clean, blanked),
     is_worded_pointer: passage.target is not none
       and clean[passage.start..passage.end].chars.any(c => is_letter_or_digit(c)),
   }
@@ -175,7 +175,8 @@ pub fn Proposal.new(marked: Draft, rules: Rules) -> Proposal {
   all = words_of(lines, rules)
   unfinished = leftovers.find(marked.clean, lines)
   finished = without_leftovers(all.filter(word => word.has_substance()), unfinished)
-  excerpts = marked.passages.map(passage => excerpt_of(passage, all, marked.clean))
+  blanked = plain.blanked_out(marked.clean, lines)
+  excerpts = marked.passages.map(passage => excerpt_of(passage, all, marked.clean, blanked))
   Proposal {
     counted: all.filter(word => word.counts(rules)),
     leftovers: leftovers.quote(unfinished, marked),
@@ -185,7 +186,7 @@ pub fn Proposal.new(marked: Draft, rules: Rules) -> Proposal {
       .filter(line => line.place == :heading)
       .map(line => Heading { start: line.start, title: line.text }),
     lines: scan.LineIndex.new(marked.clean),
-    plain: plain.blanked_out(marked.clean, lines),
+    plain: blanked,
     excerpts,
   }
 }

@@ -144,16 +144,14 @@ test "a response keeps its rows' columns, wherever their first word is marked" {
   for row in ["Days\tFee", "2024\t\t900", "**Days**\t-"] {
     text = "{indent}{row}\nSurvey\t\t900"
     expected = "{indent.replace(" ", "")}{row.replace("**", "")}\nSurvey\t\t900"
-    for at in 0..indent.size + 4 {
-      expect cut("{above}{text[..at]}«{text[at..]}»") == expected
-    }
+    for at in 0..indent.size + 4 { expect cut("{above}{text[..at]}«{text[at..]}»") == expected }
 
     expect cut("Fees«\n{text}»") == expected
   }
 }
 
 test "a piece begins with no tab that's another passage's, or only an indent" {
-  expect cut("a\t«\tb\tc»") == "\tb\tc"
-  expect cut(each("a\t«b\tc»", "a \t «b\tc»", "a\t«»\t«b\tc\t»")) == "b\tc"
+  expect cut(each("a\t«\tb\tc»", "a\t«»\t«b\tc»")) == "\tb\tc"
+  expect cut(each("a\t«b\tc»", "a \t «b\tc»", "a\t«b\tc\t»")) == "b\tc"
   expect cut("«\ta b\t\n\tc\td»") == "a b\n\tc\td"
 }

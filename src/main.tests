@@ -567,3 +567,17 @@ test "a mark or a note doesn't move a fee to another column" with scenarios {
     expect read_file("bid/proposal.md") == columns
   })
 }
+
+test "a response doesn't change a figure" with scenarios {
+  with_tool(() => {
+    source = [
+      `Fee £48{{answer 1}},000 in all{{end}}.` + "\n",
+      `Change: -£{{partial 1}}900, or 15{{end}}% of it.` + "\n",
+      `In 2019-{{partial 1}}24 we ran 2**10 **trials**.{{end}}`,
+    ]
+    expect show("1", "hyphens: split\n1. State your fee.\n", source) == CommandResult {
+      stdout: "£48,000 in all\n\n-£900, or 15%\n\n24 we ran 2**10 trials.\n",
+      stderr: "No gaps. Questions covered: 1 of 1. Words: 17.\n",
+    }
+  })
+}

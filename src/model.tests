@@ -17,7 +17,8 @@ table Token | pieces: List<Text>                        | leftover: Str? {
   choice    | ["and", "/", "or"]                        | none
   dashed    | ["so", "—", "on"]                         | none
   years     | ["2026", "–", "27"]                       | none
-  price     | ["(£", "4", "2", ")"]                     | none
+  price     | ["(", "-£", "4", "2", ")"]                | none
+  share     | ["1", "5", "%"]                           | none
   link      | ["[", "site", "](http://a.example/b-c)"]  | none
   escaped   | [`\[`, "sic", "]"]                        | none
   symbol    | ["&"]                                     | none
@@ -82,8 +83,9 @@ data Question {
 
 data Word { counts: Bool, can_answer: Bool, line: Int, section: Text? }
 
-// The draft is a row of pieces, and a mark can go between any two. Several may make one word.
-data Piece { source: Text, word: Int? = none, begins_leftover: Text? = none }
+// The draft is a row of pieces, and a mark can go between any two. Several may make one word. A
+// figure's sign is no part of its word, but goes with it into a response.
+data Piece { source: Text, word: Int? = none, sign_of: Int? = none, begins_leftover: Text? = none }
 
 // A question's position may be one past the last, for a question that the client didn't ask.
 data Mark { question: Int, is_full: Bool, target: Int?, start: Int, end: Int }
@@ -127,7 +129,9 @@ fn Case.add_token(edit self, token: Token, form: Form) {
       else => source == "—" or `()[] \`.has(source[0])
     }
 
-    if is_outside_word or source.contains("secret") {
+    if source is "-£" | "%" {
+      @pieces.push(Piece { source, sign_of: @words.size - Int(is_in_word) })
+    } else if is_outside_word or source.contains("secret") {
       is_in_word = is_in_word and not is_outside_word
       @pieces.push(Piece { source })
     } else {
@@ -351,7 +355,7 @@ fn Case.response(self, question: Int) -> Text {
   var cuttings: List<Text> = [""]
   for at, piece in @pieces {
     is_taken = marks.any(mark => mark.start <= at < mark.end)
-      or (piece.word is some(word) and words.has(word))
+      or ((piece.word else piece.sign_of) is some(word) and words.has(word))
     if is_taken or unicode.trim(shown(piece.source)).is_empty() {
       cuttings[cuttings.size - 1].add(as_pasted(piece.source))
     } else {

@@ -155,3 +155,44 @@ test "a piece begins with no tab that's another passage's, or only an indent" {
   expect cut(each("a\t«b\tc»", "a \t «b\tc»", "a\t«b\tc\t»")) == "b\tc"
   expect cut("«\ta b\t\n\tc\td»") == "a b\n\tc\td"
 }
+
+// Each figure is its signs before, its digits, and its signs after, as they're typed in a draft.
+table Figure | before: Str      | digits: Str | after: Str | shown: Str {
+  price      | "£"              | "48,000"    | ""         | "£48,000"
+  dollars    | "$"              | "9m"        | ""         | "$9m"
+  refund     | "-€"             | "9.50"      | ""         | "-€9.50"
+  true_minus | "−£"             | "900"       | ""         | "−£900"
+  late_minus | "£-"             | "900"       | ""         | "£-900"
+  pence      | "-£."            | "50"        | ""         | "-£.50"
+  fall       | "-"              | "15"        | "%"        | "-15%"
+  power      | ""               | "2**10"     | ""         | "2**10"
+  arabic     | "−"              | "٢**٣"      | "%"        | "−٢**٣%"
+  escaped    | `\-\$`           | "900"       | `\%`       | "-$900%"
+  bold       | "-**"            | "15"        | "**%"      | "-15%"
+  named      | "&minus;&pound;" | "9"         | "&#37;"    | "&minus;&pound;9&#37;"
+}
+
+test "a figure is the same in a response, wherever the marks fall in it" {
+  (left, right) =
+    each(("", ""), ("a ", " b"), ("(", ")."), ("a—", "—b"), ("|", "|"), ("a\n", "\nb"))
+  rules = each("", "hyphens: split\nnumbers: skip")
+  for figure in Figure.all {
+    chars = "{figure.before}{figure.digits}{figure.after}".char_list().map(c => "{c}")
+    first = figure.before.char_count()
+    for start in 0..first + figure.digits.char_count() {
+      for end in max(start, first) + 1..=chars.size {
+        text = chars[..start] + ["«"] + chars[start..end] + ["»"] + chars[end..]
+        expect cut(left + text.join("") + right, rules) == figure.shown
+      }
+    }
+  }
+}
+
+test "a hyphen is no minus, and a sign that's not a figure's stays behind" {
+  before = each("a", "é", "e\u{301}", "2019", "5%", "-", "‐", "**a**", "&eacute;")
+  expect cut("{before}-«24»", "hyphens: split") == "24"
+  expect cut("{before}-£«24»", "hyphens: split") == "£24"
+  expect cut(each("£ «9» %", "- «9»", "%«9»£", "...«9»", "£(«9»)%")) == "9"
+  expect cut("-£«a9b»%") == "a9b"
+  expect cut("**2** **«10** a**2**b»") == "10 a2b"
+}

@@ -27,7 +27,8 @@
     that the full list lacks.
 14. Choosing questions changes no status, count, response or file.
 15. A comment never reaches the client because its signs were escaped.
-16. No mark or note moves a figure out of its tabbed column.
+16. No mark or note moves a figure out of its tabbed column, or strips its currency, minus or %
+    from a response.
 
 ## Other rules that a user would notice
 - Numbers match whatever their case and punctuation: 2(B), 2.b and 2b are one question, as are A1
@@ -82,8 +83,10 @@
 - Where the white space around a mark or a note has a tab, after some text, only its tabs stay.
 - The tabs that begin a piece include its line's indent, even before the mark, but not a tab between
   earlier text and the mark. A lone `-` is a word there, as it may stand for an empty cell.
-- A word that a mark cuts comes into a response without the punctuation or signs around it, and it's
-  a word by the client's rules. So `long{{end}}-term` gives "long" under `hyphens: split`.
+- A word that a mark cuts comes into a response without the punctuation around it, and it's a word
+  by the client's rules. So `long{{end}}-term` gives "long" under `hyphens: split`.
+- A figure brings its signs past markup, as in `-**15**\%`, and if they're named, as in `&pound;9`.
+  It also brings those of `£-900` and `-£.50`. A digit may be of any script.
 - A passage keeps all its text in a response, even where a pointer's own text lies inside it.
 - Markup is read in the whole clean copy, so a mark doesn't change what's a heading or a ruled line.
   A heading's underline is a ruled line, as is a row with no text, such as `| | |`. A code fence

@@ -113,13 +113,16 @@ gaps, in line order:
 A question's response is text from the clean copy:
 - It takes the passages, full or partial, of the question and of its parts at any depth. A word that
   a mark cuts is taken whole. The rules for counting words leave nothing out.
+- Wherever the marks fall, a word that begins with a digit brings a £, $ or € directly before it,
+  and a minus (`-` or `−`) before either, unless that follows a letter, a digit, a % or a hyphen. One
+  that ends with a digit brings a % directly after it.
 - A pointer adds all that its target takes, and not its own text. With `pointers: skip`, a pointer
   whose text has a letter or a digit adds that text instead.
 - The text is in the proposal's order, and none comes twice. Passages that overlap, or have only
   white space between them, make one piece. One blank line parts the pieces.
 - Portals show Markdown raw, so it leaves out a heading's `#` signs with their spaces, whole ruled
-  lines such as `|---|`, every `**`, and a backslash that escapes punctuation. Other markup and
-  leftovers stay as written.
+  lines such as `|---|`, a backslash that escapes punctuation, and every `**` that isn't between two
+  digits, as in `2**10`. Other markup and leftovers stay as written.
 - Each piece is then trimmed, and dropped if it's empty. It keeps the tabs that begin it, if its
   first line has another tab between two words.
 - Lines end in LF, with no white space before it, and several blank lines become one. Other line

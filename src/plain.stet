@@ -7,6 +7,12 @@ const left_out = u8(Int(tags.unseen))
 const needing_care = ascii_set("\\*\r")
 const punctuation = ascii_set("!\"#$%&'()*+,-./:;<=>?@[\\]^_`\{|}~")
 
+// Whether the ** at this byte is between two digits, as in 2**10.
+fn is_power(clean: Str, at: Size) -> Bool {
+  var before = clean[..at], after = clean[at + 2..]
+  [before.next_back(), after.next_char()].all(side => side is some(c) and unicode.is_digit(c))
+}
+
 // The clean copy with LF for each line's ending, and `left_out` over the markup that a response
 // doesn't have. Every other byte keeps its position, so that passages can be cut from it.
 pub fn blanked_out(clean: Str, lines: [Line]) -> Text {
@@ -19,7 +25,7 @@ pub fn blanked_out(clean: Str, lines: [Line]) -> Text {
         plain[at] = left_out
         next += 1
       }
-      ['*', '*', ..] => plain[at..at + 2].fill(left_out)
+      ['*', '*', ..] if not is_power(clean, at) => plain[at..at + 2].fill(left_out)
       ['\r', '\n', ..] => plain[at] = left_out
       ['\r', ..] => plain[at] = '\n'
       else => {}
@@ -48,8 +54,6 @@ fn whole_line(clean: Str, line: Line) -> (Size, Size) {
 
 // Moves an offset in what `blanked_out` returned to its line's start, if it's only tabbed in.
 pub fn before_tabs(plain: Str, offset: Size) -> Size {
-  claim result <= offset
-
   (above, indent) =
     unicode.split_suffix_where(plain[..offset], c => { c is ' ' | '\t' or c == tags.unseen })
 

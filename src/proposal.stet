@@ -3,10 +3,12 @@ import scan
 import unicode
 import ./counting { Counting, Rules }
 import ./draft { Draft, Passage }
+import ./figures
 import ./layout
 import ./leftovers { Leftover, Quote }
 import ./plain
 import ./spans { Span }
+import ./tags
 import ./words { Word, are_in_order, is_letter_or_digit, words_of }
 
 // The lines are the clean copy's, and the section is the heading above the first of them.
@@ -127,28 +129,30 @@ fn without_leftovers(words: [Word], left: [Leftover]) -> List<Word> {
   kept
 }
 
-// The passage's bytes, with the rest of any word that a mark cuts. It takes in the white space that
-// follows, so two stretches touch if there's nothing else between them.
-fn stretch_of(passage: Passage, words: [Word], clean: Str, blanked: Str) -> Span {
+// The passage's bytes, with the rest of any word that a mark cuts, and a figure's signs. It takes
+// in the white space that follows, so two stretches touch if there's nothing else between them.
+// `seen` is the clean copy as it's read, with `tags.unseen` over its markup.
+fn stretch_of(passage: Passage, words: [Word], clean: Str, seen: Str) -> Span {
   proved require are_in_order(words)
   claim result.start <= passage.start and passage.end <= result.end
 
   span = held_by(passage, words)
   var start = passage.start, end = passage.end
   if span.start < span.end {
-    start = min(start, words[span.start].extent(clean).0)
-    end = max(end, words[span.end - 1].extent(clean).1)
+    (from, to) = (words[span.start].extent(clean).0, words[span.end - 1].extent(clean).1)
+    start = min(start, figures.start_with_signs(seen, from))
+    end = max(end, tags.past_name(clean, figures.end_with_sign(seen, to)))
   }
 
   (spaces, _) = unicode.split_prefix_where(clean[end..], c => c.is_space())
-  Span { start: plain.before_tabs(blanked, start), end: end + spaces.size }
+  Span { start, end: end + spaces.size }
 }
 
-fn excerpt_of(passage: Passage, words: [Word], clean: Str, blanked: Str) -> Excerpt {
+fn excerpt_of(passage: Passage, words: [Word], clean: Str, seen: Str) -> Excerpt {
   proved require are_in_order(words)
 
   Excerpt {
-    stretch: stretch_of(passage, words, clean, blanked),
+    stretch: stretch_of(passage, words, clean, seen),
     is_worded_pointer: passage.target is not none
       and clean[passage.start..passage.end].chars.any(c => is_letter_or_digit(c)),
   }
@@ -176,7 +180,8 @@ pub fn Proposal.new(marked: Draft, rules: Rules) -> Proposal {
   unfinished = leftovers.find(marked.clean, lines)
   finished = without_leftovers(all.filter(word => word.has_substance()), unfinished)
   blanked = plain.blanked_out(marked.clean, lines)
-  excerpts = marked.passages.map(passage => excerpt_of(passage, all, marked.clean, blanked))
+  seen = tags.as_shown(blanked)
+  excerpts = marked.passages.map(passage => excerpt_of(passage, all, marked.clean, seen))
   Proposal {
     counted: all.filter(word => word.counts(rules)),
     leftovers: leftovers.quote(unfinished, marked),

@@ -63,7 +63,7 @@ fn Responses.pieces(self, at: Size) -> List<Span> {
 
 pub fn Responses.text(self, at: Size) -> Text {
   @pieces(at)
-    .map(piece => plain.tidied(@source[piece.start..piece.end]))
+    .map(piece => plain.tidied(@source[plain.before_tabs(@source, piece.start)..piece.end]))
     .filter(piece => not piece.is_empty())
     .join("\n\n")
 }

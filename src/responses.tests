@@ -58,6 +58,7 @@ test "a whole word has its last accent, and no piece of a named character" {
   }
 
   expect cut("a&nbsp;«& b»") == "& b"
+  expect cut("a &«mdash; b»") == "&mdash; b"
 }
 
 test "the rules for counting words leave nothing out" {
@@ -114,6 +115,9 @@ const scraps: [Str] = [
   "<br>",
   "[a](é)",
   "—",
+  "\t",
+  "-£",
+  "%",
 ]
 
 fn letters_of(text: Str) -> Text {

@@ -37,12 +37,13 @@ pub fn Word.has_substance(self) -> Bool {
 
 pub fn is_letter_or_digit(c: Char) -> Bool { unicode.is_letter(c) or unicode.is_digit(c) }
 
+pub fn is_accent(c: Char) -> Bool {
+  unicode.category(c) is :nonspacing_mark | :spacing_mark | :enclosing_mark
+}
+
 // Where the word begins and ends in the clean copy, with all of its last letter.
 pub fn Word.extent(self, clean: Str) -> (Size, Size) {
-  (_, after) = unicode.split_prefix_where(clean[tags.past_name(clean, @end)..], c => {
-    unicode.category(c) is :nonspacing_mark | :spacing_mark | :enclosing_mark
-  })
-
+  (_, after) = unicode.split_prefix_where(clean[tags.past_name(clean, @end)..], is_accent)
   (tags.past_name(clean, @start), clean.size - after.size)
 }
 

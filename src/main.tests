@@ -581,3 +581,53 @@ test "a response doesn't change a figure" with scenarios {
     }
   })
 }
+
+test "a heading in a list or among tags is no answer" with scenarios {
+  with_tool(() => {
+    asked = [
+      "1. Name your team.",
+      "2. State your fee.",
+      "3. Give your plan.",
+      `4. Quote a client. {{limit 4}}`,
+    ]
+    source = [
+      "\{\{answer 1}}\n- ## Our team\n\{\{end}}\n",
+      "\{\{answer 2}}\n<center><h2>Our fee</h2></center>\n\{\{end}}\n",
+      "\{\{answer 3}}\n1. > ## Plan\n\{\{end}}\n",
+      "\{\{answer 4}}\n- > Best firm ever\n\{\{end}}\n",
+    ]
+    report = """
+      6 gaps. Questions covered: 1 of 4. Words: 11.
+      - Question 1 is not answered: Name your team.
+      - Question 2 is not answered: State your fee.
+      - Question 3 is not answered: Give your plan.
+      - Draft line 1: the passage for 1 covers nothing, since it holds no answer.
+      - Draft line 5: the passage for 2 covers nothing, since it holds no answer.
+      - Draft line 9: the passage for 3 covers nothing, since it holds no answer.
+
+      """
+    expect run_on(asked.join("\n") + "\n", source.join("\n"))
+      == CommandResult { exit_code: 1, stdout: report }
+  })
+}
+
+test "a heading below code in a list or a quotation is no answer" with scenarios {
+  with_tool(() => {
+    source = [
+      "1. ```\n   survey\n   ```\n",
+      "\{\{answer 1}}\n## Our team\n\{\{end}}\n",
+      "> ```\n> tides\n",
+      "\{\{answer 2}}\n## Our fee\n\{\{end}}\n",
+    ]
+    report = """
+      4 gaps. Questions covered: 0 of 2. Words: 7.
+      - Question 1 is not answered: Name your team.
+      - Question 2 is not answered: State your fee.
+      - Draft line 5: the passage for 1 covers nothing, since it holds no answer.
+      - Draft line 12: the passage for 2 covers nothing, since it holds no answer.
+
+      """
+    expect run_on("1. Name your team.\n2. State your fee.\n", source.join("\n"))
+      == CommandResult { exit_code: 1, stdout: report }
+  })
+}

@@ -156,3 +156,46 @@ test "text that only looks like HTML is counted" {
   expect counted("<5 days, <insert name> R&D; a <b and c") == "5 days insert name R&D a b and c"
   expect counted("<a few more words> <https://a.example>") == "a few more words https://a.example"
 }
+
+// What begins a block's first line and its later ones, and the words in that.
+table Container | first: Str | later: Str | words: Str {
+  bare          | ""         | ""         | ""
+  quotation     | "> "       | "> "       | ""
+  tight         | ">"        | ">"        | ""
+  bullet        | "- "       | "  "       | "-"
+  tabbed        | "•\t"      | "\t\t"     | "•"
+  numbered      | "1. "      | "   "      | "1"
+  lettered      | "(a) "     | "    "     | "a"
+}
+
+// As above, every h is in a heading and every b isn't.
+table Nested | source: Str                                 | words: Str        | answering: Str {
+  paragraph  | "b"                                         | "b"               | "b"
+  hashed     | "## h"                                      | "h"               | ""
+  underlined | "h\n==="                                    | "h"               | ""
+  html       | "<h2>h</h2>"                                | "h"               | ""
+  centered   | "<center><h2>h</h2></center>"               | "h"               | ""
+  anchored   | `<a name="t"></a> <H2><b>h</b></H2><br>`    | "h"               | ""
+  any_tags   | "<header><h1>h</h1><h2>h</h2></header>"     | "h h"             | ""
+  with_text  | "<p>b</p><h2>h</h2> b"                      | "b h b"           | "b b"
+  code       | "```\n# b\n\n- ```\n> ```\n<h2>b</h2>\n```" | "# b - ``` ``` b" | "b b"
+  open_code  | "~~~\n# b"                                  | "# b"             | "b"
+}
+
+fn answering(clean: Str) -> Text {
+  words = words_of(layout.lines_of(clean), Rules {}).filter(word => word.has_substance())
+  words.map(word => clean[word.start..word.end]).join(" ")
+}
+
+test "a block is read the same in any lists and quotations, and ends with them" {
+  (block, gap) = (each(Nested.all), each("\n", "\n\n", "\r\n"))
+  for digits in 0..7.pow(3) {
+    around = List.filled_by(3, at => Container.all[digits / 7.pow(at) % 7])
+    (first, later) = (around.map(it => it.first).join(""), around.map(it => it.later).join(""))
+    if first.is_empty() and block == :open_code { continue }
+    clean = first + block.source.replace("\n", "\n{later}") + "{gap}## h\nb"
+    labels = around.flat_map(container => container.words.words().list())
+    expect counted(clean) == (labels + [block.words, "h b"]).join(" ")
+    expect answering(clean) == "{block.answering} b".trim()
+  }
+}

@@ -29,6 +29,7 @@
 15. A comment never reaches the client because its signs were escaped.
 16. No mark or note moves a figure out of its tabbed column, or strips its currency, minus or %
     from a response.
+17. A heading never covers a question.
 
 ## Other rules that a user would notice
 - Numbers match whatever their case and punctuation: 2(B), 2.b and 2b are one question, as are A1
@@ -67,7 +68,13 @@
   a code fence, but not between a list's items or a table's rows.
 - A leftover inside another is one too, so it's a gap of its own if it begins on a later line.
 - An underlined heading is one line that begins a paragraph, with two or more `=` or `-` below it.
-  It may have a number, but not a bullet. A `#` begins a heading at any indent, or after a "1.".
+  It may have a number, and a bullet too if its underline is indented into the item.
+- A `#` begins a heading at any indent. The bullets and numbers before a heading are part of it, and
+  there, as before a quotation or a code fence, a number may have up to nine digits.
+- Code that begins on an item's first line ends with the item, at a line that isn't indented into
+  it, unless its closing fence comes with no blank line between. A fence after a further `>` is code.
+- In a line that begins with a tag, other text beside a heading can answer. Tags that are alone
+  beside it neither count nor answer, whatever their names.
 - A CR alone ends a heading or a table's row, but lines are numbered by LF.
 - A pointer's own text counts toward its question, whatever the `pointers` rule says.
 - A table's body or a number is a real answer even where the client doesn't count its words.

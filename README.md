@@ -84,6 +84,10 @@ An empty template is no answer either. That means a line that is wholly one bold
 Their words still count. A bold line isn't a heading, so `headings: skip` doesn't skip it, and Where
 doesn't name it.
 
+Headings, quotations and code fences are recognized after any bullets, list numbers or `>` that
+begin their line. Code in a quotation ends with the quotation. An HTML heading may be among other
+tags, as in `<center><h2>Our team</h2></center>`.
+
 To print two braces, write `\{\{` or `\}\}`, and for an arrow after a comment, `--\>`. A `{>>`
 outside a note stops the run as a mistyped note. So does `<!` with a hyphen or a dash whose signs a
 converter has escaped, as in `\<!\--` or `&lt;!--`.
@@ -164,6 +168,7 @@ writes are the same with or without `--only`, so gaps.txt has the full list.
 ## Limits
 - A portal may count a line break or an emoji as two characters, so leave some room.
 - A plain-text title, `\newpage` or any placeholder that isn't a leftover still answers a question.
+- So does an HTML heading that's spread over several lines, or is in a line that begins with text.
 - A lone `**Yes**` or `12.` doesn't, so write `Yes` or `12`.
 - Columns that are lined up with spaces may shift at a mark or a note, so use tabs or `|`.
 - A passage that begins partway along a row has no place for the cells before it, so mark whole rows.

@@ -3,11 +3,11 @@ import unicode
 import ./tags
 
 // A divider is a line that's drawn and not read, such as a table's |---|---| or a code fence. A
-// label is never a whole line's place, but only that of the "1." or the bullet that begins it.
+// label is the "1." or the bullet that begins an item.
 pub type Place = body | heading | table_row | divider | list_label
 
-// `text` leaves out the # of a heading and the > of a quotation, and begins at byte `start`. A
-// heading in a list makes two lines, one for its number and one for its title.
+// `text` leaves out the # of a heading and any > that begins the line, and begins at byte `start`.
+// A heading or a code fence is a line by itself, so the labels or the HTML beside it make others.
 pub data Line {
   place: Place,
   start: Size,
@@ -16,11 +16,13 @@ pub data Line {
   is_template: Bool = false,
   // The bytes that a heading's # signs and their spaces take, just before `text` and just after it.
   hashes: (Size, Size) = (0, 0),
+  // The bytes that labels take at the start of `text`. A > among them begins a quotation.
+  labels: Size = 0,
 }
 
 pub fn Line.end(self) -> Size { @start + @text.size }
 
-// Any divider but a code fence.
+// Any divider but a code fence or HTML.
 pub fn Line.is_ruled(self) -> Bool { @place == :divider and drawing.has(@text[0]) }
 
 pub spec fn are_in_order(lines: [Line]) -> Bool {
@@ -31,9 +33,13 @@ pub spec fn are_in_order(lines: [Line]) -> Bool {
   }
 }
 
+spec fn end_by(lines: [Line], offset: Int) -> Bool {
+  are_in_order(lines) and every line in lines { line.start + line.text.size <= offset }
+}
+
 const line_ends = ascii_set("\r\n")
 const spaces = ascii_set(" \t")
-const margin = ascii_set("> \t")
+const indent = ascii_set("> \t")
 const drawing = ascii_set("-=*_|:+ \t")
 
 // Returns the backticks or tildes, if this line can open a block of code.
@@ -71,11 +77,45 @@ fn is_item_number(run: Str) -> Bool {
 
 pub fn is_list_label(run: Str) -> Bool { is_bullet(run) or is_item_number(run) }
 
-// The "1." that this line of a list begins with, or else nothing.
-fn item_number(text: Str) -> Str {
-  (first, _) = text.cut_in(spaces)
-  if is_item_number(first) { first } else { "" }
+// Markdown allows nine digits, and "250." is no answer if a heading follows it.
+fn is_long_item_number(run: Str) -> Bool {
+  digits = (run.strip_suffix(".") else run.strip_suffix(")")) else return false
+  1 <= digits.size <= 9 and digits.bytes.all(b => b.is_digit())
 }
+
+// The indent, bullets, list numbers and > signs that begin a line, in any order.
+data Margin {
+  text: Str = "",
+  quotes: Size = 0,
+  item: Int? = none,  // the column of its last label
+}
+
+// Markdown has a tab stop at every fourth column.
+fn width_of(text: Str) -> Int {
+  var width = 0
+  for c in text.chars {
+    width += if c == '\t' { 4 - width % 4 } else { 1 }
+  }
+
+  width
+}
+
+fn margin_of(line: Str) -> Margin {
+  var rest = line.trim_start_chars(indent)
+  var before_label: Str? = none
+  loop {
+    (run, _) = rest.cut_in(spaces)
+    if not is_list_label(run) and not is_long_item_number(run) { break }
+    before_label = line[..line.size - rest.size]
+    rest = rest[run.size..].trim_start_chars(indent)
+  }
+
+  text = line[..line.size - rest.size]
+  Margin { text, quotes: text.count(">"), item: before_label.map(before => width_of(before)) }
+}
+
+// Whether a later line that begins with `lead` is indented into the item.
+fn Margin.has_in_item(self, lead: Str) -> Bool { @item is some(label) and label < width_of(lead) }
 
 // Returns what follows the # signs.
 fn after_hashes(text: Str) -> Str? {
@@ -95,15 +135,16 @@ fn Line.ends_paragraph(self) -> Bool {
   @text.is_empty() or @place == :heading or (@place == :divider and not @text.has('|'))
 }
 
-// Whether the last line is a paragraph by itself, which an underline would make a heading. It may
-// have a number, as headings in plain text often do.
-fn ends_with_lone_line(lines: [Line]) -> Bool {
+// Whether an underline makes a heading of the last line, which has to be a paragraph by itself. It
+// may have a number even if the underline isn't in its item, as headings in plain text often do.
+fn is_below_title(lines: [Line], title: Margin, underline: Margin) -> Bool {
   last = lines.last() else return false
+  if last.place != :body or last.text.is_empty() or title.quotes != underline.quotes {
+    return false
+  }
+
   is_alone = lines.get(lines.size - 2) is not some(above) or above.ends_paragraph()
-  is_alone
-    and last.place == :body
-    and not last.text.is_empty()
-    and not is_bullet(last.text.cut_in(spaces).0)
+  title.has_in_item(underline.text) or (is_alone and not is_bullet(last.text.cut_in(spaces).0))
 }
 
 fn Line.is_table_rule(self) -> Bool { @place == :divider and @text.has('|') and @text.has('-') }
@@ -132,41 +173,132 @@ pub fn first_line(text: Str) -> Str {
   text[..end + if text[end..].starts_with("\r\n") { 2 } else { 1 }]
 }
 
+// A block of code that's still open, and the margin before its fence.
+type Code { fence: Str, margin: Margin }
+
+// Returns what follows the line's indent, or none if it's outside the code's quotation.
+fn Code.text_of(self, line: Str) -> Str? {
+  var rest = line.trim_start_chars(spaces)
+  for _ in 0..@margin.quotes { rest = (try rest.strip_prefix(">")).trim_start_chars(spaces) }
+  rest
+}
+
+fn Code.is_closed_by(self, line: Str) -> Bool {
+  @text_of(line) is some(text) and closes(text, @fence)
+}
+
+// Whether its closing fence comes in `below` before any blank line or other fence.
+fn Code.is_closed_soon(self, below: Str) -> Bool {
+  var rest = below
+  loop {
+    whole = first_line(rest)
+    line = whole.trim_end()
+    if @is_closed_by(line) { return true }
+    text = line[margin_of(line).text.size..]
+    if text.is_empty() or opening_fence(text) is not none { return false }
+    rest = rest[whole.size..]
+  }
+}
+
+// Code ends with the quotation or the item that it began in. But a mark can take away a line's
+// indent, so code that's plainly closed further down isn't held to its item.
+fn Code.goes_on(edit self, from_line: Str, is_after_blank: Bool) -> Bool {
+  line = first_line(from_line).trim_end()
+  text = @text_of(line) else return false
+  if @margin.item is none or text.is_empty() { return true }
+  if @margin.has_in_item(line[..line.size - text.size]) { return true }
+  @margin.item = none
+  not is_after_blank and @is_closed_soon(from_line)
+}
+
+// Tags that are alone beside a heading only lay it out, whatever their names.
+fn add_beside_title(edit lines: List<Line>, html: Str, start: Size) {
+  from html
+
+  proved require end_by(lines, start)
+  claim end_by(lines, start + html.size)
+
+  text = html.trim_start()
+  if text.is_empty() { return }
+  place = if tags.has_only_tags(text) { Place.divider } else { Place.body }
+  lines.push(Line { place, start: start + html.size - text.size, text })
+}
+
+// Adds a line for each heading in this HTML, which begins at byte `start`, and for what's between.
+fn add_html(edit lines: List<Line>, html: Str, start: Size) {
+  from html
+
+  proved require end_by(lines, start)
+  claim end_by(lines, start + html.size)
+
+  var done = 0
+  while tags.find_title(html[done..]) is some(title) {
+    invariant 0 <= done <= html.size and end_by(lines, start + done)
+
+    (rest, at) = (html[done..], start + done)
+    add_beside_title(edit lines, rest[..title.before], at)
+    lines.push(Line {
+      place: :heading,
+      start: at + title.start,
+      text: rest[title.start..title.end],
+    })
+
+    done += title.after
+  }
+
+  add_beside_title(edit lines, html[done..], start + done)
+}
+
 pub fn lines_of(clean: Str) -> List<Line> {
   claim are_in_order(result)
 
-  var lines = List<Line>(), line_start = 0, last_quotes = 0
-  var open_fence: Str? = none
+  var lines = List<Line>(), line_start = 0, margin = Margin {}
+  var open_code: Code? = none
   while line_start < clean.size {
-    invariant every line in lines { line.start + line.text.size <= line_start }
+    invariant end_by(lines, line_start)
+
+    is_after_blank = lines.last()?.text == ""
+    if edit open_code is some(code) and not code.goes_on(clean[line_start..], is_after_blank) {
+      open_code = none
+      lines.push(Line { place: :body, start: line_start, text: "" })  // It ends a paragraph.
+    }
 
     whole = first_line(clean[line_start..])
     trimmed = whole.trim_end()
     end = line_start + trimmed.size
-    text = trimmed.trim_start_chars(margin)
-    quotes = trimmed[..trimmed.size - text.size].count(">")
-    number = item_number(text)
-    var line = Line { place: :body, start: end - text.size, text }
-    if open_fence is some(fence) {
-      if closes(text, fence) {
-        open_fence = none
+    line_start += whole.size
+    above = replace(edit margin, margin_of(trimmed))
+    text = trimmed.trim_start_chars(indent)
+    inner = trimmed[margin.text.size..]
+    labels = text[..text.size - inner.size]
+    var line = Line { place: :body, start: end - text.size, text, labels: labels.size }
+    if open_code is some(code) {
+      line.labels = 0
+      if code.is_closed_by(trimmed) {
+        open_code = none
         line.place = :divider
       }
-    } else if opening_fence(text) is some(fence) {
-      open_fence = fence
-      line.place = :divider
-    } else if is_underline(text) and quotes == last_quotes and ends_with_lone_line(lines) {
+    } else if opening_fence(inner) is some(fence) {
+      open_code = Code { fence, margin }
+      if labels != "" {
+        lines.push(Line { ..line, place: :list_label, text: labels })
+      }
+
+      line = Line { place: :divider, start: end - inner.size, text: inner }
+    } else if is_underline(text) and is_below_title(lines, above, margin) {
       lines[lines.size - 1].place = :heading
       line.place = :divider
     } else if is_drawn(text) {
       line.place = :divider
-    } else if after_hashes(text[number.size..].trim_start()) is some(title) {
-      if not number.is_empty() { lines.push(Line { ..line, place: :heading, text: number }) }
+    } else if after_hashes(inner) is some(title) {
+      if labels != "" { lines.push(Line { ..line, place: :heading, text: labels }) }
       bare = before_hashes(title)
-      hashes = (text[number.size..].trim_start().size - title.size, title.size - bare.size)
+      hashes = (inner.size - title.size, title.size - bare.size)
       line = Line { place: :heading, start: end - title.size, text: bare, hashes }
-    } else if tags.find_title(text) is some((from, to)) {
-      line = Line { place: :heading, start: line.start + from, text: text[from..to] }
+    } else if inner.starts_with("<") and tags.find_title(inner) is not none {
+      if labels != "" { lines.push(Line { ..line, place: :heading, text: labels }) }
+      add_html(edit lines, inner, end - inner.size)
+      continue
     } else if text.starts_with("|") {
       line.place = :table_row
     } else {
@@ -174,8 +306,6 @@ pub fn lines_of(clean: Str) -> List<Line> {
     }
 
     lines.push(line)
-    line_start += whole.size
-    last_quotes = quotes
   }
 
   mark_table_heads(edit lines)

@@ -29,6 +29,7 @@ table Token | pieces: List<Text>                        | leftover: Str? {
 table Form   | prefix: Str              | between: Str        | suffix: Str {
   body       | ""                       | " "                 | ""
   heading    | "## "                    | " "                 | ""
+  centered   | "<center><h2>"           | " "                 | "</h2></center>"
   table_row  | "| "                     | "|"                 | " |"
   underlined | ""                       | " "                 | "\n==="
   table_head | "|"                      | "<br>"              | "|\n|---|"
@@ -39,7 +40,7 @@ table Form   | prefix: Str              | between: Str        | suffix: Str {
   commented  | "<!-- a\n# secret -->\n" | ` {{note secret}} ` | ""
 }
 
-fn Form.is_heading(self) -> Bool { self is :heading | :underlined }
+fn Form.is_heading(self) -> Bool { self is :heading | :centered | :underlined }
 
 fn Form.is_row(self) -> Bool { self is :table_row | :table_head | :bare_head }
 

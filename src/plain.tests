@@ -6,6 +6,8 @@ table Block  | source: Str                 | plain: Str {
   sharp      | "#\tWe use C#"              | "We use C#"
   bold_title | "### **Fees** #  "          | "Fees"
   numbered   | "1. ## Team"                | "1. Team"
+  bulleted   | "- > ## Team"               | "- > Team"
+  among_tags | "<hr> <h2>Team</h2> <br>"   | "<hr> <h2>Team</h2> <br>"
   quoted     | "> # Team"                  | "> Team"
   untitled   | "## #"                      | ""
   no_heading | "#1 firm ##\n####### x"     | "#1 firm ##\n####### x"

@@ -65,7 +65,7 @@ test "a bold line is an answer only if it has words outside one bold span" {
   for text in [
     "=Ann= leads", "Lead: =Ann=", "=Ann= and =Bo=", "- =Ann=", "= Ann =", "~~~\n=a=\n~~~",
   ] {
-    expect is_answer(margin + text.replace("=", bold))
+    expect is_answer(margin + text.replace("=", bold).replace("\n", "\n{margin}"))
   }
 }
 

@@ -34,15 +34,43 @@ fn first_tag(text: Str) -> Tag? {
   }
 }
 
-// Where the title begins and ends, if this whole line is one heading such as <h2>Team</h2>.
-pub fn find_title(line: Str) -> (Size, Size)? {
-  claim if result is some((start, end)) { start <= end <= line.size }
+// A heading's title is from `start` to `end`, and with its tags it's from `before` to `after`.
+pub data Title { before: Size, start: Size, end: Size, after: Size }
 
-  tag = try first_tag(line)
-  if not heading_names.has(tag.name) { return none }
-  closing = "</{tag.name}>"
-  end = tag.size + try line[tag.size..].lower_ascii().find_bytes(closing)
-  if end + closing.size == line.size { (tag.size, end) } else { none }
+// The first heading in this line, such as <h2>Team</h2>.
+pub fn find_title(line: Str) -> Title? {
+  claim if result is some(title) {
+    title.before <= title.start <= title.end <= title.after <= line.size
+  }
+
+  var next = 0
+  var opening: (Size, Size)? = none
+  while line[next..].find('<') is some(skipped) {
+    invariant opening is not some((before, start)) or before <= start <= next
+
+    at = next + skipped
+    next = at + 1
+    tag = first_tag(line[at..]) else continue
+    if not heading_names.has(tag.name) { continue }
+    next = at + tag.size
+    if not line[at..].starts_with("</") {
+      opening = (at, next)
+    } else if opening is some((before, start)) {
+      return Title { before, start, end: at, after: next }
+    }
+  }
+
+  none
+}
+
+// An address such as <https://a.example> is no tag.
+pub fn has_only_tags(text: Str) -> Bool {
+  var rest = text
+  while first_tag(rest) is some(tag) and tag.name.bytes.all(b => b.is_letter() or b.is_digit()) {
+    rest = rest[tag.size..].trim_start()
+  }
+
+  rest.is_empty()
 }
 
 // Where the address begins and ends, if `text` begins with the tag of a link or an image.

@@ -58,10 +58,10 @@ fn splits_words(c: Char, rules: Rules) -> Bool {
 
 // Overwrites what the reader doesn't see, and keeps every byte in its position. A link's address
 // becomes punctuation, since it doesn't part the link's text from what follows.
-fn without_markup(text: Str) -> Text {
-  claim result.size == text.size
+fn without_markup(line: Line) -> Text {
+  claim result.size == line.text.size
 
-  var shown = "", rest = text
+  var shown = line.text[..line.labels].replace(">", " "), rest = line.text[line.labels..]
   while rest.cut_text("](") is (before, some(link)) {
     size = links.address_size(link) else 0
     shown.add("{before}]({")".repeat(size)}")
@@ -126,7 +126,7 @@ pub fn words_of(lines: [Line], rules: Rules) -> List<Word> {
       and every later in at..lines.size { end_by(words, lines[later].start) }
 
     if line.place == :divider or links.label_defined_by(line.text) is not none { continue }
-    shown = without_markup(line.text)
+    shown = without_markup(line)
     var rest = shown[..], is_in_margin = line.place == :body
     while not rest.is_empty() {
       (_, from_run) = unicode.split_prefix_where(rest, c => c.is_space())

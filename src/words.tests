@@ -187,6 +187,27 @@ fn answering(clean: Str) -> Text {
   words.map(word => clean[word.start..word.end]).join(" ")
 }
 
+test "an item's code ends at its fence, even if the indent was lost" {
+  code = each("b\n```", "# b\n  ```", "  b\n```")
+  expect answering("- ```\n{code}\n# h") == "b"
+}
+
+test "code that's left open in an item isn't closed by later code" {
+  later =
+    each("\n```\nb\n```", "- ```\n  b\n  ```", "# h\n\n```\nb\n```", "> # h\n\nb", "h\n===\nb")
+  expect answering("- ```\n  b\n{later}\n# h") == "b b"
+}
+
+test "a long number begins an item only before a heading, a quotation or code" {
+  expect answering(each("100. ## h", "1234) ```\n      ```", "100. <h2>h</h2>")) == ""
+  expect counted("100. > b") == "100 b" and answering("100. b") == "100 b"
+}
+
+test "only a margin has quotations, and only a line of HTML has its headings" {
+  expect counted("- a > b\n## - > c\n```\n- > d") == "- a > b - > c - > d"
+  expect answering("Write `<h2>b</h2>`.\n<h2>h</h2> <https://b>") == "Write b https://b"
+}
+
 test "a block is read the same in any lists and quotations, and ends with them" {
   (block, gap) = (each(Nested.all), each("\n", "\n\n", "\r\n"))
   for digits in 0..7.pow(3) {

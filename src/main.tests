@@ -631,3 +631,40 @@ test "a heading below code in a list or a quotation is no answer" with scenarios
       == CommandResult { exit_code: 1, stdout: report }
   })
 }
+
+test "a note doesn't make a title an answer, or add a word" with scenarios {
+  with_tool(() => {
+    asked = "1. Name your team.\n2. State your fee.\n3. Do you comply? \{\{limit 5}}\n"
+    source = [
+      "\{\{answer 1}}\n**Our team \{\{note Ann to write this}}**\n\{\{end}}",
+      `{{answer 2}}**<!-- Bo --> Our fee**{{end}}`,
+      `{{answer 3}}We comply (see Annex A {{note check}}).{{end}}`,
+    ]
+    report = """
+      4 gaps. Questions covered: 1 of 3. Words: 9.
+      - Question 1 is not answered: Name your team.
+      - Question 2 is not answered: State your fee.
+      - Draft line 1: the passage for 1 covers nothing, since it holds no answer.
+      - Draft line 5: the passage for 2 covers nothing, since it holds no answer.
+
+      """
+    expect run_on(asked, source.join("\n\n") + "\n")
+      == CommandResult { exit_code: 1, stdout: report }
+    expect read_file("bid/proposal.md")
+      == "**Our team**\n\n**Our fee**\n\nWe comply (see Annex A).\n"
+  })
+}
+
+test "a note leaves no space inside brackets, quotation marks or emphasis" with scenarios {
+  with_tool(() => {
+    source = [
+      `{{answer 1}}We have *20 years {{note check}}* in ports ({{note which?}} see A).`,
+      `Why us {{note Bo}}? We are "local {{note are we?}}" and {{note Cy}}**cheap**.`,
+      `*{{note ask her}} Ann leads.{{end}}`,
+    ]
+    expect show("1", "1. Describe your firm.\n", source) == CommandResult {
+      stdout: "We have *20 years* in ports (see A).\nWhy us? We are \"local\" and cheap.\n* Ann leads.\n",
+      stderr: "No gaps. Questions covered: 1 of 1. Words: 18.\n",
+    }
+  })
+}

@@ -84,3 +84,42 @@ test "only a row with a table's rule just below it is a head" {
   expect is_answer("Ann leads.\n---|---")
   expect is_answer("~~~\na | b\n---|---\n~~~")
 }
+
+// Each « is a place just inside an opening sign, and each » just inside a closing one.
+table Signed | source: Str                                 | is_answer: Bool {
+  bold       | "**«Our team»**"                            | false
+  also_bold  | "__«Our team»:»__"                          | false
+  both       | "**«*«Our team»*»**\u{a0}"                  | false
+  in_quote   | ">**«“«Our team»”»**"                       | false
+  heading    | "- ## («Our team»)»?"                       | false
+  brackets   | "We comply («see [«1»]»)», in full»; yes»!" | true
+  quoted     | `We are "«local»" and '«cheap»'».`          | true
+  curly      | "‘«Why»?»’ „«Warum»“ ‹«Pourquoi»›"          | true
+}
+
+test "a note just inside a sign changes nothing, though a space sets it off from its text" {
+  (signed, hole) = (each(Signed.all), each(`{{note x}}`, "<!-- x -->", `{{partial 2}}{{end}}`))
+  ending = each("", "\n", "\r\n", "\r")
+  runs = signed.source.replace("«", "|«").replace("»", "|»").split('|').list()
+  written = signed.source.replace("«", "").replace("»", "") + ending
+  for chosen in 0..2.pow(runs.size - 1) {
+    var source = "{runs[0]}"
+    for at, run in runs[1..] {
+      is_chosen = chosen / 2.pow(at) % 2 == 1
+      (inside, outside) = if is_chosen { ("{hole} ", " {hole}") } else { ("", "") }
+      source.add(run.replace("«", inside).replace("»", outside))
+    }
+
+    expect draft.parse(source + ending).clean == written
+    expect is_answer(source + ending) == signed.is_answer
+  }
+}
+
+test "wherever a note or a tab beside it falls in a title, that's no answer" {
+  title = each("**Our team**", "> __Our team:__", "## : Our team", "- > # (Our team)", "1. .")
+  for at in 0..=title.size {
+    expect not is_answer(title[..at] + `{{note x}}` + title[at..])
+  }
+
+  expect not is_answer(each("**Our team\t\{\{note x}}**", "**\{\{note x}}\tOur team**"))
+}

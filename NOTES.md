@@ -29,7 +29,7 @@
 15. A comment never reaches the client because its signs were escaped.
 16. No mark or note moves a figure out of its tabbed column, or strips its currency, minus or %
     from a response.
-17. A heading never covers a question.
+17. A heading never covers a question, and a note never makes a title an answer.
 
 ## Other rules that a user would notice
 - Numbers match whatever their case and punctuation: 2(B), 2.b and 2b are one question, as are A1
@@ -79,7 +79,7 @@
 - A pointer's own text counts toward its question, whatever the `pointers` rule says.
 - A table's body or a number is a real answer even where the client doesn't count its words.
 - A bold line is no answer at any indent or in a quotation, but is one after a bullet or a list's
-  number, or in a code fence.
+  number, or in a code fence. A tab just inside its `**` doesn't undo it, though a space does.
 - A table goes on until a line of the clean copy has no `|`. So two tables need a blank line between
   them, and not just a mark, or the second one's head is a row of the first.
 - Where gives the lines from an answer's first word that can answer to its last. So it leaves out a
@@ -87,6 +87,9 @@
 - A line that holds only marks and notes is left out of the clean copy, and spare spaces around a
   mark are closed up, so put a line break's two spaces after the line's last mark. Between text and
   a `---` such a line stays as a blank one, so as not to make a heading.
+- A bullet, a list's number or a heading's `#` keeps its spaces even before a stop, so
+  `1. {{note x}}.` gives `1. .` and is no answer. A quotation's `>` is like the line's start.
+- Any quotation mark, straight, curly or angled, is both an opening and a closing sign.
 - Where the white space around a mark or a note has a tab, after some text, only its tabs stay.
 - The tabs that begin a piece include its line's indent, even before the mark, but not a tab between
   earlier text and the mark. A lone `-` is a word there, as it may stand for an empty cell.

@@ -92,7 +92,15 @@ To print two braces, write `\{\{` or `\}\}`, and for an arrow after a comment, `
 outside a note stops the run as a mistyped note. So does `<!` with a hyphen or a dash whose signs a
 converter has escaped, as in `\<!\--` or `&lt;!--`.
 
-Spare spaces around a mark or a note are closed up, but these are kept for the layout:
+Spare spaces around a mark or a note are closed up, so `(see A {{note check}}).` gives `(see A).`
+These spaces go too:
+- Those before it, if only closing signs follow it, up to white space or the line's end. They are
+  `) ] ? ! : . , ; * _` and quotation marks.
+- Those after it, if only opening signs precede it, back to white space or the line's start. They
+  are `( [ * _` and quotation marks.
+
+These are kept for the layout:
+- The spaces after a list's bullet or number, or a heading's `#` signs.
 - Every tab in a line that has text for the client.
 - Where marks or notes begin an unindented line, two or more spaces between the last of them and a
   bullet or a list's number.
@@ -190,9 +198,10 @@ input is accepted is only tested. So are two jobs that several of the rules belo
 - Proved: proposal.md has exactly the words that are outside `{{ }}` and `<!-- -->`, in order, with
   none joined or split. Only that text is counted, so a note's words neither show nor count. A draft
   with a stray `}}` or `<!-` is never accepted.
-- Only tested: whether there's a space before `.`, `,` or `;`, and the indents, line breaks and
-  paragraphs. The space that a note leaves behind can still change a count or a status.
-- Also only tested: refusing other mistyped notes. Every slip of one key is tried in five kinds of
+- Only tested: the spaces beside opening and closing signs and `>`, and the tabs, indents, line
+  breaks and paragraphs. A mistake there can change a count, a status or a figure's column.
+- Also only tested: refusing escaped comments and other mistyped notes. Each of a comment's opening
+  signs is escaped in eight ways, and every slip of one key is tried in five kinds of
   note. One that looks nothing like a note, such as `(check this)`, is text.
 
 **The client's questions**

@@ -1,37 +1,41 @@
 // Builds the text for the client, and closes up the holes that marks and notes leave in it. It only
 // ever changes white space.
+part proofs/clean_copy
+
 import ./layout
-import ./marks { Piece }
 
 const spaces = ascii_set(" \t")
 const blanks = ascii_set(" \t\r\n")
 
-spec fn is_stop(byte: u8) -> Bool { byte is '.' | ',' | ';' }
-spec fn ends_between_words(text: [u8]) -> Bool { text.size == 0 or text[text.size - 1].is_space() }
+spec fn is_blank(c: Int) -> Bool { c is ' ' | '\t' | '\n' | '\r' | 0x0c }
 
-// The words of a text, with one space before each, unless it begins with a stop.
-pub spec fn wording(text: [u8]) -> [u8] {
-  last = text.last() else return []
-  before = text[..text.size - 1]
-  if last.is_space() { return wording(before) }
-  wording(before)
-    + if ends_between_words(before) and not is_stop(last) { [' ', last] } else { [last] }
+spec fn is_white(c: Int) -> Bool {
+  c is 0x09..=0x0d | ' ' | 0x85 | 0xa0 | 0x1680 | 0x2000..=0x200a | 0x2028 | 0x2029 | 0x202f
+    | 0x205f | 0x3000
 }
 
-proof fn spaces_add_nothing(text: [u8], more: [u8]) {
-  require every byte in more { byte.is_space() }
-  claim wording(text + more) == wording(text)
-
-  if more.size > 0 { spaces_add_nothing(text, more[..more.size - 1]) }
+spec fn is_sign(c: Int) -> Bool {
+  c is '(' | ')' | '[' | ']' | '?' | '!' | ':' | '.' | ',' | ';' | '*' | '_' | '>'
+    or c is '"' | '\'' | '«' | '»' | '‹' | '›' | '‘'..='\u{201f}' | '「'..='』'
 }
 
-proof fn adding_to_both(a: [u8], b: [u8], more: [u8]) {
-  require wording(a) == wording(b)
-  require more.size == 0 or is_stop(more[0]) or ends_between_words(a) == ends_between_words(b)
-  claim wording(a + more) == wording(b + more)
-
-  if more.size > 0 { adding_to_both(a, b, more[..more.size - 1]) }
+// Whether only signs come after its last white space.
+spec fn ends_apart(chars: [Int]) -> Bool {
+  last = chars.last() else return true
+  is_white(last) or (is_sign(last) and ends_apart(chars[..chars.size - 1]))
 }
+
+spec fn spaced(chars: [Int]) -> [Int] {
+  last = chars.last() else return []
+  before = chars[..chars.size - 1]
+  if is_blank(last) { return spaced(before) }
+  begins_word = ends_apart(before) and not is_sign(last) and not is_white(last)
+  spaced(before) + if begins_word { [' ', last] } else { [last] }
+}
+
+// A text's characters, with one space just where each word begins. So it says which words are
+// apart, but not which of two words the signs between them are beside.
+pub spec fn wording(text: [u8]) -> [Int] { spaced(utf8_chars(text)) }
 
 // From byte `start` until the next origin, the clean copy's text is from this line of the draft.
 pub data Origin { start: Size, line: Int }
@@ -41,55 +45,92 @@ pub type CleanCopy {
   pub readonly origins: List<Origin> = [],  // one for each of the draft's lines that has text
   // Spaces wait here until it's known what follows them.
   held: Text = "",
+  // The client's text that's still to be added. A word in it may go on past a mark or a note.
+  pub readonly rest: Str,
+  // How much of that will be left after this line's bullets, numbers and # signs, and their spaces.
+  after_labels: Size,
   line_has_text: Bool = false,
   // Whether something was left out since this line's last visible character.
   is_after_hole: Bool = false,
+  // Whether only opening signs have come since the last white space, with no space after them yet.
+  is_after_opening: Bool = false,
   is_after_blank_line: Bool = true,
   is_after_dropped_line: Bool = false,
-  pub readonly given: ProofOnly<List<u8>> = proof_only([]),
+  pub readonly given: ProofOnly<List<u8>>,
 }
-  claim wording(@text) == wording(@given)
-  claim every byte in @held.bytes { byte.is_space() }
-  claim ends_between_words(@given) == (@held.size > 0 or ends_between_words(@text))
-  claim @line_has_text or ends_between_words(@text)
+  claim wording(@text + @held + @rest) == wording(@given)
+  claim is_gap(@held)
+  claim (@line_has_text and not @is_after_opening) or ends_apart(utf8_chars(@text))
 
-pub fn CleanCopy.new() -> CleanCopy { CleanCopy {} }
+fn size_after_labels(text: Str) -> Size { text.size - layout.labels_size(text) }
+
+// `given` is all of the draft that's outside its marks and notes.
+pub fn CleanCopy.new(given: Str) -> CleanCopy {
+  CleanCopy { rest: given, after_labels: size_after_labels(given), given: proof_only(given.bytes) }
+}
 
 pub fn CleanCopy.leave_out(edit self) { @is_after_hole = true }
 
-fn begins_without_space(pieces: [Piece]) -> Bool {
-  for piece in pieces {
-    if piece is :text(text, _) and text.get(0) is some(first) { return not first.is_space() }
-  }
-
-  false
-}
-
-// A word can go on past a mark or a note, into the `later` pieces.
-fn first_word(text: Str, later: [Piece]) -> Text {
-  if text.cut_in(blanks) is (whole, some(_)) { return whole }
-  var word = "{text}"
-  for piece in later {
-    :text(next, _) = piece else continue
-    (more, after) = next.cut_in(blanks)
-    word.add(more)
-    if after is not none { break }
-  }
-
-  word
-}
-
 // One space only sets a mark apart from its text.
-fn is_indented_item(part: Str, later: [Piece]) -> Bool {
-  item = part.trim_start_chars(spaces)
-  indent = part[..part.size - item.size]
-  indent is not "" | " " and not item.is_empty() and layout.is_list_label(first_word(item, later))
+fn is_indented_item(indent: Str, item: Str) -> Bool {
+  indent is not "" | " " and layout.is_list_label(item.cut_in(blanks).0)
 }
 
-// Whether `part` begins with punctuation that belongs to the word before it, unlike ".5".
-fn begins_with_stop(part: Str, later: [Piece]) -> Bool {
-  part.get(0) is some('.' | ',' | ';')
-    and if part.size == 1 { not begins_without_space(later) } else { spaces.has(part[1]) }
+// Any of them opens a quotation in one language or another, and closes it in some other.
+fn is_quotation_mark(c: Char) -> Bool {
+  c is '"' | '\'' | '«' | '»' | '‹' | '›' | '‘'..='\u{201f}' | '「'..='』'
+}
+
+fn is_opening(c: Char) -> Bool { c is '(' | '[' | '*' | '_' or is_quotation_mark(c) }
+
+fn is_closing(c: Char) -> Bool {
+  c is ')' | ']' | '?' | '!' | ':' | '.' | ',' | ';' | '*' | '_' or is_quotation_mark(c)
+}
+
+// Whether `text` begins with signs that belong to the word before it, unlike those of ".5".
+fn begins_with_closing(text: Str) -> Bool {
+  claim if result { begins_apart(utf8_chars(text)) }
+
+  var rest = text, has_signs = false
+  loop {
+    invariant begins_apart(utf8_chars(text)) == begins_apart(utf8_chars(rest))
+
+    c = rest.next_char() else return has_signs
+    if not is_closing(c) { return has_signs and c.is_space() }
+    has_signs = true
+  }
+}
+
+// Whether `before + text` has only opening signs after its last white space, or after the > of a
+// quotation. `was_opening` saves reading all of `before` again.
+fn ends_with_opening(before: Str, text: Str, was_opening: Bool) -> Bool {
+  proved require not was_opening or ends_apart(utf8_chars(before))
+  claim if result { ends_apart(utf8_chars(before + text)) }
+
+  proof utf8_chars_join(before, text)
+  proof blank_ends_apart(before)
+  var rest = text
+  loop {
+    invariant ends_apart(utf8_chars(before) + utf8_chars(text))
+      == ends_apart(utf8_chars(before) + utf8_chars(rest))
+
+    spec from = rest
+    c = rest.next_back() else break
+    proof utf8_chars_cut(from, rest.size)
+    prove utf8_chars(from) == utf8_chars(rest) + [Int(c)]
+    if not is_opening(c) and c != '>' { return c.is_space() }
+  }
+
+  was_opening or before.bytes.last() is not some(last) or last.is_space()
+}
+
+// Whether the held spaces part some signs from their word. They come just before `rest`, with a
+// hole among them.
+fn CleanCopy.closes_up(self, is_hole_last: Bool) -> Bool {
+  if @held.is_empty() or not @line_has_text or @rest.size >= @after_labels { return false }
+  var before = @text[..]
+  (is_hole_last and begins_with_closing(@rest))
+    or (@is_after_opening and before.next_back() is some(c) and is_opening(c))
 }
 
 // Markdown takes hyphens just below some text for the underline of a heading.
@@ -97,14 +138,17 @@ fn CleanCopy.keep_rule_apart(edit self, part: Str) {
   visible = part.trim_chars(spaces)
   is_moved_up = @is_after_dropped_line and not @is_after_blank_line and not @line_has_text
   if is_moved_up and visible.starts_with("--") and visible.bytes.all(b => b == '-') {
-    @text.add(if @text.ends_with("\r\n") { "\r\n" } else { "\n" })
+    ending = if @text.ends_with("\r\n") { "\r\n" } else { "\n" }
+    proof respace(@text, "", ending, @held + @rest)
+    proof gap_adds_nothing(@text, ending)
+    @text.add(ending)
   }
 }
 
 fn tabs_of(gap: Str) -> Text {
-  claim every byte in result.bytes { byte == '\t' }
+  claim is_gap(result) and result.size <= gap.size
 
-  "\t".repeat(gap.bytes.count(byte => byte == '\t'))
+  "\t".repeat(gap.count("\t"))
 }
 
 // Tabs part a table's columns, so beside a hole they stay and the spaces go. They're added at once,
@@ -113,54 +157,86 @@ fn CleanCopy.keep_tabs(edit self) {
   if not @line_has_text { return }
   tabs = tabs_of(@held)
   if tabs.is_empty() and not @text.ends_with("\t") { return }
-  proof spaces_add_nothing(@text, tabs)
+  proof blank_ends_apart(@text)
+  proof respace(@text, @held, tabs, @rest)
+  proof gap_adds_nothing(@text, tabs)
   @text.add(tabs)
   @held.clear()
 }
 
-fn CleanCopy.add_to_line(edit self, part: Str, later: [Piece]) {
-  claim @given == old @given + part
+// Holds the spaces that begin `rest`, but not those that are spare.
+fn CleanCopy.hold(edit self, size: Size, is_before_text: Bool) {
+  proved require size <= @rest.size, is_gap(@rest.bytes[..size])
 
-  spec given = @given
-  @given = proof_only(given + part)
-  from_visible = part.trim_start_chars(spaces)
-  visible = from_visible.trim_end_chars(spaces)
+  (gap, after) = (@rest[..size], @rest[size..])
   is_spare = @is_after_hole
-    and (not @held.is_empty() or not (@line_has_text or is_indented_item(part, later)))
-  leading = part[..part.size - from_visible.size]
-  if is_spare { @held.add(tabs_of(leading)) } else { @held.add(leading) }
-  if @is_after_hole { @keep_tabs() }
-  spec trailing = from_visible.bytes[visible.size..]
-  if visible.is_empty() { return }
+    and (not @held.is_empty()
+      or not (@line_has_text or (is_before_text and is_indented_item(gap, after))))
+  if is_spare {
+    proof respace(@text, @held + gap, @held + tabs_of(gap), after)
+  }
 
-  closes_up = @is_after_hole and @line_has_text and begins_with_stop(part, later)
-  proof spaces_add_nothing(@text, @held)
-  if not closes_up { @text.add(@held) }
-  proof adding_to_both(@text, given + leading, visible)
-  proof spaces_add_nothing(given + leading + visible, trailing)
+  if is_spare { @held.add(tabs_of(gap)) } else { @held.add(gap) }
+  @rest = after
+}
+
+// Adds the held spaces, and the text of this size that begins `rest`.
+fn CleanCopy.add_visible(edit self, size: Size) {
+  visible = @rest[..size]
+  @text.add(@held)
+  proof gap_adds_nothing(old @text, @held)
+  @is_after_opening = ends_with_opening(@text, visible, @is_after_opening)
   @text.add(visible)
-  @held = from_visible[visible.size..]
+  @held.clear()
+  @rest = @rest[size..]
   @line_has_text = true
   @is_after_hole = false
 }
 
+// `part` begins `rest`, and has no line's ending.
+fn CleanCopy.add_to_line(edit self, part: Str) {
+  proved require @rest.starts_with(part)
+  claim @rest == (old @rest).bytes[part.size..] and @given == old @given
+
+  from_visible = part.trim_start_chars(spaces)
+  visible = from_visible.trim_end_chars(spaces)
+  @hold(part.size - from_visible.size, not visible.is_empty())
+  if @is_after_hole { @keep_tabs() }
+  if visible.is_empty() { return }
+
+  if @is_after_hole and @closes_up(part.size == from_visible.size) {
+    proof respace(@text, @held, "", @rest)
+    @held.clear()
+  }
+
+  @add_visible(visible.size)
+  if visible.size < from_visible.size {
+    @hold(from_visible.size - visible.size, false)
+    @is_after_opening = false
+  }
+}
+
 // Two or more spaces at the end of a line are Markdown's line break.
 fn CleanCopy.keep_line_break(edit self, part: Str) {
-  proved require not part.ends_with("  ") or ends_between_words(@given)
+  proved require @rest.get(0) is none | some('\r' | '\n')
 
   if not part.ends_with("  ") { return }
   if @is_after_hole { @held = part[part.trim_end_chars(" ").size..] }
-  proof spaces_add_nothing(@text, @held)
+  proof respace(@text, old @held, @held, @rest)
+  proof gap_adds_nothing(@text, @held)
   @text.add(@held)
   @held.clear()
 }
 
 fn CleanCopy.end_line(edit self, ending: Str) {
-  proved require ending.size > 0, every byte in ending.bytes { byte.is_space() }
-  claim @given == old @given + ending
+  proved require ending.size > 0, is_gap(ending), @rest.starts_with(ending)
+  claim @rest == (old @rest).bytes[ending.size..] and @given == old @given
 
-  proof spaces_add_nothing(@given, ending)
-  @given = proof_only(@given + ending)
+  spec after = @rest.bytes[ending.size..]
+  proof respace(@text, @held + ending, if @line_has_text { ending } else { "" }, after)
+  proof respace(@text, @held + ending, ending, after)
+  proof gap_adds_nothing(@text, ending)
+  proof gap_adds_nothing(@text, @held + ending)
   is_spare_blank = @is_after_dropped_line and @is_after_blank_line
   if not @line_has_text and (@is_after_hole or is_spare_blank) {
     @is_after_dropped_line = true
@@ -172,31 +248,47 @@ fn CleanCopy.end_line(edit self, ending: Str) {
   }
 
   @held.clear()
+  @rest = @rest[ending.size..]
   @line_has_text = false
   @is_after_hole = false
 }
 
 fn CleanCopy.has_text_from(self, line: Int) -> Bool { @origins.last()?.line == line }
 
-// `later` is the rest of the draft, which may continue the last word of this text.
-pub fn CleanCopy.add(edit self, text: Str, first_line: Int, later: [Piece]) {
-  claim @given == old @given + text
+// `line` begins `rest`. It ends with its line break, or else at a hole or the end of the draft.
+fn CleanCopy.add_line(edit self, line: Str, number: Int, is_last: Bool) {
+  proved require @rest.starts_with(line), not is_last or line.size == @rest.size
+  claim @rest == (old @rest).bytes[line.size..] and @given == old @given
 
-  lines = text.split_inclusive('\n')
-  prove lines.flat_map(line => line.bytes) == text
+  part = line.strip_suffix("\r\n") else line.trim_suffix("\n")
+  if not part.is_blank() and not @has_text_from(number) {
+    @origins.push(Origin { start: @text.size, line: number })
+  }
+
+  @keep_rule_apart(part)
+  @add_to_line(part)
+  is_ended = part.size < line.size
+  if (is_ended or is_last) and @has_text_from(number) { @keep_line_break(part) }
+  if is_ended { @end_line(line[part.size..]) } else { @keep_tabs() }
+}
+
+// Adds the next `size` bytes, which end at a mark or a note unless they're the draft's last.
+pub fn CleanCopy.add(edit self, size: Size, first_line: Int, is_last: Bool) {
+  proved require not is_last or size == @rest.size
+  claim @rest.size == (old @rest).size - size and @given == old @given
+
+  ahead = @rest
+  lines = ahead[..size].split_inclusive('\n')
+  prove lines.flat_map(line => line.bytes) == ahead.bytes[..size]
   for at, line in lines {
-    invariant @given == old @given + lines[..at].flat_map(done => done.bytes)
+    invariant @rest == lines[at..].flat_map(later => later.bytes) + ahead.bytes[size..]
+    invariant @given == old @given
 
-    part = line.strip_suffix("\r\n") else line.trim_suffix("\n")
-    number = first_line + at
-    if not part.is_blank() and not @has_text_from(number) {
-      @origins.push(Origin { start: @text.size, line: number })
-    }
+    @add_line(line, first_line + at, is_last and at == lines.size - 1)
+  }
 
-    @keep_rule_apart(part)
-    following = if part.size == line.size { later } else { [] }
-    @add_to_line(part, following)
-    if following.is_empty() and @has_text_from(number) { @keep_line_break(part) }
-    if part.size < line.size { @end_line(line[part.size..]) } else { @keep_tabs() }
+  // Of these lines, only the last can have a hole after its labels.
+  if ahead.bytes[..size].find_last_where(byte => byte is '\r' | '\n') is some(ending) {
+    @after_labels = size_after_labels(ahead[ending + 1..])
   }
 }

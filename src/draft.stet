@@ -62,14 +62,16 @@ pub fn parse(source: Str) -> Draft {
   // The clean copy has the words that are outside the marks and notes, in order, and no others.
   claim if succeeds { wording(result.clean) == wording(marks.for_client(source)) }
 
-  var clean = CleanCopy.new(), marking = Marking {}
   pieces = marks.split(source)
+  for_client = marks.joined_text(pieces)
+  var clean = CleanCopy.new(for_client), marking = Marking {}
   for at, piece in pieces {
-    invariant clean.given == marks.text_of(pieces[..at])
+    invariant clean.given == for_client
+      and marks.text_of(pieces[..at]).size + clean.rest.size == for_client.size
 
     offset = clean.text.size
     if piece is :text(text, line) {
-      clean.add(text, line, pieces[at + 1..])
+      clean.add(text.size, line, at == pieces.size - 1)
     } else {
       clean.leave_out()
     }
@@ -89,5 +91,6 @@ pub fn parse(source: Str) -> Draft {
     fail Mistake { line: passage.line, message: "this passage for {passage.number} is never ended" }
   }
 
+  proof clean_copy.has_it_all(clean)
   Draft { clean: clean.text, passages: marking.passages, origins: clean.origins }
 }

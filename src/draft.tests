@@ -1,3 +1,4 @@
+import unicode
 import ./layout
 
 const note = `{{note secret}}`
@@ -94,12 +95,24 @@ fn words_by_line(text: Str) -> List<List<Str>> {
   text.split('\n').map(line => line.words().list()).filter(words => not words.is_empty())
 }
 
-// All that may change is that a stop which stood alone is closed up to the word before it.
+const quotation_marks = `"'‘’‚‛“”„«»‹›「」『』` + "\u{201f}"
+
+fn has_only(word: Str, signs: Str) -> Bool {
+  word.chars.all(c => signs.contains("{c}") or quotation_marks.contains("{c}"))
+}
+
+fn may_close_up(left: Str, right: Str) -> Bool {
+  (_, opening) = unicode.split_suffix_where(left, c => not c.is_space())
+  (closing, _) = unicode.split_prefix_where(right, c => not c.is_space())
+  has_only(opening.trim_start_chars(">"), "([*_") or has_only(closing, ")]?!:.,;*_")
+}
+
+// All that may change is that signs which stood alone are closed up to the word that they're for.
 fn are_same_words(copied: [Str], written: [Str]) -> Bool {
   line = " {copied.join(" ")}"
   var rest = line[..]
-  for word in written {
-    is_closed_up = word is "." | "," | ";" and not rest.starts_with(" ")
+  for at, word in written {
+    is_closed_up = at > 0 and may_close_up(written[at - 1], word) and not rest.starts_with(" ")
     rest = rest.strip_prefix(if is_closed_up { "{word}" } else { " {word}" }) else return false
   }
 
@@ -239,4 +252,45 @@ test "all that's in a line stays in its tabbed column" {
     if written.is_blank() { continue }
     expect cells(parse(pattern.replace("_", note) + ending).clean) == cells(written)
   }
+}
+
+// The words of a line once it's closed up, where each § is a note.
+fn closed_up(pattern: Str) -> List<Text> {
+  var words = List<Text>(), is_after_note = false
+  for run in pattern.words() {
+    word = run.replace("§", "")
+    if word.is_empty() { continue }
+    is_closed_up = not words.all(earlier => earlier == "*")
+      and ((run.starts_with("§") and has_only(word, ")*"))
+        or (is_after_note and has_only(words[words.size - 1], "(*")))
+    if is_closed_up { words[words.size - 1].add(word) } else { words.push(word) }
+    is_after_note = run.ends_with("§")
+  }
+
+  words
+}
+
+test "signs are closed up just where a note parts them from their word" {
+  start = each("", "é ", "* ")
+  for pattern in all_texts(["é", " ", "§", "(", ")", "*"], 6) {
+    clean = parse((start + pattern).replace("§", note)).clean
+    expect clean.words().list().join(" ") == closed_up(start + pattern).join(" ")
+  }
+}
+
+test "a bullet, a list's number or a # keeps its spaces, on any line" {
+  above = each("", "a\n", "a\r\n", "a\r", "_\n")
+  line = each("*_ a", "> - *_  a", "*_ 100. a", "- _: a", "1. _.", "(a)  _, b", "## _? a")
+  expect cleaned(above + line).ends_with(line.replace("_", ""))
+}
+
+test "what only looks like a bullet or a list's number is closed up" {
+  (pattern, clean) = each(
+    ("a - _: b", "a -: b"),
+    ("2024) _.", "2024)."),
+    ("> _, a", ">, a"),
+    ("## *_ a*", "## *a*"),
+    ("a >_ 5", "a > 5"),
+  )
+  expect cleaned(pattern) == clean
 }

@@ -59,10 +59,11 @@ fn is_underline(text: Str) -> Bool {
   text.size >= 2 and (text.bytes.all(b => b == '=') or text.bytes.all(b => b == '-'))
 }
 
+// A tab may be just inside it, since a note there leaves its tab behind.
 fn is_one_bold_span(text: Str) -> Bool {
   bold = if text.starts_with("_") { "__" } else { "**" }
   inside = text.strip_prefix(bold)?.strip_suffix(bold) else return false
-  inside == inside.trim() and not inside.contains(bold)
+  inside == inside.trim_chars(" ") and not inside.contains(bold)
 }
 
 fn is_bullet(run: Str) -> Bool { run is "-" | "*" | "+" | "•" }
@@ -122,6 +123,17 @@ fn after_hashes(text: Str) -> Str? {
   title = text.trim_start_chars("#")
   is_heading = 1 <= text.size - title.size <= 6 and (title.is_empty() or title[0].is_space())
   if is_heading { title.trim_start() } else { none }
+}
+
+// How much of `text` is the bullets, list numbers or # signs that begin it, with their spaces.
+pub fn labels_size(text: Str) -> Size {
+  line = first_line(text).trim_end()
+  margin = margin_of(line).text
+  if after_hashes(line[margin.size..]) is some(title) { return line.size - title.size }
+  labels = margin.trim_end_chars(indent)
+  (before, last) = unicode.split_suffix_where(labels, c => c is not '>' | ' ' | '\t')
+  if not is_list_label(last) { return before.size }
+  line.size - line[labels.size..].trim_start_chars(spaces).size
 }
 
 // A heading may end with # signs too, but those of "C#" belong to its title.

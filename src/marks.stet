@@ -49,6 +49,19 @@ pub spec fn text_of(pieces: [Piece]) -> [u8] {
   text_of(pieces[..pieces.size - 1]) + if last is :text(text, _) { text.bytes } else { [] }
 }
 
+pub fn joined_text(pieces: [Piece]) -> Text {
+  claim result == text_of(pieces)
+
+  var joined = ""
+  for at, piece in pieces {
+    invariant joined == text_of(pieces[..at])
+
+    if piece is :text(text, _) { joined.add(text) }
+  }
+
+  joined
+}
+
 spec fn has_brackets_at(text: [u8], at: Int) -> Bool {
   appears_at(text, "\{\{", at) or appears_at(text, "}}", at) or appears_at(text, "<!-", at)
 }

@@ -154,9 +154,8 @@ fn tabs_of(gap: Str) -> Text {
 // Tabs part a table's columns, so beside a hole they stay and the spaces go. They're added at once,
 // so that a passage begins after those that come before its mark.
 fn CleanCopy.keep_tabs(edit self) {
-  if not @line_has_text { return }
+  if not @line_has_text or not (@held.has('\t') or @text.ends_with("\t")) { return }
   tabs = tabs_of(@held)
-  if tabs.is_empty() and not @text.ends_with("\t") { return }
   proof blank_ends_apart(@text)
   proof respace(@text, @held, tabs, @rest)
   proof gap_adds_nothing(@text, tabs)
@@ -172,11 +171,13 @@ fn CleanCopy.hold(edit self, size: Size, is_before_text: Bool) {
   is_spare = @is_after_hole
     and (not @held.is_empty()
       or not (@line_has_text or (is_before_text and is_indented_item(gap, after))))
-  if is_spare {
+  if not is_spare {
+    @held.add(gap)
+  } else {
     proof respace(@text, @held + gap, @held + tabs_of(gap), after)
+    @held.add(tabs_of(gap))
   }
 
-  if is_spare { @held.add(tabs_of(gap)) } else { @held.add(gap) }
   @rest = after
 }
 

@@ -61,7 +61,12 @@ fn splits_words(c: Char, rules: Rules) -> Bool {
 fn without_markup(line: Line) -> Text {
   claim result.size == line.text.size
 
-  var shown = line.text[..line.labels].replace(">", " "), rest = line.text[line.labels..]
+  var shown = "", rest = line.text
+  if rest[..line.labels].has('>') {
+    shown = rest[..line.labels].replace(">", " ")
+    rest = rest[line.labels..]
+  }
+
   while rest.cut_text("](") is (before, some(link)) {
     size = links.address_size(link) else 0
     shown.add("{before}]({")".repeat(size)}")

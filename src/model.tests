@@ -19,6 +19,7 @@ table Token | pieces: List<Text>                        | leftover: Str? {
   years     | ["2026", "–", "27"]                       | none
   price     | ["(", "-£", "4", "2", ")"]                | none
   share     | ["1", "5", "%"]                           | none
+  power     | ["2**8"]                                  | none
   link      | ["[", "site", "](http://a.example/b-c)"]  | none
   escaped   | [`\[`, "sic", "]"]                        | none
   symbol    | ["&"]                                     | none
@@ -31,6 +32,7 @@ table Form   | prefix: Str              | between: Str        | suffix: Str {
   heading    | "## "                    | " "                 | ""
   centered   | "<center><h2>"           | " "                 | "</h2></center>"
   table_row  | "| "                     | "|"                 | " |"
+  tabbed     | ""                       | "\t\t"              | ""
   underlined | ""                       | " "                 | "\n==="
   table_head | "|"                      | "<br>"              | "|\n|---|"
   bare_head  | ""                       | " | "               | " |\n---|---"
@@ -109,18 +111,22 @@ fn Case.add_question(edit self, drawn: DrawnQuestion) {
   @questions.push(Question { number, parent, is_optional, limit, character_limit })
 }
 
-fn Case.new_word(self, first_piece: Str, token: Token, form: Form) -> Word {
+fn Case.new_word(self, first_piece: Str, token: Token, line: DrawnLine) -> Word {
+  form = line.form
   counts = (first_piece != "&" or @rules.symbols == :count)
     and (not first_piece[0].is_digit() or @rules.numbers == :count)
     and (not form.is_heading() or @rules.headings == :count)
     and (form is not :table_row | :table_head or @rules.tables == :count)
-  is_title = form is :bold | :also_bold or (form is :table_head | :bare_head and not @is_below_row)
+
+  // Markdown ends bold type at the stars of 2**8.
+  is_bold = form == :also_bold or (form == :bold and not line.tokens.has(:power))
+  is_title = is_bold or (form is :table_head | :bare_head and not @is_below_row)
   can_answer =
     first_piece != "&" and token.leftover is none and not form.is_heading() and not is_title
   Word { counts, can_answer, line: clean_text(@pieces).count("\n") + 1, section: @last_heading }
 }
 
-fn Case.add_token(edit self, token: Token, form: Form) {
+fn Case.add_token(edit self, token: Token, line: DrawnLine) {
   var is_in_word = false
   first = @pieces.size
   for source in token.pieces {
@@ -136,7 +142,7 @@ fn Case.add_token(edit self, token: Token, form: Form) {
       is_in_word = is_in_word and not is_outside_word
       @pieces.push(Piece { source })
     } else {
-      if not is_in_word { @words.push(@new_word(source, token, form)) }
+      if not is_in_word { @words.push(@new_word(source, token, line)) }
       is_in_word = true
       @pieces.push(Piece { source, word: @words.size - 1 })
     }
@@ -149,7 +155,7 @@ fn Case.add_line(edit self, line: DrawnLine, next: Form?) {
   after_prefix = @pieces.size + 1
   for at, token in line.tokens {
     @pieces.push(Piece { source: if at == 0 { line.form.prefix } else { line.form.between } })
-    @add_token(token, line.form)
+    @add_token(token, line)
   }
 
   if line.form.is_heading() { @last_heading = clean_text(@pieces[after_prefix..]) }
@@ -342,6 +348,7 @@ fn Case.marks_taken(self, question: Int) -> List<Mark> {
 }
 
 fn as_pasted(source: Str) -> Text {
+  if source == "2**8" { return source }
   var text = "{shown(source)}"
   for markup in ["## ", "===\n", "|---|\n", "---|---\n", "**", `\`] {
     text = text.replace(markup, "")
@@ -350,27 +357,37 @@ fn as_pasted(source: Str) -> Text {
   text
 }
 
+// Only a table's row keeps the tabs that begin it.
+fn trimmed(cutting: Str) -> Text {
+  text = unicode.trim(cutting)
+  first = cutting.lines().first_where(line => not unicode.trim(line).is_empty()) else return ""
+  is_row = text.lines()[0].has('\t')
+  if is_row and first.starts_with("\t") { "\t\t{text}" } else { text }
+}
+
 fn Case.response(self, question: Int) -> Text {
   marks = @marks_taken(question)
   words = @words_in(marks)
-  var cuttings: List<Text> = [""]
+  var cuttings: List<Text> = [""], is_begun = false
   for at, piece in @pieces {
     is_taken = marks.any(mark => mark.start <= at < mark.end)
       or ((piece.word else piece.sign_of) is some(word) and words.has(word))
-    if is_taken or unicode.trim(shown(piece.source)).is_empty() {
+    is_space = unicode.trim(shown(piece.source)).is_empty()
+    is_begun = is_taken or (is_space and (is_begun or marks.any(mark => mark.start == at)))
+    if is_begun {
       cuttings[cuttings.size - 1].add(as_pasted(piece.source))
     } else {
       cuttings.push("")
     }
   }
 
-  cuttings.map(text => "{unicode.trim(text)}").filter(text => text != "").join("\n\n")
+  cuttings.map(text => trimmed(text)).filter(text => text != "").join("\n\n")
 }
 
 fn Case.characters(self, question: Int) -> Int {
-  @response(question)
-    .char_list()
-    .count(c => { @rules.spaces == :count or c is not ' ' | '\n' | '\u{a0}' })
+  @response(question).char_list().count(c => {
+    @rules.spaces == :count or c is not ' ' | '\t' | '\n' | '\u{a0}'
+  })
 }
 
 fn Case.responses_file(self) -> Text {

@@ -92,3 +92,26 @@ awk 'BEGIN {
 "$PROGRAM" asked draft --only 2 > own || [ $? -eq 1 ]
 expect_line own '100,000 gaps. Questions covered: 2 of 2. Words: 800000.'
 expect_line own '- Draft line 200000: "TODO" looks like a placeholder or a note.'
+
+# Long lines of signs that notes part from their words, of tabbed figures and of HTML headings, and
+# 200,000 items whose code is never closed.
+echo '1 Why?' > asked
+awk 'BEGIN {
+  printf "{{answer 1}}"
+  for (i = 0; i < 200000; i++) printf "({{note x}} "
+  printf "a"
+  for (i = 0; i < 200000; i++) printf " {{note x}})"
+  print "{{end}}\n"
+  for (i = 0; i < 200000; i++) printf "-${{partial 1}}9{{end}}%% {{note x}}\t"
+  print "\n"
+  for (i = 0; i < 200000; i++) printf "<p><h2>a</h2></p>"
+  for (i = 0; i < 200000; i++) printf "\n- ```\n# a"
+}' > draft
+"$PROGRAM" asked draft --show 1 > shown 2> signs
+expect_line signs 'No gaps. Questions covered: 1 of 1. Words: 800001.'
+awk 'BEGIN {
+  for (i = 0; i < 400001; i++) printf "%s", i < 200000 ? "(" : i == 200000 ? "a" : ")"
+  print "\n"
+  for (i = 0; i < 200000; i++) printf "%s-$9%%", i ? "\t" : ""
+  print ""
+}' | cmp - shown

@@ -1,13 +1,10 @@
 # Notes
 
 ## Open questions about the spec
-- What should `--only` say when the chosen questions have no gaps, but others do? Its ticket asks
-  for "No gaps" and exit code 0, which rules 5, 8 and 11 forbid while a required question isn't
-  covered, a limit is passed or there's a leftover. There the rules win: it lists nothing, begins
-  "3 gaps outside the chosen questions." and exits with 1. Rule 5 is taken to cover the total limit,
-  and the required parts of an optional question that's begun. If the other gaps are just faulty
-  marks or partly answered optional questions, it says "No gaps", as the ticket asks. If partners
-  should get 0 whenever their own questions are done, those three rules need an exception.
+- Should a response keep a row's place when its passage begins partway along the row, or when its
+  first line has just one cell? Rule 16 suggests so, but the ticket keeps only the tabs that begin a
+  piece whose first line has another tab. It does as the ticket says, and README.md's Limits warn
+  of it. proposal.md keeps every column either way.
 
 ## Rules that must always hold
 1. A question is covered only when all its required parts are.
@@ -72,7 +69,8 @@
 - A `#` begins a heading at any indent. The bullets and numbers before a heading are part of it, and
   there, as before a quotation or a code fence, a number may have up to nine digits.
 - Code that begins on an item's first line ends with the item, at a line that isn't indented into
-  it, unless its closing fence comes with no blank line between. A fence after a further `>` is code.
+  it, unless its closing fence comes with no blank line between. A fence after a further `>` is
+  code.
 - In a line that begins with a tag, other text beside a heading can answer. Tags that are alone
   beside it neither count nor answer, whatever their names.
 - A CR alone ends a heading or a table's row, but lines are numbered by LF.
@@ -105,6 +103,10 @@
 - In a response, white space is Unicode's, a CR alone ends a line, and a heading keeps its indent.
 - In responses.txt, a count is written as in the gaps: "1 character" or "1,200 characters".
 - `{{character limit 20 characters}}` is accepted, as `{{limit 20 words}}` is.
+- If the questions that `--only` chooses have no gaps, it still doesn't say "No gaps" while rule 5,
+  8 or 11 forbids it. It lists nothing, begins "3 gaps outside the chosen questions." and exits with
+  1. That covers the total limit, and the required parts of an optional question that's begun. If
+  the other gaps are just faulty marks or partly answered optional questions, it says "No gaps".
 - In `--only`, spaces around a number and spare commas are ignored, but a space doesn't part two
   numbers. If the option is given twice, both lists count.
 - A mark for an unknown number, such as 2(z), belongs to no question, and not to 2.

@@ -126,8 +126,8 @@ A question's response is text from the clean copy:
 - It takes the passages, full or partial, of the question and of its parts at any depth. A word that
   a mark cuts is taken whole. The rules for counting words leave nothing out.
 - Wherever the marks fall, a word that begins with a digit brings a £, $ or € directly before it,
-  and a minus (`-` or `−`) before either, unless that follows a letter, a digit, a % or a hyphen. One
-  that ends with a digit brings a % directly after it.
+  and a minus (`-` or `−`) before either, unless that follows a letter, a digit, a % or a hyphen.
+  One that ends with a digit brings a % directly after it.
 - A pointer adds all that its target takes, and not its own text. With `pointers: skip`, a pointer
   whose text has a letter or a digit adds that text instead.
 - The text is in the proposal's order, and none comes twice. Passages that overlap, or have only
@@ -174,12 +174,16 @@ With `--show`, which may show any question, the list goes to standard error. The
 writes are the same with or without `--only`, so gaps.txt has the full list.
 
 ## Limits
+- Other styles of comment, such as `%% … %%` or `/* … */`, are text, and reach the client.
+- A reference link's label counts as words, so `[our survey][harbour survey]` has more than two.
+  `[our survey](https://a.example)` has just two.
 - A portal may count a line break or an emoji as two characters, so leave some room.
 - A plain-text title, `\newpage` or any placeholder that isn't a leftover still answers a question.
 - So does an HTML heading that's spread over several lines, or is in a line that begins with text.
 - A lone `**Yes**` or `12.` doesn't, so write `Yes` or `12`.
 - Columns that are lined up with spaces may shift at a mark or a note, so use tabs or `|`.
-- A passage that begins partway along a row has no place for the cells before it, so mark whole rows.
+- In a response, a tabbed table's first row shifts left if the passage begins partway along it, or
+  if it has just one cell.
 - A limit that's spelt out in letters, or given in pages, goes unnoticed.
 - `1-3` in a mark means question 1.3, and not a range.
 - Languages without spaces, such as Chinese, Japanese and Thai, are undercounted.
@@ -190,7 +194,8 @@ input is accepted is only tested. So are two jobs that several of the rules belo
 - **Reading the draft's text.** That's what each mark says and where its passage begins and ends,
   what's a word, a number, a symbol or a leftover, and what's a heading, a bold line, a list's
   number, a table or its head. A mistake there can give a wrong count or a false "No gaps" with
-  every proof still true. REVIEWS.md has known cases.
+  every proof still true. [Limits](#limits) has known cases, and so do the choices for the owner in
+  REVIEWS.md.
 - **Writing the results.** That's the gaps as they're printed, and all of gaps.txt, answers.md and
   responses.txt, including their statuses and counts.
 
@@ -201,8 +206,8 @@ input is accepted is only tested. So are two jobs that several of the rules belo
 - Only tested: the spaces beside opening and closing signs and `>`, and the tabs, indents, line
   breaks and paragraphs. A mistake there can change a count, a status or a figure's column.
 - Also only tested: refusing escaped comments and other mistyped notes. Each of a comment's opening
-  signs is escaped in eight ways, and every slip of one key is tried in five kinds of
-  note. One that looks nothing like a note, such as `(check this)`, is text.
+  signs is escaped in eight ways, and every slip of one key is tried in five kinds of note. One that
+  looks nothing like a note, such as `(check this)`, is text.
 
 **The client's questions**
 - Proved: each line that isn't blank, a comment or a rule becomes one question, in order, with the
@@ -231,9 +236,10 @@ input is accepted is only tested. So are two jobs that several of the rules belo
   twice. For a covered question they include a real answer or, under `pointers: skip`, a pointer's
   own text. The characters that are held against a limit are those of the response that `--show`
   prints, less any white space that's skipped.
-- Only tested: how much is taken beyond a passage's marks, whether a pointer's text has a letter or
-  a digit, leaving out the markup, and tidying and joining the pieces. So it's only tested that the
-  finished response has just the passages' words, and is never empty for a covered question.
+- Only tested: how much is taken beyond a passage's marks, such as a figure's signs, whether a
+  pointer's text has a letter or a digit, leaving out the markup, and tidying and joining the
+  pieces. So it's only tested that the finished response has just the passages' words, and is never
+  empty for a covered question.
 
 **Gaps**
 - Proved: if the full list has no gaps, every required question is covered at any depth, none is

@@ -104,9 +104,10 @@
 - In responses.txt, a count is written as in the gaps: "1 character" or "1,200 characters".
 - `{{character limit 20 characters}}` is accepted, as `{{limit 20 words}}` is.
 - If the questions that `--only` chooses have no gaps, it still doesn't say "No gaps" while rule 5,
-  8 or 11 forbids it. It lists nothing, begins "3 gaps outside the chosen questions." and exits with
-  1. That covers the total limit, and the required parts of an optional question that's begun. If
-  the other gaps are just faulty marks or partly answered optional questions, it says "No gaps".
+  8 or 11 forbids it. Rule 5 takes in the total limit, and the required parts of an optional
+  question that's begun. It then lists nothing, begins "3 gaps outside the chosen questions." and
+  exits with 1. If the other gaps are just faulty marks or partly answered optional questions, it
+  says "No gaps".
 - In `--only`, spaces around a number and spare commas are ignored, but a space doesn't part two
   numbers. If the option is given twice, both lists count.
 - A mark for an unknown number, such as 2(z), belongs to no question, and not to 2.

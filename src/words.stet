@@ -68,6 +68,8 @@ fn without_markup(line: Line) -> Text {
   }
 
   while rest.cut_text("](") is (before, some(link)) {
+    invariant shown.size + rest.size == line.text.size
+
     size = links.address_size(link) else 0
     shown.add("{before}]({")".repeat(size)}")
     rest = link[size..]

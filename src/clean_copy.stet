@@ -117,7 +117,6 @@ fn ends_with_opening(before: Str, text: Str, was_opening: Bool) -> Bool {
     spec from = rest
     c = rest.next_back() else break
     proof utf8_chars_cut(from, rest.size)
-    prove utf8_chars(from) == utf8_chars(rest) + [Int(c)]
     if not is_opening(c) and c != '>' { return c.is_space() }
   }
 
@@ -158,7 +157,6 @@ fn CleanCopy.keep_tabs(edit self) {
   tabs = tabs_of(@held)
   proof blank_ends_apart(@text)
   proof respace(@text, @held, tabs, @rest)
-  proof gap_adds_nothing(@text, tabs)
   @text.add(tabs)
   @held.clear()
 }
@@ -235,7 +233,6 @@ fn CleanCopy.end_line(edit self, ending: Str) {
 
   spec after = @rest.bytes[ending.size..]
   proof respace(@text, @held + ending, if @line_has_text { ending } else { "" }, after)
-  proof respace(@text, @held + ending, ending, after)
   proof gap_adds_nothing(@text, ending)
   proof gap_adds_nothing(@text, @held + ending)
   is_spare_blank = @is_after_dropped_line and @is_after_blank_line
@@ -283,7 +280,6 @@ pub fn CleanCopy.add(edit self, size: Size, first_line: Int, is_last: Bool) {
   prove lines.flat_map(line => line.bytes) == ahead.bytes[..size]
   for at, line in lines {
     invariant @rest == lines[at..].flat_map(later => later.bytes) + ahead.bytes[size..]
-    invariant @given == old @given
 
     @add_line(line, first_line + at, is_last and at == lines.size - 1)
   }

@@ -245,8 +245,6 @@ fn add_html(edit lines: List<Line>, html: Str, start: Size) {
 
   var done = 0
   while tags.find_title(html[done..]) is some(title) {
-    invariant 0 <= done <= html.size and end_by(lines, start + done)
-
     (rest, at) = (html[done..], start + done)
     add_beside_title(edit lines, rest[..title.before], at)
     lines.push(Line {

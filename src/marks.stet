@@ -53,9 +53,7 @@ pub fn joined_text(pieces: [Piece]) -> Text {
   claim result == text_of(pieces)
 
   var joined = ""
-  for at, piece in pieces {
-    invariant joined == text_of(pieces[..at])
-
+  for piece in pieces {
     if piece is :text(text, _) { joined.add(text) }
   }
 

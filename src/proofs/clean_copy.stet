@@ -39,8 +39,6 @@ proof fn respace(before: [u8], gap: [u8], other: [u8], after: [u8]) {
 
   gap_adds_nothing(before, gap)
   gap_adds_nothing(before, other)
-  utf8_chars_join(before + gap, after)
-  utf8_chars_join(before + other, after)
   adding_to_both(utf8_chars(before + gap), utf8_chars(before + other), utf8_chars(after))
 }
 

@@ -174,19 +174,61 @@ With `--show`, which may show any question, the list goes to standard error. The
 writes are the same with or without `--only`, so gaps.txt has the full list.
 
 ## Limits
-- Other styles of comment, such as `%% … %%` or `/* … */`, are text, and reach the client.
+You can be told "No gaps" although a question isn't really answered. Each of these counts as an
+answer:
+- A title that's neither a heading nor wholly bold, such as `Our team`, `**Our team**:`,
+  `- **Name:**` or `<b>Our team</b>`, and a number such as `1.1` or `A.`
+- An HTML heading that's spread over several lines, or is in a line that begins with text.
+- An underlined title or a table's head, if only lines of marks part it from the text or the table
+  above. Leave a blank line there.
+- Any heading below a title that's underlined with `~~~~~~~`, since that begins a block of code.
+- A placeholder that isn't a leftover, such as `tbc`, `£XXk`, `20XX`, `<insert name>` or
+  `\[insert name\]`.
+- A blank form, such as `Name: ____`, `- [ ] Yes`, a table's numbered but empty rows, or a table's
+  head that's in HTML or above `+====+`.
+- Bare markup, such as `\newpage`, `<img src="a.png">`, `![][logo]` or `![](a.png){width="6in"}`.
+- The answers to a question's required parts, even if the question asks for more. List what it asks
+  as another part.
+
+You can also be told "No gaps" although an answer is too long:
+- A limit goes unnoticed if it's spelt out in letters, given in pages, written as `[[limit 3]]`,
+  "20 char max" or "wordcount 3", or only in a `//` comment.
+- If a question is wrapped, and its second line begins with a number, that line becomes another
+  question and takes the tags with it.
+- 2ai isn't a part of 2a, nor 1.1 of Q1, so it escapes that question's limit.
+- A footnote's text that's outside the marks isn't counted, and isn't in the response.
+- Under `headings: skip`, a one-line paragraph above `=====` or `-----` isn't counted, and nor is a
+  `# comment` in indented code.
+- Under `pointers: skip`, an empty pointer counts no words, though its response is all its target's.
+- Languages without spaces, such as Chinese, Japanese and Thai, are undercounted.
+- A portal may count a line break or an emoji as two characters, so leave some room.
+
+And you can be told "No gaps" although a note reaches the client:
+- `%% … %%`, `/* … */`, `[//]: // (…)`, `(check this)` and an aside in `[ ]` with a blank line in it
+  are all text.
+- Leftovers aren't looked for in the questions, so `1. Team [ask Ann]` goes into answers.md.
+- A run that exits with 2 leaves the last run's files, so gaps.txt may be out of date.
+
+Some gaps are false:
+- A lone `**Yes**` or `12.` is no answer, so write `Yes` or `12`.
+- `- # of staff: 12` is a heading, and so is each row of a plain-text table that has `-----` under
+  every row.
 - A reference link's label counts as words, so `[our survey][harbour survey]` has more than two.
   `[our survey](https://a.example)` has just two.
-- A portal may count a line break or an emoji as two characters, so leave some room.
-- A plain-text title, `\newpage` or any placeholder that isn't a leftover still answers a question.
-- So does an HTML heading that's spread over several lines, or is in a line that begins with text.
-- A lone `**Yes**` or `12.` doesn't, so write `Yes` or `12`.
-- Columns that are lined up with spaces may shift at a mark or a note, so use tabs or `|`.
+- A line gives an address only if that has `://`, so `[org]: org.png` and `![org]` are leftovers.
+- `1-3` in a mark means question 1.3, and not a range.
+
+Some text is changed, and some files aren't protected:
+- A response turns `2**-3` into `2-3` and `\\server` into `\server`, even in backticks. It leaves
+  out a row of dashes, such as `| - | - |`.
 - In a response, a tabbed table's first row shifts left if the passage begins partway along it, or
   if it has just one cell.
-- A limit that's spelt out in letters, or given in pages, goes unnoticed.
-- `1-3` in a mark means question 1.3, and not a range.
-- Languages without spaces, such as Chinese, Japanese and Thai, are undercounted.
+- Columns that are lined up with spaces may shift at a mark or a note, so use tabs or `|`.
+- The Where column may name a `# comment` in indented code, or a front matter's `title: Bid`, as an
+  answer's heading.
+- A draft that's piped in isn't recognized, so `--out` can replace the file that it came from.
+- If you make the four files private, the next run keeps three of them so, but not gaps.txt.
+- A chain of 10,000 pointers takes several seconds.
 
 ## How sure it is
 The proofs hold for all inputs that are accepted, and don't rule out a panic or a hang. That good
@@ -194,8 +236,7 @@ input is accepted is only tested. So are two jobs that several of the rules belo
 - **Reading the draft's text.** That's what each mark says and where its passage begins and ends,
   what's a word, a number, a symbol or a leftover, and what's a heading, a bold line, a list's
   number, a table or its head. A mistake there can give a wrong count or a false "No gaps" with
-  every proof still true. [Limits](#limits) has known cases, and so do the choices for the owner in
-  REVIEWS.md.
+  every proof still true. [Limits](#limits) has the known cases.
 - **Writing the results.** That's the gaps as they're printed, and all of gaps.txt, answers.md and
   responses.txt, including their statuses and counts.
 

@@ -668,3 +668,136 @@ test "a note leaves no space inside brackets, quotation marks or emphasis" with 
     }
   })
 }
+
+test "a circle of pointers covers nothing, and nor does a pointer to too little" with scenarios {
+  with_tool(() => {
+    asked = """
+      1. Describe your method.
+      2. How will you consult?
+      3. State your fee.
+      4. Explain your fee.
+      5. Who pays expenses?
+
+      """
+    source = [
+      `{{answer 1 see 2}}See 2.{{end}}`,
+      `{{answer 2 see 1}}See 1.{{end}}`,
+      `{{partial 3}}About £900.{{end}}`,
+      `{{answer 4 see 3}}See 3.{{end}}`,
+      `{{answer 5 see 9}}See 9.{{end}}`,
+    ]
+    report = """
+      9 gaps. Questions covered: 0 of 5. Words: 10.
+      - Question 1 is not answered: Describe your method.
+      - Question 2 is not answered: How will you consult?
+      - Question 3 is partly answered: State your fee.
+      - Question 4 is partly answered: Explain your fee.
+      - Question 5 is not answered: Who pays expenses?
+      - Draft line 1: the pointer from 1 to 2 leads to a question that isn't covered, and back to 1.
+      - Draft line 2: the pointer from 2 to 1 leads to a question that isn't covered, and back to 2.
+      - Draft line 4: the pointer from 4 to 3 leads to only part of an answer.
+      - Draft line 5: the pointer from 5 to 9 leads to a question that the client didn't ask.
+
+      """
+    expect run_on(asked, source.join("\n") + "\n") == CommandResult { exit_code: 1, stdout: report }
+  })
+}
+
+test "an optional question is a gap only once it's begun" with scenarios {
+  with_tool(() => {
+    asked = """
+      1. Name your team.
+      2. Describe any social value. \{\{optional}}
+        2.1 Local jobs?
+        2.2 Training?
+      3. Add anything else. \{\{optional}}
+        3.1 Awards?
+
+      """
+    source = [`{{answer 1}}Ann leads.{{end}}`, `{{answer 2.1}}We hire two apprentices.{{end}}`]
+    report = """
+      2 gaps. Questions covered: 2 of 6. Words: 6.
+      - Question 2 is partly answered (it needs 2.2): Describe any social value.
+      - Question 2.2 is not answered: Training?
+
+      """
+    expect run_on(asked, source.join("\n\n") + "\n")
+      == CommandResult { exit_code: 1, stdout: report }
+  })
+}
+
+test "words are counted by the client's rules, and once where passages overlap" with scenarios {
+  with_tool(() => {
+    asked = """
+      hyphens: split
+      slashes: split
+      numbers: skip
+      symbols: skip
+      total limit: 10
+      1. Describe your offer. \{\{limit 7}}
+
+      """
+    source = "Our offer:\n\n"
+      + `{{answer 1}}Long-term advice {{partial 1}}and/or audits{{end}} & 2 visits for £900.{{end}}`
+      + " Thank you.\n"
+    report = """
+      2 gaps. Questions covered: 1 of 1. Words: 12.
+      - Question 1 has 8 words, which is 1 over its limit of 7.
+      - The proposal has 12 words, which is 2 over its limit of 10.
+
+      """
+    expect run_on(asked, source) == CommandResult { exit_code: 1, stdout: report }
+  })
+}
+
+test "--only counts the gaps outside the chosen questions" with scenarios {
+  with_tool(() => {
+    write_file("asked", "1. Name your team.\n2. State your fee.\n")
+    write_file("draft", `{{answer 1}}Ann leads.{{end}}` + "\n\nOur fee is TBC.\n")
+    expect run_command("asked draft --only 1") == CommandResult {
+      exit_code: 1,
+      stdout: "2 gaps outside the chosen questions. Questions covered: 1 of 2. Words: 6.\n",
+    }
+  })
+}
+
+test "a response keeps a # in an item's code, but not in the heading below it" with scenarios {
+  with_tool(() => {
+    source = [
+      "\{\{answer 1}}\r\nOur plan\r\n========\r\n\r",
+      "1. ```\r\n   # survey\r\n\r",
+      "## Savings\r\nCosts change by -**15**\\%.\r\n\{\{end}}\r",
+    ]
+    expect show("1", "1. Give your plan.\r\n", source) == CommandResult {
+      stdout: "Our plan\n\n1. ```\n   # survey\n\nSavings\nCosts change by -15%.\n",
+      stderr: "No gaps. Questions covered: 1 of 1. Words: 10.\n",
+    }
+  })
+}
+
+test "a response that begins partway along a tabbed row begins with its own cell" with scenarios {
+  with_tool(() => {
+    source = ["Survey\t\{\{answer 1}}2\t900", "Report\t5\t400\{\{end}}"]
+    expect show("1", "1. State your fee.\n", source) == CommandResult {
+      stdout: "2\t900\nReport\t5\t400\n",
+      stderr: "No gaps. Questions covered: 1 of 1. Words: 6.\n",
+    }
+  })
+}
+
+test "a passage that's never ended is refused" with scenarios {
+  with_tool(() => {
+    source = `{{answer 1}}Ann leads.{{end}}` + "\n\n" + `{{answer 2}}Our fee is £900.` + "\n"
+    expect run_on("1. Name your team.\n2. State your fee.\n", source)
+      == refusal("draft:3: this passage for 2 is never ended")
+  })
+}
+
+test "a comment that lacks a hyphen is refused" with scenarios {
+  with_tool(() => {
+    expect run_on(
+      "1. State your fee.\n",
+      `{{answer 1}}Fee 900 <!- could go to 700 ->{{end}}` + "\n",
+    ) == refusal("draft:1: a comment begins with <!-- and its two hyphens")
+  })
+}

@@ -3,6 +3,7 @@
 part proofs/clean_copy
 
 import ./layout
+import ./margins
 
 const spaces = ascii_set(" \t")
 const blanks = ascii_set(" \t\r\n")
@@ -62,7 +63,7 @@ pub type CleanCopy {
   claim is_gap(@held)
   claim (@line_has_text and not @is_after_opening) or ends_apart(utf8_chars(@text))
 
-fn size_after_labels(text: Str) -> Size { text.size - layout.labels_size(text) }
+fn size_after_labels(text: Str) -> Size { text.size - layout.markers_size(text) }
 
 // `given` is all of the draft that's outside its marks and notes.
 pub fn CleanCopy.new(given: Str) -> CleanCopy {
@@ -73,7 +74,7 @@ pub fn CleanCopy.leave_out(edit self) { @is_after_hole = true }
 
 // One space only sets a mark apart from its text.
 fn is_indented_item(indent: Str, item: Str) -> Bool {
-  indent is not "" | " " and layout.is_list_label(item.cut_in(blanks).0)
+  indent is not "" | " " and margins.is_list_label(item.cut_in(blanks).0)
 }
 
 // Any of them opens a quotation in one language or another, and closes it in some other.

@@ -1,5 +1,7 @@
 // Finds the headings and tables in the clean copy, which is Markdown or plain text.
 import unicode
+import ./code_blocks { Code, opening_fence }
+import ./margins { Margin, margin_of }
 import ./tags
 
 // A divider is a line that's drawn and not read, such as a table's |---|---| or a code fence. A
@@ -38,20 +40,7 @@ spec fn end_by(lines: [Line], offset: Int) -> Bool {
 }
 
 const line_ends = ascii_set("\r\n")
-const spaces = ascii_set(" \t")
-const indent = ascii_set("> \t")
 const drawing = ascii_set("-=*_|:+ \t")
-
-// Returns the backticks or tildes, if this line can open a block of code.
-fn opening_fence(text: Str) -> Str? {
-  if not (text.starts_with("```") or text.starts_with("~~~")) { return none }
-  after = text.trim_start_chars(if text[0] == '`' { ascii_set("`") } else { ascii_set("~") })
-  if after.has(text[0]) { none } else { text[..text.size - after.size] }
-}
-
-fn closes(text: Str, fence: Str) -> Bool {
-  text.starts_with(fence) and text.bytes.all(b => b == fence[0])
-}
 
 fn is_drawn(text: Str) -> Bool { text.size >= 3 and text.bytes.all(b => drawing.has(b)) }
 
@@ -66,58 +55,6 @@ fn is_one_bold_span(text: Str) -> Bool {
   inside == inside.trim_chars(" ") and not inside.contains(bold)
 }
 
-fn is_bullet(run: Str) -> Bool { run is "-" | "*" | "+" | "•" }
-
-// Such as "1.", "(a)" or "iv)". But "250." and "B." are likelier to be answers.
-fn is_item_number(run: Str) -> Bool {
-  number = ((run.strip_suffix(".") else run.strip_suffix(")")) else return false).trim_prefix("(")
-  (1 <= number.size <= 2 and number.bytes.all(b => b.is_digit()))
-    or (number.size == 1 and number[0] is 'a'..='z')
-    or (2 <= number.size <= 4 and number.bytes.all(b => b is 'i' | 'v' | 'x'))
-}
-
-pub fn is_list_label(run: Str) -> Bool { is_bullet(run) or is_item_number(run) }
-
-// Markdown allows nine digits, and "250." is no answer if a heading follows it.
-fn is_long_item_number(run: Str) -> Bool {
-  digits = (run.strip_suffix(".") else run.strip_suffix(")")) else return false
-  1 <= digits.size <= 9 and digits.bytes.all(b => b.is_digit())
-}
-
-// The indent, bullets, list numbers and > signs that begin a line, in any order.
-data Margin {
-  text: Str = "",
-  quotes: Size = 0,
-  item: Int? = none,  // the column of its last label
-}
-
-// Markdown has a tab stop at every fourth column.
-fn width_of(text: Str) -> Int {
-  var width = 0
-  for c in text.chars {
-    width += if c == '\t' { 4 - width % 4 } else { 1 }
-  }
-
-  width
-}
-
-fn margin_of(line: Str) -> Margin {
-  var rest = line.trim_start_chars(indent)
-  var before_label: Str? = none
-  loop {
-    (run, _) = rest.cut_in(spaces)
-    if not is_list_label(run) and not is_long_item_number(run) { break }
-    before_label = line[..line.size - rest.size]
-    rest = rest[run.size..].trim_start_chars(indent)
-  }
-
-  text = line[..line.size - rest.size]
-  Margin { text, quotes: text.count(">"), item: before_label.map(before => width_of(before)) }
-}
-
-// Whether a later line that begins with `lead` is indented into the item.
-fn Margin.has_in_item(self, lead: Str) -> Bool { @item is some(label) and label < width_of(lead) }
-
 // Returns what follows the # signs.
 fn after_hashes(text: Str) -> Str? {
   title = text.trim_start_chars("#")
@@ -125,15 +62,13 @@ fn after_hashes(text: Str) -> Str? {
   if is_heading { title.trim_start() } else { none }
 }
 
-// How much of `text` is the bullets, list numbers or # signs that begin it, with their spaces.
-pub fn labels_size(text: Str) -> Size {
+// How much of `text` is the markers that begin it, which are a list's labels or a heading's #
+// signs, with their spaces.
+pub fn markers_size(text: Str) -> Size {
   line = first_line(text).trim_end()
-  margin = margin_of(line).text
-  if after_hashes(line[margin.size..]) is some(title) { return line.size - title.size }
-  labels = margin.trim_end_chars(indent)
-  (before, last) = unicode.split_suffix_where(labels, c => c is not '>' | ' ' | '\t')
-  if not is_list_label(last) { return before.size }
-  line.size - line[labels.size..].trim_start_chars(spaces).size
+  margin = margin_of(line)
+  title = after_hashes(line[margin.text.size..]) else return margin.end_of_labels()
+  line.size - title.size
 }
 
 // A heading may end with # signs too, but those of "C#" belong to its title.
@@ -156,7 +91,7 @@ fn is_below_title(lines: [Line], title: Margin, underline: Margin) -> Bool {
   }
 
   is_alone = lines.get(lines.size - 2) is not some(above) or above.ends_paragraph()
-  title.has_in_item(underline.text) or (is_alone and not is_bullet(last.text.cut_in(spaces).0))
+  title.has_in_item(underline.text) or (is_alone and not margins.begins_with_bullet(last.text))
 }
 
 fn Line.is_table_rule(self) -> Bool { @place == :divider and @text.has('|') and @text.has('-') }
@@ -183,44 +118,6 @@ fn mark_table_heads(edit lines: [Line]) {
 pub fn first_line(text: Str) -> Str {
   end = text.find_in(line_ends) else return text
   text[..end + if text[end..].starts_with("\r\n") { 2 } else { 1 }]
-}
-
-// A block of code that's still open, and the margin before its fence.
-type Code { fence: Str, margin: Margin }
-
-// Returns what follows the line's indent, or none if it's outside the code's quotation.
-fn Code.text_of(self, line: Str) -> Str? {
-  var rest = line.trim_start_chars(spaces)
-  for _ in 0..@margin.quotes { rest = (try rest.strip_prefix(">")).trim_start_chars(spaces) }
-  rest
-}
-
-fn Code.is_closed_by(self, line: Str) -> Bool {
-  @text_of(line) is some(text) and closes(text, @fence)
-}
-
-// Whether its closing fence comes in `below` before any blank line or other fence.
-fn Code.is_closed_soon(self, below: Str) -> Bool {
-  var rest = below
-  loop {
-    whole = first_line(rest)
-    line = whole.trim_end()
-    if @is_closed_by(line) { return true }
-    text = line[margin_of(line).text.size..]
-    if text.is_empty() or opening_fence(text) is not none { return false }
-    rest = rest[whole.size..]
-  }
-}
-
-// Code ends with the quotation or the item that it began in. But a mark can take away a line's
-// indent, so code that's plainly closed further down isn't held to its item.
-fn Code.goes_on(edit self, from_line: Str, is_after_blank: Bool) -> Bool {
-  line = first_line(from_line).trim_end()
-  text = @text_of(line) else return false
-  if @margin.item is none or text.is_empty() { return true }
-  if @margin.has_in_item(line[..line.size - text.size]) { return true }
-  @margin.item = none
-  not is_after_blank and @is_closed_soon(from_line)
 }
 
 // Tags that are alone beside a heading only lay it out, whatever their names.
@@ -268,9 +165,13 @@ pub fn lines_of(clean: Str) -> List<Line> {
     invariant end_by(lines, line_start)
 
     is_after_blank = lines.last()?.text == ""
-    if edit open_code is some(code) and not code.goes_on(clean[line_start..], is_after_blank) {
-      open_code = none
-      lines.push(Line { place: :body, start: line_start, text: "" })  // It ends a paragraph.
+    if open_code is some(code) {
+      open_code = code.continued_into(clean[line_start..], is_after_blank)
+
+      // It ends a paragraph.
+      if open_code is none {
+        lines.push(Line { place: :body, start: line_start, text: "" })
+      }
     }
 
     whole = first_line(clean[line_start..])
@@ -278,7 +179,7 @@ pub fn lines_of(clean: Str) -> List<Line> {
     end = line_start + trimmed.size
     line_start += whole.size
     above = replace(edit margin, margin_of(trimmed))
-    text = trimmed.trim_start_chars(indent)
+    text = trimmed.trim_start_chars(margins.indent)
     inner = trimmed[margin.text.size..]
     labels = text[..text.size - inner.size]
     var line = Line { place: :body, start: end - text.size, text, labels: labels.size }

@@ -2,8 +2,9 @@
 import unicode
 import ./counting { Rules }
 import ./layout { Line, Place }
-import ./tags
 import ./links
+import ./margins
+import ./tags
 
 // A number has a digit and no letter, and a symbol has neither.
 pub type Kind = lettered | number | symbol
@@ -138,7 +139,7 @@ pub fn words_of(lines: [Line], rules: Rules) -> List<Word> {
     while not rest.is_empty() {
       (_, from_run) = unicode.split_prefix_where(rest, c => c.is_space())
       (run, after) = unicode.split_prefix_where(from_run, c => not c.is_space())
-      is_in_margin = is_in_margin and layout.is_list_label(run)
+      is_in_margin = is_in_margin and margins.is_list_label(run)
       place = if is_in_margin { Place.list_label } else { line.place }
       start = line.start + shown.size - from_run.size
       add_run(edit words, run, start, place, line.is_template, rules)

@@ -18,8 +18,10 @@ pub data Line {
   is_template: Bool = false,
   // The bytes that a heading's # signs and their spaces take, just before `text` and just after it.
   hashes: (Size, Size) = (0, 0),
-  // The bytes that labels take at the start of `text`. A > among them begins a quotation.
-  labels: Size = 0,
+  // The bytes of its margin that `text` begins with. A > among them begins a quotation.
+  margin_size: Size = 0,
+  // It's the last line of some code that has no closing fence, and ends with its item or quotation.
+  ends_code: Bool = false,
 }
 
 pub fn Line.end(self) -> Size { @start + @text.size }
@@ -78,15 +80,17 @@ fn before_hashes(title: Str) -> Str {
 }
 
 // A table goes on after its |---|, but nothing goes on after any other divider.
-fn Line.ends_paragraph(self) -> Bool {
+fn Line.stands_alone(self) -> Bool {
   @text.is_empty() or @place == :heading or (@place == :divider and not @text.has('|'))
 }
+
+fn Line.ends_paragraph(self) -> Bool { @stands_alone() or @ends_code }
 
 // Whether an underline makes a heading of the last line, which has to be a paragraph by itself. It
 // may have a number even if the underline isn't in its item, as headings in plain text often do.
 fn is_below_title(lines: [Line], title: Margin, underline: Margin) -> Bool {
   last = lines.last() else return false
-  if last.place != :body or last.text.is_empty() or title.quotes != underline.quotes {
+  if last.place != :body or last.ends_paragraph() or title.quotes != underline.quotes {
     return false
   }
 
@@ -105,7 +109,7 @@ fn mark_table_heads(edit lines: [Line]) {
   for at in 1..lines.size {
     is_above_rule = lines[at].is_table_rule()
     edit line = lines[at - 1]
-    if line.place == :heading or not line.text.has('|') {
+    if line.place == :heading or line.ends_code or not line.text.has('|') {
       is_in_table = false
     } else if not is_in_table and not line.is_table_rule() {
       if is_above_rule { line.is_template = true }
@@ -156,67 +160,105 @@ fn add_html(edit lines: List<Line>, html: Str, start: Size) {
   add_beside_title(edit lines, html[done..], start + done)
 }
 
+// A line as it's written, before it's known what kind it is. `text` follows its indent, and `inner`
+// follows its whole margin, so they differ only if it has labels. All three end at byte `end`.
+type Written { whole: Str, text: Str, inner: Str, end: Size, margin: Margin }
+
+fn Written.new(line: Str, start: Size) -> Written {
+  whole = line.trim_end()
+  margin = margin_of(whole)
+  text = whole.trim_start_chars(margins.indent)
+  Written { whole, text, inner: whole[margin.text.size..], end: start + whole.size, margin }
+}
+
+type Kind =
+  | code
+  | closing_fence
+  | opening_fence(Str)
+  | underline
+  | drawn
+  | hashed_heading(title: Str)
+  | html_heading
+  | table_row
+  | prose
+
+// The first kind that fits. `above` is the margin of the last of `lines`.
+fn Written.kind(self, open_code: Code?, lines: [Line], above: Margin) -> Kind {
+  from self
+
+  if open_code is some(code) {
+    return if code.is_closed_by(@whole) { :closing_fence } else { :code }
+  }
+
+  if opening_fence(@inner) is some(fence) { return :opening_fence(fence) }
+  if is_underline(@text) and is_below_title(lines, above, @margin) { return :underline }
+  if is_drawn(@text) { return :drawn }
+  if after_hashes(@inner) is some(title) { return :hashed_heading(title) }
+  if @inner.starts_with("<") and tags.find_title(@inner) is not none { return :html_heading }
+  if @text.starts_with("|") { :table_row } else { :prose }
+}
+
+// The place of its labels, if what follows them has to be a line by itself.
+fn Kind.place_of_labels(self) -> Place? {
+  match self {
+    :opening_fence(_) => :list_label
+    :hashed_heading(_) | :html_heading => :heading
+    else => none
+  }
+}
+
+fn add_written(edit lines: List<Line>, written: Written, kind: Kind) {
+  from written, kind
+
+  Written { text, inner, end, .. } = written
+  margin_size = text.size - inner.size
+  line = Line { place: :body, start: end - text.size, text, margin_size }
+  if margin_size > 0 and kind.place_of_labels() is some(place) {
+    lines.push(Line { ..line, place, text: text[..margin_size] })
+  }
+
+  match kind {
+    :code => lines.push(Line { ..line, margin_size: 0 })
+    :closing_fence | :underline | :drawn => lines.push(Line { ..line, place: :divider })
+    :opening_fence(_) => lines.push(Line { place: :divider, start: end - inner.size, text: inner })
+    :hashed_heading(title) => {
+      bare = before_hashes(title)
+      hashes = (inner.size - title.size, title.size - bare.size)
+      lines.push(Line { place: :heading, start: end - title.size, text: bare, hashes })
+    }
+    :html_heading => add_html(edit lines, inner, end - inner.size)
+    :table_row => lines.push(Line { ..line, place: :table_row })
+    :prose => lines.push(Line { ..line, is_template: is_one_bold_span(unicode.trim(text)) })
+  }
+}
+
 pub fn lines_of(clean: Str) -> List<Line> {
   claim are_in_order(result)
 
-  var lines = List<Line>(), line_start = 0, margin = Margin {}
+  var lines = List<Line>(), start = 0, above = Margin {}
   var open_code: Code? = none
-  while line_start < clean.size {
-    invariant end_by(lines, line_start)
+  while start < clean.size {
+    invariant end_by(lines, start)
 
-    is_after_blank = lines.last()?.text == ""
     if open_code is some(code) {
-      open_code = code.continued_into(clean[line_start..], is_after_blank)
-
-      // It ends a paragraph.
-      if open_code is none {
-        lines.push(Line { place: :body, start: line_start, text: "" })
-      }
+      edit last = lines[lines.size - 1]
+      open_code = code.continued_into(clean[start..], is_after_blank: last.text.is_empty())
+      last.ends_code = open_code is none
     }
 
-    whole = first_line(clean[line_start..])
-    trimmed = whole.trim_end()
-    end = line_start + trimmed.size
-    line_start += whole.size
-    above = replace(edit margin, margin_of(trimmed))
-    text = trimmed.trim_start_chars(margins.indent)
-    inner = trimmed[margin.text.size..]
-    labels = text[..text.size - inner.size]
-    var line = Line { place: :body, start: end - text.size, text, labels: labels.size }
-    if open_code is some(code) {
-      line.labels = 0
-      if code.is_closed_by(trimmed) {
-        open_code = none
-        line.place = :divider
-      }
-    } else if opening_fence(inner) is some(fence) {
-      open_code = Code { fence, margin }
-      if labels != "" {
-        lines.push(Line { ..line, place: :list_label, text: labels })
-      }
-
-      line = Line { place: :divider, start: end - inner.size, text: inner }
-    } else if is_underline(text) and is_below_title(lines, above, margin) {
-      lines[lines.size - 1].place = :heading
-      line.place = :divider
-    } else if is_drawn(text) {
-      line.place = :divider
-    } else if after_hashes(inner) is some(title) {
-      if labels != "" { lines.push(Line { ..line, place: :heading, text: labels }) }
-      bare = before_hashes(title)
-      hashes = (inner.size - title.size, title.size - bare.size)
-      line = Line { place: :heading, start: end - title.size, text: bare, hashes }
-    } else if inner.starts_with("<") and tags.find_title(inner) is not none {
-      if labels != "" { lines.push(Line { ..line, place: :heading, text: labels }) }
-      add_html(edit lines, inner, end - inner.size)
-      continue
-    } else if text.starts_with("|") {
-      line.place = :table_row
-    } else {
-      line.is_template = is_one_bold_span(unicode.trim(text))
+    line = first_line(clean[start..])
+    written = Written(line, start)
+    kind = written.kind(open_code, lines, above)
+    match kind {
+      :opening_fence(fence) => open_code = Code { fence, margin: written.margin }
+      :closing_fence => open_code = none
+      :underline => lines[lines.size - 1].place = :heading
+      else => {}
     }
 
-    lines.push(line)
+    add_written(edit lines, written, kind)
+    above = written.margin
+    start += line.size
   }
 
   mark_table_heads(edit lines)
@@ -228,7 +270,7 @@ pub fn lines_of(clean: Str) -> List<Line> {
 pub fn paragraphs_of(lines: [Line]) -> List<[Line]> {
   var paragraphs = List<[Line]>(), start = 0
   for end in 1..=lines.size {
-    if end == lines.size or lines[end - 1].ends_paragraph() or lines[end].ends_paragraph() {
+    if end == lines.size or lines[end - 1].ends_paragraph() or lines[end].stands_alone() {
       paragraphs.push(lines[start..end])
       start = end
     }

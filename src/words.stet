@@ -63,9 +63,9 @@ fn without_markup(line: Line) -> Text {
   claim result.size == line.text.size
 
   var shown = "", rest = line.text
-  if rest[..line.labels].has('>') {
-    shown = rest[..line.labels].replace(">", " ")
-    rest = rest[line.labels..]
+  if rest[..line.margin_size].has('>') {
+    shown = rest[..line.margin_size].replace(">", " ")
+    rest = rest[line.margin_size..]
   }
 
   while rest.cut_text("](") is (before, some(link)) {

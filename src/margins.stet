@@ -68,3 +68,17 @@ pub fn Margin.end_of_labels(self) -> Size {
   if not is_list_label(last) { return before.size }
   @text.size - @text[labels.size..].trim_start_chars(spaces).size
 }
+
+// How much of a line is labels to a reader, who sees `shown` once its markup is hidden. That may be
+// more than its margin, as in "<p>1.</p>" or in code, or less, since "250." can be an answer.
+pub fn shown_labels_size(shown: Str) -> Size {
+  claim result <= shown.size
+
+  var rest = shown
+  loop {
+    (_, from_run) = unicode.split_prefix_where(rest, c => c.is_space())
+    (run, after) = unicode.split_prefix_where(from_run, c => not c.is_space())
+    if not is_list_label(run) { return shown.size - from_run.size }
+    rest = after
+  }
+}

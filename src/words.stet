@@ -123,6 +123,29 @@ fn add_run(
   }
 }
 
+// Adds the words in some text that's all in one place, and begins at byte `start`.
+fn add_runs(
+  edit words: List<Word>,
+  text: Str,
+  start: Size,
+  place: Place,
+  is_template: Bool,
+  rules: Rules,
+) {
+  proved require end_by(words, start)
+  claim end_by(words, start + text.size)
+
+  var rest = text
+  while not rest.is_empty() {
+    invariant rest.size <= text.size and end_by(words, start + text.size - rest.size)
+
+    (_, from_run) = unicode.split_prefix_where(rest, c => c.is_space())
+    (run, after) = unicode.split_prefix_where(from_run, c => not c.is_space())
+    add_run(edit words, run, start + text.size - from_run.size, place, is_template, rules)
+    rest = after
+  }
+}
+
 // Returns them in order, including those that the client doesn't count.
 pub fn words_of(lines: [Line], rules: Rules) -> List<Word> {
   proved require layout.are_in_order(lines)
@@ -135,16 +158,9 @@ pub fn words_of(lines: [Line], rules: Rules) -> List<Word> {
 
     if line.place == :divider or links.label_defined_by(line.text) is not none { continue }
     shown = without_markup(line)
-    var rest = shown[..], is_in_margin = line.place == :body
-    while not rest.is_empty() {
-      (_, from_run) = unicode.split_prefix_where(rest, c => c.is_space())
-      (run, after) = unicode.split_prefix_where(from_run, c => not c.is_space())
-      is_in_margin = is_in_margin and margins.is_list_label(run)
-      place = if is_in_margin { Place.list_label } else { line.place }
-      start = line.start + shown.size - from_run.size
-      add_run(edit words, run, start, place, line.is_template, rules)
-      rest = after
-    }
+    labels = if line.place == :body { margins.shown_labels_size(shown) } else { 0 }
+    add_runs(edit words, shown[..labels], line.start, :list_label, line.is_template, rules)
+    add_runs(edit words, shown[labels..], line.start + labels, line.place, line.is_template, rules)
   }
 
   words

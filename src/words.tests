@@ -220,3 +220,14 @@ test "a block is read the same in any lists and quotations, and ends with them" 
     expect answering(clean) == "{block.answering} b".trim()
   }
 }
+
+test "a label that only the reader sees at the line's start is no answer either" {
+  expect answering(each("<p>1.</p>", "\u{a0}1.", "1.&nbsp;", "- 1.|", "```\n1.\n```")) == ""
+}
+
+test "code that ends with its quotation also ends its paragraph and its table" {
+  expect answering("> ```\n> b\n===") == "b"
+  expect answering("> ```\n> b\nh\n===") == "b"
+  expect answering("> ```\n> | b |\n|---|") == "b"
+  expect answering("> ```\n> | b |\n| h |\n|---|") == "b"
+}

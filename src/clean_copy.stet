@@ -1,42 +1,12 @@
 // Builds the text for the client, and closes up the holes that marks and notes leave in it. It only
 // ever changes white space.
-part proofs/clean_copy
+part clean_copy/signs, clean_copy/wording, proofs/clean_copy
 
 import ./layout
 import ./margins
 
 const spaces = ascii_set(" \t")
 const blanks = ascii_set(" \t\r\n")
-
-spec fn is_blank(c: Int) -> Bool { c is ' ' | '\t' | '\n' | '\r' | 0x0c }
-
-spec fn is_white(c: Int) -> Bool {
-  c is 0x09..=0x0d | ' ' | 0x85 | 0xa0 | 0x1680 | 0x2000..=0x200a | 0x2028 | 0x2029 | 0x202f
-    | 0x205f | 0x3000
-}
-
-spec fn is_sign(c: Int) -> Bool {
-  c is '(' | ')' | '[' | ']' | '?' | '!' | ':' | '.' | ',' | ';' | '*' | '_' | '>'
-    or c is '"' | '\'' | '«' | '»' | '‹' | '›' | '‘'..='\u{201f}' | '「'..='』'
-}
-
-// Whether only signs come after its last white space.
-spec fn ends_apart(chars: [Int]) -> Bool {
-  last = chars.last() else return true
-  is_white(last) or (is_sign(last) and ends_apart(chars[..chars.size - 1]))
-}
-
-spec fn spaced(chars: [Int]) -> [Int] {
-  last = chars.last() else return []
-  before = chars[..chars.size - 1]
-  if is_blank(last) { return spaced(before) }
-  begins_word = ends_apart(before) and not is_sign(last) and not is_white(last)
-  spaced(before) + if begins_word { [' ', last] } else { [last] }
-}
-
-// A text's characters, with one space just where each word begins. So it says which words are
-// apart, but not which of two words the signs between them are beside.
-pub spec fn wording(text: [u8]) -> [Int] { spaced(utf8_chars(text)) }
 
 // From byte `start` until the next origin, the clean copy's text is from this line of the draft.
 pub data Origin { start: Size, line: Int }
@@ -75,53 +45,6 @@ pub fn CleanCopy.leave_out(edit self) { @is_after_hole = true }
 // One space only sets a mark apart from its text.
 fn is_indented_item(indent: Str, item: Str) -> Bool {
   indent is not "" | " " and margins.is_list_label(item.cut_in(blanks).0)
-}
-
-// Any of them opens a quotation in one language or another, and closes it in some other.
-fn is_quotation_mark(c: Char) -> Bool {
-  c is '"' | '\'' | '«' | '»' | '‹' | '›' | '‘'..='\u{201f}' | '「'..='』'
-}
-
-fn is_opening(c: Char) -> Bool { c is '(' | '[' | '*' | '_' or is_quotation_mark(c) }
-
-fn is_closing(c: Char) -> Bool {
-  c is ')' | ']' | '?' | '!' | ':' | '.' | ',' | ';' | '*' | '_' or is_quotation_mark(c)
-}
-
-// Whether `text` begins with signs that belong to the word before it, unlike those of ".5".
-fn begins_with_closing(text: Str) -> Bool {
-  claim if result { begins_apart(utf8_chars(text)) }
-
-  var rest = text, has_signs = false
-  loop {
-    invariant begins_apart(utf8_chars(text)) == begins_apart(utf8_chars(rest))
-
-    c = rest.next_char() else return has_signs
-    if not is_closing(c) { return has_signs and c.is_space() }
-    has_signs = true
-  }
-}
-
-// Whether `before + text` has only opening signs after its last white space, or after the > of a
-// quotation. `was_opening` saves reading all of `before` again.
-fn ends_with_opening(before: Str, text: Str, was_opening: Bool) -> Bool {
-  proved require not was_opening or ends_apart(utf8_chars(before))
-  claim if result { ends_apart(utf8_chars(before + text)) }
-
-  proof utf8_chars_join(before, text)
-  proof blank_ends_apart(before)
-  var rest = text
-  loop {
-    invariant ends_apart(utf8_chars(before) + utf8_chars(text))
-      == ends_apart(utf8_chars(before) + utf8_chars(rest))
-
-    spec from = rest
-    c = rest.next_back() else break
-    proof utf8_chars_cut(from, rest.size)
-    if not is_opening(c) and c != '>' { return c.is_space() }
-  }
-
-  was_opening or before.bytes.last() is not some(last) or last.is_space()
 }
 
 // Whether the held spaces part some signs from their word. They come just before `rest`, with a

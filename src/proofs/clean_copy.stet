@@ -1,15 +1,5 @@
 part of clean_copy
 
-spec fn is_gap(text: [u8]) -> Bool {
-  every byte in text { byte.is_space() }
-}
-
-// Whether only signs come before its first white space.
-spec fn begins_apart(chars: [Int]) -> Bool {
-  first = chars.first() else return true
-  is_white(first) or (is_sign(first) and begins_apart(chars[1..]))
-}
-
 proof fn adding_to_both(a: [Int], b: [Int], more: [Int]) {
   require spaced(a) == spaced(b), ends_apart(a) == ends_apart(b) or begins_apart(more)
   decreases more.size

@@ -11,34 +11,52 @@ const blanks = ascii_set(" \t\r\n")
 // From byte `start` until the next origin, the clean copy's text is from this line of the draft.
 pub data Origin { start: Size, line: Int }
 
+// What the line that's being built ends with, apart from any spaces that are held.
+type LineEnd =
+  | nothing
+  | opening  // only opening signs since its last white space, with no space after them yet
+  | text
+
+// What became of the draft's last line. Below a dropped one, it also matters what was kept last.
+type Above = text | blank | dropped_below_text | dropped_below_blank
+
+// A line that holds only marks and notes is dropped, and doesn't leave two blank lines together.
+table fate_of_line(above: Above, has_text: Bool, has_hole: Bool) -> Above {
+  _                            | true | _    => :text
+  :text or :dropped_below_text | _    | true => :dropped_below_text
+  _                            | _    | true => :dropped_below_blank
+  :dropped_below_blank         | _    | _    => :dropped_below_blank
+  _                            | _    | _    => :blank
+}
+
 pub type CleanCopy {
+  // All of the draft that's outside its marks and notes.
+  pub readonly given: Str,
+  // The end of that, which is still to be added. A word in it may go on past a hole.
+  pub readonly rest: Str,
   pub readonly text: Text = "",
   pub readonly origins: List<Origin> = [],  // one for each of the draft's lines that has text
   // Spaces wait here until it's known what follows them.
   held: Text = "",
-  // The client's text that's still to be added. A word in it may go on past a mark or a note.
-  pub readonly rest: Str,
-  // How much of that will be left after this line's bullets, numbers and # signs, and their spaces.
-  after_labels: Size,
-  line_has_text: Bool = false,
   // Whether something was left out since this line's last visible character.
   is_after_hole: Bool = false,
-  // Whether only opening signs have come since the last white space, with no space after them yet.
-  is_after_opening: Bool = false,
-  is_after_blank_line: Bool = true,
-  is_after_dropped_line: Bool = false,
-  pub readonly given: ProofOnly<List<u8>>,
+  line_end: LineEnd = :nothing,
+  above: Above = :blank,
+  // Where this line's bullets, numbers and # signs end in `given`, with their spaces.
+  markers_end: Int,
 }
   claim wording(@text + @held + @rest) == wording(@given)
   claim is_gap(@held)
-  claim (@line_has_text and not @is_after_opening) or ends_apart(utf8_chars(@text))
+  claim @line_end == :text or ends_apart(utf8_chars(@text))
 
-fn size_after_labels(text: Str) -> Size { text.size - layout.markers_size(text) }
-
-// `given` is all of the draft that's outside its marks and notes.
 pub fn CleanCopy.new(given: Str) -> CleanCopy {
-  CleanCopy { rest: given, after_labels: size_after_labels(given), given: proof_only(given.bytes) }
+  CleanCopy { given, rest: given, markers_end: layout.markers_size(given) }
 }
+
+// Where `rest` begins in `given`.
+fn CleanCopy.position(self) -> Int { @given.size - @rest.size }
+
+fn CleanCopy.line_has_text(self) -> Bool { @line_end != :nothing }
 
 pub fn CleanCopy.leave_out(edit self) { @is_after_hole = true }
 
@@ -50,16 +68,16 @@ fn is_indented_item(indent: Str, item: Str) -> Bool {
 // Whether the held spaces part some signs from their word. They come just before `rest`, with a
 // hole among them.
 fn CleanCopy.closes_up(self, is_hole_last: Bool) -> Bool {
-  if @held.is_empty() or not @line_has_text or @rest.size >= @after_labels { return false }
+  if @held.is_empty() or not @line_has_text() or @position() <= @markers_end { return false }
   var before = @text[..]
   (is_hole_last and begins_with_closing(@rest))
-    or (@is_after_opening and before.next_back() is some(c) and is_opening(c))
+    or (@line_end == :opening and before.next_back() is some(c) and is_opening(c))
 }
 
 // Markdown takes hyphens just below some text for the underline of a heading.
 fn CleanCopy.keep_rule_apart(edit self, part: Str) {
   visible = part.trim_chars(spaces)
-  is_moved_up = @is_after_dropped_line and not @is_after_blank_line and not @line_has_text
+  is_moved_up = @above == :dropped_below_text and not @line_has_text()
   if is_moved_up and visible.starts_with("--") and visible.bytes.all(b => b == '-') {
     ending = if @text.ends_with("\r\n") { "\r\n" } else { "\n" }
     proof respace(@text, "", ending, @held + @rest)
@@ -77,7 +95,7 @@ fn tabs_of(gap: Str) -> Text {
 // Tabs part a table's columns, so beside a hole they stay and the spaces go. They're added at once,
 // so that a passage begins after those that come before its mark.
 fn CleanCopy.keep_tabs(edit self) {
-  if not @line_has_text or not (@held.has('\t') or @text.ends_with("\t")) { return }
+  if not @line_has_text() or not (@held.has('\t') or @text.ends_with("\t")) { return }
   tabs = tabs_of(@held)
   proof blank_ends_apart(@text)
   proof respace(@text, @held, tabs, @rest)
@@ -92,7 +110,7 @@ fn CleanCopy.hold(edit self, size: Size, is_before_text: Bool) {
   (gap, after) = (@rest[..size], @rest[size..])
   is_spare = @is_after_hole
     and (not @held.is_empty()
-      or not (@line_has_text or (is_before_text and is_indented_item(gap, after))))
+      or not (@line_has_text() or (is_before_text and is_indented_item(gap, after))))
   if not is_spare {
     @held.add(gap)
   } else {
@@ -108,11 +126,11 @@ fn CleanCopy.add_visible(edit self, size: Size) {
   visible = @rest[..size]
   @text.add(@held)
   proof gap_adds_nothing(old @text, @held)
-  @is_after_opening = ends_with_opening(@text, visible, @is_after_opening)
+  opens_word = ends_with_opening(@text, visible, @line_end == :opening)
   @text.add(visible)
   @held.clear()
   @rest = @rest[size..]
-  @line_has_text = true
+  @line_end = if opens_word { :opening } else { :text }
   @is_after_hole = false
 }
 
@@ -135,7 +153,7 @@ fn CleanCopy.add_to_line(edit self, part: Str) {
   @add_visible(visible.size)
   if visible.size < from_visible.size {
     @hold(from_visible.size - visible.size, false)
-    @is_after_opening = false
+    @line_end = :text
   }
 }
 
@@ -156,22 +174,18 @@ fn CleanCopy.end_line(edit self, ending: Str) {
   claim @rest == (old @rest).bytes[ending.size..] and @given == old @given
 
   spec after = @rest.bytes[ending.size..]
-  proof respace(@text, @held + ending, if @line_has_text { ending } else { "" }, after)
+  proof respace(@text, @held + ending, if @line_has_text() { ending } else { "" }, after)
   proof gap_adds_nothing(@text, ending)
   proof gap_adds_nothing(@text, @held + ending)
-  is_spare_blank = @is_after_dropped_line and @is_after_blank_line
-  if not @line_has_text and (@is_after_hole or is_spare_blank) {
-    @is_after_dropped_line = true
-  } else {
+  @above = fate_of_line(@above, @line_has_text(), @is_after_hole)
+  if @above is :text | :blank {
     if not @is_after_hole { @text.add(@held) }
     @text.add(ending)
-    @is_after_blank_line = not @line_has_text
-    @is_after_dropped_line = false
   }
 
   @held.clear()
   @rest = @rest[ending.size..]
-  @line_has_text = false
+  @line_end = :nothing
   @is_after_hole = false
 }
 
@@ -199,7 +213,7 @@ pub fn CleanCopy.add(edit self, size: Size, first_line: Int, is_last: Bool) {
   proved require not is_last or size == @rest.size
   claim @rest.size == (old @rest).size - size and @given == old @given
 
-  ahead = @rest
+  (ahead, start) = (@rest, @position())
   lines = ahead[..size].split_inclusive('\n')
   prove lines.flat_map(line => line.bytes) == ahead.bytes[..size]
   for at, line in lines {
@@ -208,8 +222,8 @@ pub fn CleanCopy.add(edit self, size: Size, first_line: Int, is_last: Bool) {
     @add_line(line, first_line + at, is_last and at == lines.size - 1)
   }
 
-  // Of these lines, only the last can have a hole after its labels.
+  // Of these lines, only the last can have a hole after its markers.
   if ahead.bytes[..size].find_last_where(byte => byte is '\r' | '\n') is some(ending) {
-    @after_labels = size_after_labels(ahead[ending + 1..])
+    @markers_end = start + ending + 1 + layout.markers_size(ahead[ending + 1..])
   }
 }

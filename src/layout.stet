@@ -210,6 +210,9 @@ fn Kind.place_of_labels(self) -> Place? {
 fn add_written(edit lines: List<Line>, written: Written, kind: Kind) {
   from written, kind
 
+  proved require end_by(lines, written.end - written.text.size)
+  claim end_by(lines, written.end)
+
   Written { text, inner, end, .. } = written
   margin_size = text.size - inner.size
   line = Line { place: :body, start: end - text.size, text, margin_size }

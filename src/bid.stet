@@ -2,24 +2,36 @@
 // claims. They say what the rules mean, and share none of the review's code.
 import ./counting { Rules }
 import ./draft { Draft, Passage }
+import ./excerpts { Excerpts }
 import ./proposal { Location, Proposal, holds }
 import ./questions { Questions }
+import ./reading { Reading }
 import ./request { Request }
 import ./words { Word }
 
-pub data Bid { asked: read Questions, rules: Rules, passages: [Passage], text: Proposal }
+pub data Bid {
+  asked: read Questions,
+  rules: Rules,
+  passages: [Passage],
+  text: Proposal,
+  excerpts: Excerpts,
+}
 
 pub fn Bid.new(client: Request, marked: Draft) -> Bid {
   // The review's claims start from this too, so they wouldn't notice if it left something out.
+  spec whole = Reading(marked.clean, client.rules)
   claim identical(result.asked, client.questions) and result.rules == client.rules
   claim result.passages == marked.passages
-    and identical(result.text, Proposal(marked, client.rules))
+    and identical(result.text, Proposal(whole, marked, client.rules))
+    and result.excerpts == Excerpts(whole, marked)
 
+  reading = Reading(marked.clean, client.rules)
   Bid {
     asked: client.questions,
     rules: client.rules,
     passages: marked.passages,
-    text: Proposal(marked, client.rules),
+    text: Proposal(reading, marked, client.rules),
+    excerpts: Excerpts(reading, marked),
   }
 }
 
@@ -145,7 +157,7 @@ pub spec fn Bid.are_places_for(self, places: [Location], at: Size, targets: [Siz
 
 // Whether the passage at this position is a pointer whose own text goes into a response.
 pub spec fn Bid.is_quoted_pointer(self, position: Int) -> Bool {
-  @rules.pointers == :skip and @text.excerpts.get(position)?.is_worded_pointer == true
+  @rules.pointers == :skip and @excerpts.all.get(position)?.is_worded_pointer == true
 }
 
 pub spec fn Bid.draws_on(self, from: Size, to: Size) -> Bool {
@@ -176,7 +188,7 @@ pub spec fn Bid.gives_byte(self, at: Size, byte: Int) -> Bool {
   any position, passage in @passages {
     @is_for(passage, at)
       and (passage.target is none or @is_quoted_pointer(position))
-      and @text.excerpts.get(position)?.stretch is some(stretch)
+      and @excerpts.all.get(position)?.stretch is some(stretch)
       and stretch.start <= byte < stretch.end
   }
 }

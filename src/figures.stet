@@ -29,17 +29,17 @@ fn before_minus(text: Str) -> Str? {
 }
 
 // Where a word begins with its currency and its minus, in either order, if it's a figure.
-pub fn start_with_signs(seen: Str, start: Size) -> Size {
-  if not (seen[start..].chars.first() is some(first) and unicode.is_digit(first)) { return start }
-  before = before_sign(seen[..start], ['.']) else seen[..start]
+pub fn start_with_signs(shown: Str, start: Size) -> Size {
+  if not (shown[start..].chars.first() is some(first) and unicode.is_digit(first)) { return start }
+  before = before_sign(shown[..start], ['.']) else shown[..start]
   if before_sign(before, currencies) is some(rest) { return (before_minus(rest) else rest).size }
   if before_minus(before) is some(rest) { return (before_sign(rest, currencies) else rest).size }
   start
 }
 
 // Where a word ends with its %, if it's a figure.
-pub fn end_with_sign(seen: Str, end: Size) -> Size {
-  if not (last_seen(seen[..end]) is some(last) and unicode.is_digit(last)) { return end }
-  (_, after) = unicode.split_prefix_where(seen[end..], is_unseen)
-  if after.starts_with("%") { seen.size - after.size + 1 } else { end }
+pub fn end_with_sign(shown: Str, end: Size) -> Size {
+  if not (last_seen(shown[..end]) is some(last) and unicode.is_digit(last)) { return end }
+  (_, after) = unicode.split_prefix_where(shown[end..], is_unseen)
+  if after.starts_with("%") { shown.size - after.size + 1 } else { end }
 }

@@ -60,7 +60,7 @@ fn asides_in(paragraph: Str, start: Size) -> List<Leftover> {
 pub fn find(clean: Str, lines: [Line]) -> List<Leftover> {
   claim are_in_order(result)
 
-  text = links.blanked_out(clean, lines)
+  text = links.blank_links(clean, lines)
   var found = placeholders_in(text)
   for paragraph in layout.paragraphs_of(lines) {
     (start, end) = (paragraph[0].start, paragraph[paragraph.size - 1].end())

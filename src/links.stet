@@ -125,7 +125,7 @@ fn Blanking.read_line(edit self, line: Line, edit unclosed: List<Size>) {
 
 // The clean copy with spaces over each address, and over each [ that's escaped or that begins a
 // link, an image or a footnote. Every other byte keeps its position.
-pub fn blanked_out(clean: Str, lines: [Line]) -> Text {
+pub fn blank_links(clean: Str, lines: [Line]) -> Text {
   defined = Set.of(lines.filter_map(line => label_key(try label_defined_by(line.text))))
   var blanking = Blanking { clean, defined, blanked: copy clean.bytes }
   for paragraph in layout.paragraphs_of(lines) {

@@ -1,4 +1,4 @@
-fn pasted(clean: Str) -> Text { tidied(blanked_out(clean, layout.lines_of(clean))) }
+fn pasted(clean: Str) -> Text { tidied(mask_markup(clean, layout.lines_of(clean))) }
 
 // Each may follow any other, after a blank line.
 table Block  | source: Str                 | plain: Str {

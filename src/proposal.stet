@@ -1,21 +1,14 @@
 // Measures passages against the clean copy: which words they hold, and where a reader finds them.
 import scan
-import unicode
 import ./counting { Counting, Rules }
 import ./draft { Draft, Passage }
-import ./figures
-import ./layout
 import ./leftovers { Leftover, Quote }
-import ./plain
+import ./reading { Reading }
 import ./spans { Span }
-import ./tags
-import ./words { Word, are_in_order, is_letter_or_digit, words_of }
+import ./words { Word, are_in_order }
 
 // The lines are the clean copy's, and the section is the heading above the first of them.
 pub data Location { section: Text?, first_line: Int, last_line: Int }
-
-// What a passage could add to a response. A pointer is worded if its text has a letter or a digit.
-pub data Excerpt { stretch: Span, is_worded_pointer: Bool }
 
 type Heading { start: Size, title: Text }
 
@@ -23,8 +16,6 @@ pub type Proposal {
   pub readonly counted: List<Word>,
   pub readonly leftovers: List<Quote>,
   pub readonly leftover_starts: List<Size>,  // of every leftover, whether it's quoted or not
-  pub readonly plain: Text,                  // for responses
-  pub readonly excerpts: List<Excerpt>,      // one for each passage, in the same order
   substance: List<Word>,                     // the words that can make a real answer
   headings: List<Heading>,
   lines: scan.LineIndex,
@@ -79,7 +70,7 @@ pub spec fn is_span_of(span: Span, passage: Passage, words: [Word]) -> Bool {
     and every at, word in words { (span.start <= at < span.end) == holds(passage, word) }
 }
 
-fn held_by(passage: Passage, words: [Word]) -> Span {
+pub fn held_by(passage: Passage, words: [Word]) -> Span {
   proved require are_in_order(words)
   claim is_span_of(result, passage, words)
 
@@ -129,70 +120,27 @@ fn without_leftovers(words: [Word], left: [Leftover]) -> List<Word> {
   kept
 }
 
-// The passage's bytes, with the rest of any word that a mark cuts, and a figure's signs. It takes
-// in the white space that follows, so two stretches touch if there's nothing else between them.
-// `seen` is the clean copy as it's read, with `tags.unseen` over its markup.
-fn stretch_of(passage: Passage, words: [Word], clean: Str, seen: Str) -> Span {
-  proved require are_in_order(words)
-  claim result.start <= passage.start and passage.end <= result.end
-
-  span = held_by(passage, words)
-  var start = passage.start, end = passage.end
-  if span.start < span.end {
-    (from, to) = (words[span.start].extent(clean).0, words[span.end - 1].extent(clean).1)
-    start = min(start, figures.start_with_signs(seen, from))
-    end = max(end, tags.past_name(clean, figures.end_with_sign(seen, to)))
-  }
-
-  (spaces, _) = unicode.split_prefix_where(clean[end..], c => c.is_space())
-  Span { start, end: end + spaces.size }
-}
-
-fn excerpt_of(passage: Passage, words: [Word], clean: Str, seen: Str) -> Excerpt {
-  proved require are_in_order(words)
-
-  Excerpt {
-    stretch: stretch_of(passage, words, clean, seen),
-    is_worded_pointer: passage.target is not none
-      and clean[passage.start..passage.end].chars.any(c => is_letter_or_digit(c)),
-  }
-}
-
-pub fn Proposal.new(marked: Draft, rules: Rules) -> Proposal {
-  spec found = words_of(layout.lines_of(marked.clean), rules)
-  spec left = leftovers.find(marked.clean, layout.lines_of(marked.clean))
-  claim result.leftovers.is_empty() == left.is_empty()
-  claim result.leftover_starts == left.map(leftover => leftover.start)
-  claim result.counted == found.filter(word => is_counted(word, rules))
-  claim result.excerpts.size == marked.passages.size and every at, passage in marked.passages {
-    result.excerpts[at].stretch.start <= passage.start
-      and passage.end <= result.excerpts[at].stretch.end
-  }
-
+pub fn Proposal.new(reading: Reading, marked: Draft, rules: Rules) -> Proposal {
+  claim result.leftovers.is_empty() == reading.leftovers.is_empty()
+  claim result.leftover_starts == reading.leftovers.map(leftover => leftover.start)
+  claim result.counted == reading.words.filter(word => is_counted(word, rules))
   claim every passage: Passage {
-    result.has_answer_in(passage) == any word in found {
-      holds(passage, word) and can_answer(word, marked.passages, left)
+    result.has_answer_in(passage) == any word in reading.words {
+      holds(passage, word) and can_answer(word, marked.passages, reading.leftovers)
     }
   }
 
-  lines = layout.lines_of(marked.clean)
-  all = words_of(lines, rules)
-  unfinished = leftovers.find(marked.clean, lines)
-  finished = without_leftovers(all.filter(word => word.has_substance()), unfinished)
-  blanked = plain.blanked_out(marked.clean, lines)
-  seen = tags.as_shown(blanked)
-  excerpts = marked.passages.map(passage => excerpt_of(passage, all, marked.clean, seen))
+  finished =
+    without_leftovers(reading.words.filter(word => word.has_substance()), reading.leftovers)
   Proposal {
-    counted: all.filter(word => word.counts(rules)),
-    leftovers: leftovers.quote(unfinished, marked),
-    leftover_starts: unfinished.map(leftover => leftover.start),
+    counted: reading.words.filter(word => word.counts(rules)),
+    leftovers: leftovers.quote(reading.leftovers, marked),
+    leftover_starts: reading.leftovers.map(leftover => leftover.start),
     substance: without_signposts(finished, marked.passages),
-    headings: lines
+    headings: reading.lines
       .filter(line => line.place == :heading)
       .map(line => Heading { start: line.start, title: line.text }),
     lines: scan.LineIndex.new(marked.clean),
-    plain: blanked,
-    excerpts,
   }
 }
 

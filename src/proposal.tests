@@ -1,7 +1,7 @@
 // The first passage's count and location.
 fn measure(source: Str, rules: Rules = Rules {}) -> (Int, Location?) {
   marked = draft.parse(source)
-  proposal = Proposal(marked, rules)
+  proposal = Proposal(Reading(marked.clean, rules), marked, rules)
   span = proposal.span_of(marked.passages[0])
   (span.end - span.start, proposal.locate(marked.passages[0]))
 }

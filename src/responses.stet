@@ -11,7 +11,7 @@ import ./spans { Span }
 
 // A response is only put together when it's asked for, since many may share one long answer.
 pub type Responses {
-  source: Text,                 // the clean copy, with its markup blanked out
+  masked: Text,                 // the clean copy, as `plain.mask_markup` gives it
   stretches: List<List<Span>>,  // the bytes that each question's own passages add
   links: Links,                 // the questions whose responses each takes in
   pub readonly spaces: Counting,
@@ -20,7 +20,7 @@ pub type Responses {
 pub fn Responses.new(bid: Bid) -> Responses {
   claim result.are_for(bid)
 
-  Bid { asked, passages, text, .. } = bid
+  Bid { asked, passages, excerpts, .. } = bid
   var stretches = List.filled(asked.all.size, List<Span>())
   var links = asked.all.map(question => question.parts)
   for position, passage in passages {
@@ -28,7 +28,7 @@ pub fn Responses.new(bid: Bid) -> Responses {
     invariant has_links(links, bid, passages[..position])
 
     at = asked.find(passage.number) else continue
-    excerpt = text.excerpts[position]
+    excerpt = excerpts.all[position]
     if passage.target is none or (bid.rules.pointers == :skip and excerpt.is_worded_pointer) {
       stretches[at].push(excerpt.stretch)
     } else if passage.target is some(number) and asked.find(number) is some(target) {
@@ -36,7 +36,7 @@ pub fn Responses.new(bid: Bid) -> Responses {
     }
   }
 
-  Responses { source: text.plain, stretches, links, spaces: bid.rules.spaces }
+  Responses { masked: excerpts.masked, stretches, links, spaces: bid.rules.spaces }
 }
 
 fn Responses.pieces(self, at: Size) -> List<Span> {
@@ -63,7 +63,7 @@ fn Responses.pieces(self, at: Size) -> List<Span> {
 
 pub fn Responses.text(self, at: Size) -> Text {
   @pieces(at)
-    .map(piece => plain.tidied(@source[plain.before_tabs(@source, piece.start)..piece.end]))
+    .map(piece => plain.tidied(@masked[plain.before_tabs(@masked, piece.start)..piece.end]))
     .filter(piece => not piece.is_empty())
     .join("\n\n")
 }

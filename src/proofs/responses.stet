@@ -6,7 +6,7 @@ spec fn has_stretches(stretches: [List<Span>], bid: Bid, passages: [Passage]) ->
       own.has(span) == any position, passage in passages {
         bid.is_for(passage, at)
           and (passage.target is none or bid.is_quoted_pointer(position))
-          and bid.text.excerpts.get(position)?.stretch == span
+          and bid.excerpts.all.get(position)?.stretch == span
       }
     }
   }
@@ -27,7 +27,7 @@ spec fn has_links(links: Links, bid: Bid, passages: [Passage]) -> Bool {
 
 pub spec fn Responses.are_for(self, bid: Bid) -> Bool {
   opaque
-  @source == bid.text.plain
+  @masked == bid.excerpts.masked
     and @spaces == bid.rules.spaces
     and has_stretches(@stretches, bid, bid.passages)
     and has_links(@links, bid, bid.passages)

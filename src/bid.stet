@@ -3,6 +3,7 @@
 import ./counting { Rules }
 import ./draft { Draft, Passage }
 import ./excerpts { Excerpts }
+import ./leftovers { Leftover }
 import ./proposal { Location, Proposal, holds }
 import ./questions { Questions }
 import ./reading { Reading }
@@ -15,6 +16,7 @@ pub data Bid {
   passages: [Passage],
   text: Proposal,
   excerpts: Excerpts,
+  leftovers: List<Leftover>,
 }
 
 pub fn Bid.new(client: Request, marked: Draft) -> Bid {
@@ -24,6 +26,7 @@ pub fn Bid.new(client: Request, marked: Draft) -> Bid {
   claim result.passages == marked.passages
     and identical(result.text, Proposal(whole, marked, client.rules))
     and result.excerpts == Excerpts(whole, marked)
+    and result.leftovers == whole.leftovers
 
   reading = Reading(marked.clean, client.rules)
   Bid {
@@ -32,6 +35,7 @@ pub fn Bid.new(client: Request, marked: Draft) -> Bid {
     passages: marked.passages,
     text: Proposal(reading, marked, client.rules),
     excerpts: Excerpts(reading, marked),
+    leftovers: reading.leftovers,
   }
 }
 

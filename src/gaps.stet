@@ -1,4 +1,5 @@
 // Lists what has to be mended before the proposal goes out.
+import ./draft { Draft }
 import ./leftovers { Quote }
 import ./questions { Question, Questions, Unit }
 import ./request { Request }
@@ -55,7 +56,7 @@ pub spec fn are_minor(gaps: [Gap], asked: [Question]) -> Bool {
   every gap in gaps { not rules_out_no_gaps(gap, asked) }
 }
 
-spec fn is_true(gap: Gap, client: Request, found: Review) -> Bool {
+spec fn is_true(gap: Gap, client: Request, marked: Draft, found: Review) -> Bool {
   match gap {
     :uncovered(at) => found.standings.get(at) is some(standing) and standing.status != :covered
     :too_long(at, limit) => client.questions.all.get(at)?.limit == limit
@@ -65,11 +66,11 @@ spec fn is_true(gap: Gap, client: Request, found: Review) -> Bool {
       and found.responses.characters(at) > limit
     :proposal_too_long(limit) => client.rules.total_limit == limit and found.total_words > limit
     :faulty(mark) => found.faulty_marks.has(mark)
-    :leftover(quote) => found.leftovers.has(quote)
+    :leftover(quote) => leftovers.quote(found.leftovers, marked).has(quote)
   }
 }
 
-pub fn find_gaps(client: Request, found: Review) -> List<Gap> {
+pub fn find_gaps(client: Request, marked: Draft, found: Review) -> List<Gap> {
   require found.standings.size == client.questions.all.size
 
   // If there are no gaps, nothing that the client requires is skipped, and nothing is too long.
@@ -98,7 +99,7 @@ pub fn find_gaps(client: Request, found: Review) -> List<Gap> {
   }
 
   // No gap is made up.
-  claim every gap in result { is_true(gap, client, found) }
+  claim every gap in result { is_true(gap, client, marked, found) }
 
   var gaps = List<Gap>(), unfinished = List<Bool>()
   for at, question in client.questions.all {
@@ -122,7 +123,7 @@ pub fn find_gaps(client: Request, found: Review) -> List<Gap> {
   }
 
   for mark in found.faulty_marks { gaps.push(:faulty(mark)) }
-  for quote in found.leftovers { gaps.push(:leftover(quote)) }
+  for quote in leftovers.quote(found.leftovers, marked) { gaps.push(:leftover(quote)) }
   gaps
 }
 

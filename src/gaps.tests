@@ -2,8 +2,9 @@ import ./draft
 
 fn reported(asked: Str, source: Str) -> Text {
   client = request.parse(asked)
-  found = review.assess(client, draft.parse(source))
-  report(find_gaps(client, found), client.questions.all, found)
+  marked = draft.parse(source)
+  found = review.assess(client, marked)
+  report(find_gaps(client, marked, found), client.questions.all, found)
 }
 
 test "an answer may reach its limit, but not pass it" {

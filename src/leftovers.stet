@@ -71,6 +71,7 @@ pub fn find(clean: Str, lines: [Line]) -> List<Leftover> {
   found
 }
 
+// One for each line of the draft on which any of them begins.
 pub fn quote(found: [Leftover], marked: Draft) -> List<Quote> {
   claim result.is_empty() == found.is_empty()
 

@@ -5,9 +5,9 @@ import ./review
 // The report on a draft whose one passage is this text, with a second question that points to it.
 fn reported(text: Str) -> Text {
   client = request.parse("1\n2")
-  found =
-    review.assess(client, draft.parse(`{{answer 2 see 1}}{{end}}{{answer 1}}` + text + `{{end}}`))
-  gaps.report(gaps.find_gaps(client, found), client.questions.all, found)
+  marked = draft.parse(`{{answer 2 see 1}}{{end}}{{answer 1}}` + text + `{{end}}`)
+  found = review.assess(client, marked)
+  gaps.report(gaps.find_gaps(client, marked, found), client.questions.all, found)
 }
 
 // `first` is its first leftover, as that's quoted.

@@ -150,8 +150,9 @@ fn run(options: Options) -> Bool {
 
   // gaps.txt has the full list, whichever questions are chosen.
   claim before save_outputs(_, outputs, _) {
-    any review.assess(client, _) returned found {
-      outputs.gaps == gaps.report(gaps.find_gaps(client, found), client.questions.all, found)
+    any review.assess(client, marked) returned found {
+      outputs.gaps
+        == gaps.report(gaps.find_gaps(client, marked, found), client.questions.all, found)
     }
   }
 
@@ -163,7 +164,7 @@ fn run(options: Options) -> Bool {
   chosen = questions_to_list(options, client)
 
   found = review.assess(client, marked)
-  all_gaps = gaps.find_gaps(client, found)
+  all_gaps = gaps.find_gaps(client, marked, found)
   full_report = gaps.report(all_gaps, client.questions.all, found)
   if options.out is some(folder) {
     answers = answer_table.render(client.questions.all, found)

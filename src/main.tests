@@ -145,7 +145,7 @@ test "damaged input is refused or reviewed, with no panic or hang" (
     client = request.parse(asked) catch _ { return 0 }
     marked = draft.parse(source) catch _ { return 0 }
     found = review.assess(client, marked)
-    gaps.report(gaps.find_gaps(client, found), client.questions.all, found).size
+    gaps.report(gaps.find_gaps(client, marked, found), client.questions.all, found).size
       + found.responses.render(client.questions.all).size
   })
 }

@@ -556,7 +556,7 @@ fn expect_agreement(drawn: Drawn) {
   }
 
   expect found.responses.render(client.questions.all) == case.responses_file()
-  all_gaps = gaps.find_gaps(client, found)
+  all_gaps = gaps.find_gaps(client, marked, found)
   expect all_gaps == case.gaps(marked.passages)
 
   named = drawn.only.map(pick => Size(Int(pick) % case.questions.size))

@@ -2,7 +2,7 @@
 import scan
 import ./counting { Counting, Rules }
 import ./draft { Draft, Passage }
-import ./leftovers { Leftover, Quote }
+import ./leftovers { Leftover }
 import ./reading { Reading }
 import ./spans { Span }
 import ./words { Word, are_in_order }
@@ -14,9 +14,7 @@ type Heading { start: Size, title: Text }
 
 pub type Proposal {
   pub readonly counted: List<Word>,
-  pub readonly leftovers: List<Quote>,
-  pub readonly leftover_starts: List<Size>,  // of every leftover, whether it's quoted or not
-  substance: List<Word>,                     // the words that can make a real answer
+  substance: List<Word>,  // the words that can make a real answer
   headings: List<Heading>,
   lines: scan.LineIndex,
 }
@@ -121,8 +119,6 @@ fn without_leftovers(words: [Word], left: [Leftover]) -> List<Word> {
 }
 
 pub fn Proposal.new(reading: Reading, marked: Draft, rules: Rules) -> Proposal {
-  claim result.leftovers.is_empty() == reading.leftovers.is_empty()
-  claim result.leftover_starts == reading.leftovers.map(leftover => leftover.start)
   claim result.counted == reading.words.filter(word => is_counted(word, rules))
   claim every passage: Passage {
     result.has_answer_in(passage) == any word in reading.words {
@@ -134,8 +130,6 @@ pub fn Proposal.new(reading: Reading, marked: Draft, rules: Rules) -> Proposal {
     without_leftovers(reading.words.filter(word => word.has_substance()), reading.leftovers)
   Proposal {
     counted: reading.words.filter(word => word.counts(rules)),
-    leftovers: leftovers.quote(reading.leftovers, marked),
-    leftover_starts: reading.leftovers.map(leftover => leftover.start),
     substance: without_signposts(finished, marked.passages),
     headings: reading.lines
       .filter(line => line.place == :heading)

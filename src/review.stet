@@ -5,7 +5,7 @@ import graph
 import ./bid { Bid }
 import ./coverage { Answer, Content, Entry }
 import ./draft { Draft, Passage }
-import ./leftovers { Quote }
+import ./leftovers { Leftover }
 import ./proposal { Location, Proposal, is_span_of }
 import ./questions { Question, Questions }
 import ./reach { Links, is_closed, is_reached_from, reached_from }
@@ -41,8 +41,7 @@ pub data FaultyMark { passage: Passage, fault: Fault }
 pub data Review {
   standings: List<Standing>,
   faulty_marks: List<FaultyMark>,
-  leftovers: List<Quote>,
-  leftover_starts: List<Size>,  // in bytes of the clean copy
+  leftovers: List<Leftover>,
   total_words: Size,
   responses: Responses,
 }
@@ -197,8 +196,7 @@ pub fn assess(client: Request, marked_draft: Draft) -> Review {
   claim every at, standing in result.standings { standing.words == given.word_count(at) }
   claim result.total_words == given.text.counted.size
   claim result.responses.are_for(given)
-  claim result.leftovers == given.text.leftovers
-  claim result.leftover_starts == given.text.leftover_starts
+  claim result.leftovers == given.leftovers
   claim every at, standing in result.standings {
     given.are_places_for(standing.locations, at, standing.targets)
       and every to: Size { standing.targets.has(to) == given.points(at, to) }
@@ -229,8 +227,7 @@ pub fn assess(client: Request, marked_draft: Draft) -> Review {
   Review {
     standings,
     faulty_marks,
-    leftovers: text.leftovers,
-    leftover_starts: text.leftover_starts,
+    leftovers: bid.leftovers,
     total_words: text.word_count(),
     responses: Responses(bid),
   }

@@ -1,6 +1,7 @@
 // Picks out the gaps that belong to some of the questions. It only reads the finished review.
 import ./draft { Draft, Passage }
 import ./gaps { Gap }
+import ./leftovers { Leftover }
 import ./questions { Questions }
 import ./review { Review }
 import ./spans { Span }
@@ -22,9 +23,9 @@ spec fn belongs(gap: Gap, named: [Size], asked: Questions, marked: Draft, found:
     :uncovered(at) | :too_long(at, _) | :too_many_characters(at, _) => is_chosen(at, named, asked)
     :proposal_too_long(_) => false
     :faulty(mark) => is_chosen_passage(mark.passage, named, asked)
-    :leftover(quote) => any start in found.leftover_starts {
-      marked.line_at(start) == quote.line and any passage in marked.passages {
-        is_chosen_passage(passage, named, asked) and passage.start <= start < passage.end
+    :leftover(quote) => any leftover in found.leftovers {
+      marked.line_at(leftover.start) == quote.line and any passage in marked.passages {
+        is_chosen_passage(passage, named, asked) and passage.start <= leftover.start < passage.end
       }
     }
   }
@@ -48,11 +49,11 @@ fn is_for_chosen(passage: Passage, chosen: [Bool], asked: Questions) -> Bool {
 }
 
 // The draft's lines on which a leftover begins between the marks of one of these passages.
-fn lines_with_leftovers(passages: [Passage], marked: Draft, starts: [Size]) -> Set<Int> {
+fn lines_with_leftovers(passages: [Passage], marked: Draft, found: [Leftover]) -> Set<Int> {
   claim every line: Int {
-    result.has(line) == any start in starts {
-      marked.line_at(start) == line
-        and any passage in passages { passage.start <= start < passage.end }
+    result.has(line) == any leftover in found {
+      marked.line_at(leftover.start) == line
+        and any passage in passages { passage.start <= leftover.start < passage.end }
     }
   }
 
@@ -63,14 +64,14 @@ fn lines_with_leftovers(passages: [Passage], marked: Draft, starts: [Size]) -> S
   }
 
   var lines = Set<Int>()
-  for done, start in starts {
+  for done, leftover in found {
     invariant every line: Int {
-      lines.has(line) == any earlier in starts[..done] {
-        marked.line_at(earlier) == line and spans.is_held(inside, earlier)
+      lines.has(line) == any earlier in found[..done] {
+        marked.line_at(earlier.start) == line and spans.is_held(inside, earlier.start)
       }
     }
 
-    if spans.has_position(inside, start) { lines.add(marked.line_at(start)) }
+    if spans.has_position(inside, leftover.start) { lines.add(marked.line_at(leftover.start)) }
   }
 
   lines
@@ -87,7 +88,7 @@ pub fn gaps_of(
 
   chosen = with_parts(named, asked)
   passages = marked.passages.filter(passage => is_for_chosen(passage, chosen, asked))
-  lines = lines_with_leftovers(passages, marked, found.leftover_starts)
+  lines = lines_with_leftovers(passages, marked, found.leftovers)
   all_gaps.filter(gap => match gap {
     :uncovered(at) | :too_long(at, _) | :too_many_characters(at, _) => chosen[at]
     :proposal_too_long(_) => false

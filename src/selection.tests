@@ -5,7 +5,7 @@ fn verdict(numbers: [Str], asked: Str, source: Str) -> Verdict {
   marked = draft.parse(source)
   found = review.assess(client, marked)
   named = numbers.map(number => client.questions.find(number) else panic("it's asked"))
-  all_gaps = gaps.find_gaps(client, found)
+  all_gaps = gaps.find_gaps(client, marked, found)
   own = gaps_of(named, all_gaps, client.questions, marked, found)
   verdict_on(own, all_gaps, client.questions, found)
 }

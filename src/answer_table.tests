@@ -1,11 +1,13 @@
-import ./draft
-import ./request
+import ./helpers { reviewed }
+
+fn rendered(asked: Str, source: Str) -> Text {
+  bid = reviewed(asked, source)
+  render(bid.client.questions.all, bid.found)
+}
 
 // Leaves out the table's head.
 fn rows(asked: Str, source: [Str]) -> List<Text> {
-  client = request.parse(asked)
-  found = review.assess(client, draft.parse(source.join("\n")))
-  render(client.questions.all, found).lines()[2..].map(line => "{line}")
+  rendered(asked, source.join("\n")).lines()[2..].map(line => "{line}")
 }
 
 test "each question has a row, and a pointer's row says where it ends up" {
@@ -51,7 +53,7 @@ test "wherever a note is put among the questions, it's refused or the table is u
 }
 
 test "there are columns for characters just if some question has a limit in them" {
-  marked = draft.parse(`{{answer 1}}**Ann** leads.{{end}}`)
+  source = `{{answer 1}}**Ann** leads.{{end}}`
   (tag, expected) = each(
     (
       `{{character limit 20}}`,
@@ -72,6 +74,5 @@ test "there are columns for characters just if some question has a limit in them
       ],
     ),
   )
-  client = request.parse("1 Who?\n2 How? {tag}")
-  expect render(client.questions.all, review.assess(client, marked)) == expected.join("\n") + "\n"
+  expect rendered("1 Who?\n2 How? {tag}", source) == expected.join("\n") + "\n"
 }

@@ -1,4 +1,5 @@
 import unicode
+import ./helpers { all_sequences }
 import ./layout
 
 const note = `{{note secret}}`
@@ -133,8 +134,8 @@ test "no words or lines are joined or split, whatever the notes hold" (chunks: L
 
 test "no words or lines are joined or split in any short draft" {
   kinds: [Fragment; 6] = [:word, :stop, :space, :newline, :note, :passage]
-  for digits in 0..6.pow(6) {
-    expect_same_words(List.filled_by(6, at => Chunk.fragment(kinds[digits / 6.pow(at) % 6])))
+  for fragments in all_sequences(kinds, 6) {
+    expect_same_words(fragments.map(fragment => Chunk.fragment(fragment)))
   }
 }
 
@@ -155,8 +156,7 @@ table Row | source: Str {
 
 test "text is a heading only if it's underlined on the draft's very next line" {
   ending = each("\n", "\r\n")
-  for digits in 0..7.pow(5) {
-    rows = List.filled_by(5, at => Row.all[digits / 7.pow(at) % 7])
+  for rows in all_sequences(Row.all, 5) {
     clean = parse(rows.map(row => row.source).join(ending)).clean
     expect clean.count("\n") == clean.count(ending)
 
@@ -238,9 +238,7 @@ test "beside a mark or a note, a tab stays and the spaces go" {
 
 // Every text that has `size` of these keys.
 fn all_texts(keys: [Str], size: Size) -> List<Text> {
-  List.filled_by(keys.size.pow(size), digits => {
-    List.filled_by(size, at => keys[digits / keys.size.pow(at) % keys.size]).join("")
-  })
+  all_sequences(keys, size).map(sequence => sequence.join(""))
 }
 
 fn cells(row: Str) -> List<Text> { row.split('\t').map(cell => cell.replace(" ", "")) }

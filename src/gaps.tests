@@ -1,11 +1,4 @@
-import ./draft
-
-fn reported(asked: Str, source: Str) -> Text {
-  client = request.parse(asked)
-  marked = draft.parse(source)
-  found = review.assess(client, marked)
-  report(find_gaps(client, marked, found), client.questions.all, found)
-}
+import ./helpers { reported }
 
 test "an answer may reach its limit, but not pass it" {
   asked = "total limit: 3\n" + `1 Who? {{limit 2}}`

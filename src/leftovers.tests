@@ -1,14 +1,4 @@
-import ./gaps
-import ./request
-import ./review
-
-// The report on a draft whose one passage is this text, with a second question that points to it.
-fn reported(text: Str) -> Text {
-  client = request.parse("1\n2")
-  marked = draft.parse(`{{answer 2 see 1}}{{end}}{{answer 1}}` + text + `{{end}}`)
-  found = review.assess(client, marked)
-  gaps.report(gaps.find_gaps(client, marked, found), client.questions.all, found)
-}
+import ./helpers { reported }
 
 // `first` is its first leftover, as that's quoted.
 table Snippet | source: Str                              | first: Str?          | is_answer: Bool {
@@ -65,7 +55,10 @@ fn expect_reported(row: [(Joint, Snippet)]) {
   }
 
   is_answer = row.any(((_, snippet)) => snippet.is_answer)
-  report = reported("{source}\n\n[our site]: https://a.example/TBD\n")
+
+  // The snippets are the passage for the first question, and the second points to it.
+  passage = "{source}\n\n[our site]: https://a.example/TBD\n"
+  report = reported("1\n2", `{{answer 2 see 1}}{{end}}{{answer 1}}` + passage + `{{end}}`)
   expect report.contains("Questions covered: {if is_answer { 2 } else { 0 }} of 2.")
 
   // With no answer, both questions and both marks are listed first.

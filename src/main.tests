@@ -1,6 +1,7 @@
 // These tests run the real main on a simulated machine.
 import tasks
 import server/scenarios { CommandResult, check_concurrent, read_file, run_command, write_file }
+import ./helpers { reviewed }
 
 const example_questions: [u8] = embed "../example/questions.txt"
 const example_draft: [u8] = embed "../example/draft.md"
@@ -142,11 +143,8 @@ test "damaged input is refused or reviewed, with no panic or hang" (
   asked = damaged(example_questions, if is_in_draft { [] } else { edits })
   source = damaged(example_draft, if is_in_draft { edits } else { [] })
   _ = tasks.isolated(limits: tasks.Limits { cpu: :total(1s), memory: 1 << 28 }, () => {
-    client = request.parse(asked) catch _ { return 0 }
-    marked = draft.parse(source) catch _ { return 0 }
-    found = review.assess(client, marked)
-    gaps.report(gaps.find_gaps(client, marked, found), client.questions.all, found).size
-      + found.responses.render(client.questions.all).size
+    bid = reviewed(asked, source) catch _ { return 0 }
+    bid.report().size + bid.found.responses.render(bid.client.questions.all).size
   })
 }
 

@@ -1,3 +1,5 @@
+import ./helpers { all_sequences }
+
 // The first passage's count and location.
 fn measure(source: Str, rules: Rules = Rules {}) -> (Int, Location?) {
   marked = draft.parse(source)
@@ -102,11 +104,10 @@ test "a note just inside a sign changes nothing, though a space sets it off from
   ending = each("", "\n", "\r\n", "\r")
   runs = signed.source.replace("«", "|«").replace("»", "|»").split('|').list()
   written = signed.source.replace("«", "").replace("»", "") + ending
-  for chosen in 0..2.pow(runs.size - 1) {
+  for has_hole in all_sequences([false, true], runs.size - 1) {
     var source = "{runs[0]}"
     for at, run in runs[1..] {
-      is_chosen = chosen / 2.pow(at) % 2 == 1
-      (inside, outside) = if is_chosen { ("{hole} ", " {hole}") } else { ("", "") }
+      (inside, outside) = if has_hole[at] { ("{hole} ", " {hole}") } else { ("", "") }
       source.add(run.replace("«", inside).replace("»", outside))
     }
 

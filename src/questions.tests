@@ -1,3 +1,5 @@
+import ./helpers { all_sequences }
+
 fn outline(text: Str) -> Questions {
   var listed = Outline.new()
   for index, line in text.lines() { listed.add(line, index + 1) }
@@ -74,9 +76,8 @@ fn is_accepted(lines: [(Str, Int)], space: Str) -> Bool {
 
 test "any short outline is accepted just if each question is a part of the one it's under" {
   space = each("  ", "\t", "\u{a0}")
-  for digits in 0..18.pow(4) {
-    picks = List.filled_by(4, at => digits / 18.pow(at) % 18)
-    lines = picks.map(pick => (numbers[pick % 6], pick / 6))
+  choices = numbers.flat_map(number => List.filled_by(3, indent => (number, Int(indent))))
+  for lines in all_sequences(choices, 4) {
     if is_accepted(lines, "") { expect is_accepted(lines, space) == is_indented_truly(lines) }
   }
 }

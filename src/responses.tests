@@ -1,12 +1,9 @@
 import random
-import ./draft
-import ./request
-import ./review
+import ./helpers { Reviewed, reviewed }
 import ./words
 
 fn response(source: Str, asked: Str = "1\n2\n3") -> Text {
-  (client, marked) = (request.parse(asked), draft.parse(source))
-  Responses(Bid(client, marked)).text(0)
+  reviewed(asked, source).found.responses.text(0)
 }
 
 test "a response takes its parts at any depth, in the proposal's order, and nothing twice" {
@@ -126,7 +123,6 @@ fn letters_of(text: Str) -> Text {
 
 test "wherever its marks fall, a response loses no letter, and isn't empty if it covers" {
   var rng = random.new(each(0..10))
-  client = request.parse("pointers: skip\n1\n2")
   for _ in 0..1000 {
     var chars = List
       .filled_by(rng.below(12), _ => scraps[rng.below(scraps.size)])
@@ -134,8 +130,8 @@ test "wherever its marks fall, a response loses no letter, and isn't empty if it
     start = rng.below(chars.size + 1)
     chars.insert(start + rng.below(chars.size + 1 - start), `{{end}}`)
     chars.insert(start, if rng.below(4) == 0 { `{{answer 1 see 2}}` } else { `{{answer 1}}` })
-    marked = draft.parse(chars.join("") + "\n\n" + `{{answer 2}}z{{end}}`)
-    found = review.assess(client, marked)
+    source = chars.join("") + "\n\n" + `{{answer 2}}z{{end}}`
+    Reviewed { marked, found, .. } = reviewed("pointers: skip\n1\n2", source)
     (passage, shown) = (marked.passages[0], letters_of(found.responses.text(0)))
     expect shown.contains(letters_of(marked.clean[passage.start..passage.end]))
     expect letters_of(marked.clean).contains(shown)

@@ -1,17 +1,17 @@
-fn reviewed(asked: Str, source: Str) -> Review { assess(request.parse(asked), draft.parse(source)) }
+import ./helpers { reviewed }
 
 fn standings(asked: Str, source: Str) -> List<(Status, Size)> {
-  reviewed(asked, source).standings.map(standing => (standing.status, standing.words))
+  reviewed(asked, source).found.standings.map(standing => (standing.status, standing.words))
 }
 
 fn faults(asked: Str, source: Str) -> List<Fault> {
-  reviewed(asked, source).faulty_marks.map(mark => mark.fault)
+  reviewed(asked, source).found.faulty_marks.map(mark => mark.fault)
 }
 
 test "a question counts the words of its parts, and shared words once" {
   source = `{{answer 1}}a {{answer 1.1}}b {{answer 1.2}}c{{end 1.1}}{{end 1}} d{{end}} e`
   expect standings("1\n1.1\n1.2", source) == [(:covered, 4), (:covered, 2), (:covered, 2)]
-  expect reviewed("1\n1.1\n1.2", source).total_words == 5
+  expect reviewed("1\n1.1\n1.2", source).found.total_words == 5
 }
 
 test "an optional part isn't needed, and isn't enough" {
@@ -25,7 +25,7 @@ test "the words that a pointer leads to count unless the client says not" {
   expect standings("1\n2\n3", source) == [(:covered, 3), (:covered, 5), (:covered, 5)]
   expect standings("pointers: skip\n1\n2\n3", source)
     == [(:covered, 3), (:covered, 2), (:covered, 0)]
-  expect reviewed("1\n2\n3", source).standings[2].locations
+  expect reviewed("1\n2\n3", source).found.standings[2].locations
     == [Location { section: none, first_line: 1, last_line: 1 }]
 }
 

@@ -1,13 +1,11 @@
-import ./request
+import ./helpers { reviewed }
 
 fn verdict(numbers: [Str], asked: Str, source: Str) -> Verdict {
-  client = request.parse(asked)
-  marked = draft.parse(source)
-  found = review.assess(client, marked)
-  named = numbers.map(number => client.questions.find(number) else panic("it's asked"))
-  all_gaps = gaps.find_gaps(client, marked, found)
-  own = gaps_of(named, all_gaps, client.questions, marked, found)
-  verdict_on(own, all_gaps, client.questions, found)
+  bid = reviewed(asked, source)
+  (questions, all_gaps) = (bid.client.questions, bid.all_gaps())
+  named = numbers.map(number => questions.find(number) else panic("it's asked"))
+  own = gaps_of(named, all_gaps, questions, bid.marked, bid.found)
+  verdict_on(own, all_gaps, questions, bid.found)
 }
 
 // The gaps that are listed for these questions, without the report's first line.

@@ -1,3 +1,5 @@
+import ./helpers { all_sequences }
+
 // The words that count, with a space between each two.
 fn counted(clean: Str, rules: Rules = Rules {}) -> Text {
   words = words_of(layout.lines_of(clean), rules).filter(word => word.counts(rules))
@@ -113,8 +115,8 @@ test "words in parentheses count, and addresses don't" {
 
 test "no word of an aside goes uncounted, whatever punctuation is in it" {
   words = ["w", `"w"`, "'w", "<w", "w>", "(w)"]
-  for digits in 0..6.pow(3) {
-    aside = List.filled_by(3, at => words[digits / 6.pow(at) % 6]).join(" ")
+  for sequence in all_sequences(words, 3) {
+    aside = sequence.join(" ")
     expect counted("[a]({aside} w)").count("w") == 4
     expect counted("[a]: {aside} w").count("w") == 4
   }
@@ -210,8 +212,7 @@ test "only a margin has quotations, and only a line of HTML has its headings" {
 
 test "a block is read the same in any lists and quotations, and ends with them" {
   (block, gap) = (each(Nested.all), each("\n", "\n\n", "\r\n"))
-  for digits in 0..7.pow(3) {
-    around = List.filled_by(3, at => Container.all[digits / 7.pow(at) % 7])
+  for around in all_sequences(Container.all, 3) {
     (first, later) = (around.map(it => it.first).join(""), around.map(it => it.later).join(""))
     if first.is_empty() and block == :open_code { continue }
     clean = first + block.source.replace("\n", "\n{later}") + "{gap}## h\nb"

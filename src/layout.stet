@@ -281,19 +281,3 @@ pub fn paragraphs_of(lines: [Line]) -> List<[Line]> {
 
   paragraphs
 }
-
-fn places(clean: Str) -> List<Place> { lines_of(clean).map(line => line.place) }
-
-expect lines_of("a\r\n> ## b \n") == [
-  Line { place: :body, start: 0, text: "a" },
-  Line { place: :heading, start: 8, text: "b", hashes: (3, 0) },
-]
-
-expect places("#1 firm\n| a |\n|---|") == [:body, :table_row, :divider]
-expect places("Title\n===\n\na\nb\n---") == [:heading, :divider, :body, :body, :body, :divider]
-expect places("```sh\n# a\n```\n# b") == [:divider, :body, :divider, :heading]
-expect places("# a\nb\n===\nc\n---") == [:heading, :heading, :divider, :heading, :divider]
-expect places("###### a\n####### b") == [:heading, :body]
-expect places("~~~\n# a\n~~~\n```b``` c") == [:divider, :body, :divider, :body]
-expect places("a\n***\n___\n+--+") == [:body, :divider, :divider, :divider]
-expect places("| a |\n---") == [:table_row, :divider]

@@ -16,6 +16,14 @@ fn with_tool(scene: fn()) {
   scenarios.run(main, autostart: false, files: files.map(x => (x.0, x.1.bytes)), scene)
 }
 
+fn run_on(asked: Str, source: Str, options: Str = "--out bid") -> CommandResult {
+  write_file("asked", asked)
+  write_file("draft", source)
+  run_command("asked draft {options}")
+}
+
+fn file_of(lines: [Str]) -> Text { lines.join("\n") + "\n" }
+
 fn refusal(message: Str) -> CommandResult {
   CommandResult { exit_code: 2, stderr: "coverage: {message}\n" }
 }
@@ -148,12 +156,6 @@ test "damaged input is refused or reviewed, with no panic or hang" (
   })
 }
 
-fn run_on(asked: Str, source: Str) -> CommandResult {
-  write_file("asked", asked)
-  write_file("draft", source)
-  run_command("asked draft --out bid")
-}
-
 test "a limit in the client's wording isn't ignored" with scenarios {
   with_tool(() => {
     source = `{{answer 1}}Ann leads a team of five.{{end}}` + "\n"
@@ -269,12 +271,6 @@ test "a mark doesn't take away a line break" with scenarios {
   })
 }
 
-fn show(number: Str, asked: Str, source: [Str]) -> CommandResult {
-  write_file("asked", asked)
-  write_file("draft", source.join("\n") + "\n")
-  run_command("asked draft --show {number}")
-}
-
 test "--show prints a response, and sends the gaps to standard error" with scenarios {
   with_tool(() => {
     asked = """
@@ -296,7 +292,7 @@ test "--show prints a response, and sends the gaps to standard error" with scena
       We also ride a ferry
 
       """
-    expect show("2", asked, source) == CommandResult {
+    expect run_on(asked, file_of(source), "--show 2") == CommandResult {
       stdout: response,
       stderr: "No gaps. Questions covered: 3 of 3. Words: 27.\n",
     }
@@ -329,7 +325,7 @@ test "a response has no raw Markdown, but keeps its leftovers" with scenarios {
       - Draft line 12: "TBC" looks like a placeholder or a note.
 
       """
-    expect show("1", "headings: skip\ntables: skip\n1. Name your team.\n", source)
+    expect run_on("headings: skip\ntables: skip\n1. Name your team.\n", file_of(source), "--show 1")
       == CommandResult { exit_code: 1, stdout: response, stderr: report }
   })
 }
@@ -348,7 +344,7 @@ test "a response follows pointers, and its number matches as in a mark" with sce
       `{{answer 3a see 2}}See question 2.{{end}} {{partial 3a see 1}}{{end}}` + "\n",
       `{{partial 3a}}We also hold two meetings.{{end}}`,
     ]
-    expect show("3A", asked, source) == CommandResult {
+    expect run_on(asked, file_of(source), "--show 3A") == CommandResult {
       stdout: "We survey riders.\n\nWe also hold two meetings.\n",
       stderr: "No gaps. Questions covered: 4 of 4. Words: 14.\n",
     }
@@ -357,7 +353,7 @@ test "a response follows pointers, and its number matches as in a mark" with sce
 
 test "an empty response prints nothing" with scenarios {
   with_tool(() => {
-    expect show("1", `1 Who? {{optional}}`, ["Hello."])
+    expect run_on(`1 Who? {{optional}}`, file_of(["Hello."]), "--show 1")
       == CommandResult { stderr: "No gaps. Questions covered: 0 of 1. Words: 1.\n" }
   })
 }
@@ -416,8 +412,8 @@ fn with_shared_bid(scene: fn()) {
     "TODO",
   ]
   with_tool(() => {
-    write_file("asked", asked.join("\n") + "\n")
-    write_file("draft", source.join("\n") + "\n")
+    write_file("asked", file_of(asked))
+    write_file("draft", file_of(source))
     scene()
   })
 }
@@ -511,9 +507,8 @@ test "--only lists a shared line with its first leftover" with scenarios {
       - Draft line 1: "TBC" looks like a placeholder or a note.
 
       """
-    write_file("asked", "1. Name your team.\n2. State your fee.\n")
-    write_file("draft", source.join("\n") + "\n")
-    expect run_command("asked draft --only 2") == CommandResult { exit_code: 1, stdout: report }
+    expect run_on("1. Name your team.\n2. State your fee.\n", file_of(source), "--only 2")
+      == CommandResult { exit_code: 1, stdout: report }
   })
 }
 
@@ -537,13 +532,14 @@ test "a comment whose signs were escaped doesn't reach the client" with scenario
   with_tool(() => {
     advice = `the client could read this comment, so write it as {{note like this}}`
     converted = ["# Fees\n", `{{answer 1}}Fee 900 \<!\-- could go to 700 \--\>{{end}}`]
-    expect show("1", "1. State your fee.\n", converted) == refusal("draft:3: {advice}")
+    expect run_on("1. State your fee.\n", file_of(converted), "--show 1")
+      == refusal("draft:3: {advice}")
 
     named = [
       `{{note We write &lt;!-- in HTML}}`,
       `{{answer 1}}Fee 900.{{end}} &lt;!-- could go to 700 --&gt;`,
     ]
-    expect run_on("1. State your fee.\n", named.join("\n") + "\n") == refusal("draft:2: {advice}")
+    expect run_on("1. State your fee.\n", file_of(named)) == refusal("draft:2: {advice}")
     expect read_file("bid/proposal.md") is none
   })
 }
@@ -556,7 +552,7 @@ test "a mark or a note doesn't move a fee to another column" with scenarios {
       "Report \{\{note check}}\t5\t400\{\{end}}",
     ]
     columns = "\tDays\tFee\nSurvey\t\t900\nReport\t5\t400\n"
-    expect show("1", "1. State your fee.\n", source) == CommandResult {
+    expect run_on("1. State your fee.\n", file_of(source), "--show 1") == CommandResult {
       stdout: columns,
       stderr: "No gaps. Questions covered: 1 of 1. Words: 7.\n",
     }
@@ -573,10 +569,11 @@ test "a response doesn't change a figure" with scenarios {
       `Change: -£{{partial 1}}900, or 15{{end}}% of it.` + "\n",
       `In 2019-{{partial 1}}24 we ran 2**10 **trials**.{{end}}`,
     ]
-    expect show("1", "hyphens: split\n1. State your fee.\n", source) == CommandResult {
-      stdout: "£48,000 in all\n\n-£900, or 15%\n\n24 we ran 2**10 trials.\n",
-      stderr: "No gaps. Questions covered: 1 of 1. Words: 17.\n",
-    }
+    expect run_on("hyphens: split\n1. State your fee.\n", file_of(source), "--show 1")
+      == CommandResult {
+        stdout: "£48,000 in all\n\n-£900, or 15%\n\n24 we ran 2**10 trials.\n",
+        stderr: "No gaps. Questions covered: 1 of 1. Words: 17.\n",
+      }
   })
 }
 
@@ -604,7 +601,7 @@ test "a heading in a list or among tags is no answer" with scenarios {
       - Draft line 9: the passage for 3 covers nothing, since it holds no answer.
 
       """
-    expect run_on(asked.join("\n") + "\n", source.join("\n"))
+    expect run_on(file_of(asked), source.join("\n"))
       == CommandResult { exit_code: 1, stdout: report }
   })
 }
@@ -660,7 +657,7 @@ test "a note leaves no space inside brackets, quotation marks or emphasis" with 
       `Why us {{note Bo}}? We are "local {{note are we?}}" and {{note Cy}}**cheap**.`,
       `*{{note ask her}} Ann leads.{{end}}`,
     ]
-    expect show("1", "1. Describe your firm.\n", source) == CommandResult {
+    expect run_on("1. Describe your firm.\n", file_of(source), "--show 1") == CommandResult {
       stdout: "We have *20 years* in ports (see A).\nWhy us? We are \"local\" and cheap.\n* Ann leads.\n",
       stderr: "No gaps. Questions covered: 1 of 1. Words: 18.\n",
     }
@@ -697,7 +694,7 @@ test "a circle of pointers covers nothing, and nor does a pointer to too little"
       - Draft line 5: the pointer from 5 to 9 leads to a question that the client didn't ask.
 
       """
-    expect run_on(asked, source.join("\n") + "\n") == CommandResult { exit_code: 1, stdout: report }
+    expect run_on(asked, file_of(source)) == CommandResult { exit_code: 1, stdout: report }
   })
 }
 
@@ -750,9 +747,8 @@ test "words are counted by the client's rules, and once where passages overlap" 
 
 test "--only counts the gaps outside the chosen questions" with scenarios {
   with_tool(() => {
-    write_file("asked", "1. Name your team.\n2. State your fee.\n")
-    write_file("draft", `{{answer 1}}Ann leads.{{end}}` + "\n\nOur fee is TBC.\n")
-    expect run_command("asked draft --only 1") == CommandResult {
+    source = `{{answer 1}}Ann leads.{{end}}` + "\n\nOur fee is TBC.\n"
+    expect run_on("1. Name your team.\n2. State your fee.\n", source, "--only 1") == CommandResult {
       exit_code: 1,
       stdout: "2 gaps outside the chosen questions. Questions covered: 1 of 2. Words: 6.\n",
     }
@@ -766,7 +762,7 @@ test "a response keeps a # in an item's code, but not in the heading below it" w
       "1. ```\r\n   # survey\r\n\r",
       "## Savings\r\nCosts change by -**15**\\%.\r\n\{\{end}}\r",
     ]
-    expect show("1", "1. Give your plan.\r\n", source) == CommandResult {
+    expect run_on("1. Give your plan.\r\n", file_of(source), "--show 1") == CommandResult {
       stdout: "Our plan\n\n1. ```\n   # survey\n\nSavings\nCosts change by -15%.\n",
       stderr: "No gaps. Questions covered: 1 of 1. Words: 10.\n",
     }
@@ -776,7 +772,7 @@ test "a response keeps a # in an item's code, but not in the heading below it" w
 test "a response that begins partway along a tabbed row begins with its own cell" with scenarios {
   with_tool(() => {
     source = ["Survey\t\{\{answer 1}}2\t900", "Report\t5\t400\{\{end}}"]
-    expect show("1", "1. State your fee.\n", source) == CommandResult {
+    expect run_on("1. State your fee.\n", file_of(source), "--show 1") == CommandResult {
       stdout: "2\t900\nReport\t5\t400\n",
       stderr: "No gaps. Questions covered: 1 of 1. Words: 6.\n",
     }

@@ -1,4 +1,4 @@
-// These tests run the real main on a simulated machine.
+// These tests run the real main on a simulated machine. They're grouped by subject.
 import tasks
 import server/scenarios { CommandResult, check_concurrent, read_file, run_command, write_file }
 import ./helpers { reviewed }
@@ -28,6 +28,22 @@ fn refusal(message: Str) -> CommandResult {
   CommandResult { exit_code: 2, stderr: "coverage: {message}\n" }
 }
 
+// ---- A whole run ----
+
+test "the example gives a clean proposal, an answer table, responses and a list of gaps"
+    with scenarios {
+  with_tool(() => {
+    write_file("asked", example_questions)
+    write_file("draft", example_draft)
+    result = run_command("asked draft --out bid/final")
+    expect result.exit_code == 1 and result.stdout.bytes == example_gaps
+    expect read_file("bid/final/proposal.md")?.bytes == example_proposal
+    expect read_file("bid/final/answers.md")?.bytes == example_answers
+    expect read_file("bid/final/responses.txt")?.bytes == example_responses
+    expect read_file("bid/final/gaps.txt")?.bytes == example_gaps
+  })
+}
+
 test "it exits with 0 if there are no gaps, and with 1 if there are" with scenarios {
   with_tool(() => {
     expect run_command("asked draft") == CommandResult { stdout: no_gaps }
@@ -47,6 +63,8 @@ test "files that were saved on Windows" with scenarios {
   })
 }
 
+// ---- Input that's refused ----
+
 test "input that can't be read is refused with its file and line" with scenarios {
   with_tool(() => {
     expect run_command("asked absent") == refusal("absent: no such file or folder")
@@ -65,17 +83,29 @@ test "input that can't be read is refused with its file and line" with scenarios
   })
 }
 
-test "the example gives a clean proposal, an answer table, responses and a list of gaps"
-    with scenarios {
+test "a limit in the client's wording isn't ignored" with scenarios {
   with_tool(() => {
-    write_file("asked", example_questions)
-    write_file("draft", example_draft)
-    result = run_command("asked draft --out bid/final")
-    expect result.exit_code == 1 and result.stdout.bytes == example_gaps
-    expect read_file("bid/final/proposal.md")?.bytes == example_proposal
-    expect read_file("bid/final/answers.md")?.bytes == example_answers
-    expect read_file("bid/final/responses.txt")?.bytes == example_responses
-    expect read_file("bid/final/gaps.txt")?.bytes == example_gaps
+    source = `{{answer 1}}Ann leads a team of five.{{end}}` + "\n"
+    expect run_on("1. Name your team. (Maximum 3 words)\n", source)
+      == refusal(`asked:1: this question may state a limit, so add {{limit N}} or {{limit none}}`)
+    expect read_file("bid/gaps.txt") is none
+  })
+}
+
+test "a limit in words doesn't stand in for one in characters" with scenarios {
+  with_tool(() => {
+    asked = `1. Name your team. (Maximum 200 characters) {{limit 200}}` + "\n"
+    advice = `add {{character limit N}} or {{character limit none}}`
+    expect run_on(asked, `{{answer 1}}Ann leads.{{end}}` + "\n")
+      == refusal("asked:1: this question may state a limit, so {advice}")
+  })
+}
+
+test "a passage that's never ended is refused" with scenarios {
+  with_tool(() => {
+    source = `{{answer 1}}Ann leads.{{end}}` + "\n\n" + `{{answer 2}}Our fee is £900.` + "\n"
+    expect run_on("1. Name your team.\n2. State your fee.\n", source)
+      == refusal("draft:3: this passage for 2 is never ended")
   })
 }
 
@@ -88,48 +118,36 @@ test "nothing is written while a note is mistyped" with scenarios {
   })
 }
 
-test "an input is never overwritten" with scenarios {
-  name = each("proposal.md", "answers.md", "responses.txt", "gaps.txt")
-  arguments = each("{name} draft", "asked {name}")
+test "a comment that lacks a hyphen is refused" with scenarios {
   with_tool(() => {
-    write_file(name, "1. Who?\n")
-    expect run_command("{arguments} --out .")
-      == refusal("{name} would be overwritten, so choose another --out")
-    expect read_file(name) == "1. Who?\n"
+    expect run_on(
+      "1. State your fee.\n",
+      `{{answer 1}}Fee 900 <!- could go to 700 ->{{end}}` + "\n",
+    ) == refusal("draft:1: a comment begins with <!-- and its two hyphens")
   })
 }
 
-test "it exits with 3 if it can't write" with scenarios {
+test "a reviewer's comment doesn't reach the client" with scenarios {
   with_tool(() => {
-    result = run_command("asked draft --out draft")
-    expect result.exit_code == 3 and result.stdout == ""
+    expect run_on("1. Name your team.\n", `{{answer 1}}Ann leads. {>> weak <<}{{end}}` + "\n")
+      == refusal(`draft:1: the client could read this comment, so write it as {{note like this}}`)
+    expect read_file("bid/proposal.md") is none
   })
 }
 
-test "two runs on one folder act as if one ran after the other" with scenarios {
+test "a comment whose signs were escaped doesn't reach the client" with scenarios {
   with_tool(() => {
-    write_file("other", `{{answer 1}}Another longer draft.{{end}}`)
-    check_concurrent("asked draft --out bid", "asked other --out bid")
-  })
-}
+    advice = `the client could read this comment, so write it as {{note like this}}`
+    converted = ["# Fees\n", `{{answer 1}}Fee 900 \<!\-- could go to 700 \--\>{{end}}`]
+    expect run_on("1. State your fee.\n", file_of(converted), "--show 1")
+      == refusal("draft:3: {advice}")
 
-test "whatever fails, gaps.txt is only ever beside the files that it describes" with scenarios {
-  with_tool(() => {
-    expect run_command("asked draft --out bid").exit_code == 0
-    write_file("draft", "Unmarked.")
-    simulate(() => { _ = run_command("asked draft --out bid") })
-
-    if read_file("bid/gaps.txt") is some(report) {
-      is_old = report == no_gaps
-      expect read_file("bid/proposal.md") == if is_old { "We are." } else { "Unmarked." }
-      expect read_file("bid/answers.md")?.contains("| covered |") == is_old
-      expect read_file("bid/responses.txt")
-        == if is_old {
-          "=== 1: 7 characters ===\nWe are.\n\n"
-        } else {
-          "=== 1: 0 characters ===\n\n"
-        }
-    }
+    named = [
+      `{{note We write &lt;!-- in HTML}}`,
+      `{{answer 1}}Fee 900.{{end}} &lt;!-- could go to 700 --&gt;`,
+    ]
+    expect run_on("1. State your fee.\n", file_of(named)) == refusal("draft:2: {advice}")
+    expect read_file("bid/proposal.md") is none
   })
 }
 
@@ -156,14 +174,194 @@ test "damaged input is refused or reviewed, with no panic or hang" (
   })
 }
 
-test "a limit in the client's wording isn't ignored" with scenarios {
+// ---- Coverage and counts ----
+
+test "a circle of pointers covers nothing, and nor does a pointer to too little" with scenarios {
   with_tool(() => {
-    source = `{{answer 1}}Ann leads a team of five.{{end}}` + "\n"
-    expect run_on("1. Name your team. (Maximum 3 words)\n", source)
-      == refusal(`asked:1: this question may state a limit, so add {{limit N}} or {{limit none}}`)
-    expect read_file("bid/gaps.txt") is none
+    asked = """
+      1. Describe your method.
+      2. How will you consult?
+      3. State your fee.
+      4. Explain your fee.
+      5. Who pays expenses?
+
+      """
+    source = [
+      `{{answer 1 see 2}}See 2.{{end}}`,
+      `{{answer 2 see 1}}See 1.{{end}}`,
+      `{{partial 3}}About £900.{{end}}`,
+      `{{answer 4 see 3}}See 3.{{end}}`,
+      `{{answer 5 see 9}}See 9.{{end}}`,
+    ]
+    report = """
+      9 gaps. Questions covered: 0 of 5. Words: 10.
+      - Question 1 is not answered: Describe your method.
+      - Question 2 is not answered: How will you consult?
+      - Question 3 is partly answered: State your fee.
+      - Question 4 is partly answered: Explain your fee.
+      - Question 5 is not answered: Who pays expenses?
+      - Draft line 1: the pointer from 1 to 2 leads to a question that isn't covered, and back to 1.
+      - Draft line 2: the pointer from 2 to 1 leads to a question that isn't covered, and back to 2.
+      - Draft line 4: the pointer from 4 to 3 leads to only part of an answer.
+      - Draft line 5: the pointer from 5 to 9 leads to a question that the client didn't ask.
+
+      """
+    expect run_on(asked, file_of(source)) == CommandResult { exit_code: 1, stdout: report }
   })
 }
+
+test "an optional question is a gap only once it's begun" with scenarios {
+  with_tool(() => {
+    asked = """
+      1. Name your team.
+      2. Describe any social value. \{\{optional}}
+        2.1 Local jobs?
+        2.2 Training?
+      3. Add anything else. \{\{optional}}
+        3.1 Awards?
+
+      """
+    source = [`{{answer 1}}Ann leads.{{end}}`, `{{answer 2.1}}We hire two apprentices.{{end}}`]
+    report = """
+      2 gaps. Questions covered: 2 of 6. Words: 6.
+      - Question 2 is partly answered (it needs 2.2): Describe any social value.
+      - Question 2.2 is not answered: Training?
+
+      """
+    expect run_on(asked, source.join("\n\n") + "\n")
+      == CommandResult { exit_code: 1, stdout: report }
+  })
+}
+
+test "words are counted by the client's rules, and once where passages overlap" with scenarios {
+  with_tool(() => {
+    asked = """
+      hyphens: split
+      slashes: split
+      numbers: skip
+      symbols: skip
+      total limit: 10
+      1. Describe your offer. \{\{limit 7}}
+
+      """
+    source = "Our offer:\n\n"
+      + `{{answer 1}}Long-term advice {{partial 1}}and/or audits{{end}} & 2 visits for £900.{{end}}`
+      + " Thank you.\n"
+    report = """
+      2 gaps. Questions covered: 1 of 1. Words: 12.
+      - Question 1 has 8 words, which is 1 over its limit of 7.
+      - The proposal has 12 words, which is 2 over its limit of 10.
+
+      """
+    expect run_on(asked, source) == CommandResult { exit_code: 1, stdout: report }
+  })
+}
+
+test "an empty template is no answer" with scenarios {
+  with_tool(() => {
+    asked = "headings: skip\n1. Name your team.\n2. List your fees.\n3. Are you insured?\n"
+    source = """
+      \{\{answer 1}}
+      **Our team**
+
+      | Name | Role |
+      |---|---|
+      | \{\{note ask Ann}} | |
+      \{\{end}}
+
+      \{\{answer 2}}
+      | Item | Fee |
+      |---|---|
+      | Survey | £900 |
+      \{\{end}}
+
+      \{\{answer 3}}**Yes**, for **£5m**\{\{end}}
+
+      """
+    report = """
+      2 gaps. Questions covered: 2 of 3. Words: 11.
+      - Question 1 is not answered: Name your team.
+      - Draft line 1: the passage for 1 covers nothing, since it holds no answer.
+
+      """
+    expect run_on(asked, source) == CommandResult { exit_code: 1, stdout: report }
+  })
+}
+
+test "a heading in a list or among tags is no answer" with scenarios {
+  with_tool(() => {
+    asked = [
+      "1. Name your team.",
+      "2. State your fee.",
+      "3. Give your plan.",
+      `4. Quote a client. {{limit 4}}`,
+    ]
+    source = [
+      "\{\{answer 1}}\n- ## Our team\n\{\{end}}\n",
+      "\{\{answer 2}}\n<center><h2>Our fee</h2></center>\n\{\{end}}\n",
+      "\{\{answer 3}}\n1. > ## Plan\n\{\{end}}\n",
+      "\{\{answer 4}}\n- > Best firm ever\n\{\{end}}\n",
+    ]
+    report = """
+      6 gaps. Questions covered: 1 of 4. Words: 11.
+      - Question 1 is not answered: Name your team.
+      - Question 2 is not answered: State your fee.
+      - Question 3 is not answered: Give your plan.
+      - Draft line 1: the passage for 1 covers nothing, since it holds no answer.
+      - Draft line 5: the passage for 2 covers nothing, since it holds no answer.
+      - Draft line 9: the passage for 3 covers nothing, since it holds no answer.
+
+      """
+    expect run_on(file_of(asked), source.join("\n"))
+      == CommandResult { exit_code: 1, stdout: report }
+  })
+}
+
+test "a heading below code in a list or a quotation is no answer" with scenarios {
+  with_tool(() => {
+    source = [
+      "1. ```\n   survey\n   ```\n",
+      "\{\{answer 1}}\n## Our team\n\{\{end}}\n",
+      "> ```\n> tides\n",
+      "\{\{answer 2}}\n## Our fee\n\{\{end}}\n",
+    ]
+    report = """
+      4 gaps. Questions covered: 0 of 2. Words: 7.
+      - Question 1 is not answered: Name your team.
+      - Question 2 is not answered: State your fee.
+      - Draft line 5: the passage for 1 covers nothing, since it holds no answer.
+      - Draft line 12: the passage for 2 covers nothing, since it holds no answer.
+
+      """
+    expect run_on("1. Name your team.\n2. State your fee.\n", source.join("\n"))
+      == CommandResult { exit_code: 1, stdout: report }
+  })
+}
+
+test "a note doesn't make a title an answer, or add a word" with scenarios {
+  with_tool(() => {
+    asked = "1. Name your team.\n2. State your fee.\n3. Do you comply? \{\{limit 5}}\n"
+    source = [
+      "\{\{answer 1}}\n**Our team \{\{note Ann to write this}}**\n\{\{end}}",
+      `{{answer 2}}**<!-- Bo --> Our fee**{{end}}`,
+      `{{answer 3}}We comply (see Annex A {{note check}}).{{end}}`,
+    ]
+    report = """
+      4 gaps. Questions covered: 1 of 3. Words: 9.
+      - Question 1 is not answered: Name your team.
+      - Question 2 is not answered: State your fee.
+      - Draft line 1: the passage for 1 covers nothing, since it holds no answer.
+      - Draft line 5: the passage for 2 covers nothing, since it holds no answer.
+
+      """
+    expect run_on(asked, source.join("\n\n") + "\n")
+      == CommandResult { exit_code: 1, stdout: report }
+    expect read_file("bid/proposal.md")
+      == "**Our team**\n\n**Our fee**\n\nWe comply (see Annex A).\n"
+  })
+}
+
+// ---- Leftovers ----
 
 test "a placeholder covers nothing, even by way of a pointer" with scenarios {
   with_tool(() => {
@@ -217,44 +415,7 @@ test "links, escaped brackets and notes aren't leftovers" with scenarios {
   })
 }
 
-test "a reviewer's comment doesn't reach the client" with scenarios {
-  with_tool(() => {
-    expect run_on("1. Name your team.\n", `{{answer 1}}Ann leads. {>> weak <<}{{end}}` + "\n")
-      == refusal(`draft:1: the client could read this comment, so write it as {{note like this}}`)
-    expect read_file("bid/proposal.md") is none
-  })
-}
-
-test "an empty template is no answer" with scenarios {
-  with_tool(() => {
-    asked = "headings: skip\n1. Name your team.\n2. List your fees.\n3. Are you insured?\n"
-    source = """
-      \{\{answer 1}}
-      **Our team**
-
-      | Name | Role |
-      |---|---|
-      | \{\{note ask Ann}} | |
-      \{\{end}}
-
-      \{\{answer 2}}
-      | Item | Fee |
-      |---|---|
-      | Survey | £900 |
-      \{\{end}}
-
-      \{\{answer 3}}**Yes**, for **£5m**\{\{end}}
-
-      """
-    report = """
-      2 gaps. Questions covered: 2 of 3. Words: 11.
-      - Question 1 is not answered: Name your team.
-      - Draft line 1: the passage for 1 covers nothing, since it holds no answer.
-
-      """
-    expect run_on(asked, source) == CommandResult { exit_code: 1, stdout: report }
-  })
-}
+// ---- The clean copy ----
 
 test "a mark doesn't flatten a list" with scenarios {
   with_tool(() => {
@@ -270,6 +431,40 @@ test "a mark doesn't take away a line break" with scenarios {
     expect read_file("bid/proposal.md") == "Ann  \nBo\n"
   })
 }
+
+test "a mark or a note doesn't move a fee to another column" with scenarios {
+  with_tool(() => {
+    source = [
+      "\{\{answer 1}}\tDays\tFee",
+      "Survey\t\{\{note ask Ann}}\t900",
+      "Report \{\{note check}}\t5\t400\{\{end}}",
+    ]
+    columns = "\tDays\tFee\nSurvey\t\t900\nReport\t5\t400\n"
+    expect run_on("1. State your fee.\n", file_of(source), "--show 1") == CommandResult {
+      stdout: columns,
+      stderr: "No gaps. Questions covered: 1 of 1. Words: 7.\n",
+    }
+
+    expect run_command("asked draft --out bid").exit_code == 0
+    expect read_file("bid/proposal.md") == columns
+  })
+}
+
+test "a note leaves no space inside brackets, quotation marks or emphasis" with scenarios {
+  with_tool(() => {
+    source = [
+      `{{answer 1}}We have *20 years {{note check}}* in ports ({{note which?}} see A).`,
+      `Why us {{note Bo}}? We are "local {{note are we?}}" and {{note Cy}}**cheap**.`,
+      `*{{note ask her}} Ann leads.{{end}}`,
+    ]
+    expect run_on("1. Describe your firm.\n", file_of(source), "--show 1") == CommandResult {
+      stdout: "We have *20 years* in ports (see A).\nWhy us? We are \"local\" and cheap.\n* Ann leads.\n",
+      stderr: "No gaps. Questions covered: 1 of 1. Words: 18.\n",
+    }
+  })
+}
+
+// ---- Responses and --show ----
 
 test "--show prints a response, and sends the gaps to standard error" with scenarios {
   with_tool(() => {
@@ -295,6 +490,48 @@ test "--show prints a response, and sends the gaps to standard error" with scena
     expect run_on(asked, file_of(source), "--show 2") == CommandResult {
       stdout: response,
       stderr: "No gaps. Questions covered: 3 of 3. Words: 27.\n",
+    }
+  })
+}
+
+test "--show works with --out, but nothing is written for an unknown number" with scenarios {
+  with_tool(() => {
+    for number in ["7b", "1,1"] {
+      expect run_command("asked draft --out bid --show {number}")
+        == refusal("asked has no question {number}")
+    }
+
+    expect read_file("bid/proposal.md") is none
+    expect run_command("asked draft --out bid --show 1")
+      == CommandResult { stdout: "We are.\n", stderr: no_gaps }
+    expect read_file("bid/gaps.txt") == no_gaps
+  })
+}
+
+test "an empty response prints nothing" with scenarios {
+  with_tool(() => {
+    expect run_on(`1 Who? {{optional}}`, file_of(["Hello."]), "--show 1")
+      == CommandResult { stderr: "No gaps. Questions covered: 0 of 1. Words: 1.\n" }
+  })
+}
+
+test "a response follows pointers, and its number matches as in a mark" with scenarios {
+  with_tool(() => {
+    asked = """
+      1. How will you gather evidence?
+      2. Who will you ask?
+      3. How will you consult?
+        3(a) With riders?
+      """
+    source = [
+      `{{answer 1}}We survey riders.{{end}}` + "\n",
+      `{{answer 2 see 1}}See question 1.{{end}}` + "\n",
+      `{{answer 3a see 2}}See question 2.{{end}} {{partial 3a see 1}}{{end}}` + "\n",
+      `{{partial 3a}}We also hold two meetings.{{end}}`,
+    ]
+    expect run_on(asked, file_of(source), "--show 3A") == CommandResult {
+      stdout: "We survey riders.\n\nWe also hold two meetings.\n",
+      stderr: "No gaps. Questions covered: 4 of 4. Words: 14.\n",
     }
   })
 }
@@ -330,67 +567,46 @@ test "a response has no raw Markdown, but keeps its leftovers" with scenarios {
   })
 }
 
-test "a response follows pointers, and its number matches as in a mark" with scenarios {
+test "a response keeps a # in an item's code, but not in the heading below it" with scenarios {
   with_tool(() => {
-    asked = """
-      1. How will you gather evidence?
-      2. Who will you ask?
-      3. How will you consult?
-        3(a) With riders?
-      """
     source = [
-      `{{answer 1}}We survey riders.{{end}}` + "\n",
-      `{{answer 2 see 1}}See question 1.{{end}}` + "\n",
-      `{{answer 3a see 2}}See question 2.{{end}} {{partial 3a see 1}}{{end}}` + "\n",
-      `{{partial 3a}}We also hold two meetings.{{end}}`,
+      "\{\{answer 1}}\r\nOur plan\r\n========\r\n\r",
+      "1. ```\r\n   # survey\r\n\r",
+      "## Savings\r\nCosts change by -**15**\\%.\r\n\{\{end}}\r",
     ]
-    expect run_on(asked, file_of(source), "--show 3A") == CommandResult {
-      stdout: "We survey riders.\n\nWe also hold two meetings.\n",
-      stderr: "No gaps. Questions covered: 4 of 4. Words: 14.\n",
+    expect run_on("1. Give your plan.\r\n", file_of(source), "--show 1") == CommandResult {
+      stdout: "Our plan\n\n1. ```\n   # survey\n\nSavings\nCosts change by -15%.\n",
+      stderr: "No gaps. Questions covered: 1 of 1. Words: 10.\n",
     }
   })
 }
 
-test "an empty response prints nothing" with scenarios {
+test "a response doesn't change a figure" with scenarios {
   with_tool(() => {
-    expect run_on(`1 Who? {{optional}}`, file_of(["Hello."]), "--show 1")
-      == CommandResult { stderr: "No gaps. Questions covered: 0 of 1. Words: 1.\n" }
+    source = [
+      `Fee £48{{answer 1}},000 in all{{end}}.` + "\n",
+      `Change: -£{{partial 1}}900, or 15{{end}}% of it.` + "\n",
+      `In 2019-{{partial 1}}24 we ran 2**10 **trials**.{{end}}`,
+    ]
+    expect run_on("hyphens: split\n1. State your fee.\n", file_of(source), "--show 1")
+      == CommandResult {
+        stdout: "£48,000 in all\n\n-£900, or 15%\n\n24 we ran 2**10 trials.\n",
+        stderr: "No gaps. Questions covered: 1 of 1. Words: 17.\n",
+      }
   })
 }
 
-test "--show works with --out, but nothing is written for an unknown number" with scenarios {
+test "a response that begins partway along a tabbed row begins with its own cell" with scenarios {
   with_tool(() => {
-    for number in ["7b", "1,1"] {
-      expect run_command("asked draft --out bid --show {number}")
-        == refusal("asked has no question {number}")
+    source = ["Survey\t\{\{answer 1}}2\t900", "Report\t5\t400\{\{end}}"]
+    expect run_on("1. State your fee.\n", file_of(source), "--show 1") == CommandResult {
+      stdout: "2\t900\nReport\t5\t400\n",
+      stderr: "No gaps. Questions covered: 1 of 1. Words: 6.\n",
     }
-
-    expect read_file("bid/proposal.md") is none
-    expect run_command("asked draft --out bid --show 1")
-      == CommandResult { stdout: "We are.\n", stderr: no_gaps }
-    expect read_file("bid/gaps.txt") == no_gaps
   })
 }
 
-test "a limit in words doesn't stand in for one in characters" with scenarios {
-  with_tool(() => {
-    asked = `1. Name your team. (Maximum 200 characters) {{limit 200}}` + "\n"
-    advice = `add {{character limit N}} or {{character limit none}}`
-    expect run_on(asked, `{{answer 1}}Ann leads.{{end}}` + "\n")
-      == refusal("asked:1: this question may state a limit, so {advice}")
-  })
-}
-
-test "a draft isn't overwritten by the responses" with scenarios {
-  with_tool(() => {
-    source = `{{answer 1}}We know ports.{{end}}` + "\n"
-    write_file("asked", "1. Why you?\n")
-    write_file("bid/responses.txt", source)
-    expect run_command("asked bid/responses.txt --out bid")
-      == refusal("bid/responses.txt would be overwritten, so choose another --out")
-    expect read_file("bid/responses.txt") == source and read_file("bid/proposal.md") is none
-  })
-}
+// ---- --only ----
 
 // A bid that several partners have worked on, with every kind of gap.
 fn with_shared_bid(scene: fn()) {
@@ -528,223 +744,6 @@ test "--only exits with 0 for no gaps, but not while another question is skipped
   })
 }
 
-test "a comment whose signs were escaped doesn't reach the client" with scenarios {
-  with_tool(() => {
-    advice = `the client could read this comment, so write it as {{note like this}}`
-    converted = ["# Fees\n", `{{answer 1}}Fee 900 \<!\-- could go to 700 \--\>{{end}}`]
-    expect run_on("1. State your fee.\n", file_of(converted), "--show 1")
-      == refusal("draft:3: {advice}")
-
-    named = [
-      `{{note We write &lt;!-- in HTML}}`,
-      `{{answer 1}}Fee 900.{{end}} &lt;!-- could go to 700 --&gt;`,
-    ]
-    expect run_on("1. State your fee.\n", file_of(named)) == refusal("draft:2: {advice}")
-    expect read_file("bid/proposal.md") is none
-  })
-}
-
-test "a mark or a note doesn't move a fee to another column" with scenarios {
-  with_tool(() => {
-    source = [
-      "\{\{answer 1}}\tDays\tFee",
-      "Survey\t\{\{note ask Ann}}\t900",
-      "Report \{\{note check}}\t5\t400\{\{end}}",
-    ]
-    columns = "\tDays\tFee\nSurvey\t\t900\nReport\t5\t400\n"
-    expect run_on("1. State your fee.\n", file_of(source), "--show 1") == CommandResult {
-      stdout: columns,
-      stderr: "No gaps. Questions covered: 1 of 1. Words: 7.\n",
-    }
-
-    expect run_command("asked draft --out bid").exit_code == 0
-    expect read_file("bid/proposal.md") == columns
-  })
-}
-
-test "a response doesn't change a figure" with scenarios {
-  with_tool(() => {
-    source = [
-      `Fee £48{{answer 1}},000 in all{{end}}.` + "\n",
-      `Change: -£{{partial 1}}900, or 15{{end}}% of it.` + "\n",
-      `In 2019-{{partial 1}}24 we ran 2**10 **trials**.{{end}}`,
-    ]
-    expect run_on("hyphens: split\n1. State your fee.\n", file_of(source), "--show 1")
-      == CommandResult {
-        stdout: "£48,000 in all\n\n-£900, or 15%\n\n24 we ran 2**10 trials.\n",
-        stderr: "No gaps. Questions covered: 1 of 1. Words: 17.\n",
-      }
-  })
-}
-
-test "a heading in a list or among tags is no answer" with scenarios {
-  with_tool(() => {
-    asked = [
-      "1. Name your team.",
-      "2. State your fee.",
-      "3. Give your plan.",
-      `4. Quote a client. {{limit 4}}`,
-    ]
-    source = [
-      "\{\{answer 1}}\n- ## Our team\n\{\{end}}\n",
-      "\{\{answer 2}}\n<center><h2>Our fee</h2></center>\n\{\{end}}\n",
-      "\{\{answer 3}}\n1. > ## Plan\n\{\{end}}\n",
-      "\{\{answer 4}}\n- > Best firm ever\n\{\{end}}\n",
-    ]
-    report = """
-      6 gaps. Questions covered: 1 of 4. Words: 11.
-      - Question 1 is not answered: Name your team.
-      - Question 2 is not answered: State your fee.
-      - Question 3 is not answered: Give your plan.
-      - Draft line 1: the passage for 1 covers nothing, since it holds no answer.
-      - Draft line 5: the passage for 2 covers nothing, since it holds no answer.
-      - Draft line 9: the passage for 3 covers nothing, since it holds no answer.
-
-      """
-    expect run_on(file_of(asked), source.join("\n"))
-      == CommandResult { exit_code: 1, stdout: report }
-  })
-}
-
-test "a heading below code in a list or a quotation is no answer" with scenarios {
-  with_tool(() => {
-    source = [
-      "1. ```\n   survey\n   ```\n",
-      "\{\{answer 1}}\n## Our team\n\{\{end}}\n",
-      "> ```\n> tides\n",
-      "\{\{answer 2}}\n## Our fee\n\{\{end}}\n",
-    ]
-    report = """
-      4 gaps. Questions covered: 0 of 2. Words: 7.
-      - Question 1 is not answered: Name your team.
-      - Question 2 is not answered: State your fee.
-      - Draft line 5: the passage for 1 covers nothing, since it holds no answer.
-      - Draft line 12: the passage for 2 covers nothing, since it holds no answer.
-
-      """
-    expect run_on("1. Name your team.\n2. State your fee.\n", source.join("\n"))
-      == CommandResult { exit_code: 1, stdout: report }
-  })
-}
-
-test "a note doesn't make a title an answer, or add a word" with scenarios {
-  with_tool(() => {
-    asked = "1. Name your team.\n2. State your fee.\n3. Do you comply? \{\{limit 5}}\n"
-    source = [
-      "\{\{answer 1}}\n**Our team \{\{note Ann to write this}}**\n\{\{end}}",
-      `{{answer 2}}**<!-- Bo --> Our fee**{{end}}`,
-      `{{answer 3}}We comply (see Annex A {{note check}}).{{end}}`,
-    ]
-    report = """
-      4 gaps. Questions covered: 1 of 3. Words: 9.
-      - Question 1 is not answered: Name your team.
-      - Question 2 is not answered: State your fee.
-      - Draft line 1: the passage for 1 covers nothing, since it holds no answer.
-      - Draft line 5: the passage for 2 covers nothing, since it holds no answer.
-
-      """
-    expect run_on(asked, source.join("\n\n") + "\n")
-      == CommandResult { exit_code: 1, stdout: report }
-    expect read_file("bid/proposal.md")
-      == "**Our team**\n\n**Our fee**\n\nWe comply (see Annex A).\n"
-  })
-}
-
-test "a note leaves no space inside brackets, quotation marks or emphasis" with scenarios {
-  with_tool(() => {
-    source = [
-      `{{answer 1}}We have *20 years {{note check}}* in ports ({{note which?}} see A).`,
-      `Why us {{note Bo}}? We are "local {{note are we?}}" and {{note Cy}}**cheap**.`,
-      `*{{note ask her}} Ann leads.{{end}}`,
-    ]
-    expect run_on("1. Describe your firm.\n", file_of(source), "--show 1") == CommandResult {
-      stdout: "We have *20 years* in ports (see A).\nWhy us? We are \"local\" and cheap.\n* Ann leads.\n",
-      stderr: "No gaps. Questions covered: 1 of 1. Words: 18.\n",
-    }
-  })
-}
-
-test "a circle of pointers covers nothing, and nor does a pointer to too little" with scenarios {
-  with_tool(() => {
-    asked = """
-      1. Describe your method.
-      2. How will you consult?
-      3. State your fee.
-      4. Explain your fee.
-      5. Who pays expenses?
-
-      """
-    source = [
-      `{{answer 1 see 2}}See 2.{{end}}`,
-      `{{answer 2 see 1}}See 1.{{end}}`,
-      `{{partial 3}}About £900.{{end}}`,
-      `{{answer 4 see 3}}See 3.{{end}}`,
-      `{{answer 5 see 9}}See 9.{{end}}`,
-    ]
-    report = """
-      9 gaps. Questions covered: 0 of 5. Words: 10.
-      - Question 1 is not answered: Describe your method.
-      - Question 2 is not answered: How will you consult?
-      - Question 3 is partly answered: State your fee.
-      - Question 4 is partly answered: Explain your fee.
-      - Question 5 is not answered: Who pays expenses?
-      - Draft line 1: the pointer from 1 to 2 leads to a question that isn't covered, and back to 1.
-      - Draft line 2: the pointer from 2 to 1 leads to a question that isn't covered, and back to 2.
-      - Draft line 4: the pointer from 4 to 3 leads to only part of an answer.
-      - Draft line 5: the pointer from 5 to 9 leads to a question that the client didn't ask.
-
-      """
-    expect run_on(asked, file_of(source)) == CommandResult { exit_code: 1, stdout: report }
-  })
-}
-
-test "an optional question is a gap only once it's begun" with scenarios {
-  with_tool(() => {
-    asked = """
-      1. Name your team.
-      2. Describe any social value. \{\{optional}}
-        2.1 Local jobs?
-        2.2 Training?
-      3. Add anything else. \{\{optional}}
-        3.1 Awards?
-
-      """
-    source = [`{{answer 1}}Ann leads.{{end}}`, `{{answer 2.1}}We hire two apprentices.{{end}}`]
-    report = """
-      2 gaps. Questions covered: 2 of 6. Words: 6.
-      - Question 2 is partly answered (it needs 2.2): Describe any social value.
-      - Question 2.2 is not answered: Training?
-
-      """
-    expect run_on(asked, source.join("\n\n") + "\n")
-      == CommandResult { exit_code: 1, stdout: report }
-  })
-}
-
-test "words are counted by the client's rules, and once where passages overlap" with scenarios {
-  with_tool(() => {
-    asked = """
-      hyphens: split
-      slashes: split
-      numbers: skip
-      symbols: skip
-      total limit: 10
-      1. Describe your offer. \{\{limit 7}}
-
-      """
-    source = "Our offer:\n\n"
-      + `{{answer 1}}Long-term advice {{partial 1}}and/or audits{{end}} & 2 visits for £900.{{end}}`
-      + " Thank you.\n"
-    report = """
-      2 gaps. Questions covered: 1 of 1. Words: 12.
-      - Question 1 has 8 words, which is 1 over its limit of 7.
-      - The proposal has 12 words, which is 2 over its limit of 10.
-
-      """
-    expect run_on(asked, source) == CommandResult { exit_code: 1, stdout: report }
-  })
-}
-
 test "--only counts the gaps outside the chosen questions" with scenarios {
   with_tool(() => {
     source = `{{answer 1}}Ann leads.{{end}}` + "\n\nOur fee is TBC.\n"
@@ -755,43 +754,60 @@ test "--only counts the gaps outside the chosen questions" with scenarios {
   })
 }
 
-test "a response keeps a # in an item's code, but not in the heading below it" with scenarios {
+// ---- The files that --out writes ----
+
+test "an input is never overwritten" with scenarios {
+  name = each("proposal.md", "answers.md", "responses.txt", "gaps.txt")
+  arguments = each("{name} draft", "asked {name}")
   with_tool(() => {
-    source = [
-      "\{\{answer 1}}\r\nOur plan\r\n========\r\n\r",
-      "1. ```\r\n   # survey\r\n\r",
-      "## Savings\r\nCosts change by -**15**\\%.\r\n\{\{end}}\r",
-    ]
-    expect run_on("1. Give your plan.\r\n", file_of(source), "--show 1") == CommandResult {
-      stdout: "Our plan\n\n1. ```\n   # survey\n\nSavings\nCosts change by -15%.\n",
-      stderr: "No gaps. Questions covered: 1 of 1. Words: 10.\n",
+    write_file(name, "1. Who?\n")
+    expect run_command("{arguments} --out .")
+      == refusal("{name} would be overwritten, so choose another --out")
+    expect read_file(name) == "1. Who?\n"
+  })
+}
+
+test "a draft isn't overwritten by the responses" with scenarios {
+  with_tool(() => {
+    source = `{{answer 1}}We know ports.{{end}}` + "\n"
+    write_file("asked", "1. Why you?\n")
+    write_file("bid/responses.txt", source)
+    expect run_command("asked bid/responses.txt --out bid")
+      == refusal("bid/responses.txt would be overwritten, so choose another --out")
+    expect read_file("bid/responses.txt") == source and read_file("bid/proposal.md") is none
+  })
+}
+
+test "it exits with 3 if it can't write" with scenarios {
+  with_tool(() => {
+    result = run_command("asked draft --out draft")
+    expect result.exit_code == 3 and result.stdout == ""
+  })
+}
+
+test "two runs on one folder act as if one ran after the other" with scenarios {
+  with_tool(() => {
+    write_file("other", `{{answer 1}}Another longer draft.{{end}}`)
+    check_concurrent("asked draft --out bid", "asked other --out bid")
+  })
+}
+
+test "whatever fails, gaps.txt is only ever beside the files that it describes" with scenarios {
+  with_tool(() => {
+    expect run_command("asked draft --out bid").exit_code == 0
+    write_file("draft", "Unmarked.")
+    simulate(() => { _ = run_command("asked draft --out bid") })
+
+    if read_file("bid/gaps.txt") is some(report) {
+      is_old = report == no_gaps
+      expect read_file("bid/proposal.md") == if is_old { "We are." } else { "Unmarked." }
+      expect read_file("bid/answers.md")?.contains("| covered |") == is_old
+      expect read_file("bid/responses.txt")
+        == if is_old {
+          "=== 1: 7 characters ===\nWe are.\n\n"
+        } else {
+          "=== 1: 0 characters ===\n\n"
+        }
     }
-  })
-}
-
-test "a response that begins partway along a tabbed row begins with its own cell" with scenarios {
-  with_tool(() => {
-    source = ["Survey\t\{\{answer 1}}2\t900", "Report\t5\t400\{\{end}}"]
-    expect run_on("1. State your fee.\n", file_of(source), "--show 1") == CommandResult {
-      stdout: "2\t900\nReport\t5\t400\n",
-      stderr: "No gaps. Questions covered: 1 of 1. Words: 6.\n",
-    }
-  })
-}
-
-test "a passage that's never ended is refused" with scenarios {
-  with_tool(() => {
-    source = `{{answer 1}}Ann leads.{{end}}` + "\n\n" + `{{answer 2}}Our fee is £900.` + "\n"
-    expect run_on("1. Name your team.\n2. State your fee.\n", source)
-      == refusal("draft:3: this passage for 2 is never ended")
-  })
-}
-
-test "a comment that lacks a hyphen is refused" with scenarios {
-  with_tool(() => {
-    expect run_on(
-      "1. State your fee.\n",
-      `{{answer 1}}Fee 900 <!- could go to 700 ->{{end}}` + "\n",
-    ) == refusal("draft:1: a comment begins with <!-- and its two hyphens")
   })
 }

@@ -1,12 +1,11 @@
 // Splits a draft into the text for the client, the partners' marks and their internal notes.
-// Whatever looks like a mistyped note is refused, so that it can't pass for text.
+// It refuses whatever typos.stet takes for a mistyped note, so that it can't pass for text.
 part proofs/marks
 
-import html
 import scan
-import unicode
 import ./mistake { Mistake }
 import ./numbering { levels_of }
+import ./typos
 
 // A note holds nothing, so no later step can count it or print it.
 pub type Piece = text(Str, line: Int) | note | mark(Mark, line: Int)
@@ -71,7 +70,6 @@ spec fn has_brackets(text: [u8]) -> Bool {
 type Keyword = answer | partial | end | note
 
 const letters = ascii_set_where(c => c.is_letter())
-const spaces = ascii_set(" \t")
 const blanks = ascii_set(" \t\r\n")
 const between_numbers = ascii_set(", \t\r\n")
 const brackets = ascii_set("\{}<>[]&")
@@ -84,6 +82,11 @@ fn read_keyword(edit scanner: scan.Scanner) -> Keyword? {
   word = scanner.eat_while(letters)
   proof no_brace_in(from, from.size - scanner.rest.size, 2)
   Keyword.from_name(word.lower_ascii())
+}
+
+pub fn begins_with_keyword(text: Str) -> Bool {
+  var scanner = scan.new(text)
+  read_keyword(edit scanner) is not none
 }
 
 // Skips from just after "{{note". Braces nest, so a note can hold a passage with its marks.
@@ -179,84 +182,6 @@ fn read_mark(edit scanner: scan.Scanner, line: Int) -> Piece {
   }
 }
 
-// Whether this text begins like a mark that lacks a brace, or was typed without the Shift key.
-fn is_mark_without_braces(text: Str) -> Bool {
-  inside = (text.strip_prefix("\{") else text.strip_prefix("[[")) else return false
-  is_brace = text[0] == '{'
-  (_, from_word) = unicode.split_prefix_where(inside, c => c.is_space() or (is_brace and c == '['))
-  var scanner = scan.new(from_word)
-  read_keyword(edit scanner) is not none
-}
-
-// A word processor turns the hyphens of "<!--" into a dash, and "-->" into an arrow.
-fn is_comment_with_one_dash(text: Str) -> Bool {
-  ["<!-", "<!–", "<!—"].any(opening => text.starts_with(opening))
-}
-
-// The sign that `text` begins with, whether it's escaped, named or plain, and what follows it.
-fn unescape_first(text: Str) -> (Char, Str)? {
-  var rest = text.trim_start_chars("\\")
-  sign = try rest.next_char()
-  if sign != '&' { return (sign, rest) }
-  while rest.strip_prefix("amp;") is some(name) { rest = name }
-  (named, size) = try html.parse_reference(rest, in_attribute: false)
-  (try named.chars.first(), rest[size..])
-}
-
-// A converter escapes the signs of "<!--", and a response or a preview turns them back.
-fn is_escaped_comment(text: Str) -> Bool {
-  claim result or not text.starts_with("<!-")  // Its backslash may come before the <.
-
-  unescape_first(text) is some(('<', from_bang))
-    and unescape_first(from_bang) is some(('!', from_dash))
-    and unescape_first(from_dash) is some((dash, _))
-    and (dash is '-' | '−' or unicode.category(dash) == :dash_punctuation)
-}
-
-// Whether this text begins at the ] of "[//]: # (a comment)". That defines a link to nowhere, which
-// a preview hides.
-fn is_link_to_nowhere(text: Str) -> Bool {
-  address = (text.strip_prefix("]:") else return false).trim_start_chars(spaces)
-  after = (address.strip_prefix("#") else address.strip_prefix("<>")) else return false
-  after.trim_start_chars(spaces).get(0) is none | some('(' | '"' | '\'' | '\r' | '\n')
-}
-
-// Whether these bytes begin with "<!--", or with what one wrong key leaves of it.
-fn may_open_comment(bytes: [u8]) -> Bool {
-  match bytes {
-    ['<', '-', '-', '>', ..] => false
-    ['<', '!', ..] | ['!', '-', ..] | ['<', '-', '-', ..] => true
-    ['<', ..] => bytes.decode_char(1) is some((_, size)) and bytes[1 + size..].starts_with("--")
-    else => false
-  }
-}
-
-// Up to here a "-->" is only an arrow. Beyond it, one may be where a comment was meant to end.
-fn find_first_comment(draft: [u8]) -> Size {
-  for at in 0..draft.size {
-    if may_open_comment(draft[at..]) { return at }
-  }
-
-  draft.size
-}
-
-// Says what's wrong if the bracket that `rest` begins with seems to be part of a mistyped note.
-fn find_typo(before: Str, rest: Str, is_after_comment: Bool) -> Text? {
-  if rest.starts_with("}}") {
-    `this }} has no {{`
-  } else if is_mark_without_braces(rest) and not before.ends_with("\\") {
-    "a mark or a note needs two braces on each side"
-  } else if is_comment_with_one_dash(rest) and not before.ends_with("\\") {
-    "a comment begins with <!-- and its two hyphens"
-  } else if is_escaped_comment(rest) or is_link_to_nowhere(rest) or rest.starts_with(`{>>`) {
-    `the client could read this comment, so write it as {{note like this}}`
-  } else if rest[0] == '>' and before.ends_with("--") and is_after_comment {
-    `this --> has no <!-- of its own. For an arrow, write --\> or →`
-  } else {
-    none
-  }
-}
-
 // Reads text as far as the next note or mark.
 fn read_text(edit scanner: scan.Scanner, lines: scan.LineIndex, first_comment: Size) -> Str {
   claim if succeeds {
@@ -278,11 +203,14 @@ fn read_text(edit scanner: scan.Scanner, lines: scan.LineIndex, first_comment: S
     before = scanner.eat_until_one_of(brackets)
     proof no_opening_in(from, before.size)
     rest = scanner.rest
-    is_comment = rest.starts_with("<!--") and not before.ends_with("\\")
+    bracket = typos.Bracket { before, rest }
+
+    // Markdown shows an escaped <!--, so that's no comment here either. It's a typo.
+    is_comment = rest.starts_with("<!--") and not bracket.is_escaped()
     if rest.is_empty() or rest.starts_with("\{\{") or is_comment { break }
 
-    if find_typo(before, rest, scanner.offset() > first_comment) is some(message) {
-      fail Mistake { line: lines.line_at(scanner.offset()), message }
+    if bracket.typo(is_after_comment: scanner.offset() > first_comment) is some(typo) {
+      fail Mistake { line: lines.line_at(scanner.offset()), message: typo.message }
     }
 
     _ = scanner.eat(rest[..1])
@@ -301,7 +229,7 @@ pub fn split(draft: Str) -> List<Piece> {
   }
 
   lines = scan.LineIndex.new(draft)
-  first_comment = find_first_comment(draft)
+  first_comment = typos.find_first_comment(draft)
   var scanner = scan.new(draft), pieces = List<Piece>()
   while not scanner.is_at_end() {
     invariant text_of(pieces) + for_client(scanner.rest) == for_client(draft)

@@ -43,22 +43,9 @@ spec fn all_deserve_cover(questions: [Entry], covered: Set<Size>) -> Bool {
   }
 }
 
-// Whether a reader who starts in `group`, and follows required parts and pointers, never leaves it
-// and never meets a real answer. A circle of pointers is such a group, and so is a chain that ends
-// at a question that nobody answered.
-pub spec fn is_dead_end(questions: [Entry], group: Set<Size>) -> Bool {
-  every at, question in questions {
-    if group.has(at) {
-      (every part in question.required_parts { group.has(part) })
-        and every answer in question.answers {
-          answer.content is :no_answer or (answer.content is :pointer(target) and group.has(target))
-        }
-    }
-  }
-}
-
-// Whether each question in `group` could only be covered by way of another in it. Unlike a dead
-// end, it may have real answers, as when two half-answered questions each point to the other.
+// Whether each question in `group` could only be covered by way of another in it. A circle of
+// pointers is such a group, even if its questions are half answered, and so is a chain that ends at
+// a question that nobody answered.
 pub spec fn is_unfounded(questions: [Entry], group: Set<Size>) -> Bool {
   every at, question in questions {
     if group.has(at) {
@@ -76,7 +63,7 @@ pub spec fn is_unfounded(questions: [Entry], group: Set<Size>) -> Bool {
 pub fn find_covered(questions: [Entry]) -> Set<Size> {
   claim every at, question in questions { result.has(at) == deserves_cover(question, result) }
   claim every group: Set<Size> {
-    if is_dead_end(questions, group) or is_unfounded(questions, group) {
+    if is_unfounded(questions, group) {
       every at in group { not result.has(at) }
     }
   }

@@ -73,24 +73,11 @@ spec fn is_true(gap: Gap, client: Request, marked: Draft, found: Review) -> Bool
 pub fn find_gaps(client: Request, marked: Draft, found: Review) -> List<Gap> {
   require found.standings.size == client.questions.all.size
 
-  // If there are no gaps, nothing that the client requires is skipped, and nothing is too long.
-  claim if result.is_empty() {
-    every at, question in client.questions.all {
-      (question.is_optional
-          or question.parent is not none
-          or found.standings[at].status == :covered)
-        and (question.limit is not some(limit) or found.standings[at].words <= limit)
-        and (question.character_limit is not some(most) or found.responses.characters(at) <= most)
-    }
-  }
-
-  // That goes for parts at any depth, and an optional question isn't left half done.
+  // If there are no gaps, nothing that the client requires is skipped at any depth, nothing is too
+  // long or left over, and an optional question isn't left half done. `assess` claims that every
+  // review meets `needs_all_parts`.
   claim if result.is_empty() and found.needs_all_parts(client.questions.all) {
     is_ready(client, found)
-  }
-
-  claim if result.is_empty() and client.rules.total_limit is some(limit) {
-    found.total_words <= limit
   }
 
   // The gaps that --only can pass over in silence do no such harm.

@@ -89,7 +89,7 @@ fn cells_for(at: Size, asked: [Question], standings: [Standing]) -> List<Text> {
     merged(standing.locations).map(location => describe(location)).join("; "),
     related.map(other => asked[other].number).join(", "),
     "{standing.words}",
-    limit_cell(question.limit),
+    limit_cell(question.word_limit),
   ]
 }
 

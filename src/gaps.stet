@@ -7,7 +7,7 @@ import ./review { FaultyMark, Review, Standing }
 
 pub type Gap =
   | uncovered(question: Size)
-  | too_long(question: Size, limit: Size)
+  | too_many_words(question: Size, limit: Size)
   | too_many_characters(question: Size, limit: Size)
   | proposal_too_long(limit: Size)
   | faulty(FaultyMark)
@@ -26,7 +26,7 @@ spec fn meets_request(at: Size, client: Request, found: Review) -> Bool {
   client.questions.all.get(at) is some(question)
     and found.standings.get(at) is some(standing)
     and (standing.status == :covered or not client.questions.requires(at))
-    and (question.limit is not some(limit) or standing.words <= limit)
+    and (question.word_limit is not some(limit) or standing.words <= limit)
     and (question.character_limit is not some(most) or found.responses.characters(at) <= most)
 }
 
@@ -47,7 +47,8 @@ pub spec fn is_ready(client: Request, found: Review) -> Bool {
 pub fn rules_out_no_gaps(gap: Gap, asked: [Question]) -> Bool {
   match gap {
     :uncovered(at) => asked.get(at)?.is_optional != true
-    :too_long(_, _) | :too_many_characters(_, _) | :proposal_too_long(_) | :leftover(_) => true
+    :too_many_words(_, _) | :too_many_characters(_, _) | :proposal_too_long(_) | :leftover(_) =>
+      true
     :faulty(_) => false
   }
 }
@@ -59,7 +60,7 @@ pub spec fn are_minor(gaps: [Gap], asked: [Question]) -> Bool {
 spec fn is_true(gap: Gap, client: Request, marked: Draft, found: Review) -> Bool {
   match gap {
     :uncovered(at) => found.standings.get(at) is some(standing) and standing.status != :covered
-    :too_long(at, limit) => client.questions.all.get(at)?.limit == limit
+    :too_many_words(at, limit) => client.questions.all.get(at)?.word_limit == limit
       and found.standings.get(at) is some(standing)
       and standing.words > limit
     :too_many_characters(at, limit) => client.questions.all.get(at)?.character_limit == limit
@@ -99,7 +100,10 @@ pub fn find_gaps(client: Request, marked: Draft, found: Review) -> List<Gap> {
     is_unfinished = needs_answer(question, standing, unfinished)
     unfinished.push(is_unfinished)
     if is_unfinished { gaps.push(:uncovered(at)) }
-    if question.limit is some(limit) and standing.words > limit { gaps.push(:too_long(at, limit)) }
+    if question.word_limit is some(limit) and standing.words > limit {
+      gaps.push(:too_many_words(at, limit))
+    }
+
     if question.character_limit is some(limit) and found.responses.characters(at) > limit {
       gaps.push(:too_many_characters(at, limit))
     }
@@ -151,7 +155,7 @@ fn describe_fault(mark: FaultyMark) -> Text {
 fn describe(gap: Gap, asked: [Question], found: Review) -> Text {
   match gap {
     :uncovered(at) => describe_uncovered(at, asked, found.standings)
-    :too_long(at, limit) =>
+    :too_many_words(at, limit) =>
       "Question {asked[at].number} {describe_excess(found.standings[at].words, :words, limit)}"
     :too_many_characters(at, limit) => {
       excess = describe_excess(found.responses.characters(at), :characters, limit)

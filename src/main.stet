@@ -197,12 +197,12 @@ fn main() -> u8 {
   claim if result == 0 and run called { run returned true }
 
   options = cli.read<Options>("coverage") catch e { return cli.report(e) }
-  is_ready = run(options) catch failure {
+  is_clear = run(options) catch failure {
     return match failure {
       :bad_input(message) => report_error(2, message)
       :write_failed(message) => report_error(3, message)
     }
   }
 
-  if is_ready { 0 } else { 1 }
+  if is_clear { 0 } else { 1 }
 }

@@ -56,7 +56,7 @@ data DrawnLine { form: Form, tokens: Tokens, is_spaced: Bool }
 data DrawnQuestion {
   parent: Pick?,
   is_optional: Bool,
-  limit: Limit?,
+  word_limit: Limit?,
   character_limit: CharacterLimit?,
 }
 
@@ -80,7 +80,7 @@ data Question {
   number: Text,
   parent: Int?,
   is_optional: Bool,
-  limit: Limit?,
+  word_limit: Limit?,
   character_limit: CharacterLimit?,
 }
 
@@ -107,8 +107,8 @@ fn Case.add_question(edit self, drawn: DrawnQuestion) {
   at = @questions.size
   parent = if at == 0 { none } else { drawn.parent.map(pick => Int(pick) % at) }
   number = if parent is some(outer) { "{@questions[outer].number}.{at}" } else { "{at + 1}" }
-  DrawnQuestion { is_optional, limit, character_limit, .. } = drawn
-  @questions.push(Question { number, parent, is_optional, limit, character_limit })
+  DrawnQuestion { is_optional, word_limit, character_limit, .. } = drawn
+  @questions.push(Question { number, parent, is_optional, word_limit, character_limit })
 }
 
 fn Case.new_word(self, first_piece: Str, token: Token, line: DrawnLine) -> Word {
@@ -223,7 +223,7 @@ fn Case.request_text(self) -> Text {
   for question in @questions {
     text.add("\n{question.number} Why?")
     if question.is_optional { text.add(`{{optional}}`) }
-    if question.limit is some(limit) { text.add("\{\{limit {limit}}}") }
+    if question.word_limit is some(limit) { text.add("\{\{limit {limit}}}") }
     if question.character_limit is some(limit) { text.add("\{\{character limit {limit}}}") }
   }
 
@@ -433,7 +433,10 @@ fn Case.gaps(self, passages: [draft.Passage]) -> List<Gap> {
   var all = List<Gap>()
   for at, question in @questions {
     if @is_expected(at) and not @is_covered(at) { all.push(:uncovered(at)) }
-    if question.limit is some(limit) and @word_count(at) > limit { all.push(:too_long(at, limit)) }
+    if question.word_limit is some(limit) and @word_count(at) > limit {
+      all.push(:too_many_words(at, limit))
+    }
+
     if question.character_limit is some(limit) and @characters(at) > limit {
       all.push(:too_many_characters(at, limit))
     }
@@ -463,7 +466,7 @@ fn Case.has_leftover_on(self, line: Int, mark: Mark) -> Bool {
 
 fn Case.belongs_to(self, gap: Gap, question: Int) -> Bool {
   match gap {
-    :uncovered(at) | :too_long(at, _) | :too_many_characters(at, _) => at == question
+    :uncovered(at) | :too_many_words(at, _) | :too_many_characters(at, _) => at == question
     :proposal_too_long(_) => false
     :faulty(mark) => mark.passage.number == @number(question)
     :leftover(quote) => @marks_for([question]).any(mark => @has_leftover_on(quote.line, mark))
@@ -474,7 +477,7 @@ fn Case.belongs_to(self, gap: Gap, question: Int) -> Bool {
 fn Case.would_be_rejected(self) -> Bool {
   for at, question in @questions {
     if not question.is_optional and @is_expected(at) and not @is_covered(at) { return true }
-    if question.limit is some(limit) and @word_count(at) > limit { return true }
+    if question.word_limit is some(limit) and @word_count(at) > limit { return true }
     if question.character_limit is some(limit) and @characters(at) > limit { return true }
   }
 
@@ -527,7 +530,7 @@ fn Case.row(self, at: Int) -> Text {
     @where_cell(at),
     @see_cell(at),
     "{@word_count(at)}",
-    question.limit.map(limit => "{limit}") else "",
+    question.word_limit.map(limit => "{limit}") else "",
   ]
   if @questions.any(other => other.character_limit is not none) {
     cells += ["{@characters(at)}", question.character_limit.map(limit => "{limit}") else ""]
@@ -581,7 +584,7 @@ fn busy_draft(edit rng: random.Rng) -> Drawn {
     questions: List.filled_by(1 + rng.below(7), _ => DrawnQuestion {
       parent: if one_in(edit rng, 3) { none } else { any_pick(edit rng) },
       is_optional: one_in(edit rng, 4),
-      limit: any_limit(edit rng),
+      word_limit: any_limit(edit rng),
       character_limit: CharacterLimit.of(rng.below(300)),
     }),
     lines: List.filled_by(rng.below(11), _ => DrawnLine {

@@ -11,7 +11,7 @@ import ./numbering { Levels, levels_of }
 pub data Question {
   number: Text,  // as the client spells it
   wording: Text,
-  limit: Size? = none,  // in words
+  word_limit: Size? = none,
   character_limit: Size? = none,
   is_optional: Bool = false,
   parent: Size? = none,  // always an earlier question
@@ -86,7 +86,7 @@ spec fn is_limit_in(tags: [Text], unit: Unit, limit: Size?) -> Bool {
 // It has all that these tags say, and no limit or exemption that they don't.
 spec fn Question.follows(self, tags: [Text]) -> Bool {
   @is_optional == tags.has("optional")
-    and is_limit_in(tags, :words, @limit)
+    and is_limit_in(tags, :words, @word_limit)
     and is_limit_in(tags, :characters, @character_limit)
     and every tag in tags {
       tag == "optional" or tag.starts_with("limit") or tag.starts_with("character limit")
@@ -141,7 +141,7 @@ fn has_comment(wording: Str) -> Bool {
 // Reads the wording from the question's whole line, and takes out the tags that may be anywhere in
 // it.
 fn Question.read_wording(edit self, text: Str, line: Int) {
-  require @limit is none and @character_limit is none and not @is_optional
+  require @word_limit is none and @character_limit is none and not @is_optional
   claim if succeeds { @is_read_from(text) }
 
   var rest = text, wording = "", has_word_tag = false, has_character_tag = false
@@ -158,7 +158,7 @@ fn Question.read_wording(edit self, text: Str, line: Int) {
       @is_optional = true
     } else if name.strip_prefix(Unit.words.tag) is some(amount) and not has_word_tag {
       has_word_tag = true
-      @limit = parse_limit(amount, :words, line)
+      @word_limit = parse_limit(amount, :words, line)
     } else if name.strip_prefix(Unit.characters.tag) is some(amount) and not has_character_tag {
       has_character_tag = true
       @character_limit = parse_limit(amount, :characters, line)
@@ -248,7 +248,7 @@ pub fn Outline.add(edit self, text: Str, line: Int) {
   claim every at, earlier in old @all {
     at < @all.size
       and @all[at].wording == earlier.wording
-      and @all[at].limit == earlier.limit
+      and @all[at].word_limit == earlier.word_limit
       and @all[at].character_limit == earlier.character_limit
       and @all[at].is_optional == earlier.is_optional
   }

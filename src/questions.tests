@@ -21,7 +21,7 @@ test "a level that isn't listed is passed over" {
 
 test "limits and optional questions" {
   expect outline(`1. Who {{Optional}} are you? {{limit 50 words}}`).all
-    == [Question { number: "1", wording: "Who are you?", limit: 50, is_optional: true }]
+    == [Question { number: "1", wording: "Who are you?", word_limit: 50, is_optional: true }]
 }
 
 test "a limit that can't be read is refused, and never dropped" {
@@ -128,11 +128,11 @@ test "a question needs a limit tag just if its wording has a digit and speaks of
   if phrases.any(phrase => phrase.has_digit) and phrases.any(phrase => phrase.names_words) {
     expect outline(asked) fails Mistake { line: 2, .. }
   } else {
-    expect outline(asked).all[1].limit is none
+    expect outline(asked).all[1].word_limit is none
   }
 
-  expect outline(asked + `{{limit 7}}`).all[1].limit == 7
-  expect outline(asked + `{{ Limit  None }}`).all[1].limit is none
+  expect outline(asked + `{{limit 7}}`).all[1].word_limit == 7
+  expect outline(asked + `{{ Limit  None }}`).all[1].word_limit is none
 }
 
 test "a question may have a limit in characters, with or without one in words" {
@@ -144,7 +144,7 @@ test "a question may have a limit in characters, with or without one in words" {
   )
   for tags in [word_tag + character_tag, character_tag + word_tag] {
     expect outline("1. Who? {tags}").all
-      == [Question { number: "1", wording: "Who?", limit, character_limit }]
+      == [Question { number: "1", wording: "Who?", word_limit: limit, character_limit }]
   }
 }
 

@@ -114,7 +114,7 @@ test "every question is read with its limit, under the nearest number that it ex
     question = asked.all[at]
     expect question.number == spelled(listed.path, listed.spelling)
     expect question.wording == "Fees: how much?"
-    expect question.limit == listed.limit.map(words => Size(words))
+    expect question.word_limit == listed.limit.map(words => Size(words))
     expect question.is_optional == listed.is_optional
     expect question.parent == kept[..at].find_last_where(outer => extends(listed.path, outer.path))
     for spelling in Spelling.all { expect asked.find(spelled(listed.path, spelling)) == at }

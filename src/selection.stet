@@ -20,7 +20,8 @@ spec fn is_chosen_passage(passage: Passage, named: [Size], asked: Questions) -> 
 
 spec fn belongs(gap: Gap, named: [Size], asked: Questions, marked: Draft, found: Review) -> Bool {
   match gap {
-    :uncovered(at) | :too_long(at, _) | :too_many_characters(at, _) => is_chosen(at, named, asked)
+    :uncovered(at) | :too_many_words(at, _) | :too_many_characters(at, _) =>
+      is_chosen(at, named, asked)
     :proposal_too_long(_) => false
     :faulty(mark) => is_chosen_passage(mark.passage, named, asked)
     :leftover(quote) => any leftover in found.leftovers {
@@ -90,7 +91,7 @@ pub fn gaps_of(
   passages = marked.passages.filter(passage => is_for_chosen(passage, chosen, asked))
   lines = lines_with_leftovers(passages, marked, found.leftovers)
   all_gaps.filter(gap => match gap {
-    :uncovered(at) | :too_long(at, _) | :too_many_characters(at, _) => chosen[at]
+    :uncovered(at) | :too_many_words(at, _) | :too_many_characters(at, _) => chosen[at]
     :proposal_too_long(_) => false
     :faulty(mark) => is_for_chosen(mark.passage, chosen, asked)
     :leftover(quote) => lines.has(quote.line)

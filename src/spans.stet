@@ -2,8 +2,8 @@
 
 pub data Span { start: Size, end: Size } where start <= end
 
-pub spec fn is_held(spans: [Span], word: Int) -> Bool {
-  any span in spans { span.start <= word < span.end }
+pub spec fn is_held(spans: [Span], position: Int) -> Bool {
+  any span in spans { span.start <= position < span.end }
 }
 
 // Goes through the first `size` words, and counts each that's in some span.

@@ -1,14 +1,56 @@
 # Proposal Answer Coverage
 
-`coverage` checks that a proposal answers each of the client's numbered questions within their
-limits in words or characters. It writes a clean proposal, an answer table, a response to each
-question for pasting into a portal, and a list of gaps.
+Clients often reject a proposal that skips a question or goes over a word limit. `coverage` is a
+command that catches this before you send it. You list the client's numbered questions in one file,
+and mark the passages that answer them in your draft. It tells you what's missing or too long, and
+writes a clean copy for the client, without your marks and internal notes.
 
-Build it with `stet build`, which writes tmp/main, and try the example:
+## A first run
+Save the client's questions as questions.txt:
 
-    tmp/main example/questions.txt example/draft.md --out tmp/bid
+```
+1. Name your team. {{limit 5}}
+2. State your fee.
+3. Who pays expenses?
+4. Give two references.
+```
 
-That prints the gaps, and writes four files, which you can also see in example/expected:
+Save your draft as draft.md. Each answer is between a mark and an `{{end}}`, and the third points to
+the second.
+
+```
+{{answer 1}}Ann leads a team of five.{{end}}
+
+{{answer 2}}Our fee is £900, with expenses. {{note We could go to 700.}}{{end}}
+
+{{answer 3 see 2}}See our fee.{{end}}
+```
+
+Run `stet build` in this project, which builds the command as tmp/main. Then run it on your files:
+
+```
+tmp/main questions.txt draft.md --out tmp/bid
+```
+
+It prints the gaps, which are the things to mend before the proposal goes out:
+
+```
+2 gaps. Questions covered: 3 of 4. Words: 15.
+- Question 1 has 6 words, which is 1 over its limit of 5.
+- Question 4 is not answered: Give two references.
+```
+
+It also writes the clean copy to tmp/bid/proposal.md:
+
+```
+Ann leads a team of five.
+
+Our fee is £900, with expenses.
+
+See our fee.
+```
+
+That's one of four files in the folder:
 
 | File | For | What it holds |
 |---|---|---|
@@ -17,8 +59,32 @@ That prints the gaps, and writes four files, which you can also see in example/e
 | responses.txt | a portal | each question's response, under a line such as `=== 2(a): 118 characters ===` |
 | gaps.txt | you | what's unanswered, too long or wrongly marked |
 
-Without `--out` it only prints the gaps. It exits with 0 if there are none and 1 if there are some.
-It exits with 2, and writes nothing, if an input can't be understood, and with 3 if it can't write.
+Mend the draft and run it again, until it says "No gaps". The folder example/ has a longer bid, with
+all four of its files.
+
+## What is proved, and what is only tested
+These things are proved for every input that the command accepts:
+- The clean copy has exactly the words that are outside your marks and notes, in order. Catching a
+  mistyped note is mostly only tested.
+- A question is covered only when all its required parts are, and a pointer that leads to no real
+  answer covers nothing.
+- A word counts once for a question, however many of its passages hold it.
+- The command exits with 0 after a review only if every required question is covered, no count is
+  over its limit, and no placeholder such as TBC was found.
+- No file is replaced until the system has said that it's neither of your two inputs.
+
+Reading the draft is only tested. That means finding where each passage begins and ends, and what is
+a word, a heading, a table or a placeholder. A mistake there could give a false "No gaps" while
+every proof stays true, and [Limits](#limits) lists the known cases. Printing the gaps and writing
+the other three files are also only tested. [The last section](#the-proofs-and-tests-in-detail) says
+exactly where each proof stops.
+
+The rest of this page is the fine print.
+
+## Options and exit codes
+Without `--out`, the command only prints the gaps. It exits with 0 if there are none and 1 if there
+are some. It exits with 2, and writes nothing, if an input can't be understood, and with 3 if it
+can't write.
 
 `--show 2a` prints that question's response, or nothing if it's empty, and sends the gaps to
 standard error. It works with or without `--out`, and the exit code is the same. The number matches
@@ -64,7 +130,7 @@ The client's counting rules go on lines of their own. The first choice is the de
 | `total limit:` | `none`, or a number | the words of the whole proposal, marked or not |
 
 ## The draft
-It's Markdown or plain text, in UTF-8, with these marks anywhere in it:
+The draft is Markdown or plain text, in UTF-8, with these marks anywhere in it:
 
 | Mark | Meaning |
 |---|---|
@@ -75,9 +141,10 @@ It's Markdown or plain text, in UTF-8, with these marks anywhere in it:
 | `{{note anything}}` or `<!-- anything -->` | An internal note. It can span lines, and hold other marks. |
 
 A question that has required parts is covered when they all are. Any other is covered by a full
-answer, or by a full pointer to a covered question. A passage that holds only headings, symbols,
-a list's numbers or notes is no answer, and nor is a pointer's own text. Whether the words are a
-good answer is for you to judge.
+answer, or by a full pointer to a covered question. So partial answers never add up to a full one,
+and an optional part never covers its question. A passage that holds only headings, symbols, a
+list's numbers or notes is no answer, and nor is a pointer's own text. Whether the words are a good
+answer is for you to judge.
 
 An empty template is no answer either. That means a line that is wholly one bold span, in `**` or
 `__`, and a table's first row when a `---|---` line is just below it, with or without outer bars.
@@ -230,7 +297,7 @@ Some text is changed, and some files aren't protected:
 - If you make the four files private, the next run keeps three of them so, but not gaps.txt.
 - A chain of 10,000 pointers takes several seconds.
 
-## How sure it is
+## The proofs and tests in detail
 The proofs hold for all inputs that are accepted, and don't rule out a panic or a hang. That good
 input is accepted is only tested. So are two jobs that several of the rules below rely on:
 - **Reading the draft's text.** That's what each mark says and where its passage begins and ends,
@@ -241,75 +308,75 @@ input is accepted is only tested. So are two jobs that several of the rules belo
   responses.txt, including their statuses and counts.
 
 **The clean copy**
-- Proved: proposal.md has exactly the words that are outside `{{ }}` and `<!-- -->`, in order, with
-  none joined or split. Only that text is counted, so a note's words neither show nor count. A draft
-  with a stray `}}` or `<!-` is never accepted.
-- Only tested: the spaces beside opening and closing signs and `>`, and the tabs, indents, line
+- It's proved that proposal.md has exactly the words that are outside `{{ }}` and `<!-- -->`, in
+  order, with none joined or split. Only that text is counted, so a note's words neither show nor
+  count. A draft with a stray `}}` or `<!-` is never accepted.
+- Only tests check the spaces beside opening and closing signs and `>`, and the tabs, indents, line
   breaks and paragraphs. A mistake there can change a count, a status or a figure's column.
-- Also only tested: refusing escaped comments and other mistyped notes. Each of a comment's opening
-  signs is escaped in eight ways, and every slip of one key is tried in five kinds of note. One that
-  looks nothing like a note, such as `(check this)`, is text.
+- Refusing escaped comments and other mistyped notes is also only tested. Each of a comment's
+  opening signs is escaped in eight ways, and every slip of one key is tried in five kinds of note.
+  One that looks nothing like a note, such as `(check this)`, is text.
 
 **The client's questions**
-- Proved: each line that isn't blank, a comment or a rule becomes one question, in order, with the
-  limits that its tags give, and is optional only if it says so. Each stated rule is kept. A
-  question is among its parent's parts, and no other's. One whose wording seems to state a limit in
-  words or in characters has a tag of that kind.
-- Only tested: splitting the file into lines and a rule into its name and choice, the default rules,
-  a question's number and wording, which wordings seem to state a limit, which question a number
-  names, which is its parent, and that no comment reaches answers.md.
+- It's proved that each line that isn't blank, a comment or a rule becomes one question, in order,
+  with the limits that its tags give, and is optional only if it says so. Each stated rule is kept.
+  A question is among its parent's parts, and no other's. One whose wording seems to state a limit
+  in words or in characters has a tag of that kind.
+- Only tests check the splitting of the file into lines and a rule into its name and choice, the
+  default rules, a question's number and wording, which wordings seem to state a limit, which
+  question a number names, which is its parent, and that no comment reaches answers.md.
 
 **Coverage**
-- Proved: a question with required parts is covered exactly when they all are. Any other is covered
-  exactly when it has a full and real answer, or a full pointer to a covered question. Questions
-  can't cover each other in a circle. A real answer needs a word that isn't a symbol or a list's
-  number, and isn't in a heading, a bold line, a table's head, a pointer or a leftover.
-- Only tested: whether a question that isn't covered is "partly answered" or "not answered".
+- It's proved that a question with required parts is covered exactly when they all are. Any other is
+  covered exactly when it has a full and real answer, or a full pointer to a covered question.
+  Questions can't cover each other in a circle. A real answer needs a word that isn't a symbol or a
+  list's number, and isn't in a heading, a bold line, a table's head, a pointer or a leftover.
+- Only tests check whether a question that isn't covered is "partly answered" or "not answered".
 
 **Word counts**
-- Proved: a question's count has the words of its own passages, of its parts, and of all that they
-  point to, unless pointers are skipped. It has each word once, and none that the client skips. The
-  total has every word that the client counts.
-- Only tested: parting words at hyphens and slashes as the client's rules say.
+- It's proved that a question's count has the words of its own passages, of its parts, and of all
+  that they point to, unless pointers are skipped. It has each word once, and none that the client
+  skips. The total has every word that the client counts.
+- Only tests check that words are parted at hyphens and slashes as the client's rules say.
 
 **Responses**
-- Proved: the right passages are chosen for a response, and cut out whole, in order, with no text
-  twice. For a covered question they include a real answer or, under `pointers: skip`, a pointer's
-  own text. The characters that are held against a limit are those of the response that `--show`
-  prints, less any white space that's skipped.
-- Only tested: how much is taken beyond a passage's marks, such as a figure's signs, whether a
-  pointer's text has a letter or a digit, leaving out the markup, and tidying and joining the
-  pieces. So it's only tested that the finished response has just the passages' words, and is never
-  empty for a covered question.
+- It's proved that the right passages are chosen for a response, and cut out whole, in order, with
+  no text twice. For a covered question they include a real answer or, under `pointers: skip`, a
+  pointer's own text. The characters that are held against a limit are those of the response that
+  `--show` prints, less any white space that's skipped.
+- Only tests check how much is taken beyond a passage's marks, such as a figure's signs, whether a
+  pointer's text has a letter or a digit, and how the markup is left out and the pieces are tidied
+  and joined. So it's only tested that the finished response has just the passages' words, and is
+  never empty for a covered question.
 
 **Gaps**
-- Proved: if the full list has no gaps, every required question is covered at any depth, none is
-  partly answered, no count of words or characters is over its limit, and no leftover was found in
-  the clean copy. A review exits with 0 only if all that is so, except that with `--only` an
-  optional question may be partly answered. A question that's listed as not covered or too long
+- It's proved that if the full list has no gaps, every required question is covered at any depth,
+  none is partly answered, no count of words or characters is over its limit, and no leftover was
+  found in the clean copy. A review exits with 0 only if all that is so, except that with `--only`
+  an optional question may be partly answered. A question that's listed as not covered or too long
   really is.
-- Only tested: that the list is complete when there are gaps, finding faulty marks, each gap's line
-  in the draft, and the other exit codes.
+- Only tests check that the list is complete when there are gaps, which marks are faulty, each gap's
+  line in the draft, and the other exit codes.
 
 **Your own gaps**
-- Proved: the gaps that are picked from the full list are exactly those that belong to the chosen
-  questions or their parts, once each and in order. gaps.txt is made from the full list, whichever
-  questions are chosen.
-- Only tested: reading the numbers after `--only`, which line a leftover is on, that the first line
-  and the exit code go with the gaps that are listed, and that the other files and `--show` don't
-  change.
+- It's proved that the gaps that are picked from the full list are exactly those that belong to the
+  chosen questions or their parts, once each and in order. gaps.txt is made from the full list,
+  whichever questions are chosen.
+- Only tests check how the numbers after `--only` are read, which line a leftover is on, that the
+  first line and the exit code go with the gaps that are listed, and that the other files and
+  `--show` don't change.
 
 **The answer table**
-- Proved: the places chosen for the Where column are just those of the question's own answers and of
-  all that its pointers lead to. Joining them adds and loses no line. The questions chosen for See
-  are its parts and the others that it points to, less any that's "not answered".
-- Only tested: finding an answer's heading and line numbers.
+- It's proved that the places chosen for the Where column are just those of the question's own
+  answers and of all that its pointers lead to. Joining them adds and loses no line. The questions
+  chosen for See are its parts and the others that it points to, less any that's "not answered".
+- Only tests check an answer's heading and line numbers.
 
 **Your files**
-- Proved: no file is replaced or removed until the system has said that it's neither input. The
-  system can't tell where piped text came from, so that doesn't protect a file that you pipe in.
-- Only tested: that the system knows an input through a link, and that two runs at once, a crash or
-  a failing disk never leave gaps.txt beside files from another run.
+- It's proved that no file is replaced or removed until the system has said that it's neither input.
+  The system can't tell where piped text came from, so that doesn't protect a file that you pipe in.
+- Only tests check that the system knows an input through a link, and that two runs at once, a crash
+  or a failing disk never leave gaps.txt beside files from another run.
 
 The clean copy, the responses, the gaps, those that `--only` picks and each row of the table are
 also compared with a plain model, on thousands of generated outlines and drafts. A script runs a

@@ -9,6 +9,7 @@ const example_proposal: [u8] = embed "../example/expected/proposal.md"
 const example_answers: [u8] = embed "../example/expected/answers.md"
 const example_responses: [u8] = embed "../example/expected/responses.txt"
 const example_gaps: [u8] = embed "../example/expected/gaps.txt"
+const readme: [u8] = embed "../README.md"
 const no_gaps = "No gaps. Questions covered: 1 of 1. Words: 2.\n"
 
 fn with_tool(scene: fn()) {
@@ -29,6 +30,18 @@ fn refusal(message: Str) -> CommandResult {
 }
 
 // ---- A whole run ----
+
+test "README.md's first run goes as it's shown" with scenarios {
+  blocks = readme.utf8_lossy().split_text("```\n").map(block => "{block}")
+  [_, asked, _, source, _, command, _, printed, _, clean, _] = blocks else panic("it has 5 blocks")
+  with_tool(() => {
+    write_file("questions.txt", asked)
+    write_file("draft.md", source)
+    expect run_command(command.trim().trim_prefix("tmp/main "))
+      == CommandResult { exit_code: 1, stdout: printed }
+    expect read_file("tmp/bid/proposal.md") == clean
+  })
+}
 
 test "the example gives a clean proposal, an answer table, responses and a list of gaps"
     with scenarios {

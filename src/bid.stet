@@ -33,8 +33,8 @@ pub fn Bid.new(client: Request, marked: Draft) -> Bid {
     asked: client.questions,
     rules: client.rules,
     passages: marked.passages,
-    text: Proposal(reading, marked, client.rules),
     excerpts: Excerpts(reading, marked),
+    text: Proposal(reading, marked, client.rules),
     leftovers: reading.leftovers,
   }
 }

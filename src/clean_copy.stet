@@ -50,7 +50,7 @@ fn CleanCopy.line_has_text(self) -> Bool { @line_end != :nothing }
 pub fn CleanCopy.leave_out(edit self) { @is_after_hole = true }
 
 // Adds the held spaces, and then this text, which neither begins nor ends with a space.
-fn CleanCopy.add_visible(edit self, size: Size) {
+inline fn CleanCopy.add_visible(edit self, size: Size) {
   visible = @rest[..size]
   @text.add(@held)
   proof gap_adds_nothing(old @text, @held)

@@ -118,6 +118,12 @@ fn without_leftovers(words: [Word], left: [Leftover]) -> List<Word> {
   kept
 }
 
+fn substance_of(reading: Reading, passages: [Passage]) -> List<Word> {
+  finished =
+    without_leftovers(reading.words.filter(word => word.has_substance()), reading.leftovers)
+  without_signposts(finished, passages)
+}
+
 pub fn Proposal.new(reading: Reading, marked: Draft, rules: Rules) -> Proposal {
   claim result.counted == reading.words.filter(word => is_counted(word, rules))
   claim every passage: Passage {
@@ -126,11 +132,10 @@ pub fn Proposal.new(reading: Reading, marked: Draft, rules: Rules) -> Proposal {
     }
   }
 
-  finished =
-    without_leftovers(reading.words.filter(word => word.has_substance()), reading.leftovers)
+  substance = substance_of(reading, marked.passages)
   Proposal {
     counted: reading.words.filter(word => word.counts(rules)),
-    substance: without_signposts(finished, marked.passages),
+    substance,
     headings: reading.lines
       .filter(line => line.place == :heading)
       .map(line => Heading { start: line.start, title: line.text }),

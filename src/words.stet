@@ -159,7 +159,10 @@ pub fn words_of(lines: [Line], rules: Rules) -> List<Word> {
     if line.place == :divider or links.label_defined_by(line.text) is not none { continue }
     shown = without_markup(line)
     labels = if line.place == :body { margins.shown_labels_size(shown) } else { 0 }
-    add_runs(edit words, shown[..labels], line.start, :list_label, line.is_template, rules)
+    if labels > 0 {
+      add_runs(edit words, shown[..labels], line.start, :list_label, line.is_template, rules)
+    }
+
     add_runs(edit words, shown[labels..], line.start + labels, line.place, line.is_template, rules)
   }
 

@@ -27,7 +27,7 @@ fn CleanCopy.is_list_indent(self, size: Size) -> Bool {
 }
 
 // After some text, tabs part a table's columns.
-fn CleanCopy.is_at_tab(self, size: Size) -> Bool {
+inline fn CleanCopy.is_at_tab(self, size: Size) -> Bool {
   @line_has_text() and (@text.ends_with("\t") or @held.has('\t') or @rest[..size].has('\t'))
 }
 

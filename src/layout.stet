@@ -241,6 +241,7 @@ pub fn lines_of(clean: Str) -> List<Line> {
   var lines = List<Line>(), start = 0, above = Margin {}
   var open_code: Code? = none
   while start < clean.size {
+    // Each line is added after the end of those before it.
     invariant end_by(lines, start)
 
     if open_code is some(code) {

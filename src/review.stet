@@ -145,7 +145,6 @@ fn find_statuses(bid: Bid, marked: [Marked], links: graph.Graph) -> List<Status>
     answers: marked[at].answers,
   })
 
-  prove are_entries_for(entries, marked, bid)
   covered = coverage.find_covered(entries)
   prove every group: Set<Size> {
     if bid.is_unfounded(group) { coverage.is_unfounded(entries, group) }

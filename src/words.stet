@@ -153,6 +153,7 @@ pub fn words_of(lines: [Line], rules: Rules) -> List<Word> {
 
   var words = List<Word>()
   for at, line in lines {
+    // The words so far end before any line that's left.
     invariant are_in_order(words)
       and every later in at..lines.size { end_by(words, lines[later].start) }
 
